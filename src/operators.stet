@@ -3,12 +3,27 @@ import error
 import json { Json }
 import server/http { Created, Reply, Request, Response, Staff }
 import server/verbs { Verbs }
+import ./access { Maker }
+import ./paging { Page, Wanted }
 import ./names { Line, OperatorCode }
 import ./state { database, Operator }
 
-pub fn add_routes(edit router: http.Router<Text>) { router.write("POST /operators", add) }
+pub fn add_routes(edit router: http.Router<Text>) {
+  router.read("GET /operators", list)
+  router.write("POST /operators", add)
+}
 
 data OperatorJson is Json { code: OperatorCode, name: Line }
+
+fn list(_: Maker, request: Request, wanted: Wanted) -> Page<OperatorJson> {
+  database.read(request, state => {
+    page = state.operators.all().page(wanted.from, wanted.limit, (code, operator) => {
+      OperatorJson { code, name: operator.name }
+    })
+
+    Page { items: page.items, next: page.next }
+  })
+}
 
 fn add(admin: Staff<Text>, request: Request, new: OperatorJson) -> Response {
   database.write(request, admin, (state, _) => {

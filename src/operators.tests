@@ -12,5 +12,6 @@ test "an admin adds an operator once, and it outlasts a crash" with scenarios {
     kill()
     start([])
     expect admin.post("/operators", north).status() == 409
+    expect admin.get("/operators").json_at("items.0") == north
   })
 }

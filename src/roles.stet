@@ -1,4 +1,5 @@
 // What each account is for.
+import json { Json }
 
 // `rank` is the role as server/members stores it, so it mustn't change.
 pub table Role   | rank: Int {
@@ -6,4 +7,10 @@ pub table Role   | rank: Int {
   engineer       | 1
   chief_engineer | 2
   admin          | 3
+}
+
+pub Role is Json
+
+pub fn Role.of_rank(rank: Int) -> Role {
+  Role.all.first_where(role => role.rank == rank) else panic("every account has one of these roles")
 }

@@ -1,6 +1,8 @@
 // Helpers for the tests that run the real server on a simulated network, disk and clock.
+import json
 import server/scenarios { TestClient, anonymous, as_user }
 import ./main
+import ./roles { Role }
 
 pub fn with_server(scene: fn()) {
   scenarios.run(main.main, settings: ["ADMIN_NAME=root", "ADMIN_PASSWORD=root password"], scene)
@@ -9,4 +11,25 @@ pub fn with_server(scene: fn()) {
 pub fn log_in(name: Str) -> TestClient {
   as_user(name)
     .with_login(anonymous().post("/login", "name={name}&password={name}+password", :form))
+}
+
+// Has the admin add an account, and returns its id.
+pub fn add_account(name: Str, role: Role, operator: Text? = none) -> Text {
+  var body = json.object().put("name", name).put("password", "{name} password").put("role", role)
+  if operator is some(code) { body = body.put("operator", code) }
+  log_in("root").post("/accounts", body.finish()).text_at("id")
+}
+
+pub fn hire(name: Str, role: Role) -> TestClient {
+  _ = add_account(name, role)
+  log_in(name)
+}
+
+// Adds an operator whose code is `name` in capitals, and returns a client who works for it.
+pub fn add_operator(name: Str) -> TestClient {
+  code = name.upper_ascii()
+  body = json.object().put("code", code).put("name", "{name} air").finish()
+  expect log_in("root").post("/operators", body).status() == 201
+  _ = add_account(name, :operator, code)
+  log_in(name)
 }

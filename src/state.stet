@@ -9,6 +9,7 @@ pub data Operator { name: Line }
 
 pub type State {
   pub operators: store.Table<Text, Operator> = store.Table(),  // by code
+  pub employers: store.Table<Text, Text> = store.Table(),      // an operator's code, by account
 }
 
 pub State is store.Tables
@@ -20,12 +21,18 @@ pub State is saved_state.Stored {
 
   fn rules(before: State, after: State, edit tx: Tx) {
     // A new table won't compile until it's listed here.
-    State { operators } = after
+    State { operators, employers } = after
 
     only_added = operators.all_changes(before.operators, (_, was, _) => {
       was is none and tx.role == Role.admin.rank
     })
 
     tx.guard_rule("only an admin adds an operator, and it stays", only_added)
+
+    admin_assigns = employers.all_changes(before.employers, (_, was, now) => {
+      was is none and now is some(code) and operators.has(code) and tx.role == Role.admin.rank
+    })
+
+    tx.guard_rule("only an admin gives an account its operator, and it stays", admin_assigns)
   }
 }

@@ -4,6 +4,7 @@
 fn sample() -> State {
   var state = State {}
   state.operators.insert("NORTH", Operator { name: "North" })
+  state.employers.insert("nils", "NORTH")
   state
 }
 
@@ -21,4 +22,10 @@ fn who_may(make_edit: fn(edit State)) -> List<Role> {
 test "only an admin adds an operator, and it stays" {
   expect who_may(state => state.operators.insert("SOUTH", Operator { name: "South" })) == [:admin]
   expect who_may(state => state.operators.remove("NORTH")) == []
+}
+
+test "only an admin gives an account its operator, and it stays" {
+  expect who_may(state => state.employers.insert("bo", "NORTH")) == [:admin]
+  expect who_may(state => state.employers.insert("bo", "NOBODY")) == []
+  expect who_may(state => state.employers.remove("nils")) == []
 }

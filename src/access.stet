@@ -1,0 +1,17 @@
+// Who may do what. A handler's first parameter is one of these, and it doesn't test roles itself.
+// The roles aren't a ladder: an admin looks after accounts, and has no say in engineering.
+import error
+import server/http { SignedIn }
+import server/verbs
+import ./roles { Role }
+
+// Anyone who works for the gearbox's maker, and not for an operator.
+pub check Maker {}
+
+pub Maker is verbs.Caller<Text> {
+  checks = ["not an operator"]
+  fn admit(take by: SignedIn<Text>, _given: (), edit _tx: verbs.NoDatabase) -> Maker {
+    if by.role == Role.operator.rank { fail error.forbidden() }
+    Maker {}
+  }
+}
