@@ -1,0 +1,93 @@
+// A bulletin, and what it asks of one gearbox.
+import json { Json }
+import ./names { Code, Line }
+import ./serials { is_in, Ranges, Serial }
+
+pub type Part = Code
+pub type Parts = List<Part> where it.size <= 200
+
+// Each revision has a number of its own, such as SB-12 and then SB-12A.
+pub type Number = Code
+pub type Numbers = List<Number> where it.size <= 200
+
+pub type Instructions = Text where it.size <= 20_000
+
+// A gearbox that has had all of this earlier `work` needn't have the bulletin done. Without
+// `serials`, that goes for any gearbox.
+pub data Credit is Json { work: Numbers, serials: Ranges? = none }
+  where not work.is_empty(), "must name some work"
+
+// Serials that a replaced bulletin covered and its replacement doesn't.
+pub data Release is Json { serials: Ranges, reason: Line }
+
+pub type Credits = List<Credit> where it.size <= 200
+pub type Releases = List<Release> where it.size <= 200
+
+// Parts come off before any go on, so one that's in both `removes` and `fits` is renewed. A
+// bulletin with no serials cancels those that it replaces.
+pub data Bulletin is Json {
+  number: Number,
+  title: Line,
+  instructions: Instructions = "",
+  serials: Ranges,
+  requires: Numbers = [],
+  removes: Parts = [],
+  fits: Parts = [],
+  replaces: Numbers = [],
+  credits: Credits = [],
+  releases: Releases = [],
+}
+  where not replaces.is_empty() or (not serials.is_empty() and releases.is_empty()),
+    "must have serials and no releases, unless it replaces a bulletin"
+
+// What's recorded of one gearbox. `done` has the bulletins that were really carried out on it, and
+// never one that it's only credited with.
+pub data Gearbox { serial: Serial, parts: Set<Part>, done: Set<Number> }
+
+// The gearbox has had this very bulletin done, or work that this very bulletin credits for its
+// serial. What an earlier revision credited doesn't carry over.
+pub spec fn has_met(gearbox: Gearbox, bulletin: Bulletin) -> Bool {
+  gearbox.done.has(bulletin.number) or any credit in bulletin.credits {
+    (every number in credit.work { gearbox.done.has(number) })
+      and (if credit.serials is some(ranges) { is_in(ranges, gearbox.serial) } else { true })
+  }
+}
+
+pub spec fn still_needs(gearbox: Gearbox, bulletin: Bulletin) -> Bool {
+  is_in(bulletin.serials, gearbox.serial) and not has_met(gearbox, bulletin)
+}
+
+pub fn Bulletin.covers(self, gearbox: Gearbox) -> Bool { serials.cover(@serials, gearbox.serial) }
+
+pub fn Bulletin.is_met_by(self, gearbox: Gearbox) -> Bool {
+  claim result == has_met(gearbox, self)
+
+  // No gearbox is let off for nothing, or by a bulletin that gives no credit.
+  claim if result and not gearbox.done.has(@number) {
+    any credit in @credits {
+      any number in credit.work { gearbox.done.has(number) }
+    }
+  }
+
+  gearbox.done.has(@number) or @credits.any(credit => credit.is_earned_by(gearbox))
+}
+
+fn Credit.is_earned_by(self, gearbox: Gearbox) -> Bool {
+  if @serials is some(ranges) and not serials.cover(ranges, gearbox.serial) { return false }
+  @work.all(number => gearbox.done.has(number))
+}
+
+pub fn Bulletin.is_due_on(self, gearbox: Gearbox) -> Bool {
+  claim result == still_needs(gearbox, self)
+
+  @covers(gearbox) and not @is_met_by(gearbox)
+}
+
+pub fn Bulletin.swap_parts(self, edit parts: Set<Part>) {
+  claim every part: Part {
+    parts.has(part) == (@fits.has(part) or ((old parts).has(part) and not @removes.has(part)))
+  }
+
+  for part in @removes { parts.swap_remove(part) }
+  for part in @fits { parts.add(part) }
+}

@@ -1,0 +1,78 @@
+// Serial numbers, and ranges of them.
+import json { Json }
+
+pub type Serial = Int where 0 <= it <= 999_999_999_999
+
+// Both ends are included.
+pub data Range is Json { first: Serial, last: Serial } where first <= last
+
+// They may overlap, and come in any order.
+pub type Ranges = List<Range> where it.size <= 1_000
+
+pub spec fn is_in(ranges: [Range], serial: Int) -> Bool {
+  any range in ranges { range.first <= serial <= range.last }
+}
+
+pub fn cover(ranges: [Range], serial: Int) -> Bool {
+  claim result == is_in(ranges, serial)
+
+  ranges.any(range => range.first <= serial <= range.last)
+}
+
+// Returns a run of serials that are in `ranges` and not in `kept`, if there is one.
+pub fn find_gap(ranges: [Range], kept: [Range]) -> Range? {
+  claim if result is none {
+    every serial: Int {
+      if is_in(ranges, serial) { is_in(kept, serial) }
+    }
+  }
+
+  claim if result is some(gap) {
+    every serial in gap.first..=gap.last { is_in(ranges, serial) and not is_in(kept, serial) }
+  }
+
+  for at, range in ranges {
+    invariant every serial: Int {
+      if is_in(ranges[..at], serial) { is_in(kept, serial) }
+    }
+
+    if first_gap_in(range, kept) is some(gap) { return gap }
+  }
+
+  none
+}
+
+fn first_gap_in(range: Range, kept: [Range]) -> Range? {
+  claim if result is none {
+    every serial in range.first..=range.last { is_in(kept, serial) }
+  }
+
+  claim if result is some(gap) {
+    range.first <= gap.first
+      and gap.last <= range.last
+      and every serial in gap.first..=gap.last { not is_in(kept, serial) }
+  }
+
+  var next: Serial = range.first
+  while kept.first_where(each => each.first <= next <= each.last) is some(holder) {
+    invariant range.first <= next <= range.last
+    invariant every serial in range.first..next { is_in(kept, serial) }
+
+    if holder.last >= range.last { return none }
+    next = holder.last + 1
+  }
+
+  var last: Serial = range.last
+  for at, later in kept {
+    invariant next <= last <= range.last
+    invariant every each in kept[..at] { each.last < next or last < each.first }
+
+    if next < later.first <= last { last = later.first - 1 }
+  }
+
+  Range { first: next, last }
+}
+
+pub fn overlap(some_ranges: [Range], others: [Range]) -> Bool {
+  some_ranges.any(one => others.any(other => one.first <= other.last and other.first <= one.last))
+}
