@@ -15,3 +15,14 @@ pub Maker is verbs.Caller<Text> {
     Maker {}
   }
 }
+
+// An engineer or a chief engineer.
+pub check Engineer { pub readonly caller: SignedIn<Text> }
+
+pub Engineer is verbs.Caller<Text> {
+  checks = ["engineer"]
+  fn admit(take by: SignedIn<Text>, _given: (), edit _tx: verbs.NoDatabase) -> Engineer {
+    if not roles.is_engineer(by.role) { fail error.forbidden() }
+    Engineer { caller: by }
+  }
+}

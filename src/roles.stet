@@ -14,3 +14,7 @@ pub Role is Json
 pub fn Role.of_rank(rank: Int) -> Role {
   Role.all.first_where(role => role.rank == rank) else panic("every account has one of these roles")
 }
+
+pub fn is_engineer(rank: Int) -> Bool {
+  rank == Role.engineer.rank or rank == Role.chief_engineer.rank
+}

@@ -1,27 +1,44 @@
 // The stored data, and the rules that every change to it follows.
+import error
 import server/saved_state { Tx }
 import server/store
+import ./bulletin { Bulletin }
 import ./names { Line }
 import ./roles { Role }
 
 // A company that flies gearboxes.
 pub data Operator { name: Line }
 
+pub data Draft { version: Int, bulletin: Bulletin }
+
 pub type State {
   pub operators: store.Table<Text, Operator> = store.Table(),  // by code
   pub employers: store.Table<Text, Text> = store.Table(),      // an operator's code, by account
+  pub drafts: store.Table<Text, Draft> = store.Table(),        // by id
 }
 
 pub State is store.Tables
 
 pub const database = saved_state.Database<State>.new()
 
+// Returns a draft, unless it has been rewritten since the caller read `version`.
+pub fn State.draft_at(self, id: Str, version: Int) -> Draft {
+  claim if succeeds { @drafts.row(id) == result and result.version == version }
+
+  draft = error.found(@drafts.get(id))
+  if draft.version != version {
+    fail error.conflict("the draft has changed", code: "stale_version")
+  }
+
+  draft
+}
+
 pub State is saved_state.Stored {
   keeps_members = true
 
   fn rules(before: State, after: State, edit tx: Tx) {
     // A new table won't compile until it's listed here.
-    State { operators, employers } = after
+    State { operators, employers, drafts } = after
 
     only_added = operators.all_changes(before.operators, (_, was, _) => {
       was is none and tx.role == Role.admin.rank
@@ -34,5 +51,15 @@ pub State is saved_state.Stored {
     })
 
     tx.guard_rule("only an admin gives an account its operator, and it stays", admin_assigns)
+
+    engineers_draft = drafts.all_changes(before.drafts, (_, _, _) => roles.is_engineer(tx.role))
+    tx.guard_rule("only an engineer changes a draft", engineers_draft)
+
+    new_version = drafts.all_changes(before.drafts, (_, was, now) => match (was, now) {
+      (some(earlier), some(later)) => later.version > earlier.version
+      else => true
+    })
+
+    tx.guard_rule("a rewritten draft has a new version", new_version)
   }
 }

@@ -1,10 +1,14 @@
 // These tests break each rule in `State.rules` on purpose. The routes never do, so nothing else
 // would notice if a rule were weakened or removed.
+import ./samples
+
+const engineers: List<Role> = [:engineer, :chief_engineer]
 
 fn sample() -> State {
   var state = State {}
   state.operators.insert("NORTH", Operator { name: "North" })
   state.employers.insert("nils", "NORTH")
+  state.drafts.insert("d", Draft { version: 1, bulletin: samples.sample("A") })
   state
 }
 
@@ -28,4 +32,11 @@ test "only an admin gives an account its operator, and it stays" {
   expect who_may(state => state.employers.insert("bo", "NORTH")) == [:admin]
   expect who_may(state => state.employers.insert("bo", "NOBODY")) == []
   expect who_may(state => state.employers.remove("nils")) == []
+}
+
+test "only an engineer changes a draft, and that gives it a new version" {
+  bulletin = samples.sample("B")
+  expect who_may(state => state.drafts.remove("d")) == engineers
+  expect who_may(state => state.drafts.put("d", Draft { version: 2, bulletin })) == engineers
+  expect who_may(state => state.drafts.put("d", Draft { version: 1, bulletin })) == []
 }
