@@ -26,3 +26,13 @@ pub Engineer is verbs.Caller<Text> {
     Engineer { caller: by }
   }
 }
+
+pub check Chief { pub readonly caller: SignedIn<Text> }
+
+pub Chief is verbs.Caller<Text> {
+  checks = ["chief engineer"]
+  fn admit(take by: SignedIn<Text>, _given: (), edit _tx: verbs.NoDatabase) -> Chief {
+    if by.role != Role.chief_engineer.rank { fail error.forbidden() }
+    Chief { caller: by }
+  }
+}

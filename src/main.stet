@@ -11,6 +11,7 @@ import server/members
 import server/saved_state
 import ./accounts
 import ./drafts
+import ./forbidden
 import ./operators
 import ./roles { Role }
 import ./state { database }
@@ -19,6 +20,7 @@ fn add_routes(edit router: http.Router<Text>) {
   accounts.add_routes(edit router)
   operators.add_routes(edit router)
   drafts.add_routes(edit router)
+  forbidden.add_routes(edit router)
   router.health("/healthz", () => true)
 }
 

@@ -3,6 +3,7 @@ import error
 import server/saved_state { Tx }
 import server/store
 import ./bulletin { Bulletin }
+import ./combination { Combination }
 import ./names { Line }
 import ./roles { Role }
 
@@ -12,9 +13,10 @@ pub data Operator { name: Line }
 pub data Draft { version: Int, bulletin: Bulletin }
 
 pub type State {
-  pub operators: store.Table<Text, Operator> = store.Table(),  // by code
-  pub employers: store.Table<Text, Text> = store.Table(),      // an operator's code, by account
-  pub drafts: store.Table<Text, Draft> = store.Table(),        // by id
+  pub operators: store.Table<Text, Operator> = store.Table(),     // by code
+  pub employers: store.Table<Text, Text> = store.Table(),         // an operator's code, by account
+  pub drafts: store.Table<Text, Draft> = store.Table(),           // by id
+  pub forbidden: store.Table<Text, Combination> = store.Table(),  // by id
 }
 
 pub State is store.Tables
@@ -38,7 +40,8 @@ pub State is saved_state.Stored {
 
   fn rules(before: State, after: State, edit tx: Tx) {
     // A new table won't compile until it's listed here.
-    State { operators, employers, drafts } = after
+    State { operators, employers, drafts, forbidden } = after
+    is_chief = tx.role == Role.chief_engineer.rank
 
     only_added = operators.all_changes(before.operators, (_, was, _) => {
       was is none and tx.role == Role.admin.rank
@@ -61,5 +64,8 @@ pub State is saved_state.Stored {
     })
 
     tx.guard_rule("a rewritten draft has a new version", new_version)
+
+    chief_forbids = forbidden.all_changes(before.forbidden, (_, _, _) => is_chief)
+    tx.guard_rule("only a chief engineer says what's forbidden", chief_forbids)
   }
 }

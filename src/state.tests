@@ -40,3 +40,8 @@ test "only an engineer changes a draft, and that gives it a new version" {
   expect who_may(state => state.drafts.put("d", Draft { version: 2, bulletin })) == engineers
   expect who_may(state => state.drafts.put("d", Draft { version: 1, bulletin })) == []
 }
+
+test "only a chief engineer says what's forbidden" {
+  combination = Combination { parts: ["GEAR"], reason: "It cracks" }
+  expect who_may(state => state.forbidden.insert("f", combination)) == [:chief_engineer]
+}
