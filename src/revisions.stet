@@ -1,0 +1,118 @@
+// How a draft has to fit the bulletins that came before it. In this module, `published` is all of
+// those, oldest first, including the ones that have been replaced.
+import json { Json }
+import ./bulletin { Bulletin, Number }
+import ./serials { is_in, Range }
+
+pub type Flaw =
+  | number_taken
+  | unknown_bulletin(Named)
+  | already_replaced(Named)
+  | credits_unrelated_work(Named)
+  | releases_what_it_covers
+  | drops_serials(Dropped)
+
+pub Flaw is Json { tag = :member("kind") }
+
+pub data Named { bulletin: Number }
+pub data Dropped { bulletin: Number, serials: Range }
+
+// Returns the number of the bulletin that now stands for `number`, which is itself until it's
+// replaced.
+pub fn latest(published: [Bulletin], number: Number) -> Number {
+  claim result == latest_of(published, number)
+
+  var current = number
+  for at, bulletin in published {
+    invariant current == latest_of(published[..at], number)
+
+    if bulletin.replaces.has(current) { current = bulletin.number }
+  }
+
+  current
+}
+
+pub spec fn latest_of(published: [Bulletin], number: Number) -> Number {
+  newest = published.last() else return number
+  before = latest_of(published[..published.size - 1], number)
+  if newest.replaces.has(before) { newest.number } else { before }
+}
+
+pub fn is_replaced(published: [Bulletin], number: Number) -> Bool {
+  claim result == any bulletin in published { bulletin.replaces.has(number) }
+
+  published.any(bulletin => bulletin.replaces.has(number))
+}
+
+// Each serial of each bulletin that the draft replaces is one that it covers or releases. That goes
+// for serials that have no record yet, too.
+pub spec fn drops_nothing(published: [Bulletin], draft: Bulletin) -> Bool {
+  every earlier in published {
+    if draft.replaces.has(earlier.number) {
+      every serial: Int {
+        if is_in(earlier.serials, serial) { accounts_for(draft, serial) }
+      }
+    }
+  }
+}
+
+spec fn accounts_for(draft: Bulletin, serial: Int) -> Bool {
+  is_in(draft.serials, serial) or any release in draft.releases { is_in(release.serials, serial) }
+}
+
+// Returns the first reason why the draft can't follow these bulletins, whatever is in the fleet.
+pub fn find_flaw(published: [Bulletin], draft: Bulletin) -> Flaw? {
+  claim if result is none { drops_nothing(published, draft) }
+
+  if is_published(published, draft.number) { return :number_taken }
+  credited = draft.credits.flat_map(credit => credit.work)
+  for number in draft.requires + draft.replaces + credited {
+    if not is_published(published, number) { return :unknown_bulletin(Named { bulletin: number }) }
+  }
+
+  for number in draft.replaces {
+    if is_replaced(published, number) { return :already_replaced(Named { bulletin: number }) }
+  }
+
+  for number in credited {
+    if not draft.replaces.has(latest(published, number)) {
+      return :credits_unrelated_work(Named { bulletin: number })
+    }
+  }
+
+  if draft.releases.any(release => serials.overlap(release.serials, draft.serials)) {
+    return :releases_what_it_covers
+  }
+
+  :drops_serials(try find_dropped(published, draft))
+}
+
+fn is_published(published: [Bulletin], number: Number) -> Bool {
+  published.any(bulletin => bulletin.number == number)
+}
+
+fn find_dropped(published: [Bulletin], draft: Bulletin) -> Dropped? {
+  claim if result is none { drops_nothing(published, draft) }
+  claim if result is some(Dropped { bulletin: number, serials: gap }) {
+    draft.replaces.has(number) and not accounts_for(draft, gap.first) and any earlier in published {
+      earlier.number == number and is_in(earlier.serials, gap.first)
+    }
+  }
+
+  kept = accounted_serials(draft)
+  for at, earlier in published {
+    invariant drops_nothing(published[..at], draft)
+
+    if draft.replaces.has(earlier.number) and serials.find_gap(earlier.serials, kept) is some(gap) {
+      return Dropped { bulletin: earlier.number, serials: gap }
+    }
+  }
+
+  none
+}
+
+fn accounted_serials(draft: Bulletin) -> List<Range> {
+  claim every serial: Int { is_in(result, serial) == accounts_for(draft, serial) }
+
+  draft.serials + draft.releases.flat_map(release => release.serials)
+}

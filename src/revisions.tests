@@ -1,0 +1,53 @@
+import ./bulletin { Credit, Release }
+import ./samples { sample }
+
+// A1 was replaced by A2, and B stands alone.
+fn history() -> List<Bulletin> { [sample("A1"), sample("B"), sample("A2", replaces: ["A1"])] }
+
+fn named(bulletin: Number) -> Named { Named { bulletin } }
+
+test "a number leads to its latest revision" {
+  published = history() + [sample("M", replaces: ["A2", "B"]), sample("C")]
+  expect latest(published, each("A1", "A2", "B", "M")) == "M"
+  expect latest(published, "C") == "C"
+}
+
+test "a draft needs a new number, and can name only earlier bulletins" {
+  expect find_flaw(history(), sample("C", requires: ["A1", "B"])) == none
+  expect find_flaw(history(), sample("A1")) == :number_taken
+  expect find_flaw(history(), sample("C", requires: ["C"])) == :unknown_bulletin(named("C"))
+  expect find_flaw(history(), sample("C", replaces: ["Z"])) == :unknown_bulletin(named("Z"))
+  expect find_flaw(history(), sample("C", replaces: ["A1"])) == :already_replaced(named("A1"))
+}
+
+fn crediting(work: Number) -> Bulletin {
+  Bulletin { ..sample("A3", replaces: ["A2"]), credits: [Credit { work: [work] }] }
+}
+
+test "a draft can credit only its own earlier revisions" {
+  expect find_flaw(history(), crediting(each("A1", "A2"))) == none
+  expect find_flaw(history(), crediting("B")) == :credits_unrelated_work(named("B"))
+  expect find_flaw(history(), crediting("Z")) == :unknown_bulletin(named("Z"))
+}
+
+// It covers serials 1 to 60 of B's 100, and releases those from `first_released` on.
+fn narrowed(first_released: serials.Serial) -> Bulletin {
+  Bulletin {
+    ..sample("B2", replaces: ["B"]),
+    serials: samples.serials(1, 60),
+    releases: [Release { serials: samples.serials(first_released, 100), reason: "Built right" }],
+  }
+}
+
+test "a revision either covers or releases each of the old serials" {
+  expect find_flaw(history(), narrowed(61)) == none
+  expect find_flaw(history(), narrowed(60)) == :releases_what_it_covers
+  expect find_flaw(history(), narrowed(62))
+    == :drops_serials(Dropped { bulletin: "B", serials: Range { first: 61, last: 61 } })
+}
+
+test "a bulletin that replaces two answers for the serials of both" {
+  wide = Bulletin { ..sample("W"), serials: samples.serials(1, 150) }
+  expect find_flaw(history() + [wide], sample("M", replaces: ["B", "W"]))
+    == :drops_serials(Dropped { bulletin: "W", serials: Range { first: 101, last: 150 } })
+}
