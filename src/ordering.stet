@@ -1,0 +1,74 @@
+// The one order in which every gearbox has the bulletins done.
+import ./bulletin { Bulletin, Number }
+import ./revisions { latest_of }
+
+// A bulletin that's in force. `needs` has the latest revision of each of its prerequisites.
+pub data Step { bulletin: Bulletin, needs: List<Number> }
+
+// The steps are just the bulletins that nothing has replaced.
+pub spec fn are_in_force(steps: [Step], published: [Bulletin]) -> Bool {
+  (every step in steps { is_step_of(step, published) }) and every bulletin in published {
+    is_retired(published, bulletin.number) or any step in steps { step.bulletin == bulletin }
+  }
+}
+
+spec fn is_step_of(step: Step, published: [Bulletin]) -> Bool {
+  published.has(step.bulletin)
+    and not is_retired(published, step.bulletin.number)
+    and step.needs == step.bulletin.requires.map(number => latest_of(published, number))
+}
+
+spec fn is_retired(published: [Bulletin], number: Number) -> Bool {
+  any bulletin in published { bulletin.replaces.has(number) }
+}
+
+pub spec fn follow_their_needs(steps: [Step]) -> Bool {
+  every at in 0..steps.size {
+    every need in steps[at].needs {
+      any earlier in 0..at { steps[earlier].bulletin.number == need }
+    }
+  }
+}
+
+// Puts the bulletins in force in order, or returns none if their prerequisites form a circle.
+pub fn arrange(published: [Bulletin]) -> List<Step>? {
+  claim if result is some(steps) { are_in_force(steps, published) and follow_their_needs(steps) }
+
+  var waiting = oldest_first(published), steps = List<Step>(), placed = Set<Number>()
+  while not waiting.is_empty() {
+    invariant every step in waiting { is_step_of(step, published) }
+    invariant every step in steps { is_step_of(step, published) }
+    invariant every bulletin in published {
+      is_retired(published, bulletin.number)
+        or (any step in steps { step.bulletin == bulletin })
+        or (any step in waiting { step.bulletin == bulletin })
+    }
+
+    invariant every number in placed {
+      any step in steps { step.bulletin.number == number }
+    }
+
+    invariant follow_their_needs(steps)
+
+    next = waiting.remove(try waiting.find_where(step => step.needs.all(need => placed.has(need))))
+    placed.add(next.bulletin.number)
+    steps.push(next)
+  }
+
+  steps
+}
+
+// A revision counts as being as old as the oldest bulletin that it stands for, since those that
+// came after were written for gearboxes that had had it done.
+fn oldest_first(published: [Bulletin]) -> List<Step> {
+  claim are_in_force(result, published)
+
+  by_age = Set.of(published.map(bulletin => revisions.latest(published, bulletin.number)))
+  published
+    .filter(bulletin => not revisions.is_replaced(published, bulletin.number))
+    .map(bulletin => Step {
+      bulletin,
+      needs: bulletin.requires.map(number => revisions.latest(published, number)),
+    })
+    .sorted_by(step => by_age.position(step.bulletin.number) else panic("it's its own latest"))
+}
