@@ -1,0 +1,94 @@
+// Tries the bulletins in force on one gearbox at a time.
+import json { Json }
+import ./bulletin { Bulletin, Gearbox, Number, Part }
+import ./combination { Combination }
+import ./ordering { Step }
+import ./safety { can_follow, can_take, has_all_of, is_behind, is_fitted }
+
+// A step can only create a combination by fitting one of its parts. `risks` has those combinations
+// for each step, so that a trial of the whole fleet needn't look at the rest.
+pub type Programme {
+  pub readonly steps: List<Step>,
+  pub readonly forbidden: List<Combination>,
+  risks: List<List<Combination>>,
+}
+  claim @risks == @steps.map(step => risks_of(step.bulletin, @forbidden))
+
+pub fn Programme.new(take steps: List<Step>, take forbidden: List<Combination>) -> Programme {
+  claim result.steps == steps and result.forbidden == forbidden
+
+  risks = steps.map(step => risks_of(step.bulletin, forbidden))
+  Programme { steps, forbidden, risks }
+}
+
+fn risks_of(bulletin: Bulletin, forbidden: [Combination]) -> List<Combination> {
+  claim every risk in result { forbidden.has(risk) }
+  claim every combination in forbidden {
+    result.has(combination) or every part in combination.parts { not bulletin.fits.has(part) }
+  }
+
+  forbidden.filter(combination => combination.parts.any(part => bulletin.fits.has(part)))
+}
+
+pub type Problem =
+  | unmet_prerequisite(Unmet)
+  | would_create_forbidden(Clash)
+  | left_with_forbidden(Combination)
+
+pub Problem is Json { tag = :member("kind") }
+
+pub data Unmet { bulletin: Number, requires: Number }
+pub data Clash { bulletin: Number, combination: Combination }
+
+// The gearbox can take the steps before `at`, which is all of them if the problem is how it ends.
+pub data Stop { at: Size, problem: Problem }
+
+// Follows the bulletins on paper, and returns the first thing that goes wrong.
+pub fn Programme.try_on(self, gearbox: Gearbox) -> Stop? {
+  claim (result is none) == can_follow(@steps, @forbidden, gearbox)
+  claim if result is some(stop) {
+    stop.at <= @steps.size
+      and (every at in 0..stop.at { can_take(@steps, at, @forbidden, gearbox) })
+      and (stop.at == @steps.size or not can_take(@steps, stop.at, @forbidden, gearbox))
+  }
+
+  var parts = copy gearbox.parts, behind = Set<Number>()
+  for at, Step { bulletin, needs } in @steps {
+    invariant every part: Part { parts.has(part) == is_fitted(@steps, at, gearbox, part) }
+    invariant every number: Number { behind.has(number) == is_behind(@steps, at, gearbox, number) }
+    invariant every earlier in 0..at { can_take(@steps, earlier, @forbidden, gearbox) }
+
+    if not bulletin.is_met_by(gearbox) {
+      if not bulletin.covers(gearbox) { continue }
+      if needs.first_where(need => not behind.has(need)) is some(requires) {
+        return Stop {
+          at,
+          problem: :unmet_prerequisite(Unmet { bulletin: bulletin.number, requires }),
+        }
+      }
+
+      if @risks[at].first_where(risk => would_create(bulletin, parts, risk)) is some(combination) {
+        prove @forbidden.has(combination)
+        prove has_all_of(@steps, at + 1, gearbox, combination)
+        prove not has_all_of(@steps, at, gearbox, combination)
+        prove not can_take(@steps, at, @forbidden, gearbox)
+        clash = Clash { bulletin: bulletin.number, combination }
+        return Stop { at, problem: :would_create_forbidden(clash) }
+      }
+
+      prove can_take(@steps, at, @forbidden, gearbox)
+      bulletin.swap_parts(edit parts)
+    }
+
+    behind.add(bulletin.number)
+  }
+
+  left = try @forbidden.first_where(combination => combination.is_among(parts))
+  Stop { at: @steps.size, problem: :left_with_forbidden(left) }
+}
+
+fn would_create(bulletin: Bulletin, parts: Set<Part>, combination: Combination) -> Bool {
+  combination.parts.all(part => {
+    bulletin.fits.has(part) or (parts.has(part) and not bulletin.removes.has(part))
+  }) and not combination.is_among(parts)
+}

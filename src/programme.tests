@@ -1,0 +1,62 @@
+import ./bulletin { Credit, Parts }
+import ./samples { gearbox, sample, serials }
+
+fn swap_of(number: Number, removes: Parts, fits: Parts) -> Bulletin {
+  Bulletin { ..sample(number), removes, fits }
+}
+
+fn fretting() -> Combination {
+  Combination { parts: ["GEAR-2", "SHAFT-1"], reason: "They fret" }
+}
+
+fn new_gear() -> Bulletin { swap_of("GEAR", ["GEAR-1"], ["GEAR-2"]) }
+fn new_shaft() -> Bulletin { swap_of("SHAFT", ["SHAFT-1"], ["SHAFT-2"]) }
+
+fn programme_of(published: List<Bulletin>) -> Programme {
+  Programme(ordering.arrange(published) else panic("a circle"), [fretting()])
+}
+
+fn problem_of(published: List<Bulletin>, unit: Gearbox) -> Problem? {
+  programme_of(published).try_on(unit)?.problem
+}
+
+test "no step may create a forbidden combination, even if the next would cure it" {
+  original = gearbox(1, ["GEAR-1", "SHAFT-1"])
+  expect problem_of([new_shaft(), new_gear()], original) == none
+  expect problem_of([new_gear(), new_shaft()], original)
+    == :would_create_forbidden(Clash { bulletin: "GEAR", combination: fretting() })
+}
+
+test "one bulletin can change both parts at once" {
+  both = swap_of("BOTH", ["GEAR-1", "SHAFT-1"], ["GEAR-2", "SHAFT-2"])
+  expect problem_of([both], gearbox(1, ["GEAR-1", "SHAFT-1"])) == none
+}
+
+test "a combination that's there already has to be gone by the end" {
+  parts: Parts = ["GEAR-2", "SHAFT-1"]
+  expect problem_of([new_gear(), new_shaft()], gearbox(1, parts)) == none
+  expect problem_of([new_gear()], gearbox(1, parts)) == :left_with_forbidden(fretting())
+  expect problem_of([new_shaft()], gearbox(101, parts)) == :left_with_forbidden(fretting())
+  expect problem_of([new_shaft()], gearbox(1, parts, done: ["SHAFT"]))
+    == :left_with_forbidden(fretting())
+}
+
+test "a prerequisite has to be done already, or be due on the same gearbox" {
+  published: List<Bulletin> = [
+    Bulletin { ..sample("A"), serials: serials(1, 50) },
+    sample("B", requires: ["A"]),
+  ]
+  expect problem_of(published, gearbox(50)) == none
+  expect problem_of(published, gearbox(51, done: ["A"])) == none
+  expect problem_of(published, gearbox(51))
+    == :unmet_prerequisite(Unmet { bulletin: "B", requires: "A" })
+}
+
+test "an old revision meets a prerequisite only if the latest one credits it" {
+  earlier: List<Bulletin> = [sample("A"), sample("B", requires: ["A"])]
+  narrowed = Bulletin { ..sample("A2", replaces: ["A"]), serials: serials(1, 50) }
+  crediting = Bulletin { ..narrowed, credits: [Credit { work: ["A"] }] }
+  expect problem_of(earlier + [crediting], gearbox(51, done: ["A"])) == none
+  expect problem_of(earlier + [narrowed], gearbox(51, done: ["A"]))
+    == :unmet_prerequisite(Unmet { bulletin: "B", requires: "A2" })
+}
