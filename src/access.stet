@@ -4,6 +4,7 @@ import error
 import server/http { SignedIn }
 import server/verbs
 import ./roles { Role }
+import ./state { State }
 
 // Anyone who works for the gearbox's maker, and not for an operator.
 pub check Maker {}
@@ -36,3 +37,20 @@ pub Chief is verbs.Caller<Text> {
     Chief { caller: by }
   }
 }
+
+// Whose units someone may see: one operator's, or with none, everybody's.
+pub check Viewer { pub readonly operator: Text? }
+
+pub fn viewer_for(state: State, caller: SignedIn<Text>) -> Viewer {
+  claim if succeeds {
+    match result.operator {
+      some(code) => state.employers.row(caller.id) == code
+      none => caller.role == Role.engineer.rank or caller.role == Role.chief_engineer.rank
+    }
+  }
+
+  if roles.is_engineer(caller.role) { return Viewer { operator: none } }
+  Viewer { operator: state.employers.get(caller.id) else fail error.forbidden() }
+}
+
+pub fn Viewer.sees(self, operator: Str) -> Bool { @operator is none or @operator == operator }

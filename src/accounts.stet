@@ -70,7 +70,7 @@ fn add(admin: Staff<Text>, request: Request, new: NewAccount) -> Response {
     member = members.add_account(edit tx, new.name, password, database).to_member()
     members.set_role(edit tx, member.id, new.role.rank, members.as_staff(admin), database)
     if new.operator is some(code) {
-      error.check(state.operators.has(code), "there's no such operator", code: "unknown_operator")
+      state.check_operator(code)
       state.employers.insert(member.id, code)
     }
 

@@ -15,12 +15,14 @@ import ./forbidden
 import ./operators
 import ./roles { Role }
 import ./state { database }
+import ./units
 
 fn add_routes(edit router: http.Router<Text>) {
   accounts.add_routes(edit router)
   operators.add_routes(edit router)
   drafts.add_routes(edit router)
   forbidden.add_routes(edit router)
+  units.add_routes(edit router)
   router.health("/healthz", () => true)
 }
 

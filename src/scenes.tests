@@ -33,3 +33,8 @@ pub fn add_operator(name: Str) -> TestClient {
   _ = add_account(name, :operator, code)
   log_in(name)
 }
+
+pub fn add_unit(engineer: TestClient, serial: Int, operator: Str, parts: List<Text>) {
+  body = json.object().put("serial", serial).put("operator", operator).put("parts", parts)
+  expect engineer.post("/units", body.finish()).status() == 201
+}

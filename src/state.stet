@@ -4,6 +4,7 @@ import server/saved_state { Tx }
 import server/store
 import ./bulletin { Bulletin }
 import ./combination { Combination }
+import ./fleet { Fleet }
 import ./names { Line }
 import ./roles { Role }
 
@@ -17,11 +18,16 @@ pub type State {
   pub employers: store.Table<Text, Text> = store.Table(),         // an operator's code, by account
   pub drafts: store.Table<Text, Draft> = store.Table(),           // by id
   pub forbidden: store.Table<Text, Combination> = store.Table(),  // by id
+  pub fleet: Fleet = Fleet(),
 }
 
 pub State is store.Tables
 
 pub const database = saved_state.Database<State>.new()
+
+pub fn State.check_operator(self, code: Str) {
+  error.check(@operators.has(code), "there's no such operator", code: "unknown_operator")
+}
 
 // Returns a draft, unless it has been rewritten since the caller read `version`.
 pub fn State.draft_at(self, id: Str, version: Int) -> Draft {
@@ -40,7 +46,7 @@ pub State is saved_state.Stored {
 
   fn rules(before: State, after: State, edit tx: Tx) {
     // A new table won't compile until it's listed here.
-    State { operators, employers, drafts, forbidden } = after
+    State { operators, employers, drafts, forbidden, fleet } = after
     is_chief = tx.role == Role.chief_engineer.rank
 
     only_added = operators.all_changes(before.operators, (_, was, _) => {
@@ -67,5 +73,7 @@ pub State is saved_state.Stored {
 
     chief_forbids = forbidden.all_changes(before.forbidden, (_, _, _) => is_chief)
     tx.guard_rule("only a chief engineer says what's forbidden", chief_forbids)
+
+    fleet.guard_rules(before.fleet, edit tx)
   }
 }

@@ -1,14 +1,21 @@
 // These tests break each rule in `State.rules` on purpose. The routes never do, so nothing else
 // would notice if a rule were weakened or removed.
+import ./fleet { Unit }
 import ./samples
+import ./serials
 
 const engineers: List<Role> = [:engineer, :chief_engineer]
+
+fn unit(serial: serials.Serial, operator: Str) -> Unit {
+  Unit { operator, version: "v", gearbox: samples.gearbox(serial) }
+}
 
 fn sample() -> State {
   var state = State {}
   state.operators.insert("NORTH", Operator { name: "North" })
   state.employers.insert("nils", "NORTH")
   state.drafts.insert("d", Draft { version: 1, bulletin: samples.sample("A") })
+  state.fleet.save(unit(1, "NORTH"))
   state
 }
 
@@ -44,4 +51,9 @@ test "only an engineer changes a draft, and that gives it a new version" {
 test "only a chief engineer says what's forbidden" {
   combination = Combination { parts: ["GEAR"], reason: "It cracks" }
   expect who_may(state => state.forbidden.insert("f", combination)) == [:chief_engineer]
+}
+
+test "only an engineer records a unit, and only a chief removes one" {
+  expect who_may(state => state.fleet.save(unit(2, "NORTH"))) == engineers
+  expect who_may(state => state.fleet.remove(1)) == [:chief_engineer]
 }

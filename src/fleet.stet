@@ -1,0 +1,59 @@
+// The recorded gearboxes. The table is private, so a unit can only be read for a Viewer.
+import server/saved_state { Tx }
+import server/store
+import ./access { Viewer }
+import ./bulletin { Gearbox }
+import ./paging { Page, Wanted }
+import ./roles { Role }
+import ./serials { Serial }
+
+// `operator` is an operator's code. `version` is new at every change, and is never used again, even
+// if the serial is removed and recorded afresh.
+pub data Unit { operator: Text, version: Text, gearbox: Gearbox }
+
+pub data UnitIndexes { operator: store.Index<Text> }
+
+pub UnitIndexes is store.Indexes<Int, Unit> {
+  fn add_keys(edit self, _serial: Int, unit: Unit) { @operator.add(unit.operator) }
+}
+
+pub type Units = store.Table<Int, Unit, store.InMemory, UnitIndexes>
+
+pub type Fleet { units: Units = store.Table() }  // by serial
+pub Fleet is store.Tables
+
+pub fn Fleet.new() -> Fleet { Fleet {} }
+
+// Another operator's unit looks like one that doesn't exist.
+pub fn Fleet.find(self, viewer: Viewer, serial: Serial) -> Unit? {
+  claim if result is some(unit) and viewer.operator is some(code) { unit.operator == code }
+
+  unit = try @units.get(serial)
+  if viewer.sees(unit.operator) { unit } else { none }
+}
+
+pub fn Fleet.page(self, viewer: Viewer, wanted: Wanted) -> Page<Unit> {
+  claim if viewer.operator is some(code) {
+    every unit in result.items { unit.operator == code }
+  }
+
+  page = if viewer.operator is some(code) {
+    @units.all_with_key(it => it.operator, code).page(wanted.from, wanted.limit, (_, unit) => unit)
+  } else {
+    @units.all().page(wanted.from, wanted.limit, (_, unit) => unit)
+  }
+
+  Page { items: page.items, next: page.next }
+}
+
+pub fn Fleet.save(edit self, take unit: Unit) { @units.put(unit.gearbox.serial, unit) }
+pub fn Fleet.remove(edit self, serial: Serial) { @units.remove(serial) }
+
+// The part of `State.rules` that's about units.
+pub fn Fleet.guard_rules(self, before: Fleet, edit tx: Tx) {
+  by_engineer = @units.all_changes(before.units, (_, _, now) => {
+    if now is none { tx.role == Role.chief_engineer.rank } else { roles.is_engineer(tx.role) }
+  })
+
+  tx.guard_rule("only an engineer records a unit, and only a chief removes one", by_engineer)
+}

@@ -1,0 +1,91 @@
+// The routes for the records of gearboxes. A record says what's true of a gearbox, so it's accepted
+// even if that's unsafe.
+import error
+import json { Json }
+import server/http { Created, Reply, Request, Response, SignedIn }
+import server/verbs { Verbs }
+import ./access { Chief, Engineer }
+import ./bulletin { Gearbox, Part }
+import ./fleet { Unit }
+import ./names { OperatorCode }
+import ./paging { Page, Wanted }
+import ./serials { Serial }
+import ./state { database, State }
+
+pub fn add_routes(edit router: http.Router<Text>) {
+  router.read("GET /units", list)
+  router.write("POST /units", record)
+  router.read("GET /units/:serial", show)
+  router.write("PUT /units/:serial", correct)
+  router.write("DELETE /units/:serial", remove)
+}
+
+data UnitJson is Json { serial: Serial, operator: Text, version: Text, parts: List<Part> }
+
+fn unit_json(unit: Unit) -> UnitJson {
+  UnitJson {
+    serial: unit.gearbox.serial,
+    operator: unit.operator,
+    version: unit.version,
+    parts: unit.gearbox.parts.keys().sorted(),
+  }
+}
+
+fn list(caller: SignedIn<Text>, request: Request, wanted: Wanted) -> Page<UnitJson> {
+  database.read(request, state => {
+    page = state.fleet.page(access.viewer_for(state, caller), wanted)
+    Page { items: page.items.map(unit => unit_json(unit)), next: page.next }
+  })
+}
+
+fn show(caller: SignedIn<Text>, request: Request, serial: Serial) -> UnitJson {
+  database.read(request, state => unit_json(find(state, caller, serial)))
+}
+
+fn find(state: State, caller: SignedIn<Text>, serial: Serial) -> Unit {
+  error.found(state.fleet.find(access.viewer_for(state, caller), serial))
+}
+
+data NewUnit is Json { serial: Serial, operator: OperatorCode, parts: List<Part> }
+
+fn record(engineer: Engineer, request: Request, new: NewUnit) -> Response {
+  database.write(request, engineer.caller, (state, tx) => {
+    if state.fleet.find(access.viewer_for(state, engineer.caller), new.serial) is not none {
+      fail error.conflict("that serial is recorded already", code: "taken")
+    }
+
+    gearbox = Gearbox { serial: new.serial, parts: Set.of(new.parts), done: Set() }
+    unit = Unit { operator: new.operator, version: tx.new_id(), gearbox }
+    Created(save(edit state, unit)).respond()
+  })
+}
+
+// `version` is the one that the engineer started from. A new `operator` transfers the unit.
+data Correction is Json { version: Text, operator: OperatorCode, parts: List<Part> }
+
+fn correct(engineer: Engineer, request: Request, serial: Serial, new: Correction) -> Response {
+  database.write(request, engineer.caller, (state, tx) => {
+    if find(state, engineer.caller, serial).version != new.version {
+      fail error.conflict("the unit's record has changed", code: "stale_version")
+    }
+
+    gearbox = Gearbox { serial, parts: Set.of(new.parts), done: Set() }
+    unit = Unit { operator: new.operator, version: tx.new_id(), gearbox }
+    http.json_of(200, save(edit state, unit))
+  })
+}
+
+fn save(edit state: State, unit: Unit) -> UnitJson {
+  state.check_operator(unit.operator)
+  state.fleet.save(unit)
+  unit_json(unit)
+}
+
+// A unit that's removed, as when it's scrapped, is left out of every trial. So that's for a chief.
+fn remove(chief: Chief, request: Request, serial: Serial) -> Response {
+  database.write(request, chief.caller, (state, _) => {
+    _ = find(state, chief.caller, serial)
+    state.fleet.remove(serial)
+    http.empty(204)
+  })
+}

@@ -1,0 +1,46 @@
+import server/scenarios
+import ./scenes { add_operator, add_unit, hire, log_in, with_server }
+
+test "an operator sees only its own units, and an engineer sees them all" with scenarios {
+  with_server(() => {
+    (eve, north, south) = (hire("eve", :engineer), add_operator("north"), add_operator("south"))
+    for serial in 1..=4 {
+      add_unit(eve, serial, if serial == 2 { "SOUTH" } else { "NORTH" }, ["CASE"])
+    }
+
+    first = north.get("/units?limit=2")
+    expect first.int_at("items.0.serial") == 1 and first.int_at("items.1.serial") == 3
+    expect north.get("/units?from={first.text_at("next")}").int_at("items.0.serial") == 4
+    expect south.get("/units").int_at("items.size") == 1
+    expect south.get("/units/1").body == south.get("/units/99").body
+    expect eve.get("/units").int_at("items.size") == 4
+    expect log_in("root").get("/units").status() == 403
+  })
+}
+
+test "a unit is recorded once, for an operator that exists" with scenarios {
+  with_server(() => {
+    (eve, north) = (hire("eve", :engineer), add_operator("north"))
+    body = `{"serial":1,"operator":"NORTH","parts":["GEAR","CASE","GEAR"]}`
+    expect north.post("/units", body).status() == 403
+    expect eve.post("/units", body.replace("NORTH", "NOBODY")).status() == 400
+    expect eve.post("/units", body).json_at("parts") == `["CASE","GEAR"]`
+    expect eve.post("/units", body).status() == 409
+  })
+}
+
+test "a correction can transfer a unit, and only a chief removes one" with scenarios {
+  with_server(() => {
+    (eve, north, south) = (hire("eve", :engineer), add_operator("north"), add_operator("south"))
+    add_unit(eve, 1, "NORTH", ["CASE"])
+    version = north.get("/units/1").text_at("version")
+    sale = json.encode(Correction { version, operator: "SOUTH", parts: ["CASE"] })
+    expect eve.put("/units/1", sale).status() == 200
+    expect eve.put("/units/1", sale).status() == 409
+    expect north.get("/units/1").status() == 404 and south.get("/units/1").status() == 200
+
+    expect eve.delete("/units/1").status() == 403
+    expect hire("cho", :chief_engineer).delete("/units/1").status() == 204
+    expect south.get("/units/1").status() == 404
+  })
+}
