@@ -59,6 +59,10 @@ pub spec fn still_needs(gearbox: Gearbox, bulletin: Bulletin) -> Bool {
 
 pub fn Bulletin.covers(self, gearbox: Gearbox) -> Bool { serials.cover(@serials, gearbox.serial) }
 
+pub fn Bulletin.release_of(self, gearbox: Gearbox) -> read Release? {
+  @releases.first_where(release => serials.cover(release.serials, gearbox.serial))
+}
+
 pub fn Bulletin.is_met_by(self, gearbox: Gearbox) -> Bool {
   claim result == has_met(gearbox, self)
 

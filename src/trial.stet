@@ -1,0 +1,110 @@
+// Tries drafts on every recorded gearbox, as if they had been published.
+import json { Json }
+import ./bulletin { Bulletin, Number }
+import ./combination { Combination }
+import ./fleet { Units }
+import ./ordering { Step }
+import ./programme { Problem, Programme }
+import ./revisions { drops_nothing, Flaw }
+import ./safety { can_follow }
+
+pub type Verdict =
+  | passed
+  | flawed_draft(FlawedDraft)
+  | circular_prerequisites
+  | units_at_risk(AtRisk)
+
+pub Verdict is Json { tag = :member("kind") }
+
+pub data FlawedDraft { draft: Number, flaw: Flaw }
+pub data AtRisk { units: List<Finding> }
+pub data Finding { serial: Int, operator: Text, problem: Problem }
+
+// `proposed` is the bulletins that are published, which is the first `published_count`, and then
+// the drafts. With no drafts, this says how the fleet stands today.
+pub fn judge(
+  proposed: [Bulletin],
+  published_count: Size,
+  forbidden: [Combination],
+  units: Units,
+) -> Verdict {
+  claim if result is :passed {
+    every at in published_count..proposed.size { drops_nothing(proposed[..at], proposed[at]) }
+  }
+
+  claim if result is :passed {
+    ordering.arrange(proposed) is some(steps) and all_can_follow(steps, forbidden, units)
+  }
+
+  claim if result is :units_at_risk(_) {
+    ordering.arrange(proposed) is some(steps) and not all_can_follow(steps, forbidden, units)
+  }
+
+  for at in published_count..proposed.size {
+    invariant every earlier in published_count..at {
+      drops_nothing(proposed[..earlier], proposed[earlier])
+    }
+
+    if revisions.find_flaw(proposed[..at], proposed[at]) is some(flaw) {
+      return :flawed_draft(FlawedDraft { draft: proposed[at].number, flaw })
+    }
+  }
+
+  steps = ordering.arrange(proposed) else return :circular_prerequisites
+  findings = try_on_all(Programme(steps, forbidden), units)
+  if findings.is_empty() { :passed } else { :units_at_risk(AtRisk { units: findings }) }
+}
+
+pub spec fn all_can_follow(steps: [Step], forbidden: [Combination], units: Units) -> Bool {
+  every serial: Int {
+    if units.row(serial) is some(unit) { can_follow(steps, forbidden, unit.gearbox) }
+  }
+}
+
+fn try_on_all(programme: Programme, units: Units) -> List<Finding> {
+  claim result.is_empty() == all_can_follow(programme.steps, programme.forbidden, units)
+
+  var findings = List<Finding>()
+  for row in units.all() {
+    invariant findings.is_empty() == every serial: Int {
+      if units.row(serial) is some(tried) and not _rest.rows_left().has(serial) {
+        can_follow(programme.steps, programme.forbidden, tried.gearbox)
+      }
+    }
+
+    unit = row.value()
+    if programme.try_on(unit.gearbox) is some(stop) {
+      findings.push(Finding {
+        serial: unit.gearbox.serial,
+        operator: unit.operator,
+        problem: stop.problem,
+      })
+    }
+  }
+
+  findings
+}
+
+// The recorded serials that a draft would ask for work on, credit or release, for a chief engineer
+// to look over.
+pub data Effect is Json {
+  due_on: List<Int> = [],
+  credited: List<Int> = [],
+  released: List<Int> = [],
+}
+
+pub fn effect_of(draft: Bulletin, units: Units) -> Effect {
+  var effect = Effect {}
+  for row in units.all() {
+    gearbox = row.value().gearbox
+    if draft.is_due_on(gearbox) {
+      effect.due_on.push(gearbox.serial)
+    } else if draft.covers(gearbox) {
+      effect.credited.push(gearbox.serial)
+    } else if draft.release_of(gearbox) is not none {
+      effect.released.push(gearbox.serial)
+    }
+  }
+
+  effect
+}
