@@ -38,6 +38,8 @@ pub Chief is verbs.Caller<Text> {
   }
 }
 
+pub fn Chief.as_engineer(self) -> Engineer { Engineer { caller: @caller } }
+
 // Whose units someone may see: one operator's, or with none, everybody's.
 pub check Viewer { pub readonly operator: Text? }
 

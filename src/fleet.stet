@@ -1,7 +1,8 @@
-// The recorded gearboxes. The table is private, so a unit can only be read for a Viewer.
+// The recorded gearboxes. The table is private, so a unit can only be read for a Viewer or an
+// Engineer.
 import server/saved_state { Tx }
 import server/store
-import ./access { Viewer }
+import ./access { Engineer, Viewer }
 import ./bulletin { Gearbox }
 import ./paging { Page, Wanted }
 import ./roles { Role }
@@ -44,6 +45,12 @@ pub fn Fleet.page(self, viewer: Viewer, wanted: Wanted) -> Page<Unit> {
   }
 
   Page { items: page.items, next: page.next }
+}
+
+pub fn Fleet.all(self, _: Engineer) -> read Units { @units }
+
+pub fn Fleet.is_unchanged_from(self, before: Fleet) -> Bool {
+  @units.all_changes(before.units, (_, _, _) => false)
 }
 
 pub fn Fleet.save(edit self, take unit: Unit) { @units.put(unit.gearbox.serial, unit) }

@@ -13,6 +13,7 @@ import ./accounts
 import ./drafts
 import ./forbidden
 import ./operators
+import ./publishing
 import ./roles { Role }
 import ./state { database }
 import ./units
@@ -23,6 +24,7 @@ fn add_routes(edit router: http.Router<Text>) {
   drafts.add_routes(edit router)
   forbidden.add_routes(edit router)
   units.add_routes(edit router)
+  publishing.add_routes(edit router)
   router.health("/healthz", () => true)
 }
 

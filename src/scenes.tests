@@ -1,6 +1,8 @@
 // Helpers for the tests that run the real server on a simulated network, disk and clock.
 import json
-import server/scenarios { TestClient, anonymous, as_user }
+import server/scenarios { Reply, TestClient, anonymous, as_user }
+import ./bulletin { Bulletin }
+import ./clearance { Pick }
 import ./main
 import ./roles { Role }
 
@@ -37,4 +39,23 @@ pub fn add_operator(name: Str) -> TestClient {
 pub fn add_unit(engineer: TestClient, serial: Int, operator: Str, parts: List<Text>) {
   body = json.object().put("serial", serial).put("operator", operator).put("parts", parts)
   expect engineer.post("/units", body.finish()).status() == 201
+}
+
+pub fn forbid(chief: TestClient, parts: List<Text>) {
+  body = json.object().put("parts", parts).put("reason", "They fret")
+  expect chief.post("/forbidden", body.finish()).status() == 201
+}
+
+// Returns the draft's id.
+pub fn add_draft(engineer: TestClient, bulletin: Bulletin) -> Text {
+  engineer.post("/drafts", json.encode(bulletin)).text_at("id")
+}
+
+// The body that publishes the first version of each of these drafts.
+pub fn proposal_of(ids: List<Text>) -> Text {
+  json.object().put("drafts", ids.map(id => Pick { id, version: 1 })).finish()
+}
+
+pub fn publish(chief: TestClient, bulletins: List<Bulletin>) -> Reply {
+  chief.post("/publications", proposal_of(bulletins.map(bulletin => add_draft(chief, bulletin))))
 }

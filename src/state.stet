@@ -2,16 +2,22 @@
 import error
 import server/saved_state { Tx }
 import server/store
+import ./access { Engineer }
 import ./bulletin { Bulletin }
+import ./clearance { Clearance }
 import ./combination { Combination }
 import ./fleet { Fleet }
 import ./names { Line }
 import ./roles { Role }
+import ./trial { Verdict }
 
 // A company that flies gearboxes.
 pub data Operator { name: Line }
 
 pub data Draft { version: Int, bulletin: Bulletin }
+
+// `published_by` is the chief engineer's account.
+pub data Publication { bulletin: Bulletin, published_by: Text, published_at: Moment }
 
 pub type State {
   pub operators: store.Table<Text, Operator> = store.Table(),     // by code
@@ -19,6 +25,12 @@ pub type State {
   pub drafts: store.Table<Text, Draft> = store.Table(),           // by id
   pub forbidden: store.Table<Text, Combination> = store.Table(),  // by id
   pub fleet: Fleet = Fleet(),
+
+  // These are in the order of publication. It's private so that only `publish` adds to it.
+  publications: store.Table<Int, Publication> = store.Table(),
+
+  // This goes up with every change to the units, the combinations or the publications.
+  pub readonly edition: Int = 0,
 }
 
 pub State is store.Tables
@@ -41,12 +53,50 @@ pub fn State.draft_at(self, id: Str, version: Int) -> Draft {
   draft
 }
 
+pub fn State.combinations(self) -> List<Combination> { @forbidden.all().values() }
+
+pub fn State.published_count(self) -> Size { @publications.size() }
+
+// Every published bulletin, oldest first, and then `drafts`.
+pub fn State.published_and(self, drafts: [Bulletin]) -> List<Bulletin> {
+  var bulletins = @publications.all().map(row => row.value().bulletin)
+  bulletins.extend(drafts)
+  bulletins
+}
+
+pub fn State.try_drafts(self, engineer: Engineer, drafts: [Bulletin]) -> Verdict {
+  trial.judge(@published_and(drafts), @published_count(), @combinations(), @fleet.all(engineer))
+}
+
+pub fn State.publish(edit self, clearance: Clearance, tx: Tx) {
+  claim succeeds == (clearance.edition == old @edition)
+
+  if clearance.edition != @edition {
+    fail error.conflict(
+      "the records changed during the trial, so try again",
+      code: "records_changed",
+    )
+  }
+
+  for bulletin in clearance.bulletins {
+    publication = Publication { bulletin, published_by: tx.user_id, published_at: tx.now }
+    @publications.insert(@publications.size(), publication)
+  }
+}
+
 pub State is saved_state.Stored {
   keeps_members = true
 
+  fn add_to_change(before: State, edit after: State, edit _tx: Tx) {
+    is_same_edition = after.fleet.is_unchanged_from(before.fleet)
+      and after.forbidden.all_changes(before.forbidden, (_, _, _) => false)
+      and after.publications.all_changes(before.publications, (_, _, _) => false)
+    if not is_same_edition { after.edition += 1 }
+  }
+
   fn rules(before: State, after: State, edit tx: Tx) {
     // A new table won't compile until it's listed here.
-    State { operators, employers, drafts, forbidden, fleet } = after
+    State { operators, employers, drafts, forbidden, fleet, publications, edition: _ } = after
     is_chief = tx.role == Role.chief_engineer.rank
 
     only_added = operators.all_changes(before.operators, (_, was, _) => {
@@ -73,6 +123,10 @@ pub State is saved_state.Stored {
 
     chief_forbids = forbidden.all_changes(before.forbidden, (_, _, _) => is_chief)
     tx.guard_rule("only a chief engineer says what's forbidden", chief_forbids)
+
+    chief_publishes =
+      publications.all_changes(before.publications, (_, was, _) => { was is none and is_chief })
+    tx.guard_rule("only a chief engineer publishes, and a bulletin never changes", chief_publishes)
 
     fleet.guard_rules(before.fleet, edit tx)
   }

@@ -10,12 +10,21 @@ fn unit(serial: serials.Serial, operator: Str) -> Unit {
   Unit { operator, version: "v", gearbox: samples.gearbox(serial) }
 }
 
+fn publication(number: bulletin.Number) -> Publication {
+  Publication {
+    bulletin: samples.sample(number),
+    published_by: "cho",
+    published_at: Moment.epoch(),
+  }
+}
+
 fn sample() -> State {
   var state = State {}
   state.operators.insert("NORTH", Operator { name: "North" })
   state.employers.insert("nils", "NORTH")
   state.drafts.insert("d", Draft { version: 1, bulletin: samples.sample("A") })
   state.fleet.save(unit(1, "NORTH"))
+  state.publications.insert(0, publication("A"))
   state
 }
 
@@ -56,4 +65,10 @@ test "only a chief engineer says what's forbidden" {
 test "only an engineer records a unit, and only a chief removes one" {
   expect who_may(state => state.fleet.save(unit(2, "NORTH"))) == engineers
   expect who_may(state => state.fleet.remove(1)) == [:chief_engineer]
+}
+
+test "only a chief engineer publishes, and a bulletin never changes" {
+  expect who_may(state => state.publications.insert(1, publication("B"))) == [:chief_engineer]
+  expect who_may(state => state.publications.put(0, publication("B"))) == []
+  expect who_may(state => state.publications.remove(0)) == []
 }

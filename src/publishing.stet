@@ -1,0 +1,65 @@
+// The routes for trying drafts and publishing them. Several can go together, in the order given.
+import error
+import json { Json }
+import server/http { Created, Reply, Request, Response }
+import server/verbs { Verbs }
+import ./access { Chief, Engineer }
+import ./clearance { Pick }
+import ./state { database }
+import ./trial { Effect, Verdict }
+
+pub fn add_routes(edit router: http.Router<Text>) {
+  // A trial takes time for each unit and each bulletin.
+  router.with(http.Options { time_limit: 5m, slow: :finish }, group => {
+    group.read("GET /trial", try_drafts)
+    group.write("POST /publications", publish)
+  })
+}
+
+const max_drafts = 50
+
+type DraftIds = List<Text> where it.size <= max_drafts
+data TrialWanted is http.Query { draft: DraftIds = [] }
+data TriedDraft is Json { id: Text, version: Int, number: Text, effect: Effect }
+data Report is Json { verdict: Verdict, drafts: List<TriedDraft> }
+
+fn try_drafts(engineer: Engineer, request: Request, wanted: TrialWanted) -> Report {
+  database.read(request, state => {
+    drafts = wanted.draft.map(id => (id, error.found(state.drafts.get(id))))
+    Report {
+      verdict: state.try_drafts(engineer, drafts.map(((_, draft)) => draft.bulletin)),
+      drafts: drafts.map(((id, draft)) => TriedDraft {
+        id,
+        version: draft.version,
+        number: draft.bulletin.number,
+        effect: trial.effect_of(draft.bulletin, state.fleet.all(engineer)),
+      }),
+    }
+  })
+}
+
+type Picks = List<Pick> where 1 <= it.size <= max_drafts
+data Proposal is Json { drafts: Picks }
+data Published is Json { published: List<Text> }
+data Refusal is Json { error: Text, message: Text, verdict: Verdict }
+
+// The trial comes before the change, so that it doesn't hold up other writers. Every refusal comes
+// inside the change, so that a repeat under the same idempotency key gets the first answer.
+fn publish(chief: Chief, request: Request, proposal: Proposal) -> Response {
+  outcome = database.read(request, state => clearance.clear(state, chief, proposal.drafts))
+  database.write(request, chief.caller, (state, tx) => {
+    for pick in proposal.drafts { _ = state.draft_at(pick.id, pick.version) }
+    match outcome {
+      :stale_pick => fail error.conflict("a draft has changed", code: "stale_version")
+      :refused(verdict) => {
+        refusal = Refusal { error: "refused", message: "the drafts didn't pass the trial", verdict }
+        http.json(409, json.encode(refusal))
+      }
+      :cleared(cleared) => {
+        state.publish(cleared, tx)
+        for pick in proposal.drafts { state.drafts.remove(pick.id) }
+        Created(Published { published: cleared.bulletins.map(each => each.number) }).respond()
+      }
+    }
+  })
+}
