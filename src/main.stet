@@ -10,6 +10,7 @@ import server/http
 import server/members
 import server/saved_state
 import ./accounts
+import ./bulletins
 import ./drafts
 import ./forbidden
 import ./operators
@@ -25,6 +26,7 @@ fn add_routes(edit router: http.Router<Text>) {
   forbidden.add_routes(edit router)
   units.add_routes(edit router)
   publishing.add_routes(edit router)
+  bulletins.add_routes(edit router)
   router.health("/healthz", () => true)
 }
 

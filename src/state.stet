@@ -8,6 +8,7 @@ import ./clearance { Clearance }
 import ./combination { Combination }
 import ./fleet { Fleet }
 import ./names { Line }
+import ./paging { Page, Wanted }
 import ./roles { Role }
 import ./trial { Verdict }
 
@@ -19,6 +20,15 @@ pub data Draft { version: Int, bulletin: Bulletin }
 // `published_by` is the chief engineer's account.
 pub data Publication { bulletin: Bulletin, published_by: Text, published_at: Moment }
 
+data PublicationIndexes { number: store.Index<Text>, replaces: store.Index<Text> }
+
+PublicationIndexes is store.Indexes<Int, Publication> {
+  fn add_keys(edit self, _position: Int, publication: Publication) {
+    @number.add_unique(publication.bulletin.number)
+    for replaced in publication.bulletin.replaces { @replaces.add_unique(replaced) }
+  }
+}
+
 pub type State {
   pub operators: store.Table<Text, Operator> = store.Table(),     // by code
   pub employers: store.Table<Text, Text> = store.Table(),         // an operator's code, by account
@@ -27,7 +37,7 @@ pub type State {
   pub fleet: Fleet = Fleet(),
 
   // These are in the order of publication. It's private so that only `publish` adds to it.
-  publications: store.Table<Int, Publication> = store.Table(),
+  publications: store.Table<Int, Publication, store.InMemory, PublicationIndexes> = store.Table(),
 
   // This goes up with every change to the units, the combinations or the publications.
   pub readonly edition: Int = 0,
@@ -54,6 +64,19 @@ pub fn State.draft_at(self, id: Str, version: Int) -> Draft {
 }
 
 pub fn State.combinations(self) -> List<Combination> { @forbidden.all().values() }
+
+pub fn State.publication(self, number: Str) -> Publication? {
+  (try @publications.find(it => it.number, number)).1
+}
+
+pub fn State.replacement_of(self, number: Str) -> Text? {
+  (try @publications.find(it => it.replaces, number)).1.bulletin.number
+}
+
+pub fn State.publications_page(self, wanted: Wanted) -> Page<Publication> {
+  page = @publications.all().page(wanted.from, wanted.limit, (_, publication) => publication)
+  Page { items: page.items, next: page.next }
+}
 
 pub fn State.published_count(self) -> Size { @publications.size() }
 
