@@ -87,6 +87,10 @@ pub fn Bulletin.is_due_on(self, gearbox: Gearbox) -> Bool {
   @covers(gearbox) and not @is_met_by(gearbox)
 }
 
+pub fn Bulletin.is_credited_to(self, gearbox: Gearbox) -> Bool {
+  @covers(gearbox) and @is_met_by(gearbox) and not gearbox.done.has(@number)
+}
+
 pub fn Bulletin.swap_parts(self, edit parts: Set<Part>) {
   claim every part: Part {
     parts.has(part) == (@fits.has(part) or ((old parts).has(part) and not @removes.has(part)))

@@ -9,6 +9,7 @@ import ./combination { Combination }
 import ./fleet { Fleet }
 import ./names { Line }
 import ./paging { Page, Wanted }
+import ./plans { Planner }
 import ./roles { Role }
 import ./trial { Verdict }
 
@@ -86,6 +87,8 @@ pub fn State.published_and(self, drafts: [Bulletin]) -> List<Bulletin> {
   bulletins.extend(drafts)
   bulletins
 }
+
+pub fn State.planner(self) -> Planner { Planner(@published_and([]), @combinations()) }
 
 pub fn State.try_drafts(self, engineer: Engineer, drafts: [Bulletin]) -> Verdict {
   trial.judge(@published_and(drafts), @published_count(), @combinations(), @fleet.all(engineer))

@@ -99,7 +99,7 @@ pub fn effect_of(draft: Bulletin, units: Units) -> Effect {
     gearbox = row.value().gearbox
     if draft.is_due_on(gearbox) {
       effect.due_on.push(gearbox.serial)
-    } else if draft.covers(gearbox) {
+    } else if draft.is_credited_to(gearbox) {
       effect.credited.push(gearbox.serial)
     } else if draft.release_of(gearbox) is not none {
       effect.released.push(gearbox.serial)

@@ -5,10 +5,11 @@ import json { Json }
 import server/http { Created, Reply, Request, Response, SignedIn }
 import server/verbs { Verbs }
 import ./access { Chief, Engineer }
-import ./bulletin { Gearbox, Part }
+import ./bulletin { Gearbox, Number, Part }
 import ./fleet { Unit }
 import ./names { OperatorCode }
 import ./paging { Page, Wanted }
+import ./plans { Plan, Planner }
 import ./serials { Serial }
 import ./state { database, State }
 
@@ -20,7 +21,14 @@ pub fn add_routes(edit router: http.Router<Text>) {
   router.write("DELETE /units/:serial", remove)
 }
 
-data UnitJson is Json { serial: Serial, operator: Text, version: Text, parts: List<Part> }
+data UnitJson is Json {
+  serial: Serial,
+  operator: Text,
+  version: Text,
+  parts: List<Part>,
+  done: List<Number>,
+  plan: Plan? = none,
+}
 
 fn unit_json(unit: Unit) -> UnitJson {
   UnitJson {
@@ -28,25 +36,36 @@ fn unit_json(unit: Unit) -> UnitJson {
     operator: unit.operator,
     version: unit.version,
     parts: unit.gearbox.parts.keys().sorted(),
+    done: unit.gearbox.done.keys(),
   }
+}
+
+fn with_plan(unit: Unit, planner: Planner) -> UnitJson {
+  UnitJson { ..unit_json(unit), plan: planner.plan_for(unit.gearbox) }
 }
 
 fn list(caller: SignedIn<Text>, request: Request, wanted: Wanted) -> Page<UnitJson> {
   database.read(request, state => {
     page = state.fleet.page(access.viewer_for(state, caller), wanted)
-    Page { items: page.items.map(unit => unit_json(unit)), next: page.next }
+    planner = state.planner()
+    Page { items: page.items.map(unit => with_plan(unit, planner)), next: page.next }
   })
 }
 
 fn show(caller: SignedIn<Text>, request: Request, serial: Serial) -> UnitJson {
-  database.read(request, state => unit_json(find(state, caller, serial)))
+  database.read(request, state => with_plan(find(state, caller, serial), state.planner()))
 }
 
 fn find(state: State, caller: SignedIn<Text>, serial: Serial) -> Unit {
   error.found(state.fleet.find(access.viewer_for(state, caller), serial))
 }
 
-data NewUnit is Json { serial: Serial, operator: OperatorCode, parts: List<Part> }
+data NewUnit is Json {
+  serial: Serial,
+  operator: OperatorCode,
+  parts: List<Part>,
+  done: List<Number> = [],
+}
 
 fn record(engineer: Engineer, request: Request, new: NewUnit) -> Response {
   database.write(request, engineer.caller, (state, tx) => {
@@ -54,14 +73,19 @@ fn record(engineer: Engineer, request: Request, new: NewUnit) -> Response {
       fail error.conflict("that serial is recorded already", code: "taken")
     }
 
-    gearbox = Gearbox { serial: new.serial, parts: Set.of(new.parts), done: Set() }
+    gearbox = Gearbox { serial: new.serial, parts: Set.of(new.parts), done: Set.of(new.done) }
     unit = Unit { operator: new.operator, version: tx.new_id(), gearbox }
     Created(save(edit state, unit)).respond()
   })
 }
 
 // `version` is the one that the engineer started from. A new `operator` transfers the unit.
-data Correction is Json { version: Text, operator: OperatorCode, parts: List<Part> }
+data Correction is Json {
+  version: Text,
+  operator: OperatorCode,
+  parts: List<Part>,
+  done: List<Number>,
+}
 
 fn correct(engineer: Engineer, request: Request, serial: Serial, new: Correction) -> Response {
   database.write(request, engineer.caller, (state, tx) => {
@@ -69,7 +93,7 @@ fn correct(engineer: Engineer, request: Request, serial: Serial, new: Correction
       fail error.conflict("the unit's record has changed", code: "stale_version")
     }
 
-    gearbox = Gearbox { serial, parts: Set.of(new.parts), done: Set() }
+    gearbox = Gearbox { serial, parts: Set.of(new.parts), done: Set.of(new.done) }
     unit = Unit { operator: new.operator, version: tx.new_id(), gearbox }
     http.json_of(200, save(edit state, unit))
   })
@@ -77,6 +101,11 @@ fn correct(engineer: Engineer, request: Request, serial: Serial, new: Correction
 
 fn save(edit state: State, unit: Unit) -> UnitJson {
   state.check_operator(unit.operator)
+  error.check(
+    unit.gearbox.done.all(number => state.publication(number) is not none),
+    "only a published bulletin can have been done",
+    code: "unknown_bulletin",
+  )
   state.fleet.save(unit)
   unit_json(unit)
 }

@@ -1,5 +1,6 @@
 import server/scenarios
-import ./scenes { add_operator, add_unit, hire, log_in, with_server }
+import ./samples { sample }
+import ./scenes { add_operator, add_unit, hire, log_in, publish, with_server }
 
 test "an operator sees only its own units, and an engineer sees them all" with scenarios {
   with_server(() => {
@@ -34,7 +35,7 @@ test "a correction can transfer a unit, and only a chief removes one" with scena
     (eve, north, south) = (hire("eve", :engineer), add_operator("north"), add_operator("south"))
     add_unit(eve, 1, "NORTH", ["CASE"])
     version = north.get("/units/1").text_at("version")
-    sale = json.encode(Correction { version, operator: "SOUTH", parts: ["CASE"] })
+    sale = json.encode(Correction { version, operator: "SOUTH", parts: ["CASE"], done: [] })
     expect eve.put("/units/1", sale).status() == 200
     expect eve.put("/units/1", sale).status() == 409
     expect north.get("/units/1").status() == 404 and south.get("/units/1").status() == 200
@@ -42,5 +43,21 @@ test "a correction can transfer a unit, and only a chief removes one" with scena
     expect eve.delete("/units/1").status() == 403
     expect hire("cho", :chief_engineer).delete("/units/1").status() == 204
     expect south.get("/units/1").status() == 404
+  })
+}
+
+test "an operator sees the bulletins still due on its units, in order" with scenarios {
+  with_server(() => {
+    (chief, north) = (hire("cho", :chief_engineer), add_operator("north"))
+    add_unit(chief, 1, "NORTH", ["CASE"])
+    modified = `{"serial":2,"operator":"NORTH","parts":["CASE"],"done":["B"]}`
+    expect chief.post("/units", modified).text_at("error") == "unknown_bulletin"
+
+    expect publish(chief, [sample("B"), sample("A", requires: ["B"])]).status() == 201
+    expect chief.post("/units", modified).status() == 201
+    expect north.get("/units/1").json_at("plan.ready")
+      == `[{"number":"B","title":"A change"},{"number":"A","title":"A change"}]`
+    expect north.get("/units").json_at("items.1.plan.ready")
+      == `[{"number":"A","title":"A change"}]`
   })
 }

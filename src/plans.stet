@@ -1,0 +1,88 @@
+// What an operator is told about one gearbox.
+import json { Json }
+import ./bulletin { Bulletin, Gearbox, Number, Numbers, still_needs }
+import ./combination { Combination }
+import ./ordering { are_in_force, follow_their_needs, Step }
+import ./programme { Problem, Programme }
+import ./safety { can_follow, can_take }
+import ./revisions
+
+pub data Plan {
+  ready: List<Entry>,  // These are to be done, in this order.
+  held: List<Entry>,   // These apply too, but have to wait until `problem` is dealt with.
+  problem: Problem?,
+  forbidden_now: List<Combination>,
+  credited: List<Entry>,  // These are met by earlier work.
+  released: List<Notice>,
+}
+
+pub Plan is Json { writes_null = true }
+
+pub data Entry { number: Number, title: Text }
+
+// The bulletin `by` took the gearbox out of those that it `replaces`.
+pub data Notice { by: Number, replaces: Numbers, reason: Text }
+
+pub type Planner { pub readonly published: List<Bulletin>, pub readonly programme: Programme }
+  claim are_in_force(@programme.steps, @published) and follow_their_needs(@programme.steps)
+
+pub fn Planner.new(take published: List<Bulletin>, take forbidden: List<Combination>) -> Planner {
+  claim result.published == published and result.programme.forbidden == forbidden
+
+  steps = ordering.arrange(published) else panic("a trial lets no circle be published")
+  Planner { published, programme: Programme(steps, forbidden) }
+}
+
+pub fn Planner.plan_for(self, gearbox: Gearbox) -> Plan {
+  spec steps = @programme.steps
+  claim result.ready + result.held == needed_among(steps, gearbox)
+  claim any count in 0..=steps.size {
+    result.ready == needed_among(steps[..count], gearbox)
+      and every at in 0..count { can_take(steps, at, @programme.forbidden, gearbox) }
+  }
+
+  claim (result.problem is none) == can_follow(steps, @programme.forbidden, gearbox)
+  claim if result.problem is none { result.held.is_empty() }
+
+  stop = @programme.try_on(gearbox)
+  ready_count = stop?.at else @programme.steps.size
+  Plan {
+    ready: due_among(@programme.steps[..ready_count], gearbox),
+    held: due_among(@programme.steps[ready_count..], gearbox),
+    problem: stop?.problem,
+    forbidden_now: @programme.forbidden.filter(each => each.is_among(gearbox.parts)),
+    credited: @programme.steps.filter_map(step => {
+      if step.bulletin.is_credited_to(gearbox) { entry_of(step.bulletin) } else { none }
+    }),
+    released: @notices_for(gearbox),
+  }
+}
+
+spec fn needed_among(steps: [Step], gearbox: Gearbox) -> [Entry] {
+  steps.filter(step => still_needs(gearbox, step.bulletin)).map(step => entry_of(step.bulletin))
+}
+
+fn due_among(steps: [Step], gearbox: Gearbox) -> List<Entry> {
+  claim result == needed_among(steps, gearbox)
+
+  var due = List<Entry>()
+  for step in steps {
+    if step.bulletin.is_due_on(gearbox) { due.push(entry_of(step.bulletin)) }
+  }
+
+  due
+}
+
+fn entry_of(bulletin: Bulletin) -> Entry {
+  Entry { number: bulletin.number, title: bulletin.title }
+}
+
+// A release is shown for good, unless a later revision covers the gearbox again.
+fn Planner.notices_for(self, gearbox: Gearbox) -> List<Notice> {
+  @published.filter_map(bulletin => {
+    release = try bulletin.release_of(gearbox)
+    latest = revisions.latest(@published, bulletin.number)
+    if @published.any(each => each.number == latest and each.covers(gearbox)) { return none }
+    Notice { by: bulletin.number, replaces: bulletin.replaces, reason: release.reason }
+  })
+}
