@@ -56,11 +56,20 @@ pub fn Fleet.is_unchanged_from(self, before: Fleet) -> Bool {
 pub fn Fleet.save(edit self, take unit: Unit) { @units.put(unit.gearbox.serial, unit) }
 pub fn Fleet.remove(edit self, serial: Serial) { @units.remove(serial) }
 
-// The part of `State.rules` that's about units.
-pub fn Fleet.guard_rules(self, before: Fleet, edit tx: Tx) {
-  by_engineer = @units.all_changes(before.units, (_, _, now) => {
-    if now is none { tx.role == Role.chief_engineer.rank } else { roles.is_engineer(tx.role) }
+// The part of `State.rules` that's about units. `employer` is the caller's operator, if any.
+pub fn Fleet.guard_rules(self, before: Fleet, employer: Text?, edit tx: Tx) {
+  by_right = @units.all_changes(before.units, (_, was, now) => {
+    later = now else return tx.role == Role.chief_engineer.rank
+    if roles.is_engineer(tx.role) { return true }
+    was is some(earlier)
+      and employer == earlier.operator
+      and later.operator == earlier.operator
+      and later.gearbox.done.has_all(earlier.gearbox.done)
+      and later.gearbox.done.size == earlier.gearbox.done.size + 1
   })
 
-  tx.guard_rule("only an engineer records a unit, and only a chief removes one", by_engineer)
+  tx.guard_rule(
+    "an engineer records a unit, its operator adds work, and a chief removes it",
+    by_right,
+  )
 }

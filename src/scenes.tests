@@ -59,3 +59,7 @@ pub fn proposal_of(ids: List<Text>) -> Text {
 pub fn publish(chief: TestClient, bulletins: List<Bulletin>) -> Reply {
   chief.post("/publications", proposal_of(bulletins.map(bulletin => add_draft(chief, bulletin))))
 }
+
+pub fn record_work(client: TestClient, serial: Int, number: Str) -> Reply {
+  client.post("/units/{serial}/work", json.object().put("bulletin", number).finish())
+}

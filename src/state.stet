@@ -154,6 +154,6 @@ pub State is saved_state.Stored {
       publications.all_changes(before.publications, (_, was, _) => { was is none and is_chief })
     tx.guard_rule("only a chief engineer publishes, and a bulletin never changes", chief_publishes)
 
-    fleet.guard_rules(before.fleet, edit tx)
+    fleet.guard_rules(before.fleet, employers.get(tx.user_id), edit tx)
   }
 }

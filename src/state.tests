@@ -6,8 +6,8 @@ import ./serials
 
 const engineers: List<Role> = [:engineer, :chief_engineer]
 
-fn unit(serial: serials.Serial, operator: Str) -> Unit {
-  Unit { operator, version: "v", gearbox: samples.gearbox(serial) }
+fn unit(serial: serials.Serial, operator: Str, done: bulletin.Numbers = []) -> Unit {
+  Unit { operator, version: "v", gearbox: samples.gearbox(serial, done: done) }
 }
 
 fn publication(number: bulletin.Number) -> Publication {
@@ -24,15 +24,16 @@ fn sample() -> State {
   state.employers.insert("nils", "NORTH")
   state.drafts.insert("d", Draft { version: 1, bulletin: samples.sample("A") })
   state.fleet.save(unit(1, "NORTH"))
+  state.fleet.save(unit(3, "SOUTH"))
   state.publications.insert(0, publication("A"))
   state
 }
 
-// Returns the roles that the rules let make this edit to the sample.
+// Returns the roles that the rules let make this edit to the sample. The operator is NORTH.
 fn who_may(make_edit: fn(edit State)) -> List<Role> {
   Role.all.filter(role => {
-    before = sample()
-    var after = copy before, tx = saved_state.fake_tx("ann", Moment.epoch(), role.rank)
+    (before, account) = (sample(), if role is :operator { "nils" } else { "ann" })
+    var after = copy before, tx = saved_state.fake_tx(account, Moment.epoch(), role.rank)
     make_edit(edit after)
     saved_state.run_rules(before, after, edit tx)
     tx.broken_rule is none
@@ -71,4 +72,11 @@ test "only a chief engineer publishes, and a bulletin never changes" {
   expect who_may(state => state.publications.insert(1, publication("B"))) == [:chief_engineer]
   expect who_may(state => state.publications.put(0, publication("B"))) == []
   expect who_may(state => state.publications.remove(0)) == []
+}
+
+test "an operator can only add work, and only to its own unit" {
+  expect who_may(state => state.fleet.save(unit(1, "NORTH", ["A"]))) == [Role.operator] + engineers
+  expect who_may(state => state.fleet.save(unit(1, "NORTH", ["A", "B"]))) == engineers
+  expect who_may(state => state.fleet.save(unit(1, "SOUTH", ["A"]))) == engineers
+  expect who_may(state => state.fleet.save(unit(3, each("SOUTH", "NORTH"), ["A"]))) == engineers
 }

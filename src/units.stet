@@ -12,6 +12,7 @@ import ./paging { Page, Wanted }
 import ./plans { Plan, Planner }
 import ./serials { Serial }
 import ./state { database, State }
+import ./work
 
 pub fn add_routes(edit router: http.Router<Text>) {
   router.read("GET /units", list)
@@ -19,6 +20,7 @@ pub fn add_routes(edit router: http.Router<Text>) {
   router.read("GET /units/:serial", show)
   router.write("PUT /units/:serial", correct)
   router.write("DELETE /units/:serial", remove)
+  router.write("POST /units/:serial/work", record_work)
 }
 
 data UnitJson is Json {
@@ -116,5 +118,30 @@ fn remove(chief: Chief, request: Request, serial: Serial) -> Response {
     _ = find(state, chief.caller, serial)
     state.fleet.remove(serial)
     http.empty(204)
+  })
+}
+
+data WorkDone is Json { bulletin: Number }
+
+fn record_work(
+  caller: SignedIn<Text>,
+  request: Request,
+  serial: Serial,
+  done: WorkDone,
+) -> Response {
+  database.write(request, caller, (state, tx) => {
+    var unit = find(state, caller, serial)
+    planner = state.planner()
+    work.carry_out(planner.programme, edit unit.gearbox, done.bulletin) catch refusal {
+      fail match refusal {
+        :not_due => error.conflict("that bulletin isn't due on this unit", code: "not_due")
+        :out_of_order => error.conflict("another bulletin comes first", code: "out_of_order")
+        :held => error.conflict("that bulletin is held: see the unit's plan", code: "held")
+      }
+    }
+
+    unit.version = tx.new_id()
+    state.fleet.save(unit)
+    http.json_of(200, with_plan(unit, planner))
   })
 }

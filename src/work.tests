@@ -1,0 +1,57 @@
+import server/scenarios { Reply }
+import ./bulletin { Bulletin, Credit }
+import ./samples { sample }
+import ./scenes { add_operator, add_unit, forbid, hire, publish, record_work, with_server }
+
+fn new_gear() -> Bulletin {
+  Bulletin { ..sample("A"), removes: ["GEAR-1"], fits: ["GEAR-2"] }
+}
+
+fn refusal(reply: Reply) -> Text {
+  expect reply.status() == 409
+  reply.text_at("error")
+}
+
+test "an operator records its own work, in order, and the parts change" with scenarios {
+  with_server(() => {
+    (chief, north) = (hire("cho", :chief_engineer), add_operator("north"))
+    add_unit(chief, 1, "NORTH", ["GEAR-1", "SHAFT"])
+    expect publish(chief, [new_gear(), sample("B")]).status() == 201
+    expect record_work(add_operator("south"), 1, "A").status() == 404
+    expect refusal(record_work(north, 1, "B")) == "out_of_order"
+
+    after = record_work(north, 1, "A")
+    expect after.json_at("parts") == `["GEAR-2","SHAFT"]` and after.json_at("done") == `["A"]`
+    expect after.text_at("plan.ready.0.number") == "B"
+    expect refusal(record_work(north, 1, "A")) == "not_due"
+  })
+}
+
+test "work is held once it would create a combination that's newly forbidden" with scenarios {
+  with_server(() => {
+    (chief, north) = (hire("cho", :chief_engineer), add_operator("north"))
+    add_unit(chief, 1, "NORTH", ["GEAR-1", "SHAFT"])
+    expect publish(chief, [new_gear()]).status() == 201
+    forbid(chief, ["GEAR-2", "SHAFT"])
+    expect north.get("/units/1").text_at("plan.held.0.number") == "A"
+    expect refusal(record_work(north, 1, "A")) == "held"
+  })
+}
+
+test "credit lasts only as long as each revision repeats it" with scenarios {
+  with_server(() => {
+    (chief, north) = (hire("cho", :chief_engineer), add_operator("north"))
+    add_unit(chief, 1, "NORTH", ["GEAR-1"])
+    expect publish(chief, [new_gear()]).status() == 201
+    expect record_work(north, 1, "A").status() == 200
+
+    second = Bulletin { ..sample("A2", replaces: ["A"]), credits: [Credit { work: ["A"] }] }
+    expect publish(chief, [second]).status() == 201
+    expect north.get("/units/1").json_at("plan.ready") == "[]"
+
+    third = Bulletin { ..sample("A3", replaces: ["A2"]), credits: [Credit { work: ["A2"] }] }
+    expect publish(chief, [third]).status() == 201
+    expect north.get("/units/1").text_at("plan.ready.0.number") == "A3"
+    expect refusal(record_work(north, 1, "A2")) == "not_due"
+  })
+}
