@@ -17,6 +17,7 @@ test "engineers write, rewrite and discard a draft, which nobody else sees" with
     for outsider in [add_operator("north"), log_in("root")] {
       expect outsider.get("/drafts").status() == 403
       expect outsider.get("/drafts/{id}").status() == 403
+      expect outsider.put("/drafts/{id}", rewritten(2, "C")).status() == 403
     }
 
     expect eve.delete("/drafts/{id}").status() == 204

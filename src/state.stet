@@ -64,7 +64,13 @@ pub fn State.draft_at(self, id: Str, version: Int) -> Draft {
   draft
 }
 
-pub fn State.combinations(self) -> List<Combination> { @forbidden.all().values() }
+pub fn State.combinations(self) -> List<Combination> {
+  claim every id: Text {
+    if @forbidden.row(id) is some(combination) { result.has(combination) }
+  }
+
+  @forbidden.all().values()
+}
 
 pub fn State.publication(self, number: Str) -> Publication? {
   (try @publications.find(it => it.number, number)).1
@@ -83,7 +89,10 @@ pub fn State.published_count(self) -> Size { @publications.size() }
 
 // Every published bulletin, oldest first, and then `drafts`.
 pub fn State.published_and(self, drafts: [Bulletin]) -> List<Bulletin> {
-  var bulletins = @publications.all().map(row => row.value().bulletin)
+  claim result == @publications.entries().map(((_, each)) => each.bulletin) + drafts
+  claim result.size == @published_count() + drafts.size
+
+  var bulletins = @publications.all().to_list().map(((_, each)) => each.bulletin)
   bulletins.extend(drafts)
   bulletins
 }
@@ -96,6 +105,11 @@ pub fn State.try_drafts(self, engineer: Engineer, drafts: [Bulletin]) -> Verdict
 
 pub fn State.publish(edit self, clearance: Clearance, tx: Tx) {
   claim succeeds == (clearance.edition == old @edition)
+  claim if succeeds {
+    every at, bulletin in clearance.bulletins {
+      @publications.row((old self).published_count() + at)?.bulletin == bulletin
+    }
+  }
 
   if clearance.edition != @edition {
     fail error.conflict(
@@ -104,9 +118,14 @@ pub fn State.publish(edit self, clearance: Clearance, tx: Tx) {
     )
   }
 
-  for bulletin in clearance.bulletins {
+  first = @published_count()
+  for at, bulletin in clearance.bulletins {
+    invariant every earlier in 0..at {
+      @publications.row(first + earlier)?.bulletin == clearance.bulletins[earlier]
+    }
+
     publication = Publication { bulletin, published_by: tx.user_id, published_at: tx.now }
-    @publications.insert(@publications.size(), publication)
+    @publications.insert(first + at, publication)
   }
 }
 

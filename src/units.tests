@@ -23,7 +23,7 @@ test "a unit is recorded once, for an operator that exists" with scenarios {
   with_server(() => {
     (eve, north) = (hire("eve", :engineer), add_operator("north"))
     body = `{"serial":1,"operator":"NORTH","parts":["GEAR","CASE","GEAR"]}`
-    expect north.post("/units", body).status() == 403
+    for outsider in [north, log_in("root")] { expect outsider.post("/units", body).status() == 403 }
     expect eve.post("/units", body.replace("NORTH", "NOBODY")).status() == 400
     expect eve.post("/units", body).json_at("parts") == `["CASE","GEAR"]`
     expect eve.post("/units", body).status() == 409
