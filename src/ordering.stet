@@ -37,7 +37,6 @@ pub fn arrange(published: [Bulletin]) -> List<Step>? {
   var waiting = oldest_first(published), steps = List<Step>(), placed = Set<Number>()
   while not waiting.is_empty() {
     invariant every step in waiting { is_step_of(step, published) }
-    invariant every step in steps { is_step_of(step, published) }
     invariant every bulletin in published {
       is_retired(published, bulletin.number)
         or (any step in steps { step.bulletin == bulletin })

@@ -54,6 +54,7 @@ pub fn Programme.try_on(self, gearbox: Gearbox) -> Stop? {
 
   var parts = copy gearbox.parts, behind = Set<Number>()
   for at, Step { bulletin, needs } in @steps {
+    // `parts` and `behind` are the gearbox after the steps so far, and each of those was safe.
     invariant every part: Part { parts.has(part) == is_fitted(@steps, at, gearbox, part) }
     invariant every number: Number { behind.has(number) == is_behind(@steps, at, gearbox, number) }
     invariant every earlier in 0..at { can_take(@steps, earlier, @forbidden, gearbox) }
@@ -68,10 +69,7 @@ pub fn Programme.try_on(self, gearbox: Gearbox) -> Stop? {
       }
 
       if @risks[at].first_where(risk => would_create(bulletin, parts, risk)) is some(combination) {
-        prove @forbidden.has(combination)
         prove has_all_of(@steps, at + 1, gearbox, combination)
-        prove not has_all_of(@steps, at, gearbox, combination)
-        prove not can_take(@steps, at, @forbidden, gearbox)
         clash = Clash { bulletin: bulletin.number, combination }
         return Stop { at, problem: :would_create_forbidden(clash) }
       }

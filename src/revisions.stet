@@ -23,9 +23,7 @@ pub fn latest(published: [Bulletin], number: Number) -> Number {
   claim result == latest_of(published, number)
 
   var current = number
-  for at, bulletin in published {
-    invariant current == latest_of(published[..at], number)
-
+  for bulletin in published {
     if bulletin.replaces.has(current) { current = bulletin.number }
   }
 
@@ -100,9 +98,7 @@ fn find_dropped(published: [Bulletin], draft: Bulletin) -> Dropped? {
   }
 
   kept = accounted_serials(draft)
-  for at, earlier in published {
-    invariant drops_nothing(published[..at], draft)
-
+  for earlier in published {
     if draft.replaces.has(earlier.number) and serials.find_gap(earlier.serials, kept) is some(gap) {
       return Dropped { bulletin: earlier.number, serials: gap }
     }

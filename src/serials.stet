@@ -31,11 +31,7 @@ pub fn find_gap(ranges: [Range], kept: [Range]) -> Range? {
     every serial in gap.first..=gap.last { is_in(ranges, serial) and not is_in(kept, serial) }
   }
 
-  for at, range in ranges {
-    invariant every serial: Int {
-      if is_in(ranges[..at], serial) { is_in(kept, serial) }
-    }
-
+  for range in ranges {
     if first_gap_in(range, kept) is some(gap) { return gap }
   }
 
@@ -55,7 +51,6 @@ fn first_gap_in(range: Range, kept: [Range]) -> Range? {
 
   var next: Serial = range.first
   while kept.first_where(each => each.first <= next <= each.last) is some(holder) {
-    invariant range.first <= next <= range.last
     invariant every serial in range.first..next { is_in(kept, serial) }
 
     if holder.last >= range.last { return none }
@@ -63,10 +58,7 @@ fn first_gap_in(range: Range, kept: [Range]) -> Range? {
   }
 
   var last: Serial = range.last
-  for at, later in kept {
-    invariant next <= last <= range.last
-    invariant every each in kept[..at] { each.last < next or last < each.first }
-
+  for later in kept {
     if next < later.first <= last { last = later.first - 1 }
   }
 

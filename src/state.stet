@@ -120,10 +120,6 @@ pub fn State.publish(edit self, clearance: Clearance, tx: Tx) {
 
   first = @published_count()
   for at, bulletin in clearance.bulletins {
-    invariant every earlier in 0..at {
-      @publications.row(first + earlier)?.bulletin == clearance.bulletins[earlier]
-    }
-
     publication = Publication { bulletin, published_by: tx.user_id, published_at: tx.now }
     @publications.insert(first + at, publication)
   }

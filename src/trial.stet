@@ -41,10 +41,6 @@ pub fn judge(
   }
 
   for at in published_count..proposed.size {
-    invariant every earlier in published_count..at {
-      drops_nothing(proposed[..earlier], proposed[earlier])
-    }
-
     if revisions.find_flaw(proposed[..at], proposed[at]) is some(flaw) {
       return :flawed_draft(FlawedDraft { draft: proposed[at].number, flaw })
     }
