@@ -25,3 +25,34 @@
 5. Only a chief engineer publishes, what's published is the draft that they named, and it never
    changes afterward.
 6. An operator sees and changes only its own gearboxes, and never sees a draft.
+
+## Other rules
+- Each revision has a number of its own, and a number is never used twice.
+- Bulletins go in the order of publication. A revision takes the place of the oldest one that it
+  stands for, unless it has to wait for a prerequisite. Prerequisites that form a circle are refused.
+- A prerequisite means its latest revision. Work under an older one meets it only if that's credited,
+  even on a unit that the revision releases.
+- A revision inherits nothing: no serials, prerequisites or credits.
+- A credit can name any earlier revision, however far back, and no other bulletin. Without `serials`
+  it's for any unit. It meets the whole bulletin, so where one replaces two, a credit should name the
+  work of both.
+- A bulletin is replaced only once. To split one, release some serials and publish another for them.
+  To cancel one, replace it with a bulletin that has no serials and releases them all.
+- A serial can't be both covered and released. A release is shown until a later revision covers the
+  unit again.
+- A unit's record, or a new forbidden combination, is accepted even if it leaves a unit at risk,
+  since it states a fact. The unit's plan then shows the problem.
+- Only a unit's first problem is reported.
+- Only the next `ready` bulletin can be recorded as work. For anything else that really happened, such
+  as work under a revision that has since been replaced, an engineer corrects the unit's record.
+- If the units, the combinations or the bulletins change while a publication is being tried, it gets
+  409 `records_changed`, and can be sent again.
+- A chief engineer may publish their own draft. A draft is gone once it's published.
+- A gearbox's parts have no quantities or positions, and there's no catalogue of part numbers, so a
+  mistyped one is taken for another part.
+- Part numbers, bulletin numbers and operators' codes are up to 40 capitals, digits, `-`, `.` and `_`.
+- A request may be 1 MiB. A list of serials may have 1,000 ranges, a bulletin's other lists 200 items,
+  and a publication 50 drafts.
+- An admin can't see units or drafts, but chooses each account's first password, and so could act as
+  anyone they add. An account's role and operator never change, and nothing resets a lost password:
+  disable the account and add another. An admin can't disable themselves.

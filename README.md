@@ -1,3 +1,116 @@
 # Gearbox Service Bulletins
 
-An HTTP service that publishes modification bulletins for a helicopter gearbox. See SPEC.md.
+An HTTP service that publishes modification bulletins for a helicopter gearbox. Engineers write
+drafts, the service tries them on every recorded gearbox, and a chief engineer publishes those that
+pass. Each operator sees the bulletins still due on its own units, in order, and records its work.
+[NOTES.md](NOTES.md) has the open questions and the finer rules.
+
+## Running it
+
+    stet build
+    ADMIN_NAME=root ADMIN_PASSWORD='a long password' tmp/main
+
+It listens on `HOST` and `PORT` (127.0.0.1:8080), and keeps its data in `DATA` (data/). The two
+`ADMIN_` settings add the first admin, and are needed only once. Then, in another shell:
+
+```sh
+api() { curl -s "127.0.0.1:8080$2" -H "Authorization: Bearer $1" ${3:+--json "$3"}; echo; }
+field() { sed "s/.*\"$1\":\"\([^\"]*\)\".*/\1/"; }
+login() { curl -s 127.0.0.1:8080/login -d "name=$1&password=a+long+password" | field token; }
+
+admin=$(login root)
+api $admin /operators '{"code":"NORTH","name":"North Sea Air"}'
+api $admin /accounts '{"name":"cho","password":"a long password","role":"chief_engineer"}'
+api $admin /accounts '{"name":"nils","password":"a long password","role":"operator","operator":"NORTH"}'
+chief=$(login cho); north=$(login nils)
+
+api $chief /units '{"serial":7,"operator":"NORTH","parts":["GEAR-1","SHAFT-1"]}'
+api $chief /forbidden '{"parts":["GEAR-2","SHAFT-1"],"reason":"The splines fret"}'
+gear=$(api $chief /drafts '{"number":"SB-2","title":"New gear","serials":[{"first":1,"last":100}],
+  "removes":["GEAR-1"],"fits":["GEAR-2"]}' | field id)
+shaft=$(api $chief /drafts '{"number":"SB-1","title":"New shaft","serials":[{"first":1,"last":100}],
+  "removes":["SHAFT-1"],"fits":["SHAFT-2"]}' | field id)
+
+api $chief "/trial?draft=$gear"    # Unit 7 would get a forbidden combination.
+api $chief /publications '{"drafts":[{"id":"'$shaft'","version":1},{"id":"'$gear'","version":1}]}'
+api $north /units/7                # Its plan has SB-1, and then SB-2.
+api $north /units/7/work '{"bulletin":"SB-1"}'
+```
+
+## The API
+
+"Engineer" includes a chief engineer. A list takes `limit` and `from`, and returns `items` and
+`next`, which is the next page's `from`. A write may carry an `idempotency-key` header.
+
+| Route | Who | What it takes or does |
+|-|-|-|
+| `POST /login` | anyone | `name`, `password`. Returns a bearer `token` |
+| `POST /logout`, `POST /password` | any account | The second takes `old_password` and `password` |
+| `GET`, `POST /accounts` | admin | `name`, `password`, `role` (`operator`, `engineer`, `chief_engineer` or `admin`), and an operator's code as `operator` |
+| `POST /accounts/:id/disable` | admin | Shuts the account out |
+| `GET /operators` | admin, engineer | |
+| `POST /operators` | admin | `code`, `name` |
+| `GET /forbidden` | engineer | |
+| `POST /forbidden`, `DELETE /forbidden/:id` | chief | `parts` that must never all be fitted, and a `reason` |
+| `POST /units` | engineer | `serial`, `operator`, `parts`, and any bulletins already `done` |
+| `PUT /units/:serial` | engineer | Corrects or transfers a unit: its current `version`, `operator`, `parts`, `done` |
+| `DELETE /units/:serial` | chief | |
+| `GET /units`, `GET /units/:serial` | engineer, its operator | Each unit, with its plan |
+| `POST /units/:serial/work` | engineer, its operator | The `bulletin` that was carried out |
+| `GET`, `POST /drafts` | engineer | A bulletin |
+| `GET`, `PUT`, `DELETE /drafts/:id` | engineer | `PUT` takes the current `version` and a `bulletin` |
+| `GET /trial?draft=ID&draft=ID` | engineer | The `verdict` on those drafts together, and the serials that each is due on, credits and releases. With none, how the fleet stands today |
+| `POST /publications` | chief | `drafts`, each an `id` and a `version`. If they don't pass, 409 `refused` with the `verdict` |
+| `GET /bulletins`, `GET /bulletins/:number` | any account | What's published, and what replaced it |
+| `GET /healthz` | anyone | |
+
+A bulletin needs only its `number`, `title` and `serials`. This revision has everything. It credits
+work under SB-2 on serials 1 to 40, and releases the last 20 that SB-2 covered:
+
+```json
+{
+  "number": "SB-2A", "title": "New gear, with a shim", "instructions": "Shim to 0.10 mm.",
+  "serials": [{"first": 1, "last": 80}],
+  "requires": ["SB-1"],
+  "removes": ["GEAR-1", "GEAR-2"], "fits": ["GEAR-2", "SHIM-1"],
+  "replaces": ["SB-2"],
+  "credits": [{"work": ["SB-2"], "serials": [{"first": 1, "last": 40}]}],
+  "releases": [{"serials": [{"first": 81, "last": 100}], "reason": "Built with the shim"}]
+}
+```
+
+A unit's `plan` has:
+- `ready`: the bulletins to do, in order.
+- `problem`: null, or the first thing that goes wrong, which is an `unmet_prerequisite`,
+  `would_create_forbidden` or `left_with_forbidden`. The bulletins from there on are in `held`.
+- `forbidden_now`: the forbidden combinations that it has today.
+- `credited`: the bulletins that its earlier work meets.
+- `released`: the revisions that stopped covering it, and why.
+
+## How far you can rely on it
+
+**Proved**, taking the store and sign-in on trust:
+- Drafts are cleared for publication only if every recorded gearbox could then follow its whole
+  sequence: each prerequisite is met, no step creates a forbidden combination, and none is left at
+  the end. What's cleared is the versions that the chief engineer named.
+- Drafts are cleared only if each covers or releases every serial of the bulletins that it replaces.
+- A gearbox has met a bulletin just when it has had that bulletin done, or all the work that one of
+  that bulletin's own credits names for its serial.
+- A plan lists just the bulletins in force that the gearbox still needs. Each that's `ready` comes
+  after its prerequisites, and creates no forbidden combination.
+- Work is accepted only if it was due and its prerequisites were met, and it never creates a
+  forbidden combination.
+- Looking up or listing units for an operator gives only that operator's.
+
+**Checked as it runs**, on every change to the data: only a chief engineer publishes, a published
+bulletin never changes, only engineers change drafts, and an operator only adds work to its own units.
+
+**Only tested:**
+- That a clearance lapses if a unit, a combination or a bulletin changes before it's saved.
+- That good drafts and good work are accepted, that a report names every unit at risk, that a
+  revision keeps its place in the order, and that an operator is shown a release. These are compared
+  with a slow model, on random histories.
+- That the routes pass the right caller and records to the proved code, that an operator never sees
+  a draft, and that a publication is saved whole or not at all through crashes and disk faults.
+- Size. test/run.stet runs 10,000 units, 500 bulletins and 500 combinations, where a trial takes
+  about a second.
