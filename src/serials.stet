@@ -4,7 +4,8 @@ import json { Json }
 pub type Serial = Int where 0 <= it <= 999_999_999_999
 
 // Both ends are included.
-pub data Range is Json { first: Serial, last: Serial } where first <= last
+pub data Range is Json { first: Serial, last: Serial }
+  where first <= last, "can't end before it begins"
 
 // They may overlap, and come in any order.
 pub type Ranges = List<Range> where it.size <= 1_000
