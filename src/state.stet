@@ -125,14 +125,18 @@ pub fn State.publish(edit self, clearance: Clearance, tx: Tx) {
   }
 }
 
+// Whether a change has left alone all that a trial depends on, apart from its own drafts.
+fn State.is_same_edition_as(self, before: State) -> Bool {
+  @fleet.is_unchanged_from(before.fleet)
+    and @forbidden.all_changes(before.forbidden, (_, _, _) => false)
+    and @publications.all_changes(before.publications, (_, _, _) => false)
+}
+
 pub State is saved_state.Stored {
   keeps_members = true
 
   fn add_to_change(before: State, edit after: State, edit _tx: Tx) {
-    is_same_edition = after.fleet.is_unchanged_from(before.fleet)
-      and after.forbidden.all_changes(before.forbidden, (_, _, _) => false)
-      and after.publications.all_changes(before.publications, (_, _, _) => false)
-    if not is_same_edition { after.edition += 1 }
+    if not after.is_same_edition_as(before) { after.edition += 1 }
   }
 
   fn rules(before: State, after: State, edit tx: Tx) {

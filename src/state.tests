@@ -80,3 +80,18 @@ test "an operator can only add work, and only to its own unit" {
   expect who_may(state => state.fleet.save(unit(1, "SOUTH", ["A"]))) == engineers
   expect who_may(state => state.fleet.save(unit(3, each("SOUTH", "NORTH"), ["A"]))) == engineers
 }
+
+fn ends_edition(make_edit: fn(edit State)) -> Bool {
+  before = sample()
+  var after = copy before
+  make_edit(edit after)
+  not after.is_same_edition_as(before)
+}
+
+test "a change to a unit, a combination or a bulletin ends the edition, and one to a draft doesn't" {
+  combination = Combination { parts: ["GEAR"], reason: "It cracks" }
+  expect ends_edition(state => state.fleet.save(unit(2, "NORTH")))
+  expect ends_edition(state => state.forbidden.insert("f", combination))
+  expect ends_edition(state => state.publications.insert(1, publication("B")))
+  expect not ends_edition(state => state.drafts.remove("d"))
+}
