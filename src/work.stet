@@ -1,11 +1,32 @@
 // Recording that a bulletin has been carried out. Only the next one is accepted, since a trial
 // vouches for no other order.
-import ./bulletin { Gearbox, has_met, Number, Part, still_needs }
+import ./bulletin { Bulletin, Gearbox, has_met, Number, Part, still_needs }
 import ./ordering { Step }
 import ./programme { Programme }
-import ./safety { has_all_of, is_fitted }
+import ./safety { can_take, has_all_of, is_fitted }
 
 pub type Refusal = not_due | out_of_order | held
+
+// That step has this number, is the first that the gearbox still needs, and is safe for it to take.
+spec fn is_next(programme: Programme, at: Int, gearbox: Gearbox, number: Number) -> Bool {
+  steps = programme.steps
+  0 <= at < steps.size
+    and steps[at].bulletin.number == number
+    and still_needs(gearbox, steps[at].bulletin)
+    and (every earlier in 0..at { not still_needs(gearbox, steps[earlier].bulletin) })
+    and can_take(steps, at, programme.forbidden, gearbox)
+}
+
+spec fn shows_work(was: Gearbox, bulletin: Bulletin, now: Gearbox) -> Bool {
+  now.serial == was.serial
+    and (every number: Number {
+      now.done.has(number) == (was.done.has(number) or number == bulletin.number)
+    })
+    and every part: Part {
+      now.parts.has(part)
+        == (bulletin.fits.has(part) or (was.parts.has(part) and not bulletin.removes.has(part)))
+    }
+}
 
 pub fn carry_out(programme: Programme, edit gearbox: Gearbox, number: Number) {
   claim if fails { identical(gearbox, old gearbox) }
@@ -26,6 +47,18 @@ pub fn carry_out(programme: Programme, edit gearbox: Gearbox, number: Number) {
             earlier.bulletin.number == need and has_met(old gearbox, earlier.bulletin)
           }
         }
+    }
+  }
+
+  // The next bulletin is always accepted if it's safe, and no other ever is.
+  claim succeeds
+    == any at in 0..programme.steps.size { is_next(programme, at, old gearbox, number) }
+
+  // The record then shows that bulletin's work, and nothing else.
+  claim if succeeds {
+    any at in 0..programme.steps.size {
+      is_next(programme, at, old gearbox, number)
+        and shows_work(old gearbox, programme.steps[at].bulletin, gearbox)
     }
   }
 
