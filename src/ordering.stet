@@ -22,6 +22,21 @@ spec fn is_retired(published: [Bulletin], number: Number) -> Bool {
   any bulletin in published { bulletin.replaces.has(number) }
 }
 
+// No number is among the steps more often than it was published, which is once.
+pub spec fn repeat_nothing(steps: [Step], published: [Bulletin]) -> Bool {
+  every number: Number {
+    times_in(steps, number) <= times_published(published, number)
+  }
+}
+
+pub spec fn times_in(steps: [Step], number: Number) -> Int {
+  steps.count(step => step.bulletin.number == number)
+}
+
+pub spec fn times_published(published: [Bulletin], number: Number) -> Int {
+  published.count(bulletin => bulletin.number == number)
+}
+
 pub spec fn follow_their_needs(steps: [Step]) -> Bool {
   every at in 0..steps.size {
     every need in steps[at].needs {
@@ -33,6 +48,7 @@ pub spec fn follow_their_needs(steps: [Step]) -> Bool {
 // Puts the bulletins in force in order, or returns none if their prerequisites form a circle.
 pub fn arrange(published: [Bulletin]) -> List<Step>? {
   claim if result is some(steps) { are_in_force(steps, published) and follow_their_needs(steps) }
+  claim if result is some(steps) { repeat_nothing(steps, published) }
 
   var waiting = oldest_first(published), steps = List<Step>(), placed = Set<Number>()
   while not waiting.is_empty() {
@@ -48,6 +64,9 @@ pub fn arrange(published: [Bulletin]) -> List<Step>? {
     }
 
     invariant follow_their_needs(steps)
+    invariant every number: Number {
+      times_in(steps, number) + times_in(waiting, number) <= times_published(published, number)
+    }
 
     next = waiting.remove(try waiting.find_where(step => step.needs.all(need => placed.has(need))))
     placed.add(next.bulletin.number)
@@ -61,6 +80,7 @@ pub fn arrange(published: [Bulletin]) -> List<Step>? {
 // came after were written for gearboxes that had had it done.
 fn oldest_first(published: [Bulletin]) -> List<Step> {
   claim are_in_force(result, published)
+  claim repeat_nothing(result, published)
 
   by_age = Set.of(published.map(bulletin => revisions.latest(published, bulletin.number)))
   published

@@ -2,7 +2,7 @@
 import json { Json }
 import ./bulletin { Bulletin, Gearbox, Number, Numbers, still_needs }
 import ./combination { Combination }
-import ./ordering { are_in_force, follow_their_needs, Step }
+import ./ordering { are_in_force, follow_their_needs, repeat_nothing, Step, times_published }
 import ./programme { Problem, Programme }
 import ./safety { can_follow, can_take }
 import ./revisions
@@ -25,6 +25,7 @@ pub data Notice { by: Number, replaces: Numbers, reason: Text }
 
 pub type Planner { pub readonly published: List<Bulletin>, pub readonly programme: Programme }
   claim are_in_force(@programme.steps, @published) and follow_their_needs(@programme.steps)
+  claim repeat_nothing(@programme.steps, @published)
 
 pub fn Planner.new(take published: List<Bulletin>, take forbidden: List<Combination>) -> Planner {
   claim result.published == published and result.programme.forbidden == forbidden
@@ -39,6 +40,12 @@ pub fn Planner.plan_for(self, gearbox: Gearbox) -> Plan {
   claim any count in 0..=steps.size {
     result.ready == needed_among(steps[..count], gearbox)
       and every at in 0..count { can_take(steps, at, @programme.forbidden, gearbox) }
+  }
+
+  // Nobody is told to do the same work twice.
+  claim every number: Number {
+    (result.ready + result.held).count(entry => entry.number == number)
+      <= times_published(@published, number)
   }
 
   claim (result.problem is none) == can_follow(steps, @programme.forbidden, gearbox)
