@@ -2,7 +2,7 @@
 import json { Json }
 import ./access { Chief }
 import ./bulletin { Bulletin }
-import ./revisions { drops_nothing }
+import ./revisions { are_sound_from }
 import ./state { State }
 import ./trial { all_can_follow, Verdict }
 import ./ordering
@@ -32,12 +32,7 @@ pub fn clear(state: State, chief: Chief, picks: [Pick]) -> Outcome {
   }
 
   claim if result is :cleared(clearance) {
-    every at in state.published_count()..state.published_and(clearance.bulletins).size {
-      drops_nothing(
-        state.published_and(clearance.bulletins)[..at],
-        state.published_and(clearance.bulletins)[at],
-      )
-    }
+    are_sound_from(state.published_and(clearance.bulletins), state.published_count())
   }
 
   var bulletins = List<Bulletin>()

@@ -1,6 +1,6 @@
 // The one order in which every gearbox has the bulletins done.
 import ./bulletin { Bulletin, Number }
-import ./revisions { latest_of }
+import ./revisions { is_retired, latest_of }
 
 // A bulletin that's in force. `needs` has the latest revision of each of its prerequisites.
 pub data Step { bulletin: Bulletin, needs: List<Number> }
@@ -16,10 +16,6 @@ spec fn is_step_of(step: Step, published: [Bulletin]) -> Bool {
   published.has(step.bulletin)
     and not is_retired(published, step.bulletin.number)
     and step.needs == step.bulletin.requires.map(number => latest_of(published, number))
-}
-
-spec fn is_retired(published: [Bulletin], number: Number) -> Bool {
-  any bulletin in published { bulletin.replaces.has(number) }
 }
 
 // No number is among the steps more often than it was published, which is once.

@@ -2,7 +2,7 @@
 // those, oldest first, including the ones that have been replaced.
 import json { Json }
 import ./bulletin { Bulletin, Number }
-import ./serials { is_in, Range }
+import ./serials { is_in, Range, share_a_serial }
 
 pub type Flaw =
   | number_taken
@@ -37,7 +37,7 @@ pub spec fn latest_of(published: [Bulletin], number: Number) -> Number {
 }
 
 pub fn is_replaced(published: [Bulletin], number: Number) -> Bool {
-  claim result == any bulletin in published { bulletin.replaces.has(number) }
+  claim result == is_retired(published, number)
 
   published.any(bulletin => bulletin.replaces.has(number))
 }
@@ -58,15 +58,55 @@ spec fn accounts_for(draft: Bulletin, serial: Int) -> Bool {
   is_in(draft.serials, serial) or any release in draft.releases { is_in(release.serials, serial) }
 }
 
+// The draft has a new number, names only these bulletins, replaces none that's replaced already,
+// credits only its own earlier revisions, releases nothing that it covers, and drops no serial.
+pub spec fn can_come_after(published: [Bulletin], draft: Bulletin) -> Bool {
+  not has_number(published, draft.number)
+    and (every number in draft.requires { has_number(published, number) })
+    and (every number in draft.replaces {
+      has_number(published, number) and not is_retired(published, number)
+    })
+    and (every credit in draft.credits {
+      every number in credit.work {
+        has_number(published, number) and draft.replaces.has(latest_of(published, number))
+      }
+    })
+    and (every release in draft.releases { not share_a_serial(release.serials, draft.serials) })
+    and drops_nothing(published, draft)
+}
+
+// Each bulletin from `first` on can come after the ones before it.
+pub spec fn are_sound_from(bulletins: [Bulletin], first: Int) -> Bool {
+  every at in max(first, 0)..bulletins.size { can_come_after(bulletins[..at], bulletins[at]) }
+}
+
+spec fn has_number(published: [Bulletin], number: Number) -> Bool {
+  any bulletin in published { bulletin.number == number }
+}
+
+pub spec fn is_retired(published: [Bulletin], number: Number) -> Bool {
+  any bulletin in published { bulletin.replaces.has(number) }
+}
+
 // Returns the first reason why the draft can't follow these bulletins, whatever is in the fleet.
 pub fn find_flaw(published: [Bulletin], draft: Bulletin) -> Flaw? {
-  claim if result is none { drops_nothing(published, draft) }
+  claim (result is none) == can_come_after(published, draft)
 
   if is_published(published, draft.number) { return :number_taken }
   credited = draft.credits.flat_map(credit => credit.work)
-  for number in draft.requires + draft.replaces + credited {
+  named = draft.requires + draft.replaces + credited
+  prove every number in draft.requires { named.has(number) }
+  prove every number in draft.replaces { named.has(number) }
+  prove every number in credited { named.has(number) }
+  prove every credit in draft.credits {
+    every number in credit.work { credited.has(number) }
+  }
+
+  for number in named {
     if not is_published(published, number) { return :unknown_bulletin(Named { bulletin: number }) }
   }
+
+  prove every number in named { has_number(published, number) }
 
   for number in draft.replaces {
     if is_replaced(published, number) { return :already_replaced(Named { bulletin: number }) }
@@ -86,6 +126,8 @@ pub fn find_flaw(published: [Bulletin], draft: Bulletin) -> Flaw? {
 }
 
 fn is_published(published: [Bulletin], number: Number) -> Bool {
+  claim result == has_number(published, number)
+
   published.any(bulletin => bulletin.number == number)
 }
 

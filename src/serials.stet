@@ -66,6 +66,21 @@ fn first_gap_in(range: Range, kept: [Range]) -> Range? {
   Range { first: next, last }
 }
 
+pub spec fn share_a_serial(some_ranges: [Range], others: [Range]) -> Bool {
+  any serial: Int { is_in(some_ranges, serial) and is_in(others, serial) }
+}
+
 pub fn overlap(some_ranges: [Range], others: [Range]) -> Bool {
+  claim result == share_a_serial(some_ranges, others)
+
+  prove every one in some_ranges {
+    every other in others {
+      if one.first <= other.last and other.first <= one.last {
+        is_in(some_ranges, max(one.first, other.first))
+          and is_in(others, max(one.first, other.first))
+      }
+    }
+  }
+
   some_ranges.any(one => others.any(other => one.first <= other.last and other.first <= one.last))
 }

@@ -5,7 +5,7 @@ import ./combination { Combination }
 import ./fleet { Units }
 import ./ordering { Step }
 import ./programme { Problem, Programme }
-import ./revisions { drops_nothing, Flaw }
+import ./revisions { are_sound_from, Flaw }
 import ./safety { can_follow }
 
 pub type Verdict =
@@ -28,9 +28,7 @@ pub fn judge(
   forbidden: [Combination],
   units: Units,
 ) -> Verdict {
-  claim if result is :passed {
-    every at in published_count..proposed.size { drops_nothing(proposed[..at], proposed[at]) }
-  }
+  claim (result is :flawed_draft(_)) == not are_sound_from(proposed, published_count)
 
   claim if result is :passed {
     ordering.arrange(proposed) is some(steps) and all_can_follow(steps, forbidden, units)
@@ -39,6 +37,8 @@ pub fn judge(
   claim if result is :units_at_risk(_) {
     ordering.arrange(proposed) is some(steps) and not all_can_follow(steps, forbidden, units)
   }
+
+  claim if result is :circular_prerequisites { ordering.arrange(proposed) is none }
 
   for at in published_count..proposed.size {
     if revisions.find_flaw(proposed[..at], proposed[at]) is some(flaw) {
