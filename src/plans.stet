@@ -1,11 +1,13 @@
 // What an operator is told about one gearbox.
 import json { Json }
-import ./bulletin { Bulletin, Gearbox, Number, Numbers, still_needs }
+import ./bulletin { Bulletin, Gearbox, Number, still_needs }
 import ./combination { Combination }
-import ./ordering { are_in_force, follow_their_needs, repeat_nothing, Step, times_published }
+import ./ordering {
+  are_in_force, follow_their_needs, repeat_nothing, Step, times_in, times_published,
+}
 import ./programme { Problem, Programme }
+import ./releases { Notice, show_releases }
 import ./safety { can_follow, can_take }
-import ./revisions
 
 pub data Plan {
   ready: List<Entry>,  // These are to be done, in this order.
@@ -19,9 +21,6 @@ pub data Plan {
 pub Plan is Json { writes_null = true }
 
 pub data Entry { number: Number, title: Text }
-
-// The bulletin `by` took the gearbox out of those that it `replaces`.
-pub data Notice { by: Number, replaces: Numbers, reason: Text }
 
 pub type Planner { pub readonly published: List<Bulletin>, pub readonly programme: Programme }
   claim are_in_force(@programme.steps, @published) and follow_their_needs(@programme.steps)
@@ -46,10 +45,13 @@ pub fn Planner.plan_for(self, gearbox: Gearbox) -> Plan {
   claim every number: Number {
     (result.ready + result.held).count(entry => entry.number == number)
       <= times_published(@published, number)
+  } by {
+    needs_no_more_often(steps, gearbox, number)
   }
 
   claim (result.problem is none) == can_follow(steps, @programme.forbidden, gearbox)
   claim if result.problem is none { result.held.is_empty() }
+  claim show_releases(result.released, @published, gearbox.serial)
 
   stop = @programme.try_on(gearbox)
   ready_count = stop?.at else @programme.steps.size
@@ -61,12 +63,17 @@ pub fn Planner.plan_for(self, gearbox: Gearbox) -> Plan {
     credited: @programme.steps.filter_map(step => {
       if step.bulletin.is_credited_to(gearbox) { entry_of(step.bulletin) } else { none }
     }),
-    released: @notices_for(gearbox),
+    released: releases.notices_for(@published, gearbox),
   }
 }
 
 spec fn needed_among(steps: [Step], gearbox: Gearbox) -> [Entry] {
   steps.filter(step => still_needs(gearbox, step.bulletin)).map(step => entry_of(step.bulletin))
+}
+
+proof fn needs_no_more_often(steps: [Step], gearbox: Gearbox, number: Number) {
+  claim needed_among(steps, gearbox).count(entry => entry.number == number)
+    <= times_in(steps, number)
 }
 
 fn due_among(steps: [Step], gearbox: Gearbox) -> List<Entry> {
@@ -82,14 +89,4 @@ fn due_among(steps: [Step], gearbox: Gearbox) -> List<Entry> {
 
 fn entry_of(bulletin: Bulletin) -> Entry {
   Entry { number: bulletin.number, title: bulletin.title }
-}
-
-// A release is shown for good, unless a later revision covers the gearbox again.
-fn Planner.notices_for(self, gearbox: Gearbox) -> List<Notice> {
-  @published.filter_map(bulletin => {
-    release = try bulletin.release_of(gearbox)
-    latest = revisions.latest(@published, bulletin.number)
-    if @published.any(each => each.number == latest and each.covers(gearbox)) { return none }
-    Notice { by: bulletin.number, replaces: bulletin.replaces, reason: release.reason }
-  })
 }

@@ -42,3 +42,16 @@ test "a release is shown until a later revision covers the gearbox again" {
     == [Notice { by: "A2", replaces: ["A"], reason: "Built right" }]
   expect planner.plan_for(gearbox(each(50, 60, 101))).released == []
 }
+
+test "a release that was withdrawn isn't shown again beside a later one" {
+  mistaken = Release { serials: serials(51, 100), reason: "Built right" }
+  scrapped = Release { serials: serials(51, 100), reason: "Out of service" }
+  published: List<Bulletin> = [
+    sample("A"),
+    Bulletin { ..sample("A2", replaces: ["A"]), serials: serials(1, 50), releases: [mistaken] },
+    sample("A3", replaces: ["A2"]),
+    Bulletin { ..sample("A4", replaces: ["A3"]), serials: serials(1, 50), releases: [scrapped] },
+  ]
+  expect Planner(published, []).plan_for(gearbox(51)).released
+    == [Notice { by: "A4", replaces: ["A3"], reason: "Out of service" }]
+}

@@ -1,4 +1,5 @@
 import server/scenarios
+import ./bulletin { Bulletin, Release }
 import ./samples { sample }
 import ./scenes { add_operator, add_unit, hire, log_in, publish, with_server }
 
@@ -59,5 +60,27 @@ test "an operator sees the bulletins still due on its units, in order" with scen
       == `[{"number":"B","title":"A change"},{"number":"A","title":"A change"}]`
     expect north.get("/units").json_at("items.1.plan.ready")
       == `[{"number":"A","title":"A change"}]`
+  })
+}
+
+test "an operator is shown why its unit was released, until it's covered again" with scenarios {
+  with_server(() => {
+    (chief, north) = (hire("cho", :chief_engineer), add_operator("north"))
+    for serial in [50, 51] { add_unit(chief, serial, "NORTH", ["CASE"]) }
+    narrowed = Bulletin {
+      ..sample("A2", replaces: ["A"]),
+      serials: samples.serials(1, 50),
+      releases: [Release { serials: samples.serials(51, 100), reason: "Built right" }],
+    }
+
+    expect publish(chief, [sample("A"), narrowed]).status() == 201
+    notices = `[{"by":"A2","replaces":["A"],"reason":"Built right"}]`
+    expect north.get("/units/51").json_at("plan.released") == notices
+    expect north.get("/units").json_at("items.1.plan.released") == notices
+    expect north.get("/units/50").json_at("plan.released") == "[]"
+
+    expect publish(chief, [sample("A3", replaces: ["A2"])]).status() == 201
+    expect north.get("/units/51").json_at("plan.released") == "[]"
+    expect north.get("/units/51").text_at("plan.ready.0.number") == "A3"
   })
 }
