@@ -6,7 +6,8 @@ import ./ordering {
   are_in_force, follow_their_needs, repeat_nothing, Step, times_in, times_published,
 }
 import ./programme { Problem, Programme }
-import ./releases { Notice, show_releases }
+import ./releases { explain_every_drop, Notice, show_releases }
+import ./revisions { are_sound_from }
 import ./safety { can_follow, can_take }
 
 pub data Plan {
@@ -52,6 +53,11 @@ pub fn Planner.plan_for(self, gearbox: Gearbox) -> Plan {
   claim (result.problem is none) == can_follow(steps, @programme.forbidden, gearbox)
   claim if result.problem is none { result.held.is_empty() }
   claim show_releases(result.released, @published, gearbox.serial)
+
+  // No bulletin ever stops applying to the gearbox without a word to its operator.
+  claim if are_sound_from(@published, 0) {
+    explain_every_drop(result.released, @published, gearbox.serial)
+  }
 
   stop = @programme.try_on(gearbox)
   ready_count = stop?.at else @programme.steps.size

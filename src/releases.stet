@@ -1,7 +1,7 @@
 // What an operator is told when a revision stops covering its gearbox. In this module, `published`
 // is every published bulletin, oldest first.
 import ./bulletin { Bulletin, Gearbox, Number, Numbers }
-import ./revisions { is_retired, latest_of }
+import ./revisions { are_sound_from, has_number, is_retired, latest_of }
 import ./serials { is_in }
 
 // The bulletin `by` took the gearbox out of those that it `replaces`.
@@ -42,9 +42,38 @@ spec fn gives_reason(notice: Notice, bulletin: Bulletin, serial: Int) -> Bool {
     }
 }
 
+// Whatever bulletin has covered the gearbox, the revision of it that's now in force covers it too,
+// or there's a notice from one of the revisions that led to that one.
+pub spec fn explain_every_drop(notices: [Notice], published: [Bulletin], serial: Int) -> Bool {
+  every earlier in published {
+    if is_in(earlier.serials, serial) {
+      latest = latest_of(published, earlier.number)
+      is_in_force_on(published, latest, serial)
+        or any notice in notices { latest_of(published, notice.by) == latest }
+    }
+  }
+}
+
+spec fn is_in_force_on(published: [Bulletin], number: Number, serial: Int) -> Bool {
+  not is_retired(published, number) and any bulletin in published {
+    bulletin.number == number and is_in(bulletin.serials, serial)
+  }
+}
+
 // A release is shown for good, unless a later revision covers the gearbox again.
 pub fn notices_for(published: [Bulletin], gearbox: Gearbox) -> List<Notice> {
   claim show_releases(result, published, gearbox.serial)
+  claim if are_sound_from(published, 0) {
+    explain_every_drop(result, published, gearbox.serial)
+  } by {
+    prove every earlier in published {
+      if is_in(earlier.serials, gearbox.serial) {
+        is_accounted_for(published, earlier.number, gearbox.serial)
+      }
+    } by {
+      stays_accounted_for(published, earlier, gearbox.serial)
+    }
+  }
 
   published.filter_map(bulletin => {
     release = try bulletin.release_of(gearbox)
@@ -68,4 +97,81 @@ fn is_covered_again(published: [Bulletin], number: Number, gearbox: Gearbox) -> 
   }
 
   is_covered
+}
+
+// ## Why no gearbox is dropped, however many revisions there are
+
+spec fn is_accounted_for(published: [Bulletin], number: Number, serial: Int) -> Bool {
+  is_in_force_on(published, latest_of(published, number), serial) or any bulletin in published {
+    release_stands(published, bulletin, serial)
+      and latest_of(published, bulletin.number) == latest_of(published, number)
+  }
+}
+
+proof fn stays_accounted_for(published: [Bulletin], earlier: Bulletin, serial: Int) {
+  require are_sound_from(published, 0), published.has(earlier), is_in(earlier.serials, serial)
+  claim is_accounted_for(published, earlier.number, serial)
+
+  before = published[..published.size - 1]
+  newest = published[published.size - 1]
+  prove revisions.can_come_after(before, newest)
+  prove are_sound_from(before, 0)
+  newest_is_in_force(published)
+  stands_for_itself(published, newest.number, serial)
+  if before.has(earlier) {
+    stays_accounted_for(before, earlier, serial)
+    latest = latest_of(before, earlier.number)
+    if newest.replaces.has(latest) {
+      prove latest_of(published, earlier.number) == newest.number
+      if is_in(newest.serials, serial) {
+        prove is_in_force_on(published, newest.number, serial)
+      } else if is_in_force_on(before, latest, serial) {
+        prove release_stands(published, newest, serial)
+      } else {
+        prove every bulletin in before {
+          if release_stands(before, bulletin, serial)
+              and latest_of(before, bulletin.number) == latest {
+            release_stands(published, bulletin, serial)
+              and latest_of(published, bulletin.number) == newest.number
+          }
+        }
+      }
+    } else {
+      prove latest_of(published, earlier.number) == latest
+      prove if is_in_force_on(before, latest, serial) { is_in_force_on(published, latest, serial) }
+      prove every bulletin in before {
+        if release_stands(before, bulletin, serial)
+            and latest_of(before, bulletin.number) == latest {
+          release_stands(published, bulletin, serial)
+            and latest_of(published, bulletin.number) == latest
+        }
+      }
+    }
+  } else {
+    prove earlier == newest
+    prove is_in_force_on(published, newest.number, serial)
+  }
+}
+
+proof fn newest_is_in_force(published: [Bulletin]) {
+  require are_sound_from(published, 0), published.size > 0
+  claim not is_retired(published, published[published.size - 1].number)
+
+  prove every at in 0..published.size {
+    not published[at].replaces.has(published[published.size - 1].number)
+  } by {
+    prove revisions.can_come_after(published[..at], published[at])
+    prove revisions.can_come_after(published[..published.size - 1], published[published.size - 1])
+    prove not has_number(published[..at], published[published.size - 1].number)
+  }
+}
+
+proof fn stands_for_itself(published: [Bulletin], number: Number, serial: Int) {
+  require not is_retired(published, number)
+  claim latest_of(published, number) == number
+  claim not has_revision_covering(published, number, serial)
+
+  if published.size > 0 {
+    stands_for_itself(published[..published.size - 1], number, serial)
+  }
 }

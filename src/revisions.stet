@@ -80,7 +80,7 @@ pub spec fn are_sound_from(bulletins: [Bulletin], first: Int) -> Bool {
   every at in max(first, 0)..bulletins.size { can_come_after(bulletins[..at], bulletins[at]) }
 }
 
-spec fn has_number(published: [Bulletin], number: Number) -> Bool {
+pub spec fn has_number(published: [Bulletin], number: Number) -> Bool {
   any bulletin in published { bulletin.number == number }
 }
 
