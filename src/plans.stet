@@ -1,14 +1,15 @@
 // What an operator is told about one gearbox.
 import json { Json }
-import ./bulletin { Bulletin, Gearbox, Number, still_needs }
+import ./bulletin { Bulletin, Gearbox, has_met, Number, still_needs }
 import ./combination { Combination }
 import ./ordering {
   are_in_force, follow_their_needs, repeat_nothing, Step, times_in, times_published,
 }
-import ./programme { Problem, Programme }
+import ./programme { is_first_problem, Problem, Programme }
 import ./releases { explain_every_drop, Notice, show_releases }
 import ./revisions { are_sound_from }
 import ./safety { can_follow, can_take }
+import ./serials { is_in }
 
 pub data Plan {
   ready: List<Entry>,  // These are to be done, in this order.
@@ -52,6 +53,15 @@ pub fn Planner.plan_for(self, gearbox: Gearbox) -> Plan {
 
   claim (result.problem is none) == can_follow(steps, @programme.forbidden, gearbox)
   claim if result.problem is none { result.held.is_empty() }
+  claim if result.problem is some(problem) {
+    is_first_problem(problem, steps, @programme.forbidden, gearbox)
+  }
+
+  claim result.forbidden_now == @programme.forbidden.filter(combination => {
+    every part in combination.parts { gearbox.parts.has(part) }
+  })
+
+  claim result.credited == credited_among(steps, gearbox)
   claim show_releases(result.released, @published, gearbox.serial)
 
   // No bulletin ever stops applying to the gearbox without a word to its operator.
@@ -66,15 +76,24 @@ pub fn Planner.plan_for(self, gearbox: Gearbox) -> Plan {
     held: due_among(@programme.steps[ready_count..], gearbox),
     problem: stop?.problem,
     forbidden_now: @programme.forbidden.filter(each => each.is_among(gearbox.parts)),
-    credited: @programme.steps.filter_map(step => {
-      if step.bulletin.is_credited_to(gearbox) { entry_of(step.bulletin) } else { none }
-    }),
+    credited: credits_among(@programme.steps, gearbox),
     released: releases.notices_for(@published, gearbox),
   }
 }
 
 spec fn needed_among(steps: [Step], gearbox: Gearbox) -> [Entry] {
   steps.filter(step => still_needs(gearbox, step.bulletin)).map(step => entry_of(step.bulletin))
+}
+
+// Those that cover the gearbox, and that it has met without having had them done.
+spec fn credited_among(steps: [Step], gearbox: Gearbox) -> [Entry] {
+  steps
+    .filter(step => {
+      is_in(step.bulletin.serials, gearbox.serial)
+        and has_met(gearbox, step.bulletin)
+        and not gearbox.done.has(step.bulletin.number)
+    })
+    .map(step => entry_of(step.bulletin))
 }
 
 proof fn needs_no_more_often(steps: [Step], gearbox: Gearbox, number: Number) {
@@ -93,6 +112,19 @@ fn due_among(steps: [Step], gearbox: Gearbox) -> List<Entry> {
   due
 }
 
+fn credits_among(steps: [Step], gearbox: Gearbox) -> List<Entry> {
+  claim result == credited_among(steps, gearbox)
+
+  var credited = List<Entry>()
+  for step in steps {
+    if step.bulletin.is_credited_to(gearbox) { credited.push(entry_of(step.bulletin)) }
+  }
+
+  credited
+}
+
 fn entry_of(bulletin: Bulletin) -> Entry {
+  claim result.number == bulletin.number and result.title == bulletin.title
+
   Entry { number: bulletin.number, title: bulletin.title }
 }

@@ -1,6 +1,6 @@
 // Tries the bulletins in force on one gearbox at a time.
 import json { Json }
-import ./bulletin { Bulletin, Gearbox, Number, Part }
+import ./bulletin { Bulletin, Gearbox, Number, Part, still_needs }
 import ./combination { Combination }
 import ./ordering { Step }
 import ./safety { can_follow, can_take, has_all_of, is_behind, is_fitted }
@@ -43,6 +43,52 @@ pub data Clash { bulletin: Number, combination: Combination }
 // The gearbox can take the steps before `at`, which is all of them if the problem is how it ends.
 pub data Stop { at: Size, problem: Problem }
 
+// The gearbox can take each step until this very problem arises.
+pub spec fn is_first_problem(
+  problem: Problem,
+  steps: [Step],
+  forbidden: [Combination],
+  gearbox: Gearbox,
+) -> Bool {
+  any at in 0..=steps.size {
+    (every earlier in 0..at { can_take(steps, earlier, forbidden, gearbox) })
+      and arises_at(problem, steps, at, forbidden, gearbox)
+  }
+}
+
+spec fn arises_at(
+  problem: Problem,
+  steps: [Step],
+  at: Int,
+  forbidden: [Combination],
+  gearbox: Gearbox,
+) -> Bool {
+  match problem {
+    :unmet_prerequisite(Unmet { bulletin, requires }) => {
+      is_due_at(steps, at, gearbox, bulletin)
+        and steps[at].needs.has(requires)
+        and not is_behind(steps, at, gearbox, requires)
+    }
+    :would_create_forbidden(Clash { bulletin, combination }) => {
+      is_due_at(steps, at, gearbox, bulletin)
+        and forbidden.has(combination)
+        and not has_all_of(steps, at, gearbox, combination)
+        and has_all_of(steps, at + 1, gearbox, combination)
+    }
+    :left_with_forbidden(combination) => {
+      at == steps.size
+        and forbidden.has(combination)
+        and has_all_of(steps, at, gearbox, combination)
+    }
+  }
+}
+
+spec fn is_due_at(steps: [Step], at: Int, gearbox: Gearbox, number: Number) -> Bool {
+  steps.get(at) is some(step)
+    and step.bulletin.number == number
+    and still_needs(gearbox, step.bulletin)
+}
+
 // Follows the bulletins on paper, and returns the first thing that goes wrong.
 pub fn Programme.try_on(self, gearbox: Gearbox) -> Stop? {
   claim (result is none) == can_follow(@steps, @forbidden, gearbox)
@@ -50,6 +96,10 @@ pub fn Programme.try_on(self, gearbox: Gearbox) -> Stop? {
     stop.at <= @steps.size
       and (every at in 0..stop.at { can_take(@steps, at, @forbidden, gearbox) })
       and (stop.at == @steps.size or not can_take(@steps, stop.at, @forbidden, gearbox))
+  }
+
+  claim if result is some(stop) {
+    arises_at(stop.problem, @steps, stop.at, @forbidden, gearbox)
   }
 
   var parts = copy gearbox.parts, behind = Set<Number>()

@@ -4,7 +4,7 @@ import ./bulletin { Bulletin, Number }
 import ./combination { Combination }
 import ./fleet { Units }
 import ./ordering { Step }
-import ./programme { Problem, Programme }
+import ./programme { is_first_problem, Problem, Programme }
 import ./revisions { are_sound_from, Flaw }
 import ./safety { can_follow }
 
@@ -34,8 +34,10 @@ pub fn judge(
     ordering.arrange(proposed) is some(steps) and all_can_follow(steps, forbidden, units)
   }
 
-  claim if result is :units_at_risk(_) {
-    ordering.arrange(proposed) is some(steps) and not all_can_follow(steps, forbidden, units)
+  claim if result is :units_at_risk(found) {
+    ordering.arrange(proposed) is some(steps)
+      and not all_can_follow(steps, forbidden, units)
+      and name_those_at_risk(found.units, steps, forbidden, units)
   }
 
   claim if result is :circular_prerequisites { ordering.arrange(proposed) is none }
@@ -57,8 +59,37 @@ pub spec fn all_can_follow(steps: [Step], forbidden: [Combination], units: Units
   }
 }
 
+// Each unit that can't follow the steps has a finding, and each finding is true of some unit.
+spec fn name_those_at_risk(
+  findings: [Finding],
+  steps: [Step],
+  forbidden: [Combination],
+  units: Units,
+) -> Bool {
+  (every serial: Int {
+    if units.row(serial) is some(unit) and not can_follow(steps, forbidden, unit.gearbox) {
+      any finding in findings { finding.serial == unit.gearbox.serial }
+    }
+  }) and every finding in findings { is_true_finding(finding, steps, forbidden, units) }
+}
+
+spec fn is_true_finding(
+  finding: Finding,
+  steps: [Step],
+  forbidden: [Combination],
+  units: Units,
+) -> Bool {
+  any serial: Int {
+    units.row(serial) is some(unit)
+      and finding.serial == unit.gearbox.serial
+      and finding.operator == unit.operator
+      and is_first_problem(finding.problem, steps, forbidden, unit.gearbox)
+  }
+}
+
 fn try_on_all(programme: Programme, units: Units) -> List<Finding> {
   claim result.is_empty() == all_can_follow(programme.steps, programme.forbidden, units)
+  claim name_those_at_risk(result, programme.steps, programme.forbidden, units)
 
   var findings = List<Finding>()
   for row in units.all() {
@@ -66,6 +97,17 @@ fn try_on_all(programme: Programme, units: Units) -> List<Finding> {
       if units.row(serial) is some(tried) and not _rest.rows_left().has(serial) {
         can_follow(programme.steps, programme.forbidden, tried.gearbox)
       }
+    }
+
+    invariant every serial: Int {
+      if units.row(serial) is some(tried) and not _rest.rows_left().has(serial) {
+        can_follow(programme.steps, programme.forbidden, tried.gearbox)
+          or any finding in findings { finding.serial == tried.gearbox.serial }
+      }
+    }
+
+    invariant every finding in findings {
+      is_true_finding(finding, programme.steps, programme.forbidden, units)
     }
 
     unit = row.value()

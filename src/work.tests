@@ -48,10 +48,12 @@ test "credit lasts only as long as each revision repeats it" with scenarios {
     second = Bulletin { ..sample("A2", replaces: ["A"]), credits: [Credit { work: ["A"] }] }
     expect publish(chief, [second]).status() == 201
     expect north.get("/units/1").json_at("plan.ready") == "[]"
+    expect north.get("/units/1").json_at("plan.credited") == `[{"number":"A2","title":"A change"}]`
 
     third = Bulletin { ..sample("A3", replaces: ["A2"]), credits: [Credit { work: ["A2"] }] }
     expect publish(chief, [third]).status() == 201
     expect north.get("/units/1").text_at("plan.ready.0.number") == "A3"
+    expect north.get("/units/1").json_at("plan.credited") == "[]"
     expect refusal(record_work(north, 1, "A2")) == "not_due"
   })
 }
