@@ -49,6 +49,8 @@ pub fn Fleet.page(self, viewer: Viewer, wanted: Wanted) -> Page<Unit> {
 
 pub fn Fleet.all(self, _: Engineer) -> read Units { @units }
 
+pub spec fn Fleet.table(self) -> Units { @units }
+
 pub fn Fleet.is_unchanged_from(self, before: Fleet) -> Bool {
   @units.all_changes(before.units, (_, _, _) => false)
 }

@@ -1,4 +1,5 @@
-import server/scenarios { TestClient }
+import tasks
+import server/scenarios { set_disk_fault, TestClient }
 import ./bulletin { Bulletin, Release }
 import ./samples { sample, serials }
 import ./scenes { add_draft, add_operator, add_unit, forbid, hire, proposal_of, with_server }
@@ -74,5 +75,52 @@ test "only a chief publishes, and only the version that they read" with scenario
     rewrite = json.object().put("version", 1).put("bulletin", sample("B")).finish()
     expect eve.put("/drafts/{id}", rewrite).status() == 200
     expect chief.post("/publications", proposal_of([id])).text_at("error") == "stale_version"
+  })
+}
+
+// Sends the publication while `change` is still being saved, so that the trial can't see it.
+fn publish_during(chief: TestClient, id: Text, change: concurrent fn()) -> scenarios.Reply {
+  set_disk_fault(:slow(2s))
+  (_, reply) = tasks.all(change, () => {
+    _ = tasks.sleep(1s)
+    chief.post("/publications", proposal_of([id]))
+  })
+
+  set_disk_fault(:ok)
+  reply
+}
+
+type Meanwhile = unit_recorded | combination_forbidden | bulletin_published
+
+test "a clearance lapses if the records change before it's saved" with scenarios {
+  meanwhile = each(Meanwhile.all)
+  with_server(() => {
+    chief = chief_of_small_fleet()
+    id = add_draft(chief, Bulletin { ..sample("PUMP"), fits: ["PUMP-2"] })
+    forbid(chief, ["PUMP-2", "SEAL"])
+    seal = add_draft(chief, Bulletin { ..sample("SEAL"), fits: ["SEAL"] })
+    reply = publish_during(chief, id, () => match meanwhile {
+      :unit_recorded => add_unit(chief, 2, "NORTH", ["SEAL"])
+      :combination_forbidden => forbid(chief, ["PUMP-2", "GEAR-1"])
+      :bulletin_published => expect chief.post("/publications", proposal_of([seal])).status() == 201
+    })
+
+    expect reply.status() == 409 and reply.text_at("error") == "records_changed"
+    expect chief.get("/bulletins/PUMP").status() == 404
+
+    // Each of those changes has made the draft unsafe.
+    expect chief.post("/publications", proposal_of([id])).text_at("error") == "refused"
+  })
+}
+
+test "a clearance outlasts a change to another draft, but not to its own" with scenarios {
+  with_server(() => {
+    chief = chief_of_small_fleet()
+    (first, second) = (add_draft(chief, sample("A")), add_draft(chief, sample("B")))
+    expect publish_during(chief, first, () => _ = add_draft(chief, sample("C"))).status() == 201
+
+    rewrite = json.object().put("version", 1).put("bulletin", new_gear()).finish()
+    reply = publish_during(chief, second, () => _ = chief.put("/drafts/{second}", rewrite))
+    expect reply.text_at("error") == "stale_version"
   })
 }

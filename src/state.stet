@@ -123,6 +123,27 @@ pub fn State.publish(edit self, clearance: Clearance, tx: Tx) {
     publication = Publication { bulletin, published_by: tx.user_id, published_at: tx.now }
     @publications.insert(first + at, publication)
   }
+
+  @edition += 1  // at once, so that this change can't use a second clearance
+}
+
+// The edition never goes back, and while it stays the same, so does all that a trial depends on.
+pub spec fn State.can_become(self, later: State) -> Bool {
+  @edition < later.edition or (@edition == later.edition and @has_same_records_as(later))
+}
+
+spec fn State.has_same_records_as(self, other: State) -> Bool {
+  @publications.entries() == other.publications.entries()
+    and @forbidden.entries() == other.forbidden.entries()
+    and every serial: Int {
+      @fleet.table().row(serial) == other.fleet.table().row(serial)
+    }
+}
+
+// `State.rules` proves that of one change, so it's true of any number of them.
+pub proof fn editions_last(first: State, second: State, third: State) {
+  require first.can_become(second), second.can_become(third)
+  claim first.can_become(third)
 }
 
 // Whether a change has left alone all that a trial depends on, apart from its own drafts.
@@ -164,15 +185,34 @@ pub State is saved_state.Stored {
       else => true
     })
 
-    tx.guard_rule("a rewritten draft has a new version", new_version)
+    kept_new_version = tx.keeps_rule("a rewritten draft has a new version", new_version)
+    proved require kept_new_version
 
     chief_forbids = forbidden.all_changes(before.forbidden, (_, _, _) => is_chief)
     tx.guard_rule("only a chief engineer says what's forbidden", chief_forbids)
 
-    chief_publishes =
-      publications.all_changes(before.publications, (_, was, _) => { was is none and is_chief })
-    tx.guard_rule("only a chief engineer publishes, and a bulletin never changes", chief_publishes)
+    chief_publishes = publications.all_changes(before.publications, (_, _, _) => is_chief)
+    tx.guard_rule("only a chief engineer publishes", chief_publishes)
 
     fleet.guard_rules(before.fleet, employers.get(tx.user_id), edit tx)
+
+    is_append_only = publications.all_old_rows(before.publications, _ => false)
+    kept_append_only = tx.keeps_rule("a published bulletin never changes", is_append_only)
+    proved require kept_append_only
+
+    // The edition goes up only when a change ends, so a clearance can't see that change's own
+    // edits.
+    publishes_alone = publications.all_changes(before.publications, (_, _, _) => false)
+      or (fleet.is_unchanged_from(before.fleet)
+        and forbidden.all_changes(before.forbidden, (_, _, _) => false))
+    kept_publishes_alone = tx.keeps_rule(
+      "a change that publishes leaves the units and combinations alone",
+      publishes_alone,
+    )
+    proved require kept_publishes_alone
+
+    if not tx.skips_proof {
+      proved require before.can_become(after)
+    }
   }
 }

@@ -95,3 +95,15 @@ test "a change to a unit, a combination or a bulletin ends the edition, and one 
   expect ends_edition(state => state.publications.insert(1, publication("B")))
   expect not ends_edition(state => state.drafts.remove("d"))
 }
+
+test "a change that publishes can't touch the units or the combinations too" {
+  expect who_may(state => {
+    state.publications.insert(1, publication("B"))
+    state.fleet.save(unit(2, "NORTH"))
+  }) == []
+
+  expect who_may(state => {
+    state.publications.insert(1, publication("B"))
+    state.forbidden.insert("f", Combination { parts: ["GEAR"], reason: "It cracks" })
+  }) == []
+}
