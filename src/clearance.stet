@@ -2,37 +2,45 @@
 import json { Json }
 import ./access { Chief }
 import ./bulletin { Bulletin }
-import ./revisions { are_sound_from }
 import ./state { State }
-import ./trial { all_can_follow, Verdict }
-import ./ordering
+import ./trial { Verdict }
 
 // A draft, as the chief engineer read it.
 pub data Pick is Json { id: Text, version: Int }
 
 // These bulletins passed on that edition of the records. `State.publish` takes no other edition.
-pub type Clearance { pub readonly edition: Int, pub readonly bulletins: List<Bulletin> }
+pub type Clearance {
+  pub readonly edition: Int,
+  pub readonly bulletins: List<Bulletin>,
+  pub readonly tried_on: ProofOnly<State>,
+}
+  claim @edition == @tried_on.edition
+  claim @tried_on.is_safe_with(@bulletins) and @tried_on.is_sound_with(@bulletins)
 
 pub type Outcome = cleared(Clearance) | refused(Verdict) | stale_pick
 
+spec fn are_picked(drafts: [Bulletin], state: State, picks: [Pick]) -> Bool {
+  drafts.size == picks.size and every at, pick in picks {
+    state.drafts.row(pick.id) is some(draft)
+      and draft.version == pick.version
+      and draft.bulletin == drafts[at]
+  }
+}
+
 pub fn clear(state: State, chief: Chief, picks: [Pick]) -> Outcome {
   claim if result is :cleared(clearance) {
-    clearance.edition == state.edition
-      and clearance.bulletins.size == picks.size
-      and every at, pick in picks {
-        state.drafts.row(pick.id) is some(draft)
-          and draft.version == pick.version
-          and draft.bulletin == clearance.bulletins[at]
-      }
+    identical(clearance.tried_on, state) and are_picked(clearance.bulletins, state, picks)
   }
 
-  claim if result is :cleared(clearance) {
-    ordering.arrange(state.published_and(clearance.bulletins)) is some(steps)
-      and all_can_follow(steps, state.combinations(), state.fleet.all(chief.as_engineer()))
-  }
+  // Nothing is turned away without cause.
+  claim (result is :stale_pick)
+    == any pick in picks { state.drafts.row(pick.id)?.version != pick.version }
 
-  claim if result is :cleared(clearance) {
-    are_sound_from(state.published_and(clearance.bulletins), state.published_count())
+  claim if result is :refused(_) {
+    any drafts: List<Bulletin> {
+      are_picked(drafts, state, picks)
+        and not (state.is_sound_with(drafts) and state.is_safe_with(drafts))
+    }
   }
 
   var bulletins = List<Bulletin>()
@@ -44,5 +52,5 @@ pub fn clear(state: State, chief: Chief, picks: [Pick]) -> Outcome {
 
   verdict = state.try_drafts(chief.as_engineer(), bulletins)
   if verdict is not :passed { return :refused(verdict) }
-  :cleared(Clearance { edition: state.edition, bulletins })
+  :cleared(Clearance { edition: state.edition, bulletins, tried_on: proof_only(state) })
 }

@@ -80,6 +80,13 @@ pub spec fn are_sound_from(bulletins: [Bulletin], first: Int) -> Bool {
   every at in max(first, 0)..bulletins.size { can_come_after(bulletins[..at], bulletins[at]) }
 }
 
+pub proof fn stay_sound(published: [Bulletin], drafts: [Bulletin]) {
+  require are_sound_from(published, 0), are_sound_from(published + drafts, published.size)
+  claim are_sound_from(published + drafts, 0)
+
+  prove every at in 0..published.size { (published + drafts)[..at] == published[..at] }
+}
+
 pub spec fn has_number(published: [Bulletin], number: Number) -> Bool {
   any bulletin in published { bulletin.number == number }
 }

@@ -49,3 +49,44 @@ pub spec fn can_follow(steps: [Step], forbidden: [Combination], gearbox: Gearbox
   (every at in 0..steps.size { can_take(steps, at, forbidden, gearbox) })
     and every combination in forbidden { not has_all_of(steps, steps.size, gearbox, combination) }
 }
+
+// Two records that are equal may still list their parts and their work in different orders.
+pub proof fn equal_gearboxes_fare_alike(
+  steps: [Step],
+  forbidden: [Combination],
+  one: Gearbox,
+  other: Gearbox,
+) {
+  require one == other, can_follow(steps, forbidden, one)
+  claim can_follow(steps, forbidden, other)
+
+  prove every step in steps {
+    has_met(one, step.bulletin) == has_met(other, step.bulletin)
+      and still_needs(one, step.bulletin) == still_needs(other, step.bulletin)
+  }
+
+  prove every count in 0..=steps.size {
+    every part: Part {
+      is_fitted(steps, count, one, part) == is_fitted(steps, count, other, part)
+    }
+  } by {
+    have_same_parts(steps, count, one, other)
+  }
+
+  prove every at in 0..steps.size { can_take(steps, at, forbidden, other) } by {
+    prove can_take(steps, at, forbidden, one)
+  }
+}
+
+proof fn have_same_parts(steps: [Step], count: Int, one: Gearbox, other: Gearbox) {
+  require one == other, 0 <= count <= steps.size
+  claim every part: Part {
+    is_fitted(steps, count, one, part) == is_fitted(steps, count, other, part)
+  }
+
+  if count > 0 {
+    have_same_parts(steps, count - 1, one, other)
+    prove still_needs(one, steps[count - 1].bulletin)
+      == still_needs(other, steps[count - 1].bulletin)
+  }
+}

@@ -11,7 +11,8 @@ import ./names { Line }
 import ./paging { Page, Wanted }
 import ./plans { Planner }
 import ./roles { Role }
-import ./trial { Verdict }
+import ./revisions { are_sound_from }
+import ./trial { is_safe, Verdict }
 
 // A company that flies gearboxes.
 pub data Operator { name: Line }
@@ -64,10 +65,16 @@ pub fn State.draft_at(self, id: Str, version: Int) -> Draft {
   draft
 }
 
+spec fn State.stored_combinations(self) -> [Combination] {
+  @forbidden.entries().map(((_, each)) => each)
+}
+
 pub fn State.combinations(self) -> List<Combination> {
   claim every id: Text {
     if @forbidden.row(id) is some(combination) { result.has(combination) }
   }
+
+  claim result == @stored_combinations()
 
   @forbidden.all().values()
 }
@@ -89,7 +96,7 @@ pub fn State.published_count(self) -> Size { @publications.size() }
 
 // Every published bulletin, oldest first, and then `drafts`.
 pub fn State.published_and(self, drafts: [Bulletin]) -> List<Bulletin> {
-  claim result == @publications.entries().map(((_, each)) => each.bulletin) + drafts
+  claim result == @published() + drafts
   claim result.size == @published_count() + drafts.size
 
   var bulletins = @publications.all().to_list().map(((_, each)) => each.bulletin)
@@ -97,9 +104,28 @@ pub fn State.published_and(self, drafts: [Bulletin]) -> List<Bulletin> {
   bulletins
 }
 
-pub fn State.planner(self) -> Planner { Planner(@published_and([]), @combinations()) }
+pub fn State.planner(self) -> Planner {
+  claim result.published == @published() and result.programme.forbidden == @stored_combinations()
+
+  Planner(@published_and([]), @combinations())
+}
+
+pub spec fn State.published(self) -> [Bulletin] {
+  @publications.entries().map(((_, each)) => each.bulletin)
+}
+
+// With these drafts published too, every recorded gearbox could follow its whole sequence.
+pub spec fn State.is_safe_with(self, drafts: [Bulletin]) -> Bool {
+  is_safe(@published() + drafts, @stored_combinations(), @fleet.table())
+}
+
+pub spec fn State.is_sound_with(self, drafts: [Bulletin]) -> Bool {
+  are_sound_from(@published() + drafts, @published().size)
+}
 
 pub fn State.try_drafts(self, engineer: Engineer, drafts: [Bulletin]) -> Verdict {
+  claim (result is :passed) == (@is_sound_with(drafts) and @is_safe_with(drafts))
+
   trial.judge(@published_and(drafts), @published_count(), @combinations(), @fleet.all(engineer))
 }
 
@@ -111,6 +137,25 @@ pub fn State.publish(edit self, clearance: Clearance, tx: Tx) {
     }
   }
 
+  // The drafts go after all that's published, as they did in the trial.
+  claim if succeeds and (old self).is_valid() {
+    @is_valid() and @published() == (old self).published() + clearance.bulletins
+  }
+
+  // Whatever changes have come between the trial and now, what's saved is safe and sound.
+  spec is_later = (old self).is_valid() and clearance.tried_on.can_become(old self)
+  claim if succeeds and is_later { @is_safe_with([]) } by {
+    clearance_carries_over(clearance, old self)
+    prove @published() + [] == (old self).published() + clearance.bulletins
+  }
+
+  claim if succeeds and is_later and are_sound_from((old self).published(), 0) {
+    are_sound_from(@published(), 0)
+  } by {
+    clearance_carries_over(clearance, old self)
+    revisions.stay_sound((old self).published(), clearance.bulletins)
+  }
+
   if clearance.edition != @edition {
     fail error.conflict(
       "the records changed during the trial, so try again",
@@ -120,12 +165,40 @@ pub fn State.publish(edit self, clearance: Clearance, tx: Tx) {
 
   first = @published_count()
   for at, bulletin in clearance.bulletins {
+    invariant @published_count() == first + at
+    invariant if (old self).is_valid() {
+      @is_valid() and @published() == (old self).published() + clearance.bulletins[..at]
+    }
+
     publication = Publication { bulletin, published_by: tx.user_id, published_at: tx.now }
     @publications.insert(first + at, publication)
   }
 
   @edition += 1  // at once, so that this change can't use a second clearance
 }
+
+proof fn clearance_carries_over(clearance: Clearance, state: State) {
+  require clearance.tried_on.can_become(state), clearance.edition == state.edition
+  claim state.is_safe_with(clearance.bulletins) and state.is_sound_with(clearance.bulletins)
+
+  tried = clearance.tried_on
+  prove tried.published() == state.published()
+  trial.equal_fleets_are_as_safe(
+    tried.published() + clearance.bulletins,
+    tried.stored_combinations(),
+    tried.fleet.table(),
+    state.fleet.table(),
+  )
+}
+
+// No publication has a later position than the next one will get.
+spec fn State.is_valid(self) -> Bool {
+  every position: Int {
+    @publications.row(position) is none or position < @published_count()
+  }
+}
+
+pub proof fn new_state_is_valid() { claim State {}.is_valid() }
 
 // The edition never goes back, and while it stays the same, so does all that a trial depends on.
 pub spec fn State.can_become(self, later: State) -> Bool {
@@ -213,6 +286,7 @@ pub State is saved_state.Stored {
 
     if not tx.skips_proof {
       proved require before.can_become(after)
+      proved require if before.is_valid() { after.is_valid() }
     }
   }
 }

@@ -30,9 +30,8 @@ pub fn judge(
 ) -> Verdict {
   claim (result is :flawed_draft(_)) == not are_sound_from(proposed, published_count)
 
-  claim if result is :passed {
-    ordering.arrange(proposed) is some(steps) and all_can_follow(steps, forbidden, units)
-  }
+  claim (result is :passed)
+    == (are_sound_from(proposed, published_count) and is_safe(proposed, forbidden, units))
 
   claim if result is :units_at_risk(found) {
     ordering.arrange(proposed) is some(steps)
@@ -53,9 +52,38 @@ pub fn judge(
   if findings.is_empty() { :passed } else { :units_at_risk(AtRisk { units: findings }) }
 }
 
-pub spec fn all_can_follow(steps: [Step], forbidden: [Combination], units: Units) -> Bool {
+// The bulletins can be put in order, and every unit can follow them. No list in code is longer than
+// that limit.
+pub spec fn is_safe(bulletins: [Bulletin], forbidden: [Combination], units: Units) -> Bool {
+  bulletins.size <= 1 << 48
+    and ordering.arrange(bulletins) is some(steps)
+    and all_can_follow(steps, forbidden, units)
+}
+
+spec fn all_can_follow(steps: [Step], forbidden: [Combination], units: Units) -> Bool {
   every serial: Int {
     if units.row(serial) is some(unit) { can_follow(steps, forbidden, unit.gearbox) }
+  }
+}
+
+pub proof fn equal_fleets_are_as_safe(
+  bulletins: [Bulletin],
+  forbidden: [Combination],
+  units: Units,
+  others: Units,
+) {
+  require is_safe(bulletins, forbidden, units)
+  require every serial: Int { units.row(serial) == others.row(serial) }
+  claim is_safe(bulletins, forbidden, others)
+
+  if ordering.arrange(bulletins) is some(steps) {
+    prove every serial: Int {
+      if others.row(serial) is some(other) { can_follow(steps, forbidden, other.gearbox) }
+    } by {
+      if units.row(serial) is some(unit) and others.row(serial) is some(other) {
+        safety.equal_gearboxes_fare_alike(steps, forbidden, unit.gearbox, other.gearbox)
+      }
+    }
   }
 }
 
