@@ -58,16 +58,22 @@ pub fn Fleet.is_unchanged_from(self, before: Fleet) -> Bool {
 pub fn Fleet.save(edit self, take unit: Unit) { @units.put(unit.gearbox.serial, unit) }
 pub fn Fleet.remove(edit self, serial: Serial) { @units.remove(serial) }
 
-// The part of `State.rules` that's about units. `employer` is the caller's operator, if any.
-pub fn Fleet.guard_rules(self, before: Fleet, employer: Text?, edit tx: Tx) {
+// The part of `State.rules` that's about units. `employer` is the caller's operator, if any, and
+// `is_work` says whether one bulletin's work leads from the first gearbox to the second.
+pub fn Fleet.guard_rules(
+  self,
+  before: Fleet,
+  employer: Text?,
+  is_work: fn(Gearbox, Gearbox) -> Bool,
+  edit tx: Tx,
+) {
   by_right = @units.all_changes(before.units, (_, was, now) => {
     later = now else return tx.role == Role.chief_engineer.rank
     if roles.is_engineer(tx.role) { return true }
     was is some(earlier)
       and employer == earlier.operator
       and later.operator == earlier.operator
-      and later.gearbox.done.has_all(earlier.gearbox.done)
-      and later.gearbox.done.size == earlier.gearbox.done.size + 1
+      and is_work(earlier.gearbox, later.gearbox)
   })
 
   tx.guard_rule(

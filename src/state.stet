@@ -3,7 +3,7 @@ import error
 import server/saved_state { Tx }
 import server/store
 import ./access { Engineer }
-import ./bulletin { Bulletin }
+import ./bulletin { Bulletin, Gearbox }
 import ./clearance { Clearance }
 import ./combination { Combination }
 import ./fleet { Fleet }
@@ -226,6 +226,19 @@ fn State.is_same_edition_as(self, before: State) -> Bool {
     and @publications.all_changes(before.publications, (_, _, _) => false)
 }
 
+// `now` is `was` after the work of one bulletin in force that was due on it, and has no forbidden
+// combination that `was` didn't. This checks `work.carry_out`, so it swaps the parts for itself.
+fn State.is_work(self, was: Gearbox, now: Gearbox) -> Bool {
+  [number] = now.done.difference(was.done).keys() else return false
+  bulletin = (@publication(number) else return false).bulletin
+  @replacement_of(number) is none
+    and bulletin.is_due_on(was)
+    and now.serial == was.serial
+    and now.done.has_all(was.done)
+    and now.parts == was.parts.difference(Set.of(bulletin.removes)).union(Set.of(bulletin.fits))
+    and @combinations().all(each => each.is_among(was.parts) or not each.is_among(now.parts))
+}
+
 pub State is saved_state.Stored {
   keeps_members = true
 
@@ -267,7 +280,12 @@ pub State is saved_state.Stored {
     chief_publishes = publications.all_changes(before.publications, (_, _, _) => is_chief)
     tx.guard_rule("only a chief engineer publishes", chief_publishes)
 
-    fleet.guard_rules(before.fleet, employers.get(tx.user_id), edit tx)
+    fleet.guard_rules(
+      before.fleet,
+      employers.get(tx.user_id),
+      (was, now) => before.is_work(was, now),
+      edit tx,
+    )
 
     is_append_only = publications.all_old_rows(before.publications, _ => false)
     kept_append_only = tx.keeps_rule("a published bulletin never changes", is_append_only)

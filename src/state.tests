@@ -1,5 +1,6 @@
 // These tests break each rule in `State.rules` on purpose. The routes never do, so nothing else
 // would notice if a rule were weakened or removed.
+import ./bulletin { Credit }
 import ./fleet { Unit }
 import ./samples
 import ./serials
@@ -30,9 +31,11 @@ fn sample() -> State {
 }
 
 // Returns the roles that the rules let make this edit to the sample. The operator is NORTH.
-fn who_may(make_edit: fn(edit State)) -> List<Role> {
+fn who_may(make_edit: fn(edit State)) -> List<Role> { who_may_edit(sample(), make_edit) }
+
+fn who_may_edit(before: State, make_edit: fn(edit State)) -> List<Role> {
   Role.all.filter(role => {
-    (before, account) = (sample(), if role is :operator { "nils" } else { "ann" })
+    account = if role is :operator { "nils" } else { "ann" }
     var after = copy before, tx = saved_state.fake_tx(account, Moment.epoch(), role.rank)
     make_edit(edit after)
     saved_state.run_rules(before, after, edit tx)
@@ -94,6 +97,50 @@ test "a change to a unit, a combination or a bulletin ends the edition, and one 
   expect ends_edition(state => state.forbidden.insert("f", combination))
   expect ends_edition(state => state.publications.insert(1, publication("B")))
   expect not ends_edition(state => state.drafts.remove("d"))
+}
+
+// Unit 1 has OLD, SHAFT and the work of A. GEAR swaps OLD for NEW, and none of the rest can be
+// done.
+fn workshop() -> State {
+  var state = sample()
+  gearbox = samples.gearbox(1, ["OLD", "SHAFT"], done: ["A"])
+  state.fleet.save(Unit { operator: "NORTH", version: "v", gearbox })
+  state.forbidden.insert("f", Combination { parts: ["SEAL", "SHAFT"], reason: "They fret" })
+  for at, bulletin in [
+    Bulletin { ..samples.sample("GEAR"), removes: ["OLD"], fits: ["NEW"] },
+    Bulletin { ..samples.sample("UNSAFE"), fits: ["SEAL"] },
+    Bulletin { ..samples.sample("ELSEWHERE"), serials: samples.serials(2, 9) },
+    Bulletin { ..samples.sample("CREDITED", replaces: ["A"]), credits: [Credit { work: ["A"] }] },
+    samples.sample("REPLACED"),
+    samples.sample("LATEST", replaces: ["REPLACED"]),
+  ] {
+    state.publications.insert(at + 1, Publication { ..publication("A"), bulletin })
+  }
+
+  state
+}
+
+fn who_may_record(parts: bulletin.Parts, done: bulletin.Numbers) -> List<Role> {
+  worked = Unit { operator: "NORTH", version: "w", gearbox: samples.gearbox(1, parts, done) }
+  who_may_edit(workshop(), state => state.fleet.save(worked))
+}
+
+test "an operator's work changes just the parts that its bulletin names" {
+  expect who_may_record(["SHAFT", "NEW"], ["A", "GEAR"]) == [Role.operator] + engineers
+  expect who_may_record(["SHAFT", "OLD"], ["A", "GEAR"]) == engineers
+  expect who_may_record(["SHAFT", "NEW", each("OLD", "PUMP")], ["A", "GEAR"]) == engineers
+  expect who_may_record([each("NEW", "SHAFT")], ["A", "GEAR"]) == engineers
+  expect who_may_record(["SHAFT", "NEW"], [each("A", "GEAR")]) == engineers
+}
+
+test "an operator's work is one bulletin that's in force, due and safe" {
+  expect who_may_record(["OLD", "SHAFT"], ["A", "LATEST"]) == [Role.operator] + engineers
+  expect who_may_record(
+    ["OLD", "SHAFT"],
+    ["A", each("UNKNOWN", "ELSEWHERE", "CREDITED", "REPLACED")],
+  ) == engineers
+  expect who_may_record(["OLD", "SHAFT", "SEAL"], ["A", "UNSAFE"]) == engineers
+  expect who_may_record(["NEW", "SHAFT"], ["A", "GEAR", "LATEST"]) == engineers
 }
 
 test "a change that publishes can't touch the units or the combinations too" {
