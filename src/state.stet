@@ -280,6 +280,19 @@ pub State is saved_state.Stored {
     chief_publishes = publications.all_changes(before.publications, (_, _, _) => is_chief)
     tx.guard_rule("only a chief engineer publishes", chief_publishes)
 
+    var gone = List<Bulletin>()
+    _ = drafts.all_changes(before.drafts, (_, was, now) => {
+      if was is some(draft) and now is none { gone.push(draft.bulletin) }
+      true
+    })
+
+    was_drafted = publications.all_new_values(
+      before.publications,
+      each => each.bulletin,
+      bulletin => gone.has(bulletin),
+    )
+    tx.guard_rule("what's published is a draft as it stood, which is then gone", was_drafted)
+
     fleet.guard_rules(
       before.fleet,
       employers.get(tx.user_id),

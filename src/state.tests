@@ -23,7 +23,7 @@ fn sample() -> State {
   var state = State {}
   state.operators.insert("NORTH", Operator { name: "North" })
   state.employers.insert("nils", "NORTH")
-  state.drafts.insert("d", Draft { version: 1, bulletin: samples.sample("A") })
+  state.drafts.insert("d", Draft { version: 1, bulletin: samples.sample("B") })
   state.fleet.save(unit(1, "NORTH"))
   state.fleet.save(unit(3, "SOUTH"))
   state.publications.insert(0, publication("A"))
@@ -55,7 +55,7 @@ test "only an admin gives an account its operator, and it stays" {
 }
 
 test "only an engineer changes a draft, and that gives it a new version" {
-  bulletin = samples.sample("B")
+  bulletin = samples.sample("C")
   expect who_may(state => state.drafts.remove("d")) == engineers
   expect who_may(state => state.drafts.put("d", Draft { version: 2, bulletin })) == engineers
   expect who_may(state => state.drafts.put("d", Draft { version: 1, bulletin })) == []
@@ -71,9 +71,19 @@ test "only an engineer records a unit, and only a chief removes one" {
   expect who_may(state => state.fleet.remove(1)) == [:chief_engineer]
 }
 
+fn publish_draft(edit state: State, number: bulletin.Number = "B", position: Int = 1) {
+  state.publications.put(position, publication(number))
+  state.drafts.remove("d")
+}
+
+test "what's published is a draft as it stood, which is then gone" {
+  expect who_may(state => publish_draft(edit state, "C")) == []
+  expect who_may(state => state.publications.insert(1, publication("B"))) == []
+}
+
 test "only a chief engineer publishes, and a bulletin never changes" {
-  expect who_may(state => state.publications.insert(1, publication("B"))) == [:chief_engineer]
-  expect who_may(state => state.publications.put(0, publication("B"))) == []
+  expect who_may(state => publish_draft(edit state)) == [:chief_engineer]
+  expect who_may(state => publish_draft(edit state, position: 0)) == []
   expect who_may(state => state.publications.remove(0)) == []
 }
 
@@ -145,12 +155,12 @@ test "an operator's work is one bulletin that's in force, due and safe" {
 
 test "a change that publishes can't touch the units or the combinations too" {
   expect who_may(state => {
-    state.publications.insert(1, publication("B"))
+    publish_draft(edit state)
     state.fleet.save(unit(2, "NORTH"))
   }) == []
 
   expect who_may(state => {
-    state.publications.insert(1, publication("B"))
+    publish_draft(edit state)
     state.forbidden.insert("f", Combination { parts: ["GEAR"], reason: "It cracks" })
   }) == []
 }
