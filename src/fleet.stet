@@ -4,7 +4,7 @@ import server/saved_state { Tx }
 import server/store
 import ./access { Engineer, Viewer }
 import ./bulletin { Gearbox }
-import ./paging { Page, Wanted }
+import ./paging { PageSize }
 import ./roles { Role }
 import ./serials { Serial }
 
@@ -25,26 +25,77 @@ pub Fleet is store.Tables
 
 pub fn Fleet.new() -> Fleet { Fleet {} }
 
+spec fn Fleet.shown_to(self, viewer: Viewer, serial: Int) -> Unit? {
+  unit = try @units.row(serial)
+  if viewer.operator is some(code) and unit.operator != code { none } else { unit }
+}
+
 // Another operator's unit looks like one that doesn't exist.
 pub fn Fleet.find(self, viewer: Viewer, serial: Serial) -> Unit? {
-  claim if result is some(unit) and viewer.operator is some(code) { unit.operator == code }
+  claim identical(result, @shown_to(viewer, serial))
 
   unit = try @units.get(serial)
   if viewer.sees(unit.operator) { unit } else { none }
 }
 
-pub fn Fleet.page(self, viewer: Viewer, wanted: Wanted) -> Page<Unit> {
-  claim if viewer.operator is some(code) {
-    every unit in result.items { unit.operator == code }
+// `next` is the serial that the next page starts from.
+pub data UnitPage { units: List<Unit>, next: Int? }
+
+// A page ends early once its units list this many parts and bulletins, so that a reply stays small.
+const max_codes_per_page = 50_000
+
+// This doesn't use the store's `page`, since a proof can't tell which rows that leaves out.
+pub fn Fleet.page(self, viewer: Viewer, first: Int, limit: PageSize) -> UnitPage {
+  claim every unit in result.units {
+    any serial: Int {
+      is_on_page(serial, first, result.next) and identical(@shown_to(viewer, serial), some(unit))
+    }
   }
 
-  page = if viewer.operator is some(code) {
-    @units.all_with_key(it => it.operator, code).page(wanted.from, wanted.limit, (_, unit) => unit)
-  } else {
-    @units.all().page(wanted.from, wanted.limit, (_, unit) => unit)
+  claim every serial: Int {
+    if is_on_page(serial, first, result.next) and @shown_to(viewer, serial) is some(unit) {
+      any listed in result.units { identical(listed, unit) }
+    }
   }
 
-  Page { items: page.items, next: page.next }
+  // Each page moves on, so following `next` reaches every unit.
+  claim if result.next is some(next) { next > first and @shown_to(viewer, next) is not none }
+  claim result.units.size <= limit
+
+  serials = @serials_from(viewer, first)
+  var units = List<Unit>(), codes = 0
+  for at, serial in serials {
+    invariant units.size == at and at <= limit and (at > 0 or codes == 0)
+    invariant every earlier in 0..at {
+      identical(@shown_to(viewer, serials[earlier]), some(units[earlier]))
+    }
+
+    if at == limit or codes >= max_codes_per_page { return UnitPage { units, next: serial } }
+    unit = @units.get(serial) else panic("it was just listed")
+    codes += unit.gearbox.parts.size + unit.gearbox.done.size
+    units.push(unit)
+  }
+
+  UnitPage { units, next: none }
+}
+
+spec fn is_on_page(serial: Int, first: Int, next: Int?) -> Bool {
+  first <= serial and (if next is some(end) { serial < end } else { true })
+}
+
+fn Fleet.serials_from(self, viewer: Viewer, first: Int) -> List<Int> {
+  claim every serial: Int {
+    result.has(serial) == (serial >= first and @shown_to(viewer, serial) is not none)
+  }
+
+  claim every later in 0..result.size {
+    every earlier in 0..later { result[earlier] < result[later] }
+  }
+
+  match viewer.operator {
+    some(code) => @units.all_with_key(it => it.operator, code).from(first).keys()
+    none => @units.all().from(first).keys()
+  }
 }
 
 pub fn Fleet.all(self, _: Engineer) -> read Units { @units }

@@ -48,9 +48,13 @@ fn with_plan(unit: Unit, planner: Planner) -> UnitJson {
 
 fn list(caller: SignedIn<Text>, request: Request, wanted: Wanted) -> Page<UnitJson> {
   database.read(request, state => {
-    page = state.fleet.page(access.viewer_for(state, caller), wanted)
+    first = wanted.from.to_int() else 0  // As in every list, a bad cursor gets the first page.
+    page = state.fleet.page(access.viewer_for(state, caller), first, wanted.limit)
     planner = state.planner()
-    Page { items: page.items.map(unit => with_plan(unit, planner)), next: page.next }
+    Page {
+      items: page.units.map(unit => with_plan(unit, planner)),
+      next: page.next.map(serial => "{serial}"),
+    }
   })
 }
 

@@ -1,4 +1,4 @@
-import server/scenarios
+import server/scenarios { TestClient }
 import ./bulletin { Bulletin, Release }
 import ./samples { sample }
 import ./scenes { add_operator, add_unit, hire, log_in, publish, with_server }
@@ -82,5 +82,44 @@ test "an operator is shown why its unit was released, until it's covered again" 
     expect publish(chief, [sample("A3", replaces: ["A2"])]).status() == 201
     expect north.get("/units/51").json_at("plan.released") == "[]"
     expect north.get("/units/51").text_at("plan.ready.0.number") == "A3"
+  })
+}
+
+// Follows `next` to the end, and returns the serials on each page.
+fn pages_of(client: TestClient, limit: Int) -> List<List<Int>> {
+  var pages = List<List<Int>>(), from = ""
+  loop {
+    page = client.get("/units?limit={limit}&from={from}")
+    pages.push(List.filled_by(page.int_at("items.size"), at => page.int_at("items.{at}.serial")))
+    if page.json_at("next") == "null" { return pages }
+    from = page.text_at("next")
+  }
+}
+
+test "pages of any size have each of an operator's units once, in order" with scenarios {
+  with_server(() => {
+    (eve, north, south) = (hire("eve", :engineer), add_operator("north"), add_operator("south"))
+    expect pages_of(north, 1) == [[]]
+
+    for serial in [10, 999_999_999_999, 0, 9] { add_unit(eve, serial, "NORTH", ["CASE"]) }
+    for serial in [1, 11] { add_unit(eve, serial, "SOUTH", ["CASE"]) }
+    expect pages_of(north, 1) == [[0], [9], [10], [999_999_999_999]]
+    expect pages_of(north, 3) == [[0, 9, 10], [999_999_999_999]]
+    expect pages_of(south, 2) == [[1, 11]]
+    expect pages_of(eve, 4) == [[0, 1, 9, 10], [11, 999_999_999_999]]
+    for cursor in ["nonsense", "-5"] {
+      expect south.get("/units?from={cursor}").body == south.get("/units").body
+    }
+  })
+}
+
+test "a page ends early after units with very many parts" with scenarios {
+  with_server(() => {
+    (eve, north) = (hire("eve", :engineer), add_operator("north"))
+    for serial in 1..=6 {
+      add_unit(eve, serial, "NORTH", List.filled_by(10_000, n => "P{n}"))
+    }
+
+    expect pages_of(north, 200) == [[1, 2, 3, 4, 5], [6]]
   })
 }
