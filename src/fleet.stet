@@ -25,7 +25,7 @@ pub Fleet is store.Tables
 
 pub fn Fleet.new() -> Fleet { Fleet {} }
 
-spec fn Fleet.shown_to(self, viewer: Viewer, serial: Int) -> Unit? {
+pub spec fn Fleet.shown_to(self, viewer: Viewer, serial: Int) -> Unit? {
   unit = try @units.row(serial)
   if viewer.operator is some(code) and unit.operator != code { none } else { unit }
 }
@@ -63,20 +63,44 @@ pub fn Fleet.page(self, viewer: Viewer, first: Int, limit: PageSize) -> UnitPage
   claim result.units.size <= limit
 
   serials = @serials_from(viewer, first)
-  var units = List<Unit>(), codes = 0
-  for at, serial in serials {
-    invariant units.size == at and at <= limit and (at > 0 or codes == 0)
-    invariant every earlier in 0..at {
-      identical(@shown_to(viewer, serials[earlier]), some(units[earlier]))
-    }
+  count = how_many_fit(serials.first_items(limit).map(serial => @code_count(serial)))
+  units = serials[..count].map(serial => @units.get(serial) else panic("it was just listed"))
+  prove every at in 0..count { identical(@shown_to(viewer, serials[at]), some(units[at])) }
+  UnitPage { units, next: serials.get(count) }
+}
 
-    if at == limit or codes >= max_codes_per_page { return UnitPage { units, next: serial } }
-    unit = @units.get(serial) else panic("it was just listed")
-    codes += unit.gearbox.parts.size + unit.gearbox.done.size
-    units.push(unit)
+fn Fleet.code_count(self, serial: Int) -> Int {
+  @units.read(serial, unit => unit.gearbox.parts.size + unit.gearbox.done.size)
+    else panic("it was just listed")
+}
+
+fn how_many_fit(code_counts: [Int]) -> Size {
+  claim min(1, code_counts.size) <= result <= code_counts.size
+
+  var total = 0
+  for at, count in code_counts {
+    total += count
+    if total >= max_codes_per_page { return at + 1 }
   }
 
-  UnitPage { units, next: none }
+  code_counts.size
+}
+
+pub proof fn pages_agree(one: Fleet, other: Fleet, viewer: Viewer, first: Int, limit: PageSize) {
+  require every serial: Int {
+    identical(one.shown_to(viewer, serial), other.shown_to(viewer, serial))
+  }
+
+  claim identical(one.page(viewer, first, limit), other.page(viewer, first, limit))
+
+  same_members_sorted(
+    one.serials_from(viewer, first),
+    other.serials_from(viewer, first),
+    (a, b) => a < b,
+  )
+  prove every serial in one.serials_from(viewer, first) {
+    identical(one.units.row(serial), other.units.row(serial))
+  }
 }
 
 spec fn is_on_page(serial: Int, first: Int, next: Int?) -> Bool {

@@ -14,6 +14,7 @@ import ./bulletins
 import ./drafts
 import ./forbidden
 import ./operators
+import ./privacy
 import ./publishing
 import ./roles { Role }
 import ./state { database }

@@ -23,7 +23,7 @@ pub fn add_routes(edit router: http.Router<Text>) {
   router.write("POST /units/:serial/work", record_work)
 }
 
-data UnitJson is Json {
+pub data UnitJson is Json {
   serial: Serial,
   operator: Text,
   version: Text,
@@ -47,19 +47,25 @@ fn with_plan(unit: Unit, planner: Planner) -> UnitJson {
 }
 
 fn list(caller: SignedIn<Text>, request: Request, wanted: Wanted) -> Page<UnitJson> {
-  database.read(request, state => {
-    first = wanted.from.to_int() else 0  // As in every list, a bad cursor gets the first page.
-    page = state.fleet.page(access.viewer_for(state, caller), first, wanted.limit)
-    planner = state.planner()
-    Page {
-      items: page.units.map(unit => with_plan(unit, planner)),
-      next: page.next.map(serial => "{serial}"),
-    }
-  })
+  database.read(request, state => page_for(state, caller, wanted))
+}
+
+pub fn page_for(state: State, caller: SignedIn<Text>, wanted: Wanted) -> Page<UnitJson> {
+  first = wanted.from.to_int() else 0  // As in every list, a bad cursor gets the first page.
+  page = state.fleet.page(access.viewer_for(state, caller), first, wanted.limit)
+  planner = state.planner()
+  Page {
+    items: page.units.map(unit => with_plan(unit, planner)),
+    next: page.next.map(serial => "{serial}"),
+  }
 }
 
 fn show(caller: SignedIn<Text>, request: Request, serial: Serial) -> UnitJson {
-  database.read(request, state => with_plan(find(state, caller, serial), state.planner()))
+  database.read(request, state => unit_for(state, caller, serial))
+}
+
+pub fn unit_for(state: State, caller: SignedIn<Text>, serial: Serial) -> UnitJson {
+  with_plan(find(state, caller, serial), state.planner())
 }
 
 fn find(state: State, caller: SignedIn<Text>, serial: Serial) -> Unit {

@@ -1,0 +1,98 @@
+// Proves that what an operator reads doesn't depend on what's hidden from it. Nothing calls this
+// code.
+import error
+import server/http { SignedIn }
+import ./access
+import ./bulletin { Number }
+import ./bulletins { BulletinJson, BulletinSummary }
+import ./fleet as fleets { Fleet, Unit }
+import ./paging { Page, Wanted }
+import ./roles { Role }
+import ./serials { Serial }
+import ./state { Draft, State }
+import ./units { UnitJson }
+
+// Every GET route that an operator may call and that reads the stored data. Add a case for each new
+// one.
+pub type Get = unit_list(Wanted) | unit(Serial) | bulletin_list(Wanted) | bulletin(Number)
+
+type Reply =
+  | unit_list(Page<UnitJson>)
+  | unit(UnitJson)
+  | bulletin_list(Page<BulletinSummary>)
+  | bulletin(BulletinJson)
+  | refused(error.Error)
+
+// A refusal could give a secret away too, so it counts as a reply.
+fn reply_to(state: State, caller: SignedIn<Text>, get: Get) -> Reply fails nothing {
+  {
+    match get {
+      :unit_list(wanted) => Reply.unit_list(units.page_for(state, caller, wanted))
+      :unit(serial) => Reply.unit(units.unit_for(state, caller, serial))
+      :bulletin_list(wanted) => Reply.bulletin_list(bulletins.page_of(state, wanted))
+      :bulletin(number) => Reply.bulletin(bulletins.bulletin_of(state, number))
+    }
+  } catch refusal {
+    :refused(refusal)
+  }
+}
+
+// Writing, rewriting or discarding a draft makes no difference to any of those replies.
+pub fn draft_changes_no_reply(
+  edit state: State,
+  caller: SignedIn<Text>,
+  get: Get,
+  id: Str,
+  draft: Draft?,
+) -> ProofOnly<Bool> fails nothing {
+  claim result
+
+  before = reply_to(state, caller, get)
+  match draft {
+    some(written) => state.drafts.put(id, written)
+    none => state.drafts.remove(id)
+  }
+
+  after = reply_to(state, caller, get)
+  proof_only(identical(before, after))
+}
+
+// Nor does anything about the units of other operators: `fleet` need only have the same ones for
+// the caller's.
+pub fn other_units_change_no_reply(
+  edit state: State,
+  caller: SignedIn<Text>,
+  get: Get,
+  take fleet: Fleet,
+) -> ProofOnly<Bool> fails nothing {
+  claim result
+
+  employer = state.employers.get(caller.id) else return proof_only(true)
+  if caller.role != Role.operator.rank { return proof_only(true) }
+  spec is_hidden = every serial: Int {
+    identical(own_unit(state.fleet, employer, serial), own_unit(fleet, employer, serial))
+  }
+
+  if get is :unit_list(wanted) {
+    viewer = access.viewer_for(state, caller) catch _ { return proof_only(false) }
+    first = wanted.from.to_int() else 0
+    prove if is_hidden {
+      identical(
+        state.fleet.page(viewer, first, wanted.limit),
+        fleet.page(viewer, first, wanted.limit),
+      )
+    } by {
+      fleets.pages_agree(state.fleet, fleet, viewer, first, wanted.limit)
+    }
+  }
+
+  before = reply_to(state, caller, get)
+  state.fleet = fleet
+  after = reply_to(state, caller, get)
+  proof_only(not is_hidden or identical(before, after))
+}
+
+spec fn own_unit(fleet: Fleet, operator: Text, serial: Int) -> Unit? {
+  unit = try fleet.table().row(serial)
+  if unit.operator == operator { unit } else { none }
+}
