@@ -6,12 +6,15 @@ import server/store
 import ./bulletin { Bulletin, Credit, Gearbox, Number, Part, Release }
 import ./combination { Combination }
 import ./fleet { Unit, Units }
-import ./plans { Planner }
-import ./serials { Range }
-import ./trial { Verdict }
+import ./plans { Entry, Plan, Planner }
+import ./programme { Clash, Problem, Unmet }
+import ./releases { Notice }
+import ./revisions { Dropped, Flaw, Named }
+import ./serials { Range, Ranges }
+import ./trial { Effect, Verdict }
 import ./work
 
-const fleet_size = 4
+const fleet_size = 5
 const all_parts: List<Part> = ["P", "Q", "R", "S", "T"]
 
 // The model
@@ -62,37 +65,118 @@ fn clashes(forbidden: [Combination], gearbox: Gearbox) -> List<Combination> {
   forbidden.filter(each => gearbox.parts.has_all(Set.of(each.parts)))
 }
 
+fn after_work(gearbox: Gearbox, bulletin: Bulletin) -> Gearbox {
+  Gearbox {
+    serial: gearbox.serial,
+    parts: gearbox.parts.difference(Set.of(bulletin.removes)).union(Set.of(bulletin.fits)),
+    done: gearbox.done.union(Set.of([bulletin.number])),
+  }
+}
+
+// Each reason why the gearbox can't have this bulletin done now.
+fn obstacles(
+  history: [Bulletin],
+  forbidden: [Combination],
+  gearbox: Gearbox,
+  next: Bulletin,
+) -> List<Problem> {
+  unmet = next.requires
+    .map(number => current(history, number))
+    .filter(need => not is_settled(need, gearbox))
+    .map(need => Problem.unmet_prerequisite(Unmet { bulletin: next.number, requires: need.number }))
+  created = clashes(forbidden, after_work(gearbox, next))
+    .filter(each => not clashes(forbidden, gearbox).has(each))
+    .map(combination => Problem.would_create_forbidden(Clash {
+      bulletin: next.number,
+      combination,
+    }))
+
+  unmet + created
+}
+
 // The gearbox after each bulletin that it can safely have done, starting with how it is now.
 fn stages(history: [Bulletin], forbidden: [Combination], gearbox: Gearbox) -> List<Gearbox> {
   var reached: List<Gearbox> = [gearbox], now = copy gearbox
   for next in owed(history, gearbox) {
-    if not next.requires.all(number => is_settled(current(history, number), now)) { break }
-    had = clashes(forbidden, now)
-    now.parts = now.parts.difference(Set.of(next.removes)).union(Set.of(next.fits))
-    now.done.add(next.number)
-    if not clashes(forbidden, now).all(each => had.has(each)) { break }
+    if not obstacles(history, forbidden, now, next).is_empty() { break }
+    now = after_work(now, next)
     reached.push(now)
   }
 
   reached
 }
 
-fn is_at_risk(history: [Bulletin], forbidden: [Combination], gearbox: Gearbox) -> Bool {
+// All that's wrong at the point where the gearbox gets stuck. It may be told any one of these.
+fn first_problems(
+  history: [Bulletin],
+  forbidden: [Combination],
+  gearbox: Gearbox,
+) -> List<Problem> {
   reached = stages(history, forbidden, gearbox)
-  reached.size <= owed(history, gearbox).size
-    or not clashes(forbidden, reached[reached.size - 1]).is_empty()
+  last = reached[reached.size - 1]
+  match owed(history, gearbox).get(reached.size - 1) {
+    some(next) => obstacles(history, forbidden, last, next)
+    none => clashes(forbidden, last).map(each => Problem.left_with_forbidden(each))
+  }
 }
 
-fn is_flawed(history: [Bulletin], draft: Bulletin) -> Bool {
-  draft.replaces.any(number => current(history, number).number != number)
-    or draft.credits.any(credit => {
-      credit.work.any(number => not draft.replaces.has(current(history, number).number))
-    })
-    or List.filled_by(fleet_size, serial => serial).any(serial => {
-      was_covered = draft.replaces.any(number => includes(current(history, number).serials, serial))
-      is_released = draft.releases.any(release => includes(release.serials, serial))
-      if includes(draft.serials, serial) { is_released } else { was_covered and not is_released }
-    })
+fn is_released(bulletin: Bulletin, serial: Int) -> Bool {
+  bulletin.releases.any(release => includes(release.serials, serial))
+}
+
+fn is_credited(bulletin: Bulletin, gearbox: Gearbox) -> Bool {
+  includes(bulletin.serials, gearbox.serial)
+    and is_settled(bulletin, gearbox)
+    and not gearbox.done.has(bulletin.number)
+}
+
+fn is_covered_later(history: [Bulletin], bulletin: Bulletin, serial: Int) -> Bool {
+  newer = history.first_where(each => each.replaces.has(bulletin.number)) else return false
+  includes(newer.serials, serial) or is_covered_later(history, newer, serial)
+}
+
+// All that's wrong with a draft, whatever is in the fleet. It may be told any one of these.
+fn flaws(history: [Bulletin], draft: Bulletin) -> List<Flaw> {
+  var found = List<Flaw>()
+  known = history.map(each => each.number)
+  work = draft.credits.flat_map(credit => credit.work)
+  if known.has(draft.number) { found.push(:number_taken) }
+  for bulletin in draft.requires + draft.replaces + work {
+    if not known.has(bulletin) {
+      found.push(:unknown_bulletin(Named { bulletin }))
+      continue
+    }
+
+    latest = current(history, bulletin).number
+    if draft.replaces.has(bulletin) and latest != bulletin {
+      found.push(:already_replaced(Named { bulletin }))
+    }
+
+    if work.has(bulletin) and not draft.replaces.has(latest) {
+      found.push(:credits_unrelated_work(Named { bulletin }))
+    }
+  }
+
+  for serial in 0..fleet_size {
+    if includes(draft.serials, serial) and is_released(draft, serial) {
+      found.push(:releases_what_it_covers)
+    }
+  }
+
+  for earlier in history.filter(each => draft.replaces.has(each.number)) {
+    for first in 0..fleet_size {
+      for last in first..fleet_size {
+        is_kept = includes(draft.serials, last) or is_released(draft, last)
+        if is_kept or not includes(earlier.serials, last) { break }
+        found.push(:drops_serials(Dropped {
+          bulletin: earlier.number,
+          serials: Range { first, last },
+        }))
+      }
+    }
+  }
+
+  found
 }
 
 // Random inputs
@@ -102,92 +186,159 @@ fn some_of<T: Copy>(edit rng: Rng, items: [T], most: Size) -> List<T> {
 }
 
 fn any_range(edit rng: Rng) -> Range {
-  if rng.chance(0.5) { return Range { first: 0, last: fleet_size - 1 } }
   first = rng.below(fleet_size)
   Range { first, last: first + rng.below(fleet_size - first) }
 }
 
+// They may overlap, and are in no order.
+fn any_ranges(edit rng: Rng) -> Ranges {
+  if rng.chance(0.4) { return [Range { first: 0, last: fleet_size - 1 }] }
+  List.filled_by(1 + rng.below(3), _ => any_range(edit rng))
+}
+
+fn any_credit(edit rng: Rng, history: [Bulletin], draft: Bulletin) -> Credit {
+  own = history.filter(each => draft.replaces.has(current(history, each.number).number))
+  pool = if own.is_empty() or rng.chance(0.1) { history } else { own }
+  Credit {
+    work: rng.sample(pool, min(1 + rng.below(2), pool.size)).map(each => each.number),
+    serials: if rng.chance(0.5) { any_ranges(edit rng) } else { none },
+  }
+}
+
+// Most of these release just what the draft doesn't cover, and the rest are off by one serial.
+fn any_releases(edit rng: Rng, draft: Bulletin) -> List<Release> {
+  var releases = ["Built right", "Out of service"].map(reason => {
+    Release { serials: [], reason: "{reason}, says {draft.number}" }
+  })
+
+  for serial in 0..fleet_size {
+    if includes(draft.serials, serial) == rng.chance(0.04) {
+      releases[rng.below(2)].serials.push(Range { first: serial, last: serial })
+    }
+  }
+
+  releases.filter(release => not release.serials.is_empty())
+}
+
 fn any_draft(edit rng: Rng, history: [Bulletin]) -> Bulletin {
   numbers = history.map(each => each.number)
+  replaceable = if rng.chance(0.85) { in_force(history).map(each => each.number) } else { numbers }
   var draft = Bulletin {
-    number: "B{history.size}",
-    title: "A change",
-    serials: [any_range(edit rng)],
-    requires: some_of(edit rng, numbers, 2),
+    number: if rng.chance(0.02) { "B0" } else { "B{history.size}" },
+    title: "Change {history.size}",
+    serials: any_ranges(edit rng),
+    requires: if rng.chance(0.02) { ["NONE"] } else { some_of(edit rng, numbers, rng.below(3)) },
     removes: some_of(edit rng, all_parts, 2),
     fits: some_of(edit rng, all_parts, 2),
-    replaces: if rng.chance(0.6) { some_of(edit rng, numbers, 2) } else { [] },
+    replaces: if rng.chance(0.7) { some_of(edit rng, replaceable, 2) } else { [] },
   }
 
   if draft.replaces.is_empty() { return draft }
 
-  if rng.chance(0.6) {
-    work = rng.sample(if rng.chance(0.6) { draft.replaces } else { numbers }, 1)
-    draft.credits = [
-      Credit { work, serials: if rng.chance(0.5) { [any_range(edit rng)] } else { none } },
-    ]
-  }
-
-  if rng.chance(0.4) {
-    last = rng.below(fleet_size - 1)
-    draft.serials = [Range { first: 0, last }]
-    released = Range { first: last + rng.below(2), last: fleet_size - 1 }
-    draft.releases = [Release { serials: [released], reason: "Built right" }]
-  }
-
+  if rng.chance(0.05) { draft.serials = [] }
+  draft.credits = List.filled_by(rng.below(4), _ => any_credit(edit rng, history, draft))
+  if rng.chance(0.85) { draft.releases = any_releases(edit rng, draft) }
   draft
+}
+
+// Each may name the ones before it, unless that one is flawed.
+fn any_drafts(edit rng: Rng, history: [Bulletin]) -> List<Bulletin> {
+  var drafts = List<Bulletin>(), sound = copy history
+  for _ in 0..if rng.chance(0.5) { 1 } else { 2 + rng.below(2) } {
+    draft = any_draft(edit rng, sound)
+    if flaws(sound, draft).is_empty() { sound.push(draft) }
+    drafts.push(draft)
+  }
+
+  drafts
+}
+
+fn any_combination(edit rng: Rng) -> Combination {
+  Combination { parts: rng.sample(all_parts, 2 + rng.below(2)), reason: "They fret" }
+}
+
+// A record as an engineer might enter it, with work that was done in any order.
+fn any_gearbox(edit rng: Rng, serial: Int, history: [Bulletin]) -> Gearbox {
+  Gearbox {
+    serial,
+    parts: Set.of(some_of(edit rng, all_parts, 2)),
+    done: Set.of(some_of(edit rng, history, 3).map(each => each.number)),
+  }
 }
 
 // The comparison
 
-fn check_verdict(
-  history: [Bulletin],
-  draft: Bulletin,
-  forbidden: [Combination],
-  fleet: [Gearbox],
-) -> Verdict {
-  var units: Units = store.Table()
-  for gearbox in fleet {
-    units.insert(gearbox.serial, Unit { operator: "N", version: "v", gearbox })
-  }
-
-  proposed = history + [draft]
-  verdict = trial.judge(proposed, history.size, forbidden, units)
-  if is_flawed(history, draft) {
-    expect verdict is :flawed_draft(_)
-  } else if in_force(proposed).any(each => depends_on_itself(proposed, each, [])) {
-    expect verdict is :circular_prerequisites
-  } else {
-    at_risk = fleet.filter(each => is_at_risk(proposed, forbidden, each)).map(each => each.serial)
-    found = if verdict is :units_at_risk(risk) { risk.units.map(each => each.serial) } else { [] }
-    expect found == at_risk and (verdict is :passed) == at_risk.is_empty()
-  }
-
-  verdict
+fn operator_of(gearbox: Gearbox) -> Text {
+  if gearbox.serial % 2 == 0 { "NORTH" } else { "SOUTH" }
 }
 
-fn check_plan(history: [Bulletin], forbidden: [Combination], gearbox: Gearbox) {
-  planner = Planner(history, forbidden)
-  plan = planner.plan_for(gearbox)
-  reached = stages(history, forbidden, gearbox)
-  expect (plan.ready + plan.held).map(each => each.number)
-    == owed(history, gearbox).map(each => each.number)
-  expect plan.ready.size == reached.size - 1
+fn check_verdict(
+  verdict: Verdict,
+  history: [Bulletin],
+  drafts: [Bulletin],
+  forbidden: [Combination],
+  fleet: [Gearbox],
+) {
+  for at, draft in drafts {
+    possible = flaws(history + drafts[..at], draft)
+    if not possible.is_empty() {
+      expect verdict is :flawed_draft(found)
+        and found.draft == draft.number
+        and possible.has(found.flaw)
+      return
+    }
+  }
+
+  proposed = history + drafts
+  if in_force(proposed).any(each => depends_on_itself(proposed, each, [])) {
+    expect verdict is :circular_prerequisites
+    return
+  }
+
+  at_risk = fleet.filter(each => not first_problems(proposed, forbidden, each).is_empty())
+  found = if verdict is :units_at_risk(risk) { risk.units } else { [] }
+  expect (verdict is :passed) == at_risk.is_empty()
+  expect found.map(each => (each.serial, each.operator))
+    == at_risk.map(each => (Int(each.serial), operator_of(each)))
+  for at, gearbox in at_risk {
+    expect first_problems(proposed, forbidden, gearbox).has(found[at].problem)
+  }
+}
+
+fn check_effect(effect: Effect, draft: Bulletin, fleet: [Gearbox]) {
+  for gearbox in fleet {
+    is_covered = includes(draft.serials, gearbox.serial)
+    expect effect.due_on.has(gearbox.serial) == (is_covered and not is_settled(draft, gearbox))
+    expect effect.credited.has(gearbox.serial) == is_credited(draft, gearbox)
+
+    // A draft that releases a serial that it covers is refused, so that has no right answer.
+    if not (is_covered and is_released(draft, gearbox.serial)) {
+      expect effect.released.has(gearbox.serial) == is_released(draft, gearbox.serial)
+    }
+  }
+}
+
+fn check_plan(plan: Plan, history: [Bulletin], forbidden: [Combination], gearbox: Gearbox) {
+  expect plan.ready + plan.held
+    == owed(history, gearbox).map(each => Entry { number: each.number, title: each.title })
+  expect plan.ready.size == stages(history, forbidden, gearbox).size - 1
   expect plan.forbidden_now == clashes(forbidden, gearbox)
 
-  // The operator can really follow the plan, and nothing else is accepted along the way.
-  var now = copy gearbox
-  for at in 0..=plan.ready.size {
-    next = plan.ready.get(at)?.number
-    for other in history {
-      if next != other.number {
-        expect work.carry_out(planner.programme, edit now, other.number) fails _
-      }
-    }
+  possible = first_problems(history, forbidden, gearbox)
+  expect if plan.problem is some(problem) { possible.has(problem) } else { possible.is_empty() }
 
-    work.carry_out(planner.programme, edit now, next else break)
-    expect now == reached[at + 1]
-  }
+  expect plan.credited.map(each => each.number).sorted()
+    == in_force(history)
+      .filter(each => is_credited(each, gearbox))
+      .map(each => each.number)
+      .sorted()
+
+  expect plan.released == history.flat_map(each => {
+    each.releases
+      .filter(release => includes(release.serials, gearbox.serial))
+      .filter(_ => not is_covered_later(history, each, gearbox.serial))
+      .map(release => Notice { by: each.number, replaces: each.replaces, reason: release.reason })
+  })
 
   // A gearbox that a bulletin once covered is still covered, or is told why it isn't.
   for earlier in history {
@@ -198,51 +349,85 @@ fn check_plan(history: [Bulletin], forbidden: [Combination], gearbox: Gearbox) {
   }
 }
 
-// Returns the verdict on each draft.
-fn run_history(seed: u64) -> List<Verdict> {
-  var rng = random.new(seed)
-  var history = List<Bulletin>()
-  var forbidden = List<Combination>()
-  var verdicts = List<Verdict>()
-  var fleet = List.filled_by(fleet_size, serial => {
-    Gearbox { serial, parts: Set.of(some_of(edit rng, all_parts, 2)), done: Set() }
-  })
-
-  for _ in 0..25 {
-    if rng.chance(0.2) {
-      combination = Combination {
-        parts: rng.sample(all_parts, 2 + rng.below(2)),
-        reason: "They fret",
+// The operator can really follow the plan, and nothing else is accepted along the way.
+fn check_work(planner: Planner, history: [Bulletin], forbidden: [Combination], gearbox: Gearbox) {
+  (due, reached) = (owed(history, gearbox), stages(history, forbidden, gearbox))
+  var now = copy gearbox
+  for at in 0..reached.size {
+    next = if at + 1 < reached.size { some(due[at].number) } else { none }
+    for other in history {
+      if next != other.number {
+        expect work.carry_out(planner.programme, edit now, other.number) fails _
       }
-
-      forbidden = some_of(edit rng, forbidden, 2) + [combination]
     }
 
-    draft = any_draft(edit rng, history)
-    verdict = check_verdict(history, draft, forbidden, fleet)
-    if verdict is :passed { history.push(draft) }
-    verdicts.push(verdict)
+    work.carry_out(planner.programme, edit now, next else break)
+    expect now == reached[at + 1]
+  }
+}
 
+fn table_of(fleet: [Gearbox]) -> Units {
+  var units: Units = store.Table()
+  for gearbox in fleet {
+    units.insert(gearbox.serial, Unit { operator: operator_of(gearbox), version: "v", gearbox })
+  }
+
+  units
+}
+
+// What a history came across, to show that the inputs aren't too tame.
+data Seen { verdicts: List<Verdict> = [], plans: List<Plan> = [], passed_together: Int = 0 }
+
+fn run_history(seed: u64, edit seen: Seen) {
+  var rng = random.new(seed), history = List<Bulletin>(), forbidden = List<Combination>()
+  var fleet = List.filled_by(fleet_size, serial => any_gearbox(edit rng, serial, []))
+  for _ in 0..25 {
+    if rng.chance(0.2) {
+      forbidden = some_of(edit rng, forbidden, 2) + [any_combination(edit rng)]
+    }
+
+    (drafts, units) = (any_drafts(edit rng, history), table_of(fleet))
+    verdict = trial.judge(history + drafts, history.size, forbidden, units)
+    check_verdict(verdict, history, drafts, forbidden, fleet)
+    for draft in drafts { check_effect(trial.effect_of(draft, units), draft, fleet) }
+    if verdict is :passed {
+      history.extend(drafts)
+      if drafts.size > 1 { seen.passed_together += 1 }
+    }
+
+    seen.verdicts.push(verdict)
+
+    planner = Planner(history, forbidden)
     for edit gearbox in fleet {
-      check_plan(history, forbidden, gearbox)
+      plan = planner.plan_for(gearbox)
+      check_plan(plan, history, forbidden, gearbox)
+      check_work(planner, history, forbidden, gearbox)
+      seen.plans.push(plan)
       if rng.chance(0.4) {
         gearbox = rng.choice(stages(history, forbidden, gearbox)) else panic("no stage")
+      } else if rng.chance(0.1) {
+        gearbox = any_gearbox(edit rng, gearbox.serial, history)
       }
     }
   }
-
-  verdicts
 }
 
 test "verdicts, plans and work agree with the model" (seed: u64) {
   set_time_limit(2m)
-  _ = run_history(seed)
+  var seen = Seen {}
+  run_history(seed, edit seen)
 }
 
-test "the random histories reach every kind of verdict" {
-  verdicts = List.filled_by(30, seed => run_history(u64(seed))).flat_map(each => each)
-  expect verdicts.count(each => each is :passed) > 150
+test "the random histories reach every kind of verdict and plan" {
+  var seen = Seen {}
+  for seed in 0..30 { run_history(u64(seed), edit seen) }
+  expect seen.verdicts.count(each => each is :passed) > 150 and seen.passed_together > 30
+  expect seen.plans.count(plan => not plan.credited.is_empty()) > 100
+  expect seen.plans.count(plan => plan.released.size > 1) > 30
+  expect seen.plans.count(plan => not plan.held.is_empty()) > 30
   for kind in [
+    "number_taken",
+    "unknown_bulletin",
     "already_replaced",
     "credits_unrelated_work",
     "releases_what_it_covers",
@@ -252,6 +437,6 @@ test "the random histories reach every kind of verdict" {
     "would_create_forbidden",
     "left_with_forbidden",
   ] {
-    expect json.encode(verdicts).contains(kind)
+    expect json.encode(seen.verdicts).contains(kind)
   }
 }
