@@ -1,7 +1,8 @@
 // Runs random histories of a small fleet, and compares each verdict and plan with a slow model
 // that's written from the spec's words. The model calls none of the program's functions.
-import json
+import json { Json }
 import random { Rng }
+import server/scenarios { kill, start, TestClient }
 import server/store
 import ./bulletin { Bulletin, Credit, Gearbox, Number, Part, Release }
 import ./combination { Combination }
@@ -10,6 +11,7 @@ import ./plans { Entry, Plan, Planner }
 import ./programme { Clash, Problem, Unmet }
 import ./releases { Notice }
 import ./revisions { Dropped, Flaw, Named }
+import ./scenes { add_draft, add_operator, add_unit, hire, proposal_of, record_work, with_server }
 import ./serials { Range, Ranges }
 import ./trial { Effect, Verdict }
 import ./work
@@ -439,4 +441,99 @@ test "the random histories reach every kind of verdict and plan" {
   ] {
     expect json.encode(seen.verdicts).contains(kind)
   }
+}
+
+// The same, through the routes
+
+data TriedDraft is Json { effect: Effect }
+data Report is Json { verdict: Verdict, drafts: List<TriedDraft> }
+data UnitReply is Json { serial: Int, parts: List<Part>, done: List<Number>, plan: Plan }
+
+// Tries the drafts, and then asks to publish them. Returns whether they were published.
+fn propose(
+  chief: TestClient,
+  history: [Bulletin],
+  drafts: [Bulletin],
+  forbidden: [Combination],
+  fleet: [Gearbox],
+) -> Bool {
+  ids = drafts.map(draft => add_draft(chief, draft))
+  report = json.decode<Report>(chief.get("/trial?draft={ids.join("&draft=")}").body)
+  check_verdict(report.verdict, history, drafts, forbidden, fleet)
+  for at, draft in drafts { check_effect(report.drafts[at].effect, draft, fleet) }
+
+  reply = chief.post("/publications", proposal_of(ids))
+  if report.verdict is :passed {
+    expect reply.json_at("published") == json.encode(drafts.map(draft => draft.number))
+  } else {
+    expect reply.status() == 409 and reply.json_at("verdict") == json.encode(report.verdict)
+  }
+
+  report.verdict is :passed
+}
+
+fn check_unit(body: Str, history: [Bulletin], forbidden: [Combination], gearbox: Gearbox) {
+  unit = json.decode<UnitReply>(body)
+  expect unit.serial == gearbox.serial
+  expect Set.of(unit.parts) == gearbox.parts and Set.of(unit.done) == gearbox.done
+  check_plan(unit.plan, history, forbidden, gearbox)
+}
+
+// Asks to record some bulletin's work, which is most often the next one.
+fn try_work(
+  edit rng: Rng,
+  owner: TestClient,
+  history: [Bulletin],
+  forbidden: [Combination],
+  edit gearbox: Gearbox,
+) {
+  due = owed(history, gearbox)
+  chosen = (if rng.chance(0.7) { due.first() } else { rng.choice(history) }) else return
+  reply = record_work(owner, gearbox.serial, chosen.number)
+  if due.first() == chosen and obstacles(history, forbidden, gearbox, chosen).is_empty() {
+    gearbox = after_work(gearbox, chosen)
+    check_unit(reply.body, history, forbidden, gearbox)
+  } else {
+    expect reply.status() == 409
+  }
+}
+
+test "the server agrees with the model" (seed: u64) with scenarios {
+  set_time_limit(2m)
+  with_server(() => {
+    (chief, owners) = (hire("cho", :chief_engineer), [add_operator("north"), add_operator("south")])
+    var rng = random.new(seed), history = List<Bulletin>(), forbidden = List<Combination>()
+    var fleet = List.filled_by(fleet_size, serial => any_gearbox(edit rng, serial, []))
+    for each in fleet {
+      add_unit(chief, each.serial, operator_of(each), each.parts.map(part => "{part}"))
+    }
+
+    for _ in 0..8 {
+      drafts = any_drafts(edit rng, history)
+      if propose(chief, history, drafts, forbidden, fleet) { history.extend(drafts) }
+      if rng.chance(0.2) {
+        combination = any_combination(edit rng)
+        expect chief.post("/forbidden", json.encode(combination)).status() == 201
+        forbidden.push(combination)
+      }
+
+      for edit gearbox in fleet {
+        if rng.chance(0.5) {
+          try_work(edit rng, owners[gearbox.serial % 2], history, forbidden, edit gearbox)
+        }
+      }
+
+      if rng.chance(0.1) {
+        kill()
+        start([])
+      }
+
+      pages = owners.map(owner => owner.get("/units"))
+      expect pages.sum(page => page.int_at("items.size")) == fleet_size
+      for gearbox in fleet {
+        body = pages[gearbox.serial % 2].json_at("items.{gearbox.serial / 2}")
+        check_unit(body, history, forbidden, gearbox)
+      }
+    }
+  })
 }
