@@ -91,6 +91,13 @@ fn rewrite_as(bulletin: Bulletin) -> Text {
 fn set_up_customer(name: Str) -> Customer {
   (admin, chief, eve) = (log_in("root"), log_in("cho"), log_in("eve"))
   (owner, code) = (add_operator(name), name.upper_ascii())
+  for role in [Role.engineer, Role.chief_engineer, Role.admin] {
+    _ = scenes.add_account("{name}-{role.name}", role)
+  }
+
+  spare_id = scenes.add_account("{name}2", :operator, code)
+
+  // The access test can't try these as the admin if they come before the admin's last request.
   serial = eve.get("/units").int_at("items.size") + 1
   for each in serial..serial + 2 { add_unit(eve, each, code, ["CASE-{code}"]) }
   expect record_work(owner, serial, "A").status() == 200
@@ -101,15 +108,10 @@ fn set_up_customer(name: Str) -> Customer {
   expect eve.put("/drafts/{id}", rewrite_as(sample("D{serial}", replaces: ["P{serial}"]))).status()
     == 200
 
-  for role in [Role.engineer, Role.chief_engineer, Role.admin] {
-    _ = scenes.add_account("{name}-{role.name}", role)
-  }
-
   change =
     json.object().put("old_password", "{name}-admin password").put("password", "{name} knows it")
   expect log_in("{name}-admin").post("/password", change.finish()).status() == 200
 
-  spare_id = scenes.add_account("{name}2", :operator, code)
   Customer {
     people: [owner],
     staff: [chief, eve, admin],
