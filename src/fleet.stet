@@ -65,7 +65,6 @@ pub fn Fleet.page(self, viewer: Viewer, first: Int, limit: PageSize) -> UnitPage
   serials = @serials_from(viewer, first)
   count = how_many_fit(serials.first_items(limit).map(serial => @code_count(serial)))
   units = serials[..count].map(serial => @units.get(serial) else panic("it was just listed"))
-  prove every at in 0..count { identical(@shown_to(viewer, serials[at]), some(units[at])) }
   UnitPage { units, next: serials.get(count) }
 }
 

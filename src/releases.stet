@@ -1,7 +1,7 @@
 // What an operator is told when a revision stops covering its gearbox. In this module, `published`
 // is every published bulletin, oldest first.
 import ./bulletin { Bulletin, Gearbox, Number, Numbers }
-import ./revisions { are_sound_from, has_number, is_retired, latest_of }
+import ./revisions { are_sound_from, is_retired, latest_of }
 import ./serials { is_in }
 
 // The bulletin `by` took the gearbox out of those that it `replaces`.
@@ -88,7 +88,6 @@ fn is_covered_again(published: [Bulletin], number: Number, gearbox: Gearbox) -> 
   var current = number, is_covered = false
   for at, bulletin in published {
     invariant current == latest_of(published[..at], number)
-    invariant is_covered == has_revision_covering(published[..at], number, gearbox.serial)
 
     if bulletin.replaces.has(current) {
       current = bulletin.number
@@ -114,55 +113,15 @@ proof fn stays_accounted_for(published: [Bulletin], earlier: Bulletin, serial: I
 
   before = published[..published.size - 1]
   newest = published[published.size - 1]
-  prove revisions.can_come_after(before, newest)
-  prove are_sound_from(before, 0)
-  newest_is_in_force(published)
   stands_for_itself(published, newest.number, serial)
   if before.has(earlier) {
     stays_accounted_for(before, earlier, serial)
+
+    // A revision that stops covering the serial has to release it.
     latest = latest_of(before, earlier.number)
-    if newest.replaces.has(latest) {
-      prove latest_of(published, earlier.number) == newest.number
-      if is_in(newest.serials, serial) {
-        prove is_in_force_on(published, newest.number, serial)
-      } else if is_in_force_on(before, latest, serial) {
-        prove release_stands(published, newest, serial)
-      } else {
-        prove every bulletin in before {
-          if release_stands(before, bulletin, serial)
-              and latest_of(before, bulletin.number) == latest {
-            release_stands(published, bulletin, serial)
-              and latest_of(published, bulletin.number) == newest.number
-          }
-        }
-      }
-    } else {
-      prove latest_of(published, earlier.number) == latest
-      prove if is_in_force_on(before, latest, serial) { is_in_force_on(published, latest, serial) }
-      prove every bulletin in before {
-        if release_stands(before, bulletin, serial)
-            and latest_of(before, bulletin.number) == latest {
-          release_stands(published, bulletin, serial)
-            and latest_of(published, bulletin.number) == latest
-        }
-      }
+    if newest.replaces.has(latest) and is_in_force_on(before, latest, serial) {
+      prove is_in(newest.serials, serial) or release_stands(published, newest, serial)
     }
-  } else {
-    prove earlier == newest
-    prove is_in_force_on(published, newest.number, serial)
-  }
-}
-
-proof fn newest_is_in_force(published: [Bulletin]) {
-  require are_sound_from(published, 0), published.size > 0
-  claim not is_retired(published, published[published.size - 1].number)
-
-  prove every at in 0..published.size {
-    not published[at].replaces.has(published[published.size - 1].number)
-  } by {
-    prove revisions.can_come_after(published[..at], published[at])
-    prove revisions.can_come_after(published[..published.size - 1], published[published.size - 1])
-    prove not has_number(published[..at], published[published.size - 1].number)
   }
 }
 

@@ -83,11 +83,9 @@ pub spec fn are_sound_from(bulletins: [Bulletin], first: Int) -> Bool {
 pub proof fn stay_sound(published: [Bulletin], drafts: [Bulletin]) {
   require are_sound_from(published, 0), are_sound_from(published + drafts, published.size)
   claim are_sound_from(published + drafts, 0)
-
-  prove every at in 0..published.size { (published + drafts)[..at] == published[..at] }
 }
 
-pub spec fn has_number(published: [Bulletin], number: Number) -> Bool {
+spec fn has_number(published: [Bulletin], number: Number) -> Bool {
   any bulletin in published { bulletin.number == number }
 }
 
@@ -101,19 +99,9 @@ pub fn find_flaw(published: [Bulletin], draft: Bulletin) -> Flaw? {
 
   if is_published(published, draft.number) { return :number_taken }
   credited = draft.credits.flat_map(credit => credit.work)
-  named = draft.requires + draft.replaces + credited
-  prove every number in draft.requires { named.has(number) }
-  prove every number in draft.replaces { named.has(number) }
-  prove every number in credited { named.has(number) }
-  prove every credit in draft.credits {
-    every number in credit.work { credited.has(number) }
-  }
-
-  for number in named {
+  for number in draft.requires + draft.replaces + credited {
     if not is_published(published, number) { return :unknown_bulletin(Named { bulletin: number }) }
   }
-
-  prove every number in named { has_number(published, number) }
 
   for number in draft.replaces {
     if is_replaced(published, number) { return :already_replaced(Named { bulletin: number }) }

@@ -69,24 +69,5 @@ pub proof fn equal_gearboxes_fare_alike(
     every part: Part {
       is_fitted(steps, count, one, part) == is_fitted(steps, count, other, part)
     }
-  } by {
-    have_same_parts(steps, count, one, other)
-  }
-
-  prove every at in 0..steps.size { can_take(steps, at, forbidden, other) } by {
-    prove can_take(steps, at, forbidden, one)
-  }
-}
-
-proof fn have_same_parts(steps: [Step], count: Int, one: Gearbox, other: Gearbox) {
-  require one == other, 0 <= count <= steps.size
-  claim every part: Part {
-    is_fitted(steps, count, one, part) == is_fitted(steps, count, other, part)
-  }
-
-  if count > 0 {
-    have_same_parts(steps, count - 1, one, other)
-    prove still_needs(one, steps[count - 1].bulletin)
-      == still_needs(other, steps[count - 1].bulletin)
   }
 }

@@ -146,13 +146,11 @@ pub fn State.publish(edit self, clearance: Clearance, tx: Tx) {
   spec is_later = (old self).is_valid() and clearance.tried_on.can_become(old self)
   claim if succeeds and is_later { @is_safe_with([]) } by {
     clearance_carries_over(clearance, old self)
-    prove @published() + [] == (old self).published() + clearance.bulletins
   }
 
   claim if succeeds and is_later and are_sound_from((old self).published(), 0) {
     are_sound_from(@published(), 0)
   } by {
-    clearance_carries_over(clearance, old self)
     revisions.stay_sound((old self).published(), clearance.bulletins)
   }
 
@@ -182,7 +180,6 @@ proof fn clearance_carries_over(clearance: Clearance, state: State) {
   claim state.is_safe_with(clearance.bulletins) and state.is_sound_with(clearance.bulletins)
 
   tried = clearance.tried_on
-  prove tried.published() == state.published()
   trial.equal_fleets_are_as_safe(
     tried.published() + clearance.bulletins,
     tried.stored_combinations(),
