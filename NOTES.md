@@ -39,7 +39,8 @@
 - A bulletin is replaced only once. To split one, release some serials and publish another for them.
   To cancel one, replace it with a bulletin that has no serials and releases them all.
 - A serial can't be both covered and released. A release is shown until a later revision covers the
-  unit again.
+  unit again, and doesn't come back if the unit is then released anew. If two of one bulletin's
+  releases have the same serial, the first one's reason is shown.
 - A unit's record, or a new forbidden combination, is accepted even if it leaves a unit at risk,
   since it states a fact. The unit's plan then shows the problem.
 - Only a unit's first problem is reported.
@@ -53,6 +54,8 @@
 - Part numbers, bulletin numbers and operators' codes are up to 40 capitals, digits, `-`, `.` and `_`.
 - A request may be 1 MiB. A list of serials may have 1,000 ranges, a bulletin's other lists 200 items,
   and a publication 50 drafts.
+- Units are listed by serial. A page ends early once its units have 50,000 parts and bulletins
+  between them.
 - An admin can't see units or drafts, but chooses each account's first password, and so could act as
   anyone they add. An account's role and operator never change, and nothing resets a lost password:
   disable the account and add another. An admin can't disable themselves.

@@ -90,27 +90,54 @@ A unit's `plan` has:
 ## How far you can rely on it
 
 **Proved**, taking the store and sign-in on trust:
-- Drafts are cleared for publication only if every recorded gearbox could then follow its whole
-  sequence: each prerequisite is met, no step creates a forbidden combination, and none is left at
-  the end. What's cleared is the versions that the chief engineer named.
-- Drafts are cleared only if each covers or releases every serial of the bulletins that it replaces.
+- Once drafts are saved as published, every recorded gearbox can follow its whole sequence: each
+  prerequisite is met, no step creates a forbidden combination, and none is left at the end. A trial
+  passes just when that would be so and no draft is flawed.
+- That holds whatever happens between the trial and the save. No route can change a unit, a
+  combination or a bulletin without ending the clearance, or touch a unit or a combination in the
+  change that publishes. What's cleared is the versions that the chief engineer named.
+- A draft is flawed unless it covers or releases every serial of the bulletins that it replaces,
+  has a new number, and credits only its own earlier revisions.
+- Through any chain of revisions, a gearbox that was once covered is still covered, or its plan has
+  a release from that chain. `released` has a reason from each revision whose release still stands,
+  and nothing else.
 - A gearbox has met a bulletin just when it has had that bulletin done, or all the work that one of
-  that bulletin's own credits names for its serial.
-- A plan lists just the bulletins in force that the gearbox still needs. Each that's `ready` comes
-  after its prerequisites, and creates no forbidden combination.
-- Work is accepted only if it was due and its prerequisites were met, and it never creates a
+  that bulletin's own credits names for its serial. `credited` is just the bulletins in force that
+  cover it and that it has met without doing them.
+- A plan lists just the bulletins in force that the gearbox still needs, and none more often than
+  its number was published. Each that's `ready` comes after its prerequisites, and creates no
   forbidden combination.
-- Looking up or listing units for an operator gives only that operator's.
+- A trial that finds units at risk names them all. The problem that it or a plan gives for a unit is
+  true of that unit, and comes at the first step that goes wrong.
+- Work is accepted just when it's the gearbox's next bulletin, has its prerequisites and creates no
+  forbidden combination. It then adds that one bulletin to `done`, and changes just the parts that
+  the bulletin names.
+- Looking up or listing units for an operator gives only that operator's, and the pages leave none
+  out. What an operator gets from `GET /units`, `GET /bulletins` or one item of either, even a
+  refusal, doesn't depend on any draft or on another operator's units.
+- No route changes or removes a published bulletin, or rewrites a draft without a new version.
 
-**Checked as it runs**, on every change to the data: only a chief engineer publishes, a published
-bulletin never changes, only engineers change drafts, and an operator only adds work to its own units.
+**Where the proofs stop:**
+- The claims about publishing are on `State.publish`, the one function that adds a bulletin. A
+  second one in src/state.stet wouldn't have them. They rely on the store to make changes one after
+  another, and on every saved bulletin having come through that function.
+- The claims about plans, work and replies are on the functions that the routes call. They end
+  before the JSON, and say nothing of timing. src/privacy.stet lists its routes by hand.
+- Rule 1 is about the moment of publication. A later record or combination can put a unit at risk.
+
+**Checked as it runs**, on every change to the data:
+- Only a chief engineer publishes, and what's published is a draft as it stood, under a new number.
+- Only engineers change drafts or correct units.
+- An operator changes only its own units, and only by the work of one bulletin that's in force and
+  due: just that bulletin is added to `done`, just its parts change, and no forbidden combination
+  appears. The order of the work isn't checked again here.
 
 **Only tested:**
-- That a clearance lapses if a unit, a combination or a bulletin changes before it's saved.
-- That good drafts and good work are accepted, that a report names every unit at risk, that a
-  revision keeps its place in the order, and that an operator is shown a release. These are compared
-  with a slow model, on random histories.
-- That the routes pass the right caller and records to the proved code, that an operator never sees
-  a draft, and that a publication is saved whole or not at all through crashes and disk faults.
+- Which flaw a draft is told, what `effect` lists, that a revision keeps its place in the order, and
+  that prerequisites are called circular only if they are. These, and the verdicts, plans and work
+  above, are compared with a slow model on random histories, both directly and through the routes.
+- That the routes pass the right caller and records to the proved code, that no other route shows an
+  operator a draft or another's unit, and that a publication is saved whole or not at all through
+  crashes and disk faults.
 - Size. test/run.stet runs 10,000 units, 500 bulletins and 500 combinations, where a trial takes
   about a second.
