@@ -1,54 +1,15 @@
 // Runs the built server on a large fleet, for what a simulation can't show: real sockets and files,
 // and its limits on time and memory.
 import exec
-import json { Json }
-import settings
+import json
 import tasks
 import unix
 import web
+import ./driver { add_draft, add_people, Bulletin, publish, Range, start }
 
 const unit_count = 10_000
 const bulletin_count = 500
 const positions = 100  // Each holds one part, and the bulletins take turns to replace them.
-
-data Session is Json { token: Text }
-data Pick is Json { id: Text, version: Int }
-data Range is Json { first: Int, last: Int }
-
-data Bulletin is Json {
-  number: Text,
-  title: Text = "A change",
-  instructions: Text = "",
-  serials: List<Range> = [Range { first: 0, last: unit_count }],
-  requires: List<Text> = [],
-  removes: List<Text> = [],
-  fits: List<Text> = [],
-}
-
-// Starts the server, and waits until it says that it's ready.
-fn start() -> exec.Child {
-  program = settings.program("PROGRAM") else panic("PROGRAM isn't set")
-  options = exec.Start {
-    output: :pipe,
-    settings: [
-      exec.EnvVar { name: "ADMIN_NAME", value: "root" },
-      exec.EnvVar { name: "ADMIN_PASSWORD", value: "root password" },
-    ],
-    overrides: exec.any_environment(),
-  }
-
-  :started(server) = exec.start(program, options) else panic("the server didn't start")
-  if Exec.stream(server, :output)?.next() is none { panic("the server didn't start") }
-  server
-}
-
-fn log_in(name: Str) -> web.Client {
-  url = settings.url("URL") else panic("URL isn't set")
-  var api = web.Client { site: web.site(url), timeout: 2m }
-  login = json.object().put("name", name).put("password", "{name} password").finish()
-  api.auth = web.bearer_from_secret(copy api.post_json<Session>("/login", login).token, url)
-  api
-}
 
 fn part(position: Int, generation: Int) -> Text { "PART-{position}-{generation}" }
 
@@ -73,15 +34,6 @@ fn largest_bulletin() -> Bulletin {
   }
 }
 
-fn add_draft(api: web.Client, bulletin: Bulletin) -> Pick {
-  api.post_json<Pick>("/drafts", json.encode(bulletin))
-}
-
-fn publish(api: web.Client, bulletins: [Bulletin]) {
-  picks = bulletins.map(bulletin => add_draft(api, bulletin))
-  _ = api.post_json<json.Tree>("/publications", json.object().put("drafts", picks).finish())
-}
-
 fn record_fleet(api: web.Client) {
   for n in 0..bulletin_count {
     parts = [part(n % positions, n / positions), part(n % positions, n / positions + 1)]
@@ -101,16 +53,7 @@ fn record_fleet(api: web.Client) {
 
 fn main() {
   var server = start()
-  admin = log_in("root")
-  _ = admin.post_json<json.Tree>("/operators", `{"code":"NORTH","name":"North Sea Air"}`)
-  for account in [
-    `{"name":"cho","password":"cho password","role":"chief_engineer"}`,
-    `{"name":"nils","password":"nils password","role":"operator","operator":"NORTH"}`,
-  ] {
-    _ = admin.post_json<json.Tree>("/accounts", account)
-  }
-
-  (chief, operator) = (log_in("cho"), log_in("nils"))
+  (chief, operator) = add_people()
   record_fleet(chief)
   for batch in List.filled_by(bulletin_count, n => nth_bulletin(n)).chunks(50) {
     publish(chief, batch)

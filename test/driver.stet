@@ -1,0 +1,67 @@
+// What the scripts use to start the built server and call it.
+import exec
+import json { Json }
+import settings
+import web
+
+data Session is Json { token: Text }
+pub data Pick is Json { id: Text, version: Int }
+pub data Range is Json { first: Int, last: Int }
+
+pub data Bulletin is Json {
+  number: Text,
+  title: Text = "A change",
+  instructions: Text = "",
+  serials: List<Range> = [Range { first: 0, last: 999_999 }],
+  requires: List<Text> = [],
+  removes: List<Text> = [],
+  fits: List<Text> = [],
+}
+
+// Starts the server, and waits until it says that it's ready.
+pub fn start() -> exec.Child {
+  program = settings.program("PROGRAM") else panic("PROGRAM isn't set")
+  options = exec.Start {
+    output: :pipe,
+    settings: [
+      exec.EnvVar { name: "ADMIN_NAME", value: "root" },
+      exec.EnvVar { name: "ADMIN_PASSWORD", value: "root password" },
+    ],
+    overrides: exec.any_environment(),
+  }
+
+  :started(server) = exec.start(program, options) else panic("the server didn't start")
+  if Exec.stream(server, :output)?.next() is none { panic("the server didn't start") }
+  server
+}
+
+fn log_in(name: Str) -> web.Client {
+  url = settings.url("URL") else panic("URL isn't set")
+  var api = web.Client { site: web.site(url), timeout: 2m }
+  login = json.object().put("name", name).put("password", "{name} password").finish()
+  api.auth = web.bearer_from_secret(copy api.post_json<Session>("/login", login).token, url)
+  api
+}
+
+// Returns a chief engineer, and someone who works for the operator NORTH.
+pub fn add_people() -> (web.Client, web.Client) {
+  admin = log_in("root")
+  _ = admin.post_json<json.Tree>("/operators", `{"code":"NORTH","name":"North Sea Air"}`)
+  for account in [
+    `{"name":"cho","password":"cho password","role":"chief_engineer"}`,
+    `{"name":"nils","password":"nils password","role":"operator","operator":"NORTH"}`,
+  ] {
+    _ = admin.post_json<json.Tree>("/accounts", account)
+  }
+
+  (log_in("cho"), log_in("nils"))
+}
+
+pub fn add_draft(api: web.Client, bulletin: Bulletin) -> Pick {
+  api.post_json<Pick>("/drafts", json.encode(bulletin))
+}
+
+pub fn publish(api: web.Client, bulletins: [Bulletin]) {
+  picks = bulletins.map(bulletin => add_draft(api, bulletin))
+  _ = api.post_json<json.Tree>("/publications", json.object().put("drafts", picks).finish())
+}
