@@ -1,7 +1,9 @@
-// Runs the built server on bulletins and combinations that list many parts. Once those are
-// accepted, no request that depends on them may run out of time or memory.
+// Runs the built server on bulletins and combinations that list as many parts as they may. Once
+// those are accepted, no request that depends on them may run out of time or memory. Each call here
+// fails unless it gets a 2xx.
 import exec
 import json
+import web
 import ./driver { add_people, Bulletin, publish, start }
 
 const count = 500  // of bulletins, and of combinations
@@ -10,17 +12,50 @@ fn codes(prefix: Str, size: Size) -> List<Text> {
   List.filled_by(size, n => "{prefix}-{n}".pad_start(40, 'X'))
 }
 
+fn nth_kit(n: Int) -> Bulletin {
+  Bulletin {
+    number: "SB-{n}",
+    instructions: "i".repeat(20_000),
+    removes: codes("OLD-{n}", 200),
+    fits: codes("NEW-{n}", 199) + ["SEAL"],
+  }
+}
+
+// How many of the bulletins fit a part of each combination.
+type Overlap = no_bulletin | one_bulletin | every_bulletin
+
+// Returns the combination's id.
+fn forbid_nth(chief: web.Client, n: Int, overlap: Overlap) -> Text {
+  parts = match overlap {
+    :no_bulletin => codes("BAD-{n}", 200)
+    :one_bulletin => codes("NEW-{n}", 199) + ["BAD"]
+    :every_bulletin => codes("BAD-{n}", 199) + ["SEAL"]
+  }
+
+  body = json.object().put("parts", parts).put("reason", "r".repeat(500)).finish()
+  chief.post_json<json.Tree>("/forbidden", body).at("id").text()
+}
+
 fn main() {
   server = start()
   (chief, operator) = add_people()
   _ = chief.post_json<json.Tree>("/units", `{"serial":1,"operator":"NORTH","parts":["CASE"]}`)
-  kits = List.filled_by(count, n => Bulletin { number: "SB-{n}", fits: codes("NEW-{n}", 200) })
-  for batch in kits.chunks(50) { publish(chief, batch) }
-  for n in 0..count {
-    body = json.object().put("parts", codes("BAD-{n}", 60)).put("reason", "They fret")
-    _ = chief.post_json<json.Tree>("/forbidden", body.finish())
+  for batch in List.filled_by(count, n => nth_kit(n)).chunks(50) { publish(chief, batch) }
+
+  for round, overlap in Overlap.all {
+    ids = List.filled_by(count, n => forbid_nth(chief, n, overlap))
+    work = json.object().put("bulletin", "SB-{round}").finish()
+    _ = operator.post_json<json.Tree>("/units/1/work", work)
+    _ = operator.get("/units/1")
+    _ = operator.get("/units")
+    _ = operator.get("/bulletins?limit=200")
+    _ = chief.get("/forbidden?limit=200")
+    _ = chief.get("/trial")
+    publish(chief, [nth_kit(count + round)])
+    for id in ids {
+      _ = chief.request("/forbidden/{id}", web.Request { method: "DELETE" })
+    }
   }
 
-  _ = operator.post_json<json.Tree>("/units/1/work", `{"bulletin":"SB-0"}`)
   _ = exec.stop(server, :kill, 0s)
 }
