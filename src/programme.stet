@@ -5,29 +5,76 @@ import ./combination { Combination }
 import ./ordering { Step }
 import ./safety { can_follow, can_take, has_all_of, is_behind, is_fitted }
 
-// A step can only create a combination by fitting one of its parts. `risks` has those combinations
-// for each step, so that a trial of the whole fleet needn't look at the rest.
+// A step can only create a combination by fitting one of its parts. For each step, `risks` has the
+// positions of those in `forbidden`, so that a trial of the whole fleet needn't look at the rest.
 pub type Programme {
   pub readonly steps: List<Step>,
   pub readonly forbidden: List<Combination>,
-  risks: List<List<Combination>>,
+  risks: List<List<Int>>,
 }
-  claim @risks == @steps.map(step => risks_of(step.bulletin, @forbidden))
+  claim @risks.size == @steps.size
+    and every at, step in @steps { are_risks_of(@risks[at], step.bulletin, @forbidden) }
 
 pub fn Programme.new(take steps: List<Step>, take forbidden: List<Combination>) -> Programme {
   claim result.steps == steps and result.forbidden == forbidden
 
-  risks = steps.map(step => risks_of(step.bulletin, forbidden))
+  by_part = positions_by_part(forbidden)
+  risks = steps.map(step => risks_of(step.bulletin, by_part))
   Programme { steps, forbidden, risks }
 }
 
-fn risks_of(bulletin: Bulletin, forbidden: [Combination]) -> List<Combination> {
-  claim every risk in result { forbidden.has(risk) }
-  claim every combination in forbidden {
-    result.has(combination) or every part in combination.parts { not bulletin.fits.has(part) }
+spec fn are_risks_of(risks: [Int], bulletin: Bulletin, forbidden: [Combination]) -> Bool {
+  (every at in risks { 0 <= at < forbidden.size }) and every at, combination in forbidden {
+    risks.has(at) or every part in combination.parts { not bulletin.fits.has(part) }
+  }
+}
+
+type PositionsByPart = Map<Part, List<Int>>
+
+spec fn lists(by_part: PositionsByPart, part: Part, at: Int) -> Bool {
+  by_part.get(part) is some(positions) and positions.has(at)
+}
+
+fn positions_by_part(forbidden: [Combination]) -> PositionsByPart {
+  claim every part: Part, at: Int {
+    lists(result, part, at) == (0 <= at < forbidden.size and forbidden[at].parts.has(part))
   }
 
-  forbidden.filter(combination => combination.parts.any(part => bulletin.fits.has(part)))
+  var by_part = PositionsByPart()
+  for position, combination in forbidden {
+    invariant every part: Part, at: Int {
+      lists(by_part, part, at) == (0 <= at < position and forbidden[at].parts.has(part))
+    }
+
+    for count, each in combination.parts {
+      invariant every part: Part, at: Int {
+        lists(by_part, part, at)
+          == ((0 <= at < position and forbidden[at].parts.has(part))
+            or (at == position and combination.parts[..count].has(part)))
+      }
+
+      by_part.get_or_insert(each, []).push(position)
+    }
+  }
+
+  by_part
+}
+
+fn risks_of(bulletin: Bulletin, by_part: PositionsByPart) -> List<Int> {
+  claim every at: Int {
+    result.has(at) == any part in bulletin.fits { lists(by_part, part, at) }
+  }
+
+  var risks = Set<Int>()
+  for count, fitted in bulletin.fits {
+    invariant every at: Int {
+      risks.has(at) == any part in bulletin.fits[..count] { lists(by_part, part, at) }
+    }
+
+    if by_part.get(fitted) is some(positions) { risks.extend(positions) }
+  }
+
+  risks.keys().sorted()
 }
 
 pub type Problem =
@@ -118,14 +165,18 @@ pub fn Programme.try_on(self, gearbox: Gearbox) -> Stop? {
         }
       }
 
-      if @risks[at].first_where(risk => would_create(bulletin, parts, risk)) is some(combination) {
+      had = @risks[at].filter(risk => @forbidden[risk].is_among(parts))
+      bulletin.swap_parts(edit parts)
+      created =
+        @risks[at].first_where(risk => @forbidden[risk].is_among(parts) and not had.has(risk))
+      if created is some(risk) {
+        combination = @forbidden[risk]
         prove has_all_of(@steps, at + 1, gearbox, combination)
         clash = Clash { bulletin: bulletin.number, combination }
         return Stop { at, problem: :would_create_forbidden(clash) }
       }
 
       prove can_take(@steps, at, @forbidden, gearbox)
-      bulletin.swap_parts(edit parts)
     }
 
     behind.add(bulletin.number)
@@ -133,10 +184,4 @@ pub fn Programme.try_on(self, gearbox: Gearbox) -> Stop? {
 
   left = try @forbidden.first_where(combination => combination.is_among(parts))
   Stop { at: @steps.size, problem: :left_with_forbidden(left) }
-}
-
-fn would_create(bulletin: Bulletin, parts: Set<Part>, combination: Combination) -> Bool {
-  combination.parts.all(part => {
-    bulletin.fits.has(part) or (parts.has(part) and not bulletin.removes.has(part))
-  }) and not combination.is_among(parts)
 }

@@ -17,7 +17,7 @@ fn nth_kit(n: Int) -> Bulletin {
     number: "SB-{n}",
     instructions: "i".repeat(20_000),
     removes: codes("OLD-{n}", 200),
-    fits: codes("NEW-{n}", 199) + ["SEAL"],
+    fits: codes("NEW-{n}", 195) + codes("SEAL", 5),
   }
 }
 
@@ -28,8 +28,8 @@ type Overlap = no_bulletin | one_bulletin | every_bulletin
 fn forbid_nth(chief: web.Client, n: Int, overlap: Overlap) -> Text {
   parts = match overlap {
     :no_bulletin => codes("BAD-{n}", 200)
-    :one_bulletin => codes("NEW-{n}", 199) + ["BAD"]
-    :every_bulletin => codes("BAD-{n}", 199) + ["SEAL"]
+    :one_bulletin => codes("NEW-{n}", 195) + codes("BAD", 5)
+    :every_bulletin => codes("SEAL", 5) + codes("BAD-{n}", 195)
   }
 
   body = json.object().put("parts", parts).put("reason", "r".repeat(500)).finish()
