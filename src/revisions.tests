@@ -51,3 +51,18 @@ test "a bulletin that replaces two answers for the serials of both" {
   expect find_flaw(history() + [wide], sample("M", replaces: ["B", "W"]))
     == :drops_serials(Dropped { bulletin: "W", serials: Range { first: 101, last: 150 } })
 }
+
+// About as many ranges as fit in one request.
+const most_released = 35_000
+
+test "a revision that releases very many ranges is checked in good time" {
+  earlier = Bulletin {
+    ..sample("A"),
+    serials: List.filled(1_000, Range { first: 0, last: most_released - 1 }),
+  }
+
+  singles = List.filled_by(most_released, serial => Range { first: serial, last: serial })
+  releases = singles.chunks(1_000).map(chunk => Release { serials: chunk, reason: "Scrapped" })
+  draft = Bulletin { ..sample("A2", replaces: ["A"]), serials: [], releases }
+  expect find_flaw([earlier], draft) == none
+}
