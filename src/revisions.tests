@@ -1,3 +1,4 @@
+import random
 import ./bulletin { Credit, Release }
 import ./samples { sample }
 
@@ -55,6 +56,11 @@ test "a bulletin that replaces two answers for the serials of both" {
 // About as many ranges as fit in one request.
 const most_released = 35_000
 
+fn releasing(ranges: [Range]) -> Bulletin {
+  releases = ranges.chunks(1_000).map(chunk => Release { serials: chunk, reason: "Scrapped" })
+  Bulletin { ..sample("A2", replaces: ["A"]), serials: [], releases }
+}
+
 test "a revision that releases very many ranges is checked in good time" {
   earlier = Bulletin {
     ..sample("A"),
@@ -62,7 +68,26 @@ test "a revision that releases very many ranges is checked in good time" {
   }
 
   singles = List.filled_by(most_released, serial => Range { first: serial, last: serial })
-  releases = singles.chunks(1_000).map(chunk => Release { serials: chunk, reason: "Scrapped" })
-  draft = Bulletin { ..sample("A2", replaces: ["A"]), serials: [], releases }
-  expect find_flaw([earlier], draft) == none
+  expect find_flaw([earlier], releasing(singles)) == none
+}
+
+type Order = rising | falling | shuffled
+
+test "a serial that's left out of very many ranges is found in good time" (seed: u64) {
+  var rng = random.new(seed)
+  wide = List.filled_by(1_000, _ => Range { first: rng.below(100), last: most_released })
+  missing = most_released - rng.below(most_released / 2)
+  var singles = List.filled_by(most_released, serial => Range { first: serial, last: serial })
+  singles.retain(single => single.first != missing)
+  match each(Order.all) {
+    :rising => {}
+    :falling => singles.reverse()
+    :shuffled => rng.shuffle(edit singles)
+  }
+
+  // Only the last range reaches the missing serial, so all the others have to be searched first.
+  short = wide[1..].map(range => Range { ..range, last: missing - 1 })
+  earlier = Bulletin { ..sample("A"), serials: short + wide[..1] }
+  expect find_flaw([earlier], releasing(singles))
+    == :drops_serials(Dropped { bulletin: "A", serials: Range { first: missing, last: missing } })
 }
