@@ -32,14 +32,19 @@ pub fn find_gap(ranges: [Range], kept: [Range]) -> Range? {
     every serial in gap.first..=gap.last { is_in(ranges, serial) and not is_in(kept, serial) }
   }
 
+  in_order = kept.sorted_by(range => range.first)
   for range in ranges {
-    if first_gap_in(range, kept) is some(gap) { return gap }
+    if first_gap_in(range, in_order) is some(gap) { return gap }
   }
 
   none
 }
 
 fn first_gap_in(range: Range, kept: [Range]) -> Range? {
+  proved require every later in 0..kept.size {
+    every earlier in 0..later { kept[earlier].first <= kept[later].first }
+  }
+
   claim if result is none {
     every serial in range.first..=range.last { is_in(kept, serial) }
   }
@@ -51,19 +56,20 @@ fn first_gap_in(range: Range, kept: [Range]) -> Range? {
   }
 
   var next: Serial = range.first
-  while kept.first_where(each => each.first <= next <= each.last) is some(holder) {
+  for at, each in kept {
+    invariant range.first <= next <= range.last
     invariant every serial in range.first..next { is_in(kept, serial) }
+    invariant every passed in kept[..at] { passed.last < next }
 
-    if holder.last >= range.last { return none }
-    next = holder.last + 1
+    if each.first > next {
+      return Range { first: next, last: min(range.last, each.first - 1) }
+    }
+
+    if each.last >= range.last { return none }
+    next = max(next, each.last + 1)
   }
 
-  var last: Serial = range.last
-  for later in kept {
-    if next < later.first <= last { last = later.first - 1 }
-  }
-
-  Range { first: next, last }
+  Range { first: next, last: range.last }
 }
 
 pub spec fn share_a_serial(some_ranges: [Range], others: [Range]) -> Bool {
