@@ -7,6 +7,7 @@ import web
 data Session is Json { token: Text }
 pub data Pick is Json { id: Text, version: Int }
 pub data Range is Json { first: Int, last: Int }
+pub data Release is Json { serials: List<Range>, reason: Text }
 
 pub data Bulletin is Json {
   number: Text,
@@ -16,6 +17,8 @@ pub data Bulletin is Json {
   requires: List<Text> = [],
   removes: List<Text> = [],
   fits: List<Text> = [],
+  replaces: List<Text> = [],
+  releases: List<Release> = [],
 }
 
 // Starts the server, and waits until it says that it's ready.
@@ -64,4 +67,14 @@ pub fn add_draft(api: web.Client, bulletin: Bulletin) -> Pick {
 pub fn publish(api: web.Client, bulletins: [Bulletin]) {
   picks = bulletins.map(bulletin => add_draft(api, bulletin))
   _ = api.post_json<json.Tree>("/publications", json.object().put("drafts", picks).finish())
+}
+
+// Returns the combination's id.
+pub fn forbid(api: web.Client, parts: List<Text>) -> Text {
+  body = json.object().put("parts", parts).put("reason", "r".repeat(500)).finish()
+  api.post_json<json.Tree>("/forbidden", body).at("id").text()
+}
+
+pub fn allow_again(api: web.Client, id: Str) {
+  _ = api.request("/forbidden/{id}", web.Request { method: "DELETE" })
 }

@@ -3,8 +3,7 @@
 // fails unless it gets a 2xx.
 import exec
 import json
-import web
-import ./driver { add_people, Bulletin, publish, start }
+import ./driver { add_people, allow_again, Bulletin, forbid, publish, start }
 
 const count = 500  // of bulletins, and of combinations
 
@@ -24,16 +23,12 @@ fn nth_kit(n: Int) -> Bulletin {
 // How many of the bulletins fit a part of each combination.
 type Overlap = no_bulletin | one_bulletin | every_bulletin
 
-// Returns the combination's id.
-fn forbid_nth(chief: web.Client, n: Int, overlap: Overlap) -> Text {
-  parts = match overlap {
+fn nth_combination(n: Int, overlap: Overlap) -> List<Text> {
+  match overlap {
     :no_bulletin => codes("BAD-{n}", 200)
     :one_bulletin => codes("NEW-{n}", 195) + codes("BAD", 5)
     :every_bulletin => codes("SEAL", 5) + codes("BAD-{n}", 195)
   }
-
-  body = json.object().put("parts", parts).put("reason", "r".repeat(500)).finish()
-  chief.post_json<json.Tree>("/forbidden", body).at("id").text()
 }
 
 fn main() {
@@ -43,7 +38,7 @@ fn main() {
   for batch in List.filled_by(count, n => nth_kit(n)).chunks(50) { publish(chief, batch) }
 
   for round, overlap in Overlap.all {
-    ids = List.filled_by(count, n => forbid_nth(chief, n, overlap))
+    ids = List.filled_by(count, n => forbid(chief, nth_combination(n, overlap)))
     work = json.object().put("bulletin", "SB-{round}").finish()
     _ = operator.post_json<json.Tree>("/units/1/work", work)
     _ = operator.get("/units/1")
@@ -52,9 +47,7 @@ fn main() {
     _ = chief.get("/forbidden?limit=200")
     _ = chief.get("/trial")
     publish(chief, [nth_kit(count + round)])
-    for id in ids {
-      _ = chief.request("/forbidden/{id}", web.Request { method: "DELETE" })
-    }
+    for id in ids { allow_again(chief, id) }
   }
 
   _ = exec.stop(server, :kill, 0s)
