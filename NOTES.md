@@ -55,7 +55,8 @@
 - A request may be 1 MiB. A list of serials may have 1,000 ranges, a bulletin's other lists 200 items,
   and a publication 50 drafts.
 - Units are listed by serial. A page ends early once its units have 50,000 parts and bulletins
-  between them.
+  between them. Each unit's plan counts as every published bulletin, and the parts of the forbidden
+  combinations that it has.
 - An admin can't see units or drafts, but chooses each account's first password, and so could act as
   anyone they add. An account's role and operator never change, and nothing resets a lost password:
   disable the account and add another. An admin can't disable themselves.

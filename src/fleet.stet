@@ -5,6 +5,7 @@ import server/store
 import ./access { Engineer, Viewer }
 import ./bulletin { Gearbox }
 import ./paging { PageSize }
+import ./plans { Planner }
 import ./roles { Role }
 import ./serials { Serial }
 
@@ -41,11 +42,12 @@ pub fn Fleet.find(self, viewer: Viewer, serial: Serial) -> Unit? {
 // `next` is the serial that the next page starts from.
 pub data UnitPage { units: List<Unit>, next: Int? }
 
-// A page ends early once its units list this many parts and bulletins, so that a reply stays small.
+// A page ends early once its units and their plans may list this many parts and bulletins, so that
+// a reply stays small.
 const max_codes_per_page = 50_000
 
 // This doesn't use the store's `page`, since a proof can't tell which rows that leaves out.
-pub fn Fleet.page(self, viewer: Viewer, first: Int, limit: PageSize) -> UnitPage {
+pub fn Fleet.page(self, viewer: Viewer, first: Int, limit: PageSize, planner: Planner) -> UnitPage {
   claim every unit in result.units {
     any serial: Int {
       is_on_page(serial, first, result.next) and identical(@shown_to(viewer, serial), some(unit))
@@ -63,14 +65,15 @@ pub fn Fleet.page(self, viewer: Viewer, first: Int, limit: PageSize) -> UnitPage
   claim result.units.size <= limit
 
   serials = @serials_from(viewer, first)
-  count = how_many_fit(serials.first_items(limit).map(serial => @code_count(serial)))
+  count = how_many_fit(serials.first_items(limit).map(serial => @code_count(serial, planner)))
   units = serials[..count].map(serial => @units.get(serial) else panic("it was just listed"))
   UnitPage { units, next: serials.get(count) }
 }
 
-fn Fleet.code_count(self, serial: Int) -> Int {
-  @units.read(serial, unit => unit.gearbox.parts.size + unit.gearbox.done.size)
-    else panic("it was just listed")
+fn Fleet.code_count(self, serial: Int, planner: Planner) -> Int {
+  @units.read(serial, (Unit { gearbox, .. }) => {
+    gearbox.parts.size + gearbox.done.size + planner.most_codes_for(gearbox)
+  }) else panic("it was just listed")
 }
 
 fn how_many_fit(code_counts: [Int]) -> Size {
@@ -85,12 +88,22 @@ fn how_many_fit(code_counts: [Int]) -> Size {
   code_counts.size
 }
 
-pub proof fn pages_agree(one: Fleet, other: Fleet, viewer: Viewer, first: Int, limit: PageSize) {
+pub proof fn pages_agree(
+  one: Fleet,
+  other: Fleet,
+  viewer: Viewer,
+  first: Int,
+  limit: PageSize,
+  planner: Planner,
+) {
   require every serial: Int {
     identical(one.shown_to(viewer, serial), other.shown_to(viewer, serial))
   }
 
-  claim identical(one.page(viewer, first, limit), other.page(viewer, first, limit))
+  claim identical(
+    one.page(viewer, first, limit, planner),
+    other.page(viewer, first, limit, planner),
+  )
 
   same_members_sorted(
     one.serials_from(viewer, first),

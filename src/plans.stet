@@ -81,6 +81,16 @@ pub fn Planner.plan_for(self, gearbox: Gearbox) -> Plan {
   }
 }
 
+// How many parts and bulletins the lists in the gearbox's plan may name, without working it out.
+pub fn Planner.most_codes_for(self, gearbox: Gearbox) -> Int {
+  @published.sum(bulletin => 1 + bulletin.replaces.size)
+    + @programme.forbidden.sum(each => if each.is_among(gearbox.parts) {
+      each.parts.size
+    } else {
+      0
+    })
+}
+
 spec fn needed_among(steps: [Step], gearbox: Gearbox) -> [Entry] {
   steps.filter(step => still_needs(gearbox, step.bulletin)).map(step => entry_of(step.bulletin))
 }

@@ -76,13 +76,14 @@ pub fn other_units_change_no_reply(
   if get is :unit_list(wanted) {
     viewer = access.viewer_for(state, caller) catch _ { return proof_only(false) }
     first = wanted.from.to_int() else 0
+    planner = state.planner()
     prove if is_hidden {
       identical(
-        state.fleet.page(viewer, first, wanted.limit),
-        fleet.page(viewer, first, wanted.limit),
+        state.fleet.page(viewer, first, wanted.limit, planner),
+        fleet.page(viewer, first, wanted.limit, planner),
       )
     } by {
-      fleets.pages_agree(state.fleet, fleet, viewer, first, wanted.limit)
+      fleets.pages_agree(state.fleet, fleet, viewer, first, wanted.limit, planner)
     }
   }
 

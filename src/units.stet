@@ -52,8 +52,8 @@ fn list(caller: SignedIn<Text>, request: Request, wanted: Wanted) -> Page<UnitJs
 
 pub fn page_for(state: State, caller: SignedIn<Text>, wanted: Wanted) -> Page<UnitJson> {
   first = wanted.from.to_int() else 0  // As in every list, a bad cursor gets the first page.
-  page = state.fleet.page(access.viewer_for(state, caller), first, wanted.limit)
-  planner = state.planner()
+  (viewer, planner) = (access.viewer_for(state, caller), state.planner())
+  page = state.fleet.page(viewer, first, wanted.limit, planner)
   Page {
     items: page.units.map(unit => with_plan(unit, planner)),
     next: page.next.map(serial => "{serial}"),

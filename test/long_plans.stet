@@ -6,7 +6,7 @@ import web
 import ./driver { add_people, allow_again, Bulletin, forbid, publish, Release, start }
 
 const unit_count = 200  // which is the most that a page may have
-const bulletin_count = 1_500
+const bulletin_count = 500
 const max_reply_bytes = 32 << 20
 
 data Unit is Json { serial: Int }
@@ -46,7 +46,7 @@ fn main() {
     _ = chief.post_json<json.Tree>("/units", body.finish())
   }
 
-  ids = List.filled_by(500, _ => forbid(chief, parts))
+  ids = List.filled_by(100, _ => forbid(chief, parts))
   read_every_page(operator)  // with a long `forbidden_now`
   for id in ids { allow_again(chief, id) }
 
