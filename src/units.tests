@@ -85,6 +85,22 @@ test "an operator is shown why its unit was released, until it's covered again" 
   })
 }
 
+test "a unit isn't said to be released from a bulletin that never covered it" with scenarios {
+  with_server(() => {
+    (chief, north) = (hire("cho", :chief_engineer), add_operator("north"))
+    for serial in [100, 101] { add_unit(chief, serial, "NORTH", ["CASE"]) }
+    expect publish(chief, [sample("A")]).status() == 201
+
+    release = Release { serials: samples.serials(0, 9_999), reason: "Built with the shim" }
+    cancellation = Bulletin { ..sample("A2", replaces: ["A"]), serials: [], releases: [release] }
+    report = chief.get("/trial?draft={scenes.add_draft(chief, cancellation)}")
+    expect publish(chief, [cancellation]).status() == 201
+    expect north.get("/units/100").text_at("plan.released.0.by") == "A2"
+    expect north.get("/units/101").json_at("plan.released") == "[]"
+    expect report.json_at("drafts.0.effect.released") == "[100]"
+  })
+}
+
 // Follows `next` to the end, and returns the serials on each page.
 fn pages_of(client: TestClient, limit: Int) -> List<List<Int>> {
   var pages = List<List<Int>>(), from = ""
