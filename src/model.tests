@@ -126,6 +126,17 @@ fn is_released(bulletin: Bulletin, serial: Int) -> Bool {
   bulletin.releases.any(release => includes(release.serials, serial))
 }
 
+fn was_covered_before(history: [Bulletin], bulletin: Bulletin, serial: Int) -> Bool {
+  for at, older in history {
+    if not bulletin.replaces.has(older.number) { continue }
+    if includes(older.serials, serial) or was_covered_before(history[..at], older, serial) {
+      return true
+    }
+  }
+
+  false
+}
+
 fn is_credited(bulletin: Bulletin, gearbox: Gearbox) -> Bool {
   includes(bulletin.serials, gearbox.serial)
     and is_settled(bulletin, gearbox)
@@ -307,7 +318,7 @@ fn check_verdict(
   }
 }
 
-fn check_effect(effect: Effect, draft: Bulletin, fleet: [Gearbox]) {
+fn check_effect(effect: Effect, history: [Bulletin], draft: Bulletin, fleet: [Gearbox]) {
   for gearbox in fleet {
     is_covered = includes(draft.serials, gearbox.serial)
     expect effect.due_on.has(gearbox.serial) == (is_covered and not is_settled(draft, gearbox))
@@ -315,7 +326,9 @@ fn check_effect(effect: Effect, draft: Bulletin, fleet: [Gearbox]) {
 
     // A draft that releases a serial that it covers is refused, so that has no right answer.
     if not (is_covered and is_released(draft, gearbox.serial)) {
-      expect effect.released.has(gearbox.serial) == is_released(draft, gearbox.serial)
+      expect effect.released.has(gearbox.serial)
+        == (is_released(draft, gearbox.serial)
+          and was_covered_before(history, draft, gearbox.serial))
     }
   }
 }
@@ -338,6 +351,7 @@ fn check_plan(plan: Plan, history: [Bulletin], forbidden: [Combination], gearbox
   expect plan.released == history.flat_map(each => {
     each.releases
       .filter(release => includes(release.serials, gearbox.serial))
+      .filter(_ => was_covered_before(history, each, gearbox.serial))
       .filter(_ => not is_covered_later(history, each, gearbox.serial))
       .map(release => Notice { by: each.number, replaces: each.replaces, reason: release.reason })
   })
@@ -391,7 +405,10 @@ fn run_history(seed: u64, edit seen: Seen) {
     (drafts, units) = (any_drafts(edit rng, history), table_of(fleet))
     verdict = trial.judge(history + drafts, history.size, forbidden, units)
     check_verdict(verdict, history, drafts, forbidden, fleet)
-    for draft in drafts { check_effect(trial.effect_of(draft, units), draft, fleet) }
+    for at, draft in drafts {
+      check_effect(trial.effect_of(draft, units), history + drafts[..at], draft, fleet)
+    }
+
     if verdict is :passed {
       history.extend(drafts)
       if drafts.size > 1 { seen.passed_together += 1 }
@@ -460,7 +477,9 @@ fn propose(
   ids = drafts.map(draft => add_draft(chief, draft))
   report = json.decode<Report>(chief.get("/trial?draft={ids.join("&draft=")}").body)
   check_verdict(report.verdict, history, drafts, forbidden, fleet)
-  for at, draft in drafts { check_effect(report.drafts[at].effect, draft, fleet) }
+  for at, draft in drafts {
+    check_effect(report.drafts[at].effect, history + drafts[..at], draft, fleet)
+  }
 
   reply = chief.post("/publications", proposal_of(ids))
   if report.verdict is :passed {

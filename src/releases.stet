@@ -23,7 +23,18 @@ pub spec fn show_releases(notices: [Notice], published: [Bulletin], serial: Int)
 
 spec fn release_stands(published: [Bulletin], bulletin: Bulletin, serial: Int) -> Bool {
   (any release in bulletin.releases { is_in(release.serials, serial) })
+    and (any number in bulletin.replaces { has_ever_covered(published, number, serial) })
     and not has_revision_covering(published, bulletin.number, serial)
+}
+
+// That bulletin covers the serial, or one of its earlier revisions does.
+spec fn has_ever_covered(published: [Bulletin], number: Number, serial: Int) -> Bool {
+  newest = published.last() else return false
+  before = published[..published.size - 1]
+  has_ever_covered(before, number, serial)
+    or (newest.number == number
+      and (is_in(newest.serials, serial)
+        or any replaced in newest.replaces { has_ever_covered(before, replaced, serial) }))
 }
 
 // One of that bulletin's later revisions covers the serial, though it may not be the latest.
