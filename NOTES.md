@@ -40,7 +40,8 @@
   To cancel one, replace it with a bulletin that has no serials and releases them all.
 - A serial can't be both covered and released. A release is shown until a later revision covers the
   unit again, and doesn't come back if the unit is then released anew. If two of one bulletin's
-  releases have the same serial, the first one's reason is shown.
+  releases have the same serial, the first one's reason is shown. A release may name serials that no
+  earlier revision covered, and isn't shown for those.
 - A unit's record, or a new forbidden combination, is accepted even if it leaves a unit at risk,
   since it states a fact. The unit's plan then shows the problem.
 - Only a unit's first problem is reported.

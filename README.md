@@ -100,7 +100,7 @@ A unit's `plan` has:
   has a new number, and credits only its own earlier revisions.
 - Through any chain of revisions, a gearbox that was once covered is still covered, or its plan has
   a release from that chain. `released` has a reason from each revision whose release still stands,
-  and nothing else.
+  if an earlier one covered the gearbox, and nothing else.
 - A gearbox has met a bulletin just when it has had that bulletin done, or all the work that one of
   that bulletin's own credits names for its serial. `credited` is just the bulletins in force that
   cover it and that it has met without doing them.

@@ -406,7 +406,8 @@ fn run_history(seed: u64, edit seen: Seen) {
     verdict = trial.judge(history + drafts, history.size, forbidden, units)
     check_verdict(verdict, history, drafts, forbidden, fleet)
     for at, draft in drafts {
-      check_effect(trial.effect_of(draft, units), history + drafts[..at], draft, fleet)
+      earlier = history + drafts[..at]
+      check_effect(trial.effect_of(earlier, draft, units), earlier, draft, fleet)
     }
 
     if verdict is :passed {

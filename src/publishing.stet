@@ -5,7 +5,7 @@ import server/http { Created, Reply, Request, Response }
 import server/verbs { Verbs }
 import ./access { Chief, Engineer }
 import ./clearance { Pick }
-import ./state { database }
+import ./state { database, Draft }
 import ./trial { Effect, Verdict }
 
 pub fn add_routes(edit router: http.Router<Text>) {
@@ -26,15 +26,18 @@ data Report is Json { verdict: Verdict, drafts: List<TriedDraft> }
 fn try_drafts(engineer: Engineer, request: Request, wanted: TrialWanted) -> Report {
   database.read(request, state => {
     drafts = wanted.draft.map(id => (id, error.found(state.drafts.get(id))))
-    Report {
-      verdict: state.try_drafts(engineer, drafts.map(((_, draft)) => draft.bulletin)),
-      drafts: drafts.map(((id, draft)) => TriedDraft {
-        id,
-        version: draft.version,
-        number: draft.bulletin.number,
-        effect: trial.effect_of(draft.bulletin, state.fleet.all(engineer)),
-      }),
+    bulletins = drafts.map(((_, draft)) => draft.bulletin)
+    verdict = state.try_drafts(engineer, bulletins)
+
+    proposed = state.published_and(bulletins)
+    var tried = List<TriedDraft>()
+    for at, (id, Draft { version, bulletin }) in drafts {
+      earlier = proposed[..state.published_count() + at]
+      effect = trial.effect_of(earlier, bulletin, state.fleet.all(engineer))
+      tried.push(TriedDraft { id, version, number: bulletin.number, effect })
     }
+
+    Report { verdict, drafts: tried }
   })
 }
 

@@ -29,6 +29,10 @@ spec fn release_stands(published: [Bulletin], bulletin: Bulletin, serial: Int) -
 
 // That bulletin covers the serial, or one of its earlier revisions does.
 spec fn has_ever_covered(published: [Bulletin], number: Number, serial: Int) -> Bool {
+  claim every bulletin in published {
+    if bulletin.number == number and is_in(bulletin.serials, serial) { result }
+  }
+
   newest = published.last() else return false
   before = published[..published.size - 1]
   has_ever_covered(before, number, serial)
@@ -88,9 +92,29 @@ pub fn notices_for(published: [Bulletin], gearbox: Gearbox) -> List<Notice> {
 
   published.filter_map(bulletin => {
     release = try bulletin.release_of(gearbox)
+    if not was_covered_before(published, bulletin, gearbox) { return none }
     if is_covered_again(published, bulletin.number, gearbox) { return none }
     Notice { by: bulletin.number, replaces: bulletin.replaces, reason: release.reason }
   })
+}
+
+// A release may name serials that no earlier revision covered, and means nothing for those.
+pub fn was_covered_before(published: [Bulletin], revision: Bulletin, gearbox: Gearbox) -> Bool {
+  claim result
+    == any number in revision.replaces { has_ever_covered(published, number, gearbox.serial) }
+
+  var earlier = Set.of(revision.replaces)
+  for at, bulletin in reverse published {
+    invariant (any number in earlier { has_ever_covered(published[..at], number, gearbox.serial) })
+      == any number in revision.replaces { has_ever_covered(published, number, gearbox.serial) }
+
+    if earlier.has(bulletin.number) {
+      if bulletin.covers(gearbox) { return true }
+      earlier.extend(bulletin.replaces)
+    }
+  }
+
+  false
 }
 
 fn is_covered_again(published: [Bulletin], number: Number, gearbox: Gearbox) -> Bool {
@@ -131,6 +155,7 @@ proof fn stays_accounted_for(published: [Bulletin], earlier: Bulletin, serial: I
     // A revision that stops covering the serial has to release it.
     latest = latest_of(before, earlier.number)
     if newest.replaces.has(latest) and is_in_force_on(before, latest, serial) {
+      prove has_ever_covered(published, latest, serial)
       prove is_in(newest.serials, serial) or release_stands(published, newest, serial)
     }
   }

@@ -5,6 +5,7 @@ import ./combination { Combination }
 import ./fleet { Units }
 import ./ordering { Step }
 import ./programme { is_first_problem, Problem, Programme }
+import ./releases
 import ./revisions { are_sound_from, Flaw }
 import ./safety { can_follow }
 
@@ -159,7 +160,8 @@ pub data Effect is Json {
   released: List<Int> = [],
 }
 
-pub fn effect_of(draft: Bulletin, units: Units) -> Effect {
+// `earlier` is the published bulletins, and any drafts that go before this one.
+pub fn effect_of(earlier: [Bulletin], draft: Bulletin, units: Units) -> Effect {
   var effect = Effect {}
   for row in units.all() {
     gearbox = row.value().gearbox
@@ -167,7 +169,8 @@ pub fn effect_of(draft: Bulletin, units: Units) -> Effect {
       effect.due_on.push(gearbox.serial)
     } else if draft.is_credited_to(gearbox) {
       effect.credited.push(gearbox.serial)
-    } else if draft.release_of(gearbox) is not none {
+    } else if draft.release_of(gearbox) is not none
+        and releases.was_covered_before(earlier, draft, gearbox) {
       effect.released.push(gearbox.serial)
     }
   }

@@ -54,5 +54,6 @@ test "a draft's effect says who has work to do, who is credited and who is relea
   }
 
   units = fleet_of([gearbox(1), gearbox(2, done: ["A"]), gearbox(101), gearbox(111)])
-  expect effect_of(draft, units) == Effect { due_on: [1], credited: [2], released: [101] }
+  expect effect_of([Bulletin { ..sample("A"), serials: serials(1, 110) }], draft, units)
+    == Effect { due_on: [1], credited: [2], released: [101] }
 }
