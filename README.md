@@ -92,7 +92,8 @@ A unit's `plan` has:
 **Proved**, taking the store and sign-in on trust:
 - Once drafts are saved as published, every recorded gearbox can follow its whole sequence: each
   prerequisite is met, no step creates a forbidden combination, and none is left at the end. A trial
-  passes just when that would be so and no draft is flawed.
+  passes just when that would be so and no draft is flawed. Prerequisites are called circular only
+  if no order would do.
 - That holds whatever happens between the trial and the save. No route can change a unit, a
   combination or a bulletin without ending the clearance, or touch a unit or a combination in the
   change that publishes. What's cleared is the versions that the chief engineer named.
@@ -133,9 +134,9 @@ A unit's `plan` has:
   appears. The order of the work isn't checked again here.
 
 **Only tested:**
-- Which flaw a draft is told, what `effect` lists, that a revision keeps its place in the order, and
-  that prerequisites are called circular only if they are. These, and the verdicts, plans and work
-  above, are compared with a slow model on random histories, both directly and through the routes.
+- Which flaw a draft is told, what `effect` lists, and that a revision keeps its place in the order.
+  These, and the verdicts, plans and work above, are compared with a slow model on random histories,
+  both directly and through the routes.
 - That the routes pass the right caller and records to the proved code, that no other route shows an
   operator a draft or another's unit, and that a publication is saved whole or not at all through
   crashes and disk faults.

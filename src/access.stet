@@ -44,6 +44,11 @@ pub fn Chief.as_engineer(self) -> Engineer { Engineer { caller: @caller } }
 pub check Viewer { pub readonly operator: Text? }
 
 pub fn viewer_for(state: State, caller: SignedIn<Text>) -> Viewer {
+  claim succeeds
+    == (caller.role == Role.engineer.rank
+      or caller.role == Role.chief_engineer.rank
+      or state.employers.row(caller.id) is not none)
+
   claim if succeeds {
     match result.operator {
       some(code) => state.employers.row(caller.id) == code

@@ -46,6 +46,13 @@ pub fn arrange(published: [Bulletin]) -> List<Step>? {
   claim if result is some(steps) { are_in_force(steps, published) and follow_their_needs(steps) }
   claim if result is some(steps) { repeat_nothing(steps, published) }
 
+  // It gives up only if no order at all would do.
+  claim if result is none {
+    every order: List<Step> {
+      not (are_in_force(order, published) and follow_their_needs(order))
+    }
+  }
+
   var waiting = oldest_first(published), steps = List<Step>(), placed = Set<Number>()
   while not waiting.is_empty() {
     invariant every step in waiting { is_step_of(step, published) }
@@ -59,17 +66,44 @@ pub fn arrange(published: [Bulletin]) -> List<Step>? {
       any step in steps { step.bulletin.number == number }
     }
 
+    invariant every step in steps { placed.has(step.bulletin.number) }
     invariant follow_their_needs(steps)
     invariant every number: Number {
       times_in(steps, number) + times_in(waiting, number) <= times_published(published, number)
     }
 
-    next = waiting.remove(try waiting.find_where(step => step.needs.all(need => placed.has(need))))
+    first_ready = waiting.find_where(step => step.needs.all(need => placed.has(need))) else {
+      prove every order: List<Step> {
+        not (are_in_force(order, published) and follow_their_needs(order))
+      } by {
+        if are_in_force(order, published) and follow_their_needs(order) {
+          no_order_has_a_stuck_step(order, order.size, waiting, placed)
+          prove order.has(waiting[0])
+        }
+      }
+
+      return none
+    }
+
+    next = waiting.remove(first_ready)
     placed.add(next.bulletin.number)
     steps.push(next)
   }
 
   steps
+}
+
+// The first such step would need an earlier one that isn't placed, and so is stuck too.
+proof fn no_order_has_a_stuck_step(order: [Step], count: Int, stuck: [Step], placed: Set<Number>) {
+  require 0 <= count <= order.size, follow_their_needs(order)
+  require every step in order { placed.has(step.bulletin.number) or stuck.has(step) }
+  require every step in stuck {
+    any need in step.needs { not placed.has(need) }
+  }
+
+  claim every at in 0..count { not stuck.has(order[at]) }
+
+  if count > 0 { no_order_has_a_stuck_step(order, count - 1, stuck, placed) }
 }
 
 // A revision counts as being as old as the oldest bulletin that it stands for, since those that

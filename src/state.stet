@@ -55,6 +55,7 @@ pub fn State.check_operator(self, code: Str) {
 
 // Returns a draft, unless it has been rewritten since the caller read `version`.
 pub fn State.draft_at(self, id: Str, version: Int) -> Draft {
+  claim succeeds == (@drafts.row(id)?.version == version)
   claim if succeeds { @drafts.row(id) == result and result.version == version }
 
   draft = error.found(@drafts.get(id))
