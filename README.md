@@ -123,7 +123,8 @@ A unit's `plan` has:
   second one in src/state.stet wouldn't have them. They rely on the store to make changes one after
   another, and on every saved bulletin having come through that function.
 - The claims about plans, work and replies are on the functions that the routes call. They end
-  before the JSON, and say nothing of timing. src/privacy.stet lists its routes by hand.
+  before the JSON, and say nothing of timing. It's proved that src/privacy.stet names every read
+  route, but only tested that the staff's refuse an operator.
 - Rule 1 is about the moment of publication. A later record or combination can put a unit at risk.
 
 **Checked as it runs**, on every change to the data:

@@ -21,6 +21,8 @@ import ./state { database }
 import ./units
 
 fn add_routes(edit router: http.Router<Text>) {
+  claim before http.Router.adds(_, route, _) { route.writes or privacy.accounts_for(route.text) }
+
   accounts.add_routes(edit router)
   operators.add_routes(edit router)
   drafts.add_routes(edit router)

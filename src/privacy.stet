@@ -12,8 +12,16 @@ import ./serials { Serial }
 import ./state { Draft, State }
 import ./units { UnitJson }
 
-// Every GET route that an operator may call and that reads the stored data. Add a case for each new
-// one.
+// The server is proved to have no reads but these, so a new one has to be put in one of the groups.
+pub spec fn accounts_for(route: Text) -> Bool {
+  is_a_case_of_get =
+    route is "GET /units" | "GET /units/:serial" | "GET /bulletins" | "GET /bulletins/:number"
+  refuses_operators = route is "GET /accounts" | "GET /operators" | "GET /drafts"
+    | "GET /drafts/:id" | "GET /forbidden" | "GET /trial"
+  is_a_case_of_get or refuses_operators or route == "GET /healthz"
+}
+
+// Every GET route that an operator may call and that reads the stored data.
 pub type Get = unit_list(Wanted) | unit(Serial) | bulletin_list(Wanted) | bulletin(Number)
 
 type Reply =
