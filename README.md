@@ -119,9 +119,10 @@ A unit's `plan` has:
 - No route changes or removes a published bulletin, or rewrites a draft without a new version.
 
 **Where the proofs stop:**
-- The claims about publishing are on `State.publish`, the one function that adds a bulletin. A
-  second one in src/state.stet wouldn't have them. They rely on the store to make changes one after
-  another, and on every saved bulletin having come through that function.
+- The claims about publishing are on `State.publish`. It's proved that nothing else calls `insert`
+  on the bulletins' table, but a new function in src/state.stet that used `put` wouldn't have them.
+  They rely on the store to make changes one after another, and on every saved bulletin having come
+  through that function.
 - The claims about plans, work and replies are on the functions that the routes call. They end
   before the JSON, and say nothing of timing. It's proved that src/privacy.stet names every read
   route, but only tested that the staff's refuse an operator.

@@ -17,8 +17,11 @@ import ./operators
 import ./privacy
 import ./publishing
 import ./roles { Role }
-import ./state { database }
+import ./state { database, Publications, State }
 import ./units
+
+// Only `State.publish` inserts a bulletin, so no route can get around its claims that way.
+claim before Publications.insert(_, _, _) inside State.publish { true }
 
 fn add_routes(edit router: http.Router<Text>) {
   claim before http.Router.adds(_, route, _) { route.writes or privacy.accounts_for(route.text) }

@@ -24,12 +24,14 @@ pub data Publication { bulletin: Bulletin, published_by: Text, published_at: Mom
 
 data PublicationIndexes { number: store.Index<Text>, replaces: store.Index<Text> }
 
-PublicationIndexes is store.Indexes<Int, Publication> {
+pub PublicationIndexes is store.Indexes<Int, Publication> {
   fn add_keys(edit self, _position: Int, publication: Publication) {
     @number.add_unique(publication.bulletin.number)
     for replaced in publication.bulletin.replaces { @replaces.add_unique(replaced) }
   }
 }
+
+pub type Publications = store.Table<Int, Publication, store.InMemory, PublicationIndexes>
 
 pub type State {
   pub operators: store.Table<Text, Operator> = store.Table(),     // by code
@@ -39,7 +41,7 @@ pub type State {
   pub fleet: Fleet = Fleet(),
 
   // These are in the order of publication. It's private so that only `publish` adds to it.
-  publications: store.Table<Int, Publication, store.InMemory, PublicationIndexes> = store.Table(),
+  publications: Publications = store.Table(),
 
   // This goes up with every change to the units, the combinations or the publications.
   pub readonly edition: Int = 0,
