@@ -78,7 +78,6 @@ pub fn arrange(published: [Bulletin]) -> List<Step>? {
       } by {
         if are_in_force(order, published) and follow_their_needs(order) {
           no_order_has_a_stuck_step(order, order.size, waiting, placed)
-          prove order.has(waiting[0])
         }
       }
 

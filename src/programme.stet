@@ -42,10 +42,6 @@ fn positions_by_part(forbidden: [Combination]) -> PositionsByPart {
 
   var by_part = PositionsByPart()
   for position, combination in forbidden {
-    invariant every part: Part, at: Int {
-      lists(by_part, part, at) == (0 <= at < position and forbidden[at].parts.has(part))
-    }
-
     for count, each in combination.parts {
       invariant every part: Part, at: Int {
         lists(by_part, part, at)

@@ -155,7 +155,6 @@ proof fn stays_accounted_for(published: [Bulletin], earlier: Bulletin, serial: I
     // A revision that stops covering the serial has to release it.
     latest = latest_of(before, earlier.number)
     if newest.replaces.has(latest) and is_in_force_on(before, latest, serial) {
-      prove has_ever_covered(published, latest, serial)
       prove is_in(newest.serials, serial) or release_stands(published, newest, serial)
     }
   }

@@ -56,10 +56,9 @@ fn first_gap_in(range: Range, kept: [Range]) -> Range? {
   }
 
   var next: Serial = range.first
-  for at, each in kept {
-    invariant range.first <= next <= range.last
+  for each in kept {
+    // `next` is the first serial that isn't known to be kept.
     invariant every serial in range.first..next { is_in(kept, serial) }
-    invariant every passed in kept[..at] { passed.last < next }
 
     if each.first > next {
       return Range { first: next, last: min(range.last, each.first - 1) }
