@@ -13,6 +13,14 @@
   whichever of its parts are there, so one revision can serve units with and without earlier work.
 - **Are serials whole numbers?** They're taken to be, for one type of gearbox, so that a range has
   one meaning.
+- **Should work wait for a publication, or a publication for work?** Work never waits, so any that's
+  recorded during the trial makes the chief engineer try again. On 10,000 units, three records a
+  second from one operator keep every publication out. The other way is to hold writers back for the
+  second or so of the trial.
+- **Should there be a catalogue of part numbers?** There's none, so a mistyped one is taken for
+  another part: a bulletin that fits GEAR2 passes where GEAR-2 is forbidden.
+- **Should a trial have to name a draft?** With none, it says how the fleet stands today. So a
+  misspelled `/trial?drafts=ID` can say `passed`, with no `drafts`. Publishing makes its own trial.
 
 ## Rules that must always hold
 1. No bulletin is published if following the bulletins in order would leave any recorded gearbox
@@ -50,11 +58,19 @@
 - If the units, the combinations or the bulletins change while a publication is being tried, it gets
   409 `records_changed`, and can be sent again.
 - A chief engineer may publish their own draft. A draft is gone once it's published.
-- A gearbox's parts have no quantities or positions, and there's no catalogue of part numbers, so a
-  mistyped one is taken for another part.
+- A gearbox's parts have no quantities or positions.
+- A title or a reason can't be all white space, but may be all invisible characters.
 - Part numbers, bulletin numbers and operators' codes are up to 40 capitals, digits, `-`, `.` and `_`.
 - A request may be 1 MiB. A list of serials may have 1,000 ranges, a bulletin's other lists 200 items,
   and a publication 50 drafts.
+- A request may use 256 MiB, and a trial holds every bulletin that was ever published. So nothing
+  more can be published after about 4,000 that have 20 KB of instructions, and sooner if their lists
+  are long too. A refusal that names 10,000 units, each with a combination of 200 long part numbers,
+  gets 413 in place of its verdict.
+- Recording work may take a second of CPU, and then gets 422. That takes something like 500
+  bulletins and 500 combinations that all share the same 100 parts.
+- The reply to a write with an `idempotency-key` is kept in memory for a day. For work, that has the
+  unit's whole plan.
 - Units are listed by serial. A page ends early once its units have 50,000 parts and bulletins
   between them. Each unit's plan counts as every published bulletin, and the parts of the forbidden
   combinations that it has.

@@ -143,4 +143,5 @@ A unit's `plan` has:
   operator a draft or another's unit, and that a publication is saved whole or not at all through
   crashes and disk faults.
 - Size. test/run.stet runs 10,000 units, 500 bulletins and 500 combinations, where a trial takes
-  about a second.
+  about a second. The other scripts there run the longest lists of parts, and pages of long plans.
+  NOTES.md says at what sizes requests are refused.
