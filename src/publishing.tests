@@ -124,3 +124,17 @@ test "a clearance outlasts a change to another draft, but not to its own" with s
     expect reply.text_at("error") == "stale_version"
   })
 }
+
+test "work that's recorded during a trial doesn't stop the publication" with scenarios {
+  with_server(() => {
+    chief = chief_of_small_fleet()
+    expect scenes.publish(chief, [new_shaft()]).status() == 201
+    (north, id) = (scenes.log_in("north"), add_draft(chief, sample("A")))
+    reply = publish_during(chief, id, () => {
+      expect scenes.record_work(north, 1, "SHAFT").status() == 200
+    })
+
+    expect reply.status() == 201
+    expect north.get("/units/1").json_at("done") == `["SHAFT"]`
+  })
+}

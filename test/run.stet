@@ -9,6 +9,7 @@ import ./driver { add_draft, add_people, Bulletin, publish, Range, start }
 
 const unit_count = 10_000
 const bulletin_count = 500
+const harmless_count = 12
 const positions = 100  // Each holds one part, and the bulletins take turns to replace them.
 
 fn part(position: Int, generation: Int) -> Text { "PART-{position}-{generation}" }
@@ -51,6 +52,24 @@ fn record_fleet(api: web.Client) {
   )
 }
 
+// The operator does the first bulletin on one unit after another, 20 a second, until the chief has
+// published the harmless ones. Each call has to succeed first time. Returns the number of jobs.
+fn publish_on_a_busy_day(chief: web.Client, operator: web.Client) -> Int {
+  harmless = List.filled_by(harmless_count, n => Bulletin { number: "NOTE-{n}" })
+  last: Url = "/bulletins/NOTE-{harmless_count - 1}"
+  var worked = 0
+  _ = tasks.all(
+    () => while operator.send(last, web.Request {}).status() == 404 {
+      _ = operator.post_json<json.Tree>("/units/{worked}/work", `{"bulletin":"SB-0"}`)
+      worked += 1
+      _ = tasks.sleep(50ms)
+    },
+    () => for bulletin in harmless { publish(chief, [bulletin]) },
+  )
+
+  worked
+}
+
 fn main() {
   var server = start()
   (chief, operator) = add_people()
@@ -67,13 +86,17 @@ fn main() {
   report = json.parse(chief.get("/trial?draft={unsafe.id}").body)
   if report.at("verdict").at("units").items().count() != unit_count { panic("a unit was missed") }
 
-  _ = operator.post_json<json.Tree>("/units/0/work", `{"bulletin":"SB-0"}`)
+  worked = publish_on_a_busy_day(chief, operator)
   _ = exec.stop(server, :kill, 0s)
   server = start()
   page = json.parse(operator.get("/units?limit=200").body)
   ready = page.at("items").item(0).at("plan").at("ready")
   if ready.item(0).at("number").text() != "SB-1" { panic("the work is lost") }
-  if ready.items().count() != bulletin_count { panic("a bulletin is lost") }
+  if ready.items().count() != bulletin_count + harmless_count { panic("a bulletin is lost") }
+  for serial in 0..worked {
+    done = json.parse(operator.get("/units/{serial}").body).at("done").decode<List<Text>>()
+    if done != ["SB-0"] { panic("a job is lost") }
+  }
 
   // On Windows, :term is a kill.
   stopped = exec.stop(server, :term, 10s)
