@@ -2,6 +2,7 @@
 // that's written from the spec's words. The model calls none of the program's functions.
 import json { Json }
 import random { Rng }
+import tasks
 import server/scenarios { kill, start, TestClient }
 import server/store
 import ./bulletin { Bulletin, Credit, Gearbox, Number, Part, Release }
@@ -11,7 +12,9 @@ import ./plans { Entry, Plan, Planner }
 import ./programme { Clash, Problem, Unmet }
 import ./releases { Notice }
 import ./revisions { Dropped, Flaw, Named }
-import ./scenes { add_draft, add_operator, add_unit, hire, proposal_of, record_work, with_server }
+import ./scenes {
+  add_draft, add_operator, add_unit, hire, proposal_of, publish_during, record_work, with_server,
+}
 import ./serials { Range, Ranges }
 import ./trial { Effect, Verdict }
 import ./work
@@ -553,6 +556,99 @@ test "the server agrees with the model" (seed: u64) with scenarios {
       for gearbox in fleet {
         body = pages[gearbox.serial % 2].json_at("items.{gearbox.serial / 2}")
         check_unit(body, history, forbidden, gearbox)
+      }
+    }
+  })
+}
+
+// The same, while units change during the trial
+
+data UnitWrite { method: Text, path: Text, body: Text = "", status: Int }
+data Refusal is Json { verdict: Verdict }
+
+// Returns a request that records, corrects, removes or works on one unit, and changes `record` to
+// match. A record is none while there's no unit with that serial.
+fn any_write(
+  edit rng: Rng,
+  chief: TestClient,
+  history: [Bulletin],
+  forbidden: [Combination],
+  serial: Int,
+  edit record: Gearbox?,
+) -> UnitWrite {
+  (path, was) = ("/units/{serial}", record.take())
+  if was is some(gearbox) {
+    if rng.chance(0.3) { return UnitWrite { method: "DELETE", path, status: 204 } }
+    if rng.chance(0.6) and stages(history, forbidden, gearbox).get(1) is some(worked) {
+      record = worked
+      body = json.object().put("bulletin", owed(history, gearbox)[0].number).finish()
+      return UnitWrite { method: "POST", path: "{path}/work", body, status: 200 }
+    }
+  }
+
+  now = any_gearbox(edit rng, serial, history)
+  record = now
+  fields = json.object()
+    .put("operator", operator_of(now))
+    .put("parts", now.parts.keys())
+    .put("done", now.done.keys())
+  if was is none {
+    return UnitWrite {
+      method: "POST",
+      path: "/units",
+      body: fields.put("serial", serial).finish(),
+      status: 201,
+    }
+  }
+
+  body = fields.put("version", chief.get(path).text_at("version")).finish()
+  UnitWrite { method: "PUT", path, body, status: 200 }
+}
+
+test "a publication is judged on the units as they stand when it's saved" (seed: u64)
+    with scenarios {
+  set_time_limit(2m)
+  with_server(() => {
+    chief = hire("cho", :chief_engineer)
+    for name in ["north", "south"] { _ = add_operator(name) }
+    var rng = random.new(seed), history = List<Bulletin>()
+    var records = List<Gearbox?>.filled(fleet_size, none)
+    forbidden = List.filled_by(2, _ => any_combination(edit rng))
+    for each in forbidden {
+      expect chief.post("/forbidden", json.encode(each)).status() == 201
+    }
+
+    for _ in 0..10 {
+      drafts = any_drafts(edit rng, history)
+      var writes = List<UnitWrite>()
+      for serial in 0..fleet_size {
+        if rng.chance(0.5) {
+          writes.push(any_write(edit rng, chief, history, forbidden, serial, edit records[serial]))
+        }
+      }
+
+      reply = publish_during(chief, drafts.map(draft => add_draft(chief, draft)), () => {
+        statuses =
+          tasks.map(writes, each => Int(chief.call(each.method, each.path, each.body).status()))
+        expect statuses == writes.map(each => each.status)
+      })
+
+      verdict = if reply.status() == 201 {
+        Verdict.passed
+      } else {
+        expect reply.status() == 409 and reply.text_at("error") == "refused"
+        json.decode<Refusal>(reply.body).verdict
+      }
+
+      fleet = records.filter_map(record => record)
+      check_verdict(verdict, history, drafts, forbidden, fleet)
+      if reply.status() == 201 { history.extend(drafts) }
+
+      expect chief.get("/bulletins").int_at("items.size") == history.size
+      page = chief.get("/units")
+      expect page.int_at("items.size") == fleet.size
+      for at, gearbox in fleet {
+        check_unit(page.json_at("items.{at}"), history, forbidden, gearbox)
       }
     }
   })

@@ -1,8 +1,10 @@
 import tasks
-import server/scenarios { set_disk_fault, TestClient }
+import server/scenarios { TestClient }
 import ./bulletin { Bulletin, Release }
 import ./samples { sample, serials }
-import ./scenes { add_draft, add_operator, add_unit, forbid, hire, proposal_of, with_server }
+import ./scenes {
+  add_draft, add_operator, add_unit, forbid, hire, proposal_of, publish_during, with_server,
+}
 
 // Unit 1 has the old shaft, which mustn't meet the new gear.
 fn chief_of_small_fleet() -> TestClient {
@@ -78,18 +80,6 @@ test "only a chief publishes, and only the version that they read" with scenario
   })
 }
 
-// Sends the publication while `change` is still being saved, so that the trial can't see it.
-fn publish_during(chief: TestClient, id: Text, change: concurrent fn()) -> scenarios.Reply {
-  set_disk_fault(:slow(2s))
-  (_, reply) = tasks.all(change, () => {
-    _ = tasks.sleep(1s)
-    chief.post("/publications", proposal_of([id]))
-  })
-
-  set_disk_fault(:ok)
-  reply
-}
-
 type Meanwhile = unit_recorded | combination_forbidden | bulletin_published
 
 test "a clearance lapses if the records change before it's saved" with scenarios {
@@ -99,7 +89,7 @@ test "a clearance lapses if the records change before it's saved" with scenarios
     id = add_draft(chief, Bulletin { ..sample("PUMP"), fits: ["PUMP-2"] })
     forbid(chief, ["PUMP-2", "SEAL"])
     seal = add_draft(chief, Bulletin { ..sample("SEAL"), fits: ["SEAL"] })
-    reply = publish_during(chief, id, () => match meanwhile {
+    reply = publish_during(chief, [id], () => match meanwhile {
       :unit_recorded => add_unit(chief, 2, "NORTH", ["SEAL"])
       :combination_forbidden => forbid(chief, ["PUMP-2", "GEAR-1"])
       :bulletin_published => expect chief.post("/publications", proposal_of([seal])).status() == 201
@@ -117,10 +107,10 @@ test "a clearance outlasts a change to another draft, but not to its own" with s
   with_server(() => {
     chief = chief_of_small_fleet()
     (first, second) = (add_draft(chief, sample("A")), add_draft(chief, sample("B")))
-    expect publish_during(chief, first, () => _ = add_draft(chief, sample("C"))).status() == 201
+    expect publish_during(chief, [first], () => _ = add_draft(chief, sample("C"))).status() == 201
 
     rewrite = json.object().put("version", 1).put("bulletin", new_gear()).finish()
-    reply = publish_during(chief, second, () => _ = chief.put("/drafts/{second}", rewrite))
+    reply = publish_during(chief, [second], () => _ = chief.put("/drafts/{second}", rewrite))
     expect reply.text_at("error") == "stale_version"
   })
 }
@@ -130,11 +120,65 @@ test "work that's recorded during a trial doesn't stop the publication" with sce
     chief = chief_of_small_fleet()
     expect scenes.publish(chief, [new_shaft()]).status() == 201
     (north, id) = (scenes.log_in("north"), add_draft(chief, sample("A")))
-    reply = publish_during(chief, id, () => {
+    reply = publish_during(chief, [id], () => {
       expect scenes.record_work(north, 1, "SHAFT").status() == 200
     })
 
     expect reply.status() == 201
     expect north.get("/units/1").json_at("done") == `["SHAFT"]`
+  })
+}
+
+// Unit 7 has the old gear alone, so the new one would pass.
+test "a correction counts as wholly before a publication, or wholly after it" with scenarios {
+  with_server(() => {
+    chief = hire("cho", :chief_engineer)
+    _ = add_operator("north")
+    add_unit(chief, 7, "NORTH", ["GEAR-1"])
+    forbid(chief, ["GEAR-2", "SHAFT-1"])
+    id = add_draft(chief, new_gear())
+    correction = scenes.correction(chief, 7, "NORTH", ["GEAR-1", "SHAFT-1"], [])
+    (reply, corrected) = simulate(
+      only: [],
+      () => tasks.all(
+        () => chief.post("/publications", proposal_of([id])),
+        () => chief.put("/units/7", correction).status(),
+      ),
+    )
+
+    expect corrected == 200
+    if reply.status() == 201 {
+      expect chief.get("/units/7").text_at("plan.held.0.number") == "GEAR"
+    } else {
+      expect reply.status() == 409 and reply.text_at("error") == "refused"
+      expect reply.int_at("verdict.units.0.serial") == 7
+      expect reply.text_at("verdict.units.0.problem.kind") == "would_create_forbidden"
+      expect chief.get("/drafts/{id}").status() == 200
+    }
+  })
+}
+
+test "work counts as wholly before its bulletin is replaced, or wholly after" with scenarios {
+  with_server(() => {
+    (chief, north) = (chief_of_small_fleet(), scenes.log_in("north"))
+    expect scenes.publish(chief, [Bulletin { ..sample("SB-1"), fits: ["PLATE-1"] }]).status() == 201
+    id = add_draft(chief, Bulletin { ..sample("SB-1A", replaces: ["SB-1"]), fits: ["PLATE-2"] })
+    (published, work) = simulate(
+      only: [],
+      () => tasks.all(
+        () => chief.post("/publications", proposal_of([id])).status(),
+        () => scenes.record_work(north, 1, "SB-1"),
+      ),
+    )
+
+    unit = north.get("/units/1")
+    expect published == 201
+    expect unit.int_at("plan.ready.size") == 1 and unit.text_at("plan.ready.0.number") == "SB-1A"
+    if work.status() == 200 {
+      expect unit.json_at("done") == `["SB-1"]`
+    } else {
+      expect work.status() == 409 and work.text_at("error") == "not_due"
+      expect unit.json_at("done") == "[]"
+    }
   })
 }

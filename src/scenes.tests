@@ -1,6 +1,7 @@
 // Helpers for the tests that run the real server on a simulated network, disk and clock.
 import json
-import server/scenarios { Reply, TestClient, anonymous, as_user }
+import tasks
+import server/scenarios { Reply, TestClient, anonymous, as_user, set_disk_fault }
 import ./bulletin { Bulletin }
 import ./clearance { Pick }
 import ./main
@@ -41,6 +42,23 @@ pub fn add_unit(engineer: TestClient, serial: Int, operator: Str, parts: List<Te
   expect engineer.post("/units", body.finish()).status() == 201
 }
 
+// The body that corrects a unit's record as it now stands.
+pub fn correction(
+  engineer: TestClient,
+  serial: Int,
+  operator: Str,
+  parts: List<Text>,
+  done: List<Text>,
+) -> Text {
+  version = engineer.get("/units/{serial}").text_at("version")
+  json.object()
+    .put("version", version)
+    .put("operator", operator)
+    .put("parts", parts)
+    .put("done", done)
+    .finish()
+}
+
 pub fn forbid(chief: TestClient, parts: List<Text>) {
   body = json.object().put("parts", parts).put("reason", "They fret")
   expect chief.post("/forbidden", body.finish()).status() == 201
@@ -58,6 +76,18 @@ pub fn proposal_of(ids: List<Text>) -> Text {
 
 pub fn publish(chief: TestClient, bulletins: List<Bulletin>) -> Reply {
   chief.post("/publications", proposal_of(bulletins.map(bulletin => add_draft(chief, bulletin))))
+}
+
+// Sends the publication while `change` is still being saved, so that its trial starts without it.
+pub fn publish_during(chief: TestClient, ids: List<Text>, change: concurrent fn()) -> Reply {
+  set_disk_fault(:slow(2s))
+  (_, reply) = tasks.all(change, () => {
+    _ = tasks.sleep(1s)
+    chief.post("/publications", proposal_of(ids))
+  })
+
+  set_disk_fault(:ok)
+  reply
 }
 
 pub fn record_work(client: TestClient, serial: Int, number: Str) -> Reply {
