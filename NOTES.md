@@ -13,10 +13,6 @@
   whichever of its parts are there, so one revision can serve units with and without earlier work.
 - **Are serials whole numbers?** They're taken to be, for one type of gearbox, so that a range has
   one meaning.
-- **Should work wait for a publication, or a publication for work?** Work never waits, so any that's
-  recorded during the trial makes the chief engineer try again. On 10,000 units, three records a
-  second from one operator keep every publication out. The other way is to hold writers back for the
-  second or so of the trial.
 - **Should there be a catalogue of part numbers?** There's none, so a mistyped one is taken for
   another part: a bulletin that fits GEAR2 passes where GEAR-2 is forbidden.
 - **Should a trial have to name a draft?** With none, it says how the fleet stands today. So a
@@ -24,7 +20,8 @@
 
 ## Rules that must always hold
 1. No bulletin is published if following the bulletins in order would leave any recorded gearbox
-   with a forbidden combination of parts, or unable to meet a prerequisite.
+   with a forbidden combination of parts, or unable to meet a prerequisite. That's judged on the
+   records as they stand when it takes effect, whatever was written during the trial.
 2. Replacing a bulletin never silently drops a gearbox. The new one covers each serial that the old
    one did, or releases it with a reason that its operator is shown.
 3. Work done under an earlier revision is credited only where the new one says so.
@@ -33,6 +30,7 @@
 5. Only a chief engineer publishes, what's published is the draft that they named, and it never
    changes afterward.
 6. An operator sees and changes only its own gearboxes, and never sees a draft.
+7. Changes to units never stop a publication that's safe, and no accepted change is lost.
 
 ## Other rules
 - Each revision has a number of its own, and a number is never used twice.
@@ -55,8 +53,11 @@
 - Only a unit's first problem is reported.
 - Only the next `ready` bulletin can be recorded as work. For anything else that really happened, such
   as work under a revision that has since been replaced, an engineer corrects the unit's record.
-- If the units, the combinations or the bulletins change while a publication is being tried, it gets
-  409 `records_changed`, and can be sent again.
+- Work, and recording, correcting or removing a unit, wait for a publication that's under way, and
+  so count as wholly before or wholly after it. Reads and other writes don't wait for the trial.
+- Publications go one at a time. Each has 5 minutes, including its wait for any others.
+- If a combination is added or removed while a publication is being tried, it gets 409
+  `records_changed`, whatever the verdict would have been, and can be sent again.
 - A chief engineer may publish their own draft. A draft is gone once it's published.
 - A gearbox's parts have no quantities or positions.
 - A title or a reason can't be all white space, but may be all invisible characters.
@@ -65,10 +66,10 @@
   and a publication 50 drafts.
 - A request may use 256 MiB, and a trial holds every bulletin that was ever published. So nothing
   more can be published after about 4,000 that have 20 KB of instructions, and sooner if their lists
-  are long too. A refusal that names 10,000 units, each with a combination of 200 long part numbers,
-  gets 413 in place of its verdict.
-- Recording work may take a second of CPU, and then gets 422. That takes something like 500
-  bulletins and 500 combinations that all share the same 100 parts.
+  are long too. A refusal that names over 10,000 units, each with a combination of 200 long part
+  numbers, gets 413 in place of its verdict.
+- Recording work may take 10 seconds of CPU, and then gets 422. That takes something like 500
+  bulletins and 1,000 combinations that all share the same 200 parts.
 - The reply to a write with an `idempotency-key` is kept in memory for a day. For work, that has the
   unit's whole plan.
 - Units are listed by serial. A page ends early once its units have 50,000 parts and bulletins

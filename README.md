@@ -60,7 +60,7 @@ api $north /units/7/work '{"bulletin":"SB-1"}'
 | `GET`, `POST /drafts` | engineer | A bulletin |
 | `GET`, `PUT`, `DELETE /drafts/:id` | engineer | `PUT` takes the current `version` and a `bulletin` |
 | `GET /trial?draft=ID&draft=ID` | engineer | The `verdict` on those drafts together, and the serials that each is due on, credits and releases. With none, how the fleet stands today |
-| `POST /publications` | chief | `drafts`, each an `id` and a `version`. If they don't pass, 409 `refused` with the `verdict` |
+| `POST /publications` | chief | `drafts`, each an `id` and a `version`. If they don't pass, 409 `refused` with the `verdict`. Changes to units wait for it |
 | `GET /bulletins`, `GET /bulletins/:number` | any account | What's published, and what replaced it |
 | `GET /healthz` | anyone | |
 
@@ -94,9 +94,10 @@ A unit's `plan` has:
   prerequisite is met, no step creates a forbidden combination, and none is left at the end. A trial
   passes just when that would be so and no draft is flawed. Prerequisites are called circular only
   if no order would do.
-- That holds whatever happens between the trial and the save. No route can change a unit, a
-  combination or a bulletin without ending the clearance, or touch a unit or a combination in the
-  change that publishes. What's cleared is the versions that the chief engineer named.
+- That holds whatever happens between the trial and the save. Drafts are saved just when every unit,
+  combination and bulletin is still as it was tried, and no route can touch a unit or a combination
+  in the change that publishes. What's cleared is the versions that the chief engineer named.
+- No route records, changes or removes a unit, or publishes, without going through src/turns.stet.
 - A draft is flawed unless it covers or releases every serial of the bulletins that it replaces,
   has a new number, and credits only its own earlier revisions.
 - Through any chain of revisions, a gearbox that was once covered is still covered, or its plan has
@@ -139,9 +140,13 @@ A unit's `plan` has:
 - Which flaw a draft is told, what `effect` lists, and that a revision keeps its place in the order.
   These, and the verdicts, plans and work above, are compared with a slow model on random histories,
   both directly and through the routes.
+- That those turns keep changes to units from spoiling a trial, that a refusal has the verdict on the
+  units as they stand, that no change is refused for having waited, and that reads don't wait.
 - That the routes pass the right caller and records to the proved code, that no other route shows an
   operator a draft or another's unit, and that a publication is saved whole or not at all through
   crashes and disk faults.
 - Size. test/run.stet runs 10,000 units, 500 bulletins and 500 combinations, where a trial takes
-  about a second. The other scripts there run the longest lists of parts, and pages of long plans.
+  about a second, and publishes while work comes in. The other scripts there run the longest lists
+  of parts, and pages of long plans. slow/long_trial.stet has a trial of over a minute, and is run by
+  hand, with the `PROGRAM`, `PORT` and `URL` that `stet test --scripts` gives the others.
   NOTES.md says at what sizes requests are refused.

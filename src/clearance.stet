@@ -8,13 +8,8 @@ import ./trial { Verdict }
 // A draft, as the chief engineer read it.
 pub data Pick is Json { id: Text, version: Int }
 
-// These bulletins passed on that edition of the records. `State.publish` takes no other edition.
-pub type Clearance {
-  pub readonly edition: Int,
-  pub readonly bulletins: List<Bulletin>,
-  pub readonly tried_on: ProofOnly<State>,
-}
-  claim @edition == @tried_on.edition
+// These bulletins passed on those records. `State.publish` takes them on no others.
+pub type Clearance { pub readonly bulletins: List<Bulletin>, pub readonly tried_on: Frozen<State> }
   claim @tried_on.is_safe_with(@bulletins) and @tried_on.is_sound_with(@bulletins)
 
 pub type Outcome = cleared(Clearance) | refused(Verdict) | stale_pick
@@ -27,9 +22,9 @@ spec fn are_picked(drafts: [Bulletin], state: State, picks: [Pick]) -> Bool {
   }
 }
 
-pub fn clear(state: State, chief: Chief, picks: [Pick]) -> Outcome {
+pub fn clear(state: Frozen<State>, chief: Chief, picks: [Pick]) -> Outcome {
   claim if result is :cleared(clearance) {
-    identical(clearance.tried_on, state) and are_picked(clearance.bulletins, state, picks)
+    identical(clearance.tried_on, state) and are_picked(clearance.bulletins, state.value, picks)
   }
 
   // Nothing is turned away without cause.
@@ -38,7 +33,7 @@ pub fn clear(state: State, chief: Chief, picks: [Pick]) -> Outcome {
 
   claim if result is :refused(_) {
     any drafts: List<Bulletin> {
-      are_picked(drafts, state, picks)
+      are_picked(drafts, state.value, picks)
         and not (state.is_sound_with(drafts) and state.is_safe_with(drafts))
     }
   }
@@ -52,5 +47,5 @@ pub fn clear(state: State, chief: Chief, picks: [Pick]) -> Outcome {
 
   verdict = state.try_drafts(chief.as_engineer(), bulletins)
   if verdict is not :passed { return :refused(verdict) }
-  :cleared(Clearance { edition: state.edition, bulletins, tried_on: proof_only(state) })
+  :cleared(Clearance { bulletins, tried_on: state })
 }

@@ -138,6 +138,14 @@ pub fn Fleet.all(self, _: Engineer) -> read Units { @units }
 
 pub spec fn Fleet.table(self) -> Units { @units }
 
+// This compares every unit, since `is_unchanged_from` sees only the edits of one change.
+pub fn Fleet.has_same_units_as(self, other: Fleet) -> Bool {
+  claim result == every serial: Int { @units.row(serial) == other.units.row(serial) }
+
+  other.units.all().keys().all(serial => @units.has(serial))
+    and @units.all().keys().all(serial => @units.get(serial) == other.units.get(serial))
+}
+
 pub fn Fleet.is_unchanged_from(self, before: Fleet) -> Bool {
   @units.all_changes(before.units, (_, _, _) => false)
 }

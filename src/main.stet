@@ -9,19 +9,29 @@ import server/config
 import server/http
 import server/members
 import server/saved_state
+import server/slots
 import ./accounts
 import ./bulletins
+import ./clearance
 import ./drafts
+import ./fleet { Fleet }
 import ./forbidden
 import ./operators
 import ./privacy
 import ./publishing
 import ./roles { Role }
 import ./state { database, Publications, State }
+import ./turns
 import ./units
 
 // Only `State.publish` inserts a bulletin, so no route can get around its claims that way.
 claim before Publications.insert(_, _, _) inside State.publish { true }
+
+// Every change to a unit, and every publication, waits for its turn.
+claim before Fleet.save(_, _) inside turns.change_unit { true }
+claim before Fleet.remove(_, _) inside turns.change_unit { true }
+claim before clearance.clear(_, _, _) inside turns.hold_fleet_still { true }
+claim before State.publish(_, _, _) inside turns.hold_fleet_still { true }
 
 fn add_routes(edit router: http.Router<Text>) {
   claim before http.Router.adds(_, route, _) { route.writes or privacy.accounts_for(route.text) }
@@ -52,7 +62,7 @@ fn main() {
 
   // Check the settings first, since opening the data may upgrade it, and that can't be undone.
   http_config.validate(host)
-  with saved_state.Store = database.open() {
+  with saved_state.Store = database.open(), slots.Slots = slots.SlotTable.new() {
     members.add_admin_from_env("ADMIN_NAME", "ADMIN_PASSWORD", database, Role.admin.rank)
     cores.each(config.core_count(port), _ => {
       http.serve(

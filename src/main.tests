@@ -72,6 +72,26 @@ test "whatever fails, drafts are published together, once, or not at all" with s
   })
 }
 
+test "whatever fails, work doesn't spoil a trial, and isn't lost once it's accepted"
+    with scenarios {
+  with_server(() => {
+    (chief, north) = (hire("cho", :chief_engineer), add_operator("north"))
+    add_unit(chief, 1, "NORTH", ["CASE"])
+    expect publish(chief, [fitting_gear()]).status() == 201
+    body = proposal_of([add_draft(chief, sample("B"))])
+    (worked, published) = simulate(
+      () => tasks.all(() => record_work(north, 1, "A"), () => chief.post("/publications", body))
+    )
+
+    expect published.end is not :status(409)
+    if worked.end is :status(200) { expect north.get("/units/1").json_at("done") == `["A"]` }
+
+    // Neither has kept its turn.
+    expect publish(chief, [sample("C")]).status() == 201
+    add_unit(chief, 2, "NORTH", ["CASE"])
+  })
+}
+
 // The maker's people serve every operator, so there's one of each on a server.
 fn with_staff(scene: fn()) {
   with_server(() => {

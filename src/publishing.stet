@@ -2,17 +2,21 @@
 import error
 import json { Json }
 import server/http { Created, Reply, Request, Response }
+import server/saved_state
 import server/verbs { Verbs }
 import ./access { Chief, Engineer }
 import ./clearance { Pick }
 import ./state { database, Draft }
 import ./trial { Effect, Verdict }
+import ./turns
 
 pub fn add_routes(edit router: http.Router<Text>) {
   // A trial takes time for each unit and each bulletin.
   router.with(http.Options { time_limit: 5m, slow: :finish }, group => {
     group.read("GET /trial", try_drafts)
-    group.write("POST /publications", publish)
+
+    // A request that holds a turn gets 40 times `cpu` in all, which has to cover the time limit.
+    group.with(http.Options { cpu: 8s }, slow => slow.write("POST /publications", publish))
   })
 }
 
@@ -46,15 +50,22 @@ data Proposal is Json { drafts: Picks }
 data Published is Json { published: List<Text> }
 data Refusal is Json { error: Text, message: Text, verdict: Verdict }
 
-// The trial comes before the change, so that it doesn't hold up other writers. Every refusal comes
-// inside the change, so that a repeat under the same idempotency key gets the first answer.
 fn publish(chief: Chief, request: Request, proposal: Proposal) -> Response {
-  outcome = database.read(request, state => clearance.clear(state, chief, proposal.drafts))
+  turns.hold_fleet_still(() => try_and_save(chief, request, proposal))
+}
+
+// The trial comes before the change, so that it doesn't hold up every writer. Every refusal comes
+// inside the change, so that a repeat under the same idempotency key gets the first answer.
+fn try_and_save(chief: Chief, request: Request, proposal: Proposal) -> Response {
+  records = database.state()
+  outcome =
+    saved_state.read(request, records, _ => clearance.clear(records, chief, proposal.drafts))
   database.write(request, chief.caller, (state, tx) => {
     for pick in proposal.drafts { _ = state.draft_at(pick.id, pick.version) }
     match outcome {
       :stale_pick => fail error.conflict("a draft has changed", code: "stale_version")
       :refused(verdict) => {
+        state.check_same_records_as(records.value)
         refusal = Refusal { error: "refused", message: "the drafts didn't pass the trial", verdict }
         http.json(409, json.encode(refusal))
       }

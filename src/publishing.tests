@@ -1,5 +1,5 @@
 import tasks
-import server/scenarios { TestClient }
+import server/scenarios { set_disk_fault, TestClient }
 import ./bulletin { Bulletin, Release }
 import ./samples { sample, serials }
 import ./scenes {
@@ -80,9 +80,32 @@ test "only a chief publishes, and only the version that they read" with scenario
   })
 }
 
-type Meanwhile = unit_recorded | combination_forbidden | bulletin_published
+test "a publication has to be sent again if a combination lands during its trial" with scenarios {
+  with_server(() => {
+    chief = chief_of_small_fleet()
+    id = add_draft(chief, Bulletin { ..sample("PUMP"), fits: ["PUMP-2"] })
+    reply = publish_during(chief, [id], () => forbid(chief, ["PUMP-2", "GEAR-1"]))
+    expect reply.status() == 409 and reply.text_at("error") == "records_changed"
+    expect chief.get("/bulletins/PUMP").status() == 404
+    expect chief.post("/publications", proposal_of([id])).text_at("error") == "refused"
+  })
+}
 
-test "a clearance lapses if the records change before it's saved" with scenarios {
+test "a refusal isn't given for a combination that's allowed again during the trial"
+    with scenarios {
+  with_server(() => {
+    chief = chief_of_small_fleet()
+    (id, combination) =
+      (add_draft(chief, new_gear()), chief.get("/forbidden").text_at("items.0.id"))
+    reply = publish_during(chief, [id], () => _ = chief.delete("/forbidden/{combination}"))
+    expect reply.status() == 409 and reply.text_at("error") == "records_changed"
+    expect chief.post("/publications", proposal_of([id])).status() == 201
+  })
+}
+
+type Meanwhile = unit_recorded | bulletin_published
+
+test "a unit or a bulletin that's saved first can get a publication refused" with scenarios {
   meanwhile = each(Meanwhile.all)
   with_server(() => {
     chief = chief_of_small_fleet()
@@ -91,19 +114,28 @@ test "a clearance lapses if the records change before it's saved" with scenarios
     seal = add_draft(chief, Bulletin { ..sample("SEAL"), fits: ["SEAL"] })
     reply = publish_during(chief, [id], () => match meanwhile {
       :unit_recorded => add_unit(chief, 2, "NORTH", ["SEAL"])
-      :combination_forbidden => forbid(chief, ["PUMP-2", "GEAR-1"])
       :bulletin_published => expect chief.post("/publications", proposal_of([seal])).status() == 201
     })
 
-    expect reply.status() == 409 and reply.text_at("error") == "records_changed"
+    expect reply.status() == 409 and reply.text_at("error") == "refused"
+    expect reply.json_at("verdict") == chief.get("/trial?draft={id}").json_at("verdict")
     expect chief.get("/bulletins/PUMP").status() == 404
-
-    // Each of those changes has made the draft unsafe.
-    expect chief.post("/publications", proposal_of([id])).text_at("error") == "refused"
   })
 }
 
-test "a clearance outlasts a change to another draft, but not to its own" with scenarios {
+test "a correction that's saved first can let a publication through" with scenarios {
+  with_server(() => {
+    chief = chief_of_small_fleet()
+    cure = scenes.correction(chief, 1, "NORTH", ["GEAR-1"], [])
+    reply = publish_during(chief, [add_draft(chief, new_gear())], () => {
+      expect chief.put("/units/1", cure).status() == 200
+    })
+
+    expect reply.status() == 201
+  })
+}
+
+test "a publication outlasts a change to another draft, but not to its own" with scenarios {
   with_server(() => {
     chief = chief_of_small_fleet()
     (first, second) = (add_draft(chief, sample("A")), add_draft(chief, sample("B")))
@@ -180,5 +212,30 @@ test "work counts as wholly before its bulletin is replaced, or wholly after" wi
       expect work.status() == 409 and work.text_at("error") == "not_due"
       expect unit.json_at("done") == "[]"
     }
+  })
+}
+
+// An ordinary request may take 30 s, and 512 of those may run at once.
+test "changes to units outwait a slow publication, and reads don't wait for either" with scenarios {
+  set_time_limit(2m)
+  with_server(() => {
+    chief = chief_of_small_fleet().with_timeout(10m)
+    id = add_draft(chief, sample("A"))
+    set_disk_fault(:slow(2m))
+    _ = tasks.all(
+      () => {
+        _ = tasks.sleep(2s)
+        set_disk_fault(:ok)
+        expect chief.with_timeout(1s).get("/units").int_at("items.size") == 1
+      },
+      () => expect chief.post("/publications", proposal_of([id])).status() == 201,
+      () => {
+        _ = tasks.sleep(1s)
+        _ = tasks.map_index(700, max_tasks: 700, at => add_unit(chief, at + 2, "NORTH", ["CASE"]))
+      },
+    )
+
+    expect chief.get("/trial").text_at("verdict.kind") == "passed"
+    expect chief.get("/units/701").status() == 200
   })
 }

@@ -43,8 +43,8 @@ pub type State {
   // These are in the order of publication. It's private so that only `publish` adds to it.
   publications: Publications = store.Table(),
 
-  // This goes up with every change to the units, the combinations or the publications.
-  pub readonly edition: Int = 0,
+  // Nothing uses this, but an older release couldn't open data that was saved without it.
+  edition: Int = 0,
 }
 
 pub State is store.Tables
@@ -132,8 +132,23 @@ pub fn State.try_drafts(self, engineer: Engineer, drafts: [Bulletin]) -> Verdict
   trial.judge(@published_and(drafts), @published_count(), @combinations(), @fleet.all(engineer))
 }
 
+// Fails unless a trial on `tried_on` holds for these records too.
+pub fn State.check_same_records_as(self, tried_on: State) {
+  claim succeeds == @has_same_records_as(tried_on)
+
+  are_same = @publications.all().to_list() == tried_on.publications.all().to_list()
+    and @forbidden.all().to_list() == tried_on.forbidden.all().to_list()
+    and @fleet.has_same_units_as(tried_on.fleet)
+  if not are_same {
+    fail error.conflict(
+      "the records changed during the trial, so try again",
+      code: "records_changed",
+    )
+  }
+}
+
 pub fn State.publish(edit self, clearance: Clearance, tx: Tx) {
-  claim succeeds == (clearance.edition == old @edition)
+  claim succeeds == (old self).has_same_records_as(clearance.tried_on.value)
   claim if succeeds {
     every at, bulletin in clearance.bulletins {
       @publications.row((old self).published_count() + at)?.bulletin == bulletin
@@ -146,24 +161,17 @@ pub fn State.publish(edit self, clearance: Clearance, tx: Tx) {
   }
 
   // Whatever changes have come between the trial and now, what's saved is safe and sound.
-  spec is_later = (old self).is_valid() and clearance.tried_on.can_become(old self)
-  claim if succeeds and is_later { @is_safe_with([]) } by {
+  claim if succeeds and (old self).is_valid() { @is_safe_with([]) } by {
     clearance_carries_over(clearance, old self)
   }
 
-  claim if succeeds and is_later and are_sound_from((old self).published(), 0) {
+  claim if succeeds and (old self).is_valid() and are_sound_from((old self).published(), 0) {
     are_sound_from(@published(), 0)
   } by {
     revisions.stay_sound((old self).published(), clearance.bulletins)
   }
 
-  if clearance.edition != @edition {
-    fail error.conflict(
-      "the records changed during the trial, so try again",
-      code: "records_changed",
-    )
-  }
-
+  @check_same_records_as(clearance.tried_on.value)
   first = @published_count()
   for at, bulletin in clearance.bulletins {
     invariant @published_count() == first + at
@@ -174,12 +182,10 @@ pub fn State.publish(edit self, clearance: Clearance, tx: Tx) {
     publication = Publication { bulletin, published_by: tx.user_id, published_at: tx.now }
     @publications.insert(first + at, publication)
   }
-
-  @edition += 1  // at once, so that this change can't use a second clearance
 }
 
 proof fn clearance_carries_over(clearance: Clearance, state: State) {
-  require clearance.tried_on.can_become(state), clearance.edition == state.edition
+  require state.has_same_records_as(clearance.tried_on.value)
   claim state.is_safe_with(clearance.bulletins) and state.is_sound_with(clearance.bulletins)
 
   tried = clearance.tried_on
@@ -200,30 +206,13 @@ spec fn State.is_valid(self) -> Bool {
 
 pub proof fn new_state_is_valid() { claim State {}.is_valid() }
 
-// The edition never goes back, and while it stays the same, so does all that a trial depends on.
-pub spec fn State.can_become(self, later: State) -> Bool {
-  @edition < later.edition or (@edition == later.edition and @has_same_records_as(later))
-}
-
+// They agree on all that a trial depends on, apart from its own drafts.
 spec fn State.has_same_records_as(self, other: State) -> Bool {
   @publications.entries() == other.publications.entries()
     and @forbidden.entries() == other.forbidden.entries()
     and every serial: Int {
       @fleet.table().row(serial) == other.fleet.table().row(serial)
     }
-}
-
-// `State.rules` proves that of one change, so it's true of any number of them.
-pub proof fn editions_last(first: State, second: State, third: State) {
-  require first.can_become(second), second.can_become(third)
-  claim first.can_become(third)
-}
-
-// Whether a change has left alone all that a trial depends on, apart from its own drafts.
-fn State.is_same_edition_as(self, before: State) -> Bool {
-  @fleet.is_unchanged_from(before.fleet)
-    and @forbidden.all_changes(before.forbidden, (_, _, _) => false)
-    and @publications.all_changes(before.publications, (_, _, _) => false)
 }
 
 // `now` is `was` after the work of one bulletin in force that was due on it, and has no forbidden
@@ -241,10 +230,6 @@ fn State.is_work(self, was: Gearbox, now: Gearbox) -> Bool {
 
 pub State is saved_state.Stored {
   keeps_members = true
-
-  fn add_to_change(before: State, edit after: State, edit _tx: Tx) {
-    if not after.is_same_edition_as(before) { after.edition += 1 }
-  }
 
   fn rules(before: State, after: State, edit tx: Tx) {
     // A new table won't compile until it's listed here.
@@ -304,8 +289,7 @@ pub State is saved_state.Stored {
     kept_append_only = tx.keeps_rule("a published bulletin never changes", is_append_only)
     proved require kept_append_only
 
-    // The edition goes up only when a change ends, so a clearance can't see that change's own
-    // edits.
+    // A trial can't vouch for edits that come later in the same change.
     publishes_alone = publications.all_changes(before.publications, (_, _, _) => false)
       or (fleet.is_unchanged_from(before.fleet)
         and forbidden.all_changes(before.forbidden, (_, _, _) => false))
@@ -316,7 +300,6 @@ pub State is saved_state.Stored {
     proved require kept_publishes_alone
 
     if not tx.skips_proof {
-      proved require before.can_become(after)
       proved require if before.is_valid() { after.is_valid() }
     }
   }

@@ -94,19 +94,21 @@ test "an operator can only add work, and only to its own unit" {
   expect who_may(state => state.fleet.save(unit(3, each("SOUTH", "NORTH"), ["A"]))) == engineers
 }
 
-fn ends_edition(make_edit: fn(edit State)) -> Bool {
+fn spoils_trial(make_edit: fn(edit State)) -> Bool {
   before = sample()
   var after = copy before
   make_edit(edit after)
-  not after.is_same_edition_as(before)
+  after.check_same_records_as(before) catch _ { return true }
+  false
 }
 
-test "a change to a unit, a combination or a bulletin ends the edition, and one to a draft doesn't" {
+test "a change to a unit, a combination or a bulletin spoils a trial, and one to a draft doesn't" {
   combination = Combination { parts: ["GEAR"], reason: "It cracks" }
-  expect ends_edition(state => state.fleet.save(unit(2, "NORTH")))
-  expect ends_edition(state => state.forbidden.insert("f", combination))
-  expect ends_edition(state => state.publications.insert(1, publication("B")))
-  expect not ends_edition(state => state.drafts.remove("d"))
+  expect spoils_trial(state => state.fleet.save(unit(each(1, 2), "NORTH", ["A"])))
+  expect spoils_trial(state => state.fleet.remove(1))
+  expect spoils_trial(state => state.forbidden.insert("f", combination))
+  expect spoils_trial(state => state.publications.insert(1, publication("B")))
+  expect not spoils_trial(state => state.drafts.remove("d"))
 }
 
 // Unit 1 has OLD, SHAFT and the work of A. GEAR swaps OLD for NEW, and none of the rest can be

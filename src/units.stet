@@ -12,15 +12,21 @@ import ./paging { Page, Wanted }
 import ./plans { Plan, Planner }
 import ./serials { Serial }
 import ./state { database, State }
+import ./turns
 import ./work
 
 pub fn add_routes(edit router: http.Router<Text>) {
   router.read("GET /units", list)
-  router.write("POST /units", record)
   router.read("GET /units/:serial", show)
-  router.write("PUT /units/:serial", correct)
-  router.write("DELETE /units/:serial", remove)
-  router.write("POST /units/:serial/work", record_work)
+
+  // These may wait for a publication, so their time limit is longer than its own. Having one also
+  // keeps them out of the slots that reads need.
+  router.with(http.Options { time_limit: 10m }, group => {
+    group.write("POST /units", record)
+    group.write("PUT /units/:serial", correct)
+    group.write("DELETE /units/:serial", remove)
+    group.write("POST /units/:serial/work", record_work)
+  })
 }
 
 pub data UnitJson is Json {
@@ -80,7 +86,7 @@ data NewUnit is Json {
 }
 
 fn record(engineer: Engineer, request: Request, new: NewUnit) -> Response {
-  database.write(request, engineer.caller, (state, tx) => {
+  turns.change_unit(request, engineer.caller, (state, tx) => {
     if state.fleet.find(access.viewer_for(state, engineer.caller), new.serial) is not none {
       fail error.conflict("that serial is recorded already", code: "taken")
     }
@@ -100,7 +106,7 @@ data Correction is Json {
 }
 
 fn correct(engineer: Engineer, request: Request, serial: Serial, new: Correction) -> Response {
-  database.write(request, engineer.caller, (state, tx) => {
+  turns.change_unit(request, engineer.caller, (state, tx) => {
     if find(state, engineer.caller, serial).version != new.version {
       fail error.conflict("the unit's record has changed", code: "stale_version")
     }
@@ -124,7 +130,7 @@ fn save(edit state: State, unit: Unit) -> UnitJson {
 
 // A unit that's removed, as when it's scrapped, is left out of every trial. So that's for a chief.
 fn remove(chief: Chief, request: Request, serial: Serial) -> Response {
-  database.write(request, chief.caller, (state, _) => {
+  turns.change_unit(request, chief.caller, (state, _) => {
     _ = find(state, chief.caller, serial)
     state.fleet.remove(serial)
     http.empty(204)
@@ -139,7 +145,7 @@ fn record_work(
   serial: Serial,
   done: WorkDone,
 ) -> Response {
-  database.write(request, caller, (state, tx) => {
+  turns.change_unit(request, caller, (state, tx) => {
     var unit = find(state, caller, serial)
     planner = state.planner()
     work.carry_out(planner.programme, edit unit.gearbox, done.bulletin) catch refusal {

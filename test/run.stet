@@ -10,6 +10,7 @@ import ./driver { add_draft, add_people, Bulletin, publish, Range, start }
 const unit_count = 10_000
 const bulletin_count = 500
 const harmless_count = 12
+const job_count = 300
 const positions = 100  // Each holds one part, and the bulletins take turns to replace them.
 
 fn part(position: Int, generation: Int) -> Text { "PART-{position}-{generation}" }
@@ -52,22 +53,16 @@ fn record_fleet(api: web.Client) {
   )
 }
 
-// The operator does the first bulletin on one unit after another, 20 a second, until the chief has
-// published the harmless ones. Each call has to succeed first time. Returns the number of jobs.
-fn publish_on_a_busy_day(chief: web.Client, operator: web.Client) -> Int {
-  harmless = List.filled_by(harmless_count, n => Bulletin { number: "NOTE-{n}" })
-  last: Url = "/bulletins/NOTE-{harmless_count - 1}"
-  var worked = 0
+// The operator does the first bulletin on one unit after another, 20 a second, while the chief
+// publishes harmless ones. Each call has to succeed at its first try.
+fn publish_on_a_busy_day(chief: web.Client, operator: web.Client) {
   _ = tasks.all(
-    () => while operator.send(last, web.Request {}).status() == 404 {
-      _ = operator.post_json<json.Tree>("/units/{worked}/work", `{"bulletin":"SB-0"}`)
-      worked += 1
-      _ = tasks.sleep(50ms)
-    },
-    () => for bulletin in harmless { publish(chief, [bulletin]) },
+    () => for n in 0..harmless_count { publish(chief, [Bulletin { number: "NOTE-{n}" }]) },
+    () => tasks.map_index(job_count, max_tasks: job_count, serial => {
+      _ = tasks.sleep(50ms * serial)
+      _ = operator.post_json<json.Tree>("/units/{serial}/work", `{"bulletin":"SB-0"}`)
+    }),
   )
-
-  worked
 }
 
 fn main() {
@@ -86,14 +81,14 @@ fn main() {
   report = json.parse(chief.get("/trial?draft={unsafe.id}").body)
   if report.at("verdict").at("units").items().count() != unit_count { panic("a unit was missed") }
 
-  worked = publish_on_a_busy_day(chief, operator)
+  publish_on_a_busy_day(chief, operator)
   _ = exec.stop(server, :kill, 0s)
   server = start()
   page = json.parse(operator.get("/units?limit=200").body)
   ready = page.at("items").item(0).at("plan").at("ready")
   if ready.item(0).at("number").text() != "SB-1" { panic("the work is lost") }
   if ready.items().count() != bulletin_count + harmless_count { panic("a bulletin is lost") }
-  for serial in 0..worked {
+  for serial in 0..job_count {
     done = json.parse(operator.get("/units/{serial}").body).at("done").decode<List<Text>>()
     if done != ["SB-0"] { panic("a job is lost") }
   }
