@@ -1,5 +1,5 @@
 import tasks
-import server/scenarios { set_disk_fault, TestClient }
+import server/scenarios { anonymous, set_disk_fault, TestClient }
 import ./bulletin { Bulletin, Release }
 import ./samples { sample, serials }
 import ./scenes {
@@ -237,5 +237,22 @@ test "changes to units outwait a slow publication, and reads don't wait for eith
 
     expect chief.get("/trial").text_at("verdict.kind") == "passed"
     expect chief.get("/units/701").status() == 200
+  })
+}
+
+test "a trial with a misspelt name in its query is refused" with scenarios {
+  with_server(() => {
+    (chief, north) = (chief_of_small_fleet(), scenes.log_in("north"))
+    id = add_draft(chief, new_gear())
+    expect chief.get("/trial?draft={id}").text_at("verdict.kind") == "units_at_risk"
+    for query in ["drafts={id}", "Draft={id}", id, "draft={id}&drafts={id}"] {
+      reply = chief.get("/trial?{query}")
+      expect reply.status() == 400 and reply.text_at("error") == "bad_request"
+      expect north.get("/trial?{query}").status() == 403
+      expect anonymous().get("/trial?{query}").status() == 401
+    }
+
+    today = chief.get("/trial")
+    expect today.text_at("verdict.kind") == "passed" and today.json_at("drafts") == "[]"
   })
 }
