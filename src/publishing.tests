@@ -256,3 +256,46 @@ test "a trial with a misspelt name in its query is refused" with scenarios {
     expect today.text_at("verdict.kind") == "passed" and today.json_at("drafts") == "[]"
   })
 }
+
+// A query for a trial, whose names may be right, wrong or nearly right.
+type QueryName = draft | encoded_draft | other(Text) | around_draft(Text, Text)
+type QueryValue = the_id | nothing | no_equals_sign
+type Query = List<(QueryName, QueryValue)> where it.size <= 4
+
+fn QueryName.decoded(self) -> Text {
+  match self {
+    :draft | :encoded_draft => "draft"
+    :other(name) => name
+    :around_draft(before, after) => "{before}draft{after}"
+  }
+}
+
+fn pair_text(name: QueryName, value: QueryValue, id: Str) -> Text {
+  sent = if name is :encoded_draft { "%64raft" } else { name.decoded().percent_encode() }
+  match value {
+    :the_id => "{sent}={id}"
+    :nothing => "{sent}="
+    :no_equals_sign => sent
+  }
+}
+
+test "a trial gives a verdict only if all of its query was understood" (query: Query)
+    with scenarios {
+  set_time_limit(2m)
+  with_server(() => {
+    chief = chief_of_small_fleet()
+    id = add_draft(chief, new_gear())
+    reply = chief.get("/trial?{query.map(((name, value)) => pair_text(name, value, id)).join("&")}")
+
+    // There's nothing between two `&`s in a row, not even a name.
+    pairs = query.filter(((name, value)) => not pair_text(name, value, id).is_empty())
+    if pairs.any(((name, _)) => name.decoded() != "draft") {
+      expect reply.status() == 400 and reply.text_at("error") == "bad_request"
+    } else if pairs.any(((_, value)) => value is not :the_id) {
+      expect reply.status() == 404
+    } else {
+      expect reply.int_at("drafts.size") == pairs.size
+      expect (reply.text_at("verdict.kind") == "passed") == pairs.is_empty()
+    }
+  })
+}
