@@ -15,8 +15,6 @@
   one meaning.
 - **Should there be a catalogue of part numbers?** There's none, so a mistyped one is taken for
   another part: a bulletin that fits GEAR2 passes where GEAR-2 is forbidden.
-- **Should a trial have to name a draft?** With none, it says how the fleet stands today. So a
-  misspelled `/trial?drafts=ID` can say `passed`, with no `drafts`. Publishing makes its own trial.
 
 ## Rules that must always hold
 1. No bulletin is published if following the bulletins in order would leave any recorded gearbox

@@ -59,7 +59,7 @@ api $north /units/7/work '{"bulletin":"SB-1"}'
 | `POST /units/:serial/work` | engineer, its operator | The `bulletin` that was carried out |
 | `GET`, `POST /drafts` | engineer | A bulletin |
 | `GET`, `PUT`, `DELETE /drafts/:id` | engineer | `PUT` takes the current `version` and a `bulletin` |
-| `GET /trial?draft=ID&draft=ID` | engineer | The `verdict` on those drafts together, and the serials that each is due on, credits and releases. With none, how the fleet stands today |
+| `GET /trial?draft=ID&draft=ID` | engineer | The `verdict` on those drafts together, and the serials that each is due on, credits and releases. With none, how the fleet stands today. Any other name in the query gets 400 |
 | `POST /publications` | chief | `drafts`, each an `id` and a `version`. If they don't pass, 409 `refused` with the `verdict`. Changes to units wait for it |
 | `GET /bulletins`, `GET /bulletins/:number` | any account | What's published, and what replaced it |
 | `GET /healthz` | anyone | |
@@ -142,6 +142,7 @@ A unit's `plan` has:
   both directly and through the routes.
 - That those turns keep changes to units from spoiling a trial, that a refusal has the verdict on the
   units as they stand, that no change is refused for having waited, and that reads don't wait.
+- That a trial refuses any name in its query but `draft`.
 - That the routes pass the right caller and records to the proved code, that no other route shows an
   operator a draft or another's unit, and that a publication is saved whole or not at all through
   crashes and disk faults.

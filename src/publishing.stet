@@ -1,6 +1,7 @@
 // The routes for trying drafts and publishing them. Several can go together, in the order given.
 import error
 import json { Json }
+import url
 import server/http { Created, Reply, Request, Response }
 import server/saved_state
 import server/verbs { Verbs }
@@ -28,6 +29,13 @@ data TriedDraft is Json { id: Text, version: Int, number: Text, effect: Effect }
 data Report is Json { verdict: Verdict, drafts: List<TriedDraft> }
 
 fn try_drafts(engineer: Engineer, request: Request, wanted: TrialWanted) -> Report {
+  // The router ignores other names, so a misspelt one would pass a trial of no drafts.
+  (_, query) = request.target().cut('?')
+  error.check(
+    url.parse_query(query else "").all(param => param.name == "draft"),
+    "a trial's query may have no name but draft",
+  )
+
   database.read(request, state => {
     drafts = wanted.draft.map(id => (id, error.found(state.drafts.get(id))))
     bulletins = drafts.map(((_, draft)) => draft.bulletin)
