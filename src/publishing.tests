@@ -299,3 +299,43 @@ test "a trial gives a verdict only if all of its query was understood" (query: Q
     }
   })
 }
+
+fn unknown_parts(chief: TestClient, ids: List<Text>) -> List<Text> {
+  report = chief.get("/trial?draft={ids.join("&draft=")}")
+  List.filled_by(ids.size, at => report.json_at("drafts.{at}.unknown_parts"))
+}
+
+test "a trial points out a mistyped part, which stops nothing" with scenarios {
+  with_server(() => {
+    chief = chief_of_small_fleet()
+    expect unknown_parts(chief, [add_draft(chief, new_gear())]) == ["[]"]
+
+    id = add_draft(chief, Bulletin { ..new_gear(), fits: ["GEAR2"] })
+    expect unknown_parts(chief, [id]) == [`["GEAR2"]`]
+    expect chief.get("/trial?draft={id}").text_at("verdict.kind") == "passed"
+    expect chief.post("/publications", proposal_of([id])).status() == 201
+  })
+}
+
+test "a draft makes no part known, and a published bulletin does for good" with scenarios {
+  with_server(() => {
+    chief = chief_of_small_fleet()
+    seal =
+      add_draft(chief, Bulletin { ..sample("SB-3"), removes: ["SEAL1"], fits: ["SHIM-1", "SEAL1"] })
+    shim = add_draft(chief, Bulletin { ..sample("SB-4"), fits: ["SHIM-1"] })
+    expect unknown_parts(chief, [seal, shim]) == [`["SEAL1","SHIM-1"]`, `["SHIM-1"]`]
+
+    expect chief.post("/publications", proposal_of([shim])).status() == 201
+    expect unknown_parts(chief, [seal]) == [`["SEAL1"]`]
+
+    release = Release { serials: serials(1, 100), reason: "Not needed" }
+    cancellation = Bulletin {
+      ..sample("SB-4A", replaces: ["SB-4"]),
+      serials: [],
+      releases: [release],
+    }
+
+    expect scenes.publish(chief, [cancellation]).status() == 201
+    expect unknown_parts(chief, [seal]) == [`["SEAL1"]`]
+  })
+}
