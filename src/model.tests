@@ -195,6 +195,19 @@ fn flaws(history: [Bulletin], draft: Bulletin) -> List<Flaw> {
   found
 }
 
+// The draft's parts that nothing in the records mentions.
+fn unknown_parts(
+  history: [Bulletin],
+  forbidden: [Combination],
+  fleet: [Gearbox],
+  draft: Bulletin,
+) -> List<Part> {
+  known = fleet.flat_map(each => each.parts.keys())
+    + forbidden.flat_map(each => each.parts)
+    + history.flat_map(each => each.removes + each.fits)
+  Set.of(draft.removes + draft.fits).keys().filter(part => not known.has(part)).sorted()
+}
+
 // Random inputs
 
 fn some_of<T: Copy>(edit rng: Rng, items: [T], most: Size) -> List<T> {
@@ -466,7 +479,7 @@ test "the random histories reach every kind of verdict and plan" {
 
 // The same, through the routes
 
-data TriedDraft is Json { effect: Effect }
+data TriedDraft is Json { effect: Effect, unknown_parts: List<Part> }
 data Report is Json { verdict: Verdict, drafts: List<TriedDraft> }
 data UnitReply is Json { serial: Int, parts: List<Part>, done: List<Number>, plan: Plan }
 
@@ -483,6 +496,7 @@ fn propose(
   check_verdict(report.verdict, history, drafts, forbidden, fleet)
   for at, draft in drafts {
     check_effect(report.drafts[at].effect, history + drafts[..at], draft, fleet)
+    expect report.drafts[at].unknown_parts == unknown_parts(history, forbidden, fleet, draft)
   }
 
   reply = chief.post("/publications", proposal_of(ids))
@@ -557,6 +571,45 @@ test "the server agrees with the model" (seed: u64) with scenarios {
         body = pages[gearbox.serial % 2].json_at("items.{gearbox.serial / 2}")
         check_unit(body, history, forbidden, gearbox)
       }
+    }
+  })
+}
+
+// With this many parts, the records know only some of them, and often from just one place.
+fn any_of_many_parts(edit rng: Rng, count: Size) -> List<Part> {
+  List.filled_by(
+    count,
+    _ => "P{rng.choice(["", "-", ".", "_", "X"]) else panic("no choice")}{rng.below(12)}",
+  )
+}
+
+test "a trial lists just the parts that the records don't know" (seed: u64) with scenarios {
+  set_time_limit(2m)
+  with_server(() => {
+    chief = hire("cho", :chief_engineer)
+    for name in ["north", "south"] { _ = add_operator(name) }
+    var rng = random.new(seed), history = List<Bulletin>()
+    var forbidden = List<Combination>(), fleet = List<Gearbox>()
+    for serial in 0..fleet_size {
+      gearbox = Gearbox { serial, parts: Set.of(any_of_many_parts(edit rng, 3)), done: Set() }
+      add_unit(chief, serial, operator_of(gearbox), gearbox.parts.map(part => "{part}"))
+      if rng.chance(0.3) { _ = chief.delete("/units/{serial}") } else { fleet.push(gearbox) }
+
+      combination = Combination { parts: any_of_many_parts(edit rng, 3), reason: "They fret" }
+      id = chief.post("/forbidden", json.encode(combination)).text_at("id")
+      if rng.chance(0.3) {
+        _ = chief.delete("/forbidden/{id}")
+      } else {
+        forbidden.push(combination)
+      }
+
+      var drafts = any_drafts(edit rng, history)
+      for edit draft in drafts {
+        draft.removes = any_of_many_parts(edit rng, rng.below(8))
+        draft.fits = any_of_many_parts(edit rng, rng.below(8))
+      }
+
+      if propose(chief, history, drafts, forbidden, fleet) { history.extend(drafts) }
     }
   })
 }
