@@ -13,8 +13,6 @@
   whichever of its parts are there, so one revision can serve units with and without earlier work.
 - **Are serials whole numbers?** They're taken to be, for one type of gearbox, so that a range has
   one meaning.
-- **Should there be a catalogue of part numbers?** There's none, so a mistyped one is taken for
-  another part: a bulletin that fits GEAR2 passes where GEAR-2 is forbidden.
 
 ## Rules that must always hold
 1. No bulletin is published if following the bulletins in order would leave any recorded gearbox
@@ -29,6 +27,8 @@
    changes afterward.
 6. An operator sees and changes only its own gearboxes, and never sees a draft.
 7. Changes to units never stop a publication that's safe, and no accepted change is lost.
+8. A part is in a trial's `unknown_parts` just when the draft removes or fits it and the records
+   don't know it.
 
 ## Other rules
 - Each revision has a number of its own, and a number is never used twice.

@@ -59,7 +59,7 @@ api $north /units/7/work '{"bulletin":"SB-1"}'
 | `POST /units/:serial/work` | engineer, its operator | The `bulletin` that was carried out |
 | `GET`, `POST /drafts` | engineer | A bulletin |
 | `GET`, `PUT`, `DELETE /drafts/:id` | engineer | `PUT` takes the current `version` and a `bulletin` |
-| `GET /trial?draft=ID&draft=ID` | engineer | The `verdict` on those drafts together, and the serials that each is due on, credits and releases. With none, how the fleet stands today. Any other name in the query gets 400 |
+| `GET /trial?draft=ID&draft=ID` | engineer | The `verdict` on those drafts together, and the serials that each is due on, credits and releases, and its `unknown_parts`. With none, how the fleet stands today. Any other name in the query gets 400 |
 | `POST /publications` | chief | `drafts`, each an `id` and a `version`. If they don't pass, 409 `refused` with the `verdict`. Changes to units wait for it |
 | `GET /bulletins`, `GET /bulletins/:number` | any account | What's published, and what replaced it |
 | `GET /healthz` | anyone | |
@@ -78,6 +78,11 @@ work under SB-2 on serials 1 to 40, and releases the last 20 that SB-2 covered:
   "releases": [{"serials": [{"first": 81, "last": 100}], "reason": "Built with the shim"}]
 }
 ```
+
+A draft's `unknown_parts` helps to spot a mistyped part. It has those that the draft removes or fits
+which are in no recorded unit, no forbidden combination, and no published bulletin's `removes` or
+`fits`, replaced or not. Drafts make nothing known. It changes no verdict and stops no publication.
+There's no catalogue, so a really new part is listed too, and a typo that matches a known part isn't.
 
 A unit's `plan` has:
 - `ready`: the bulletins to do, in order.
@@ -111,6 +116,8 @@ A unit's `plan` has:
   forbidden combination.
 - A trial that finds units at risk names them all. The problem that it or a plan gives for a unit is
   true of that unit, and comes at the first step that goes wrong.
+- `unknown_parts` has just the parts that the draft removes or fits and the records don't know, each
+  once, in ASCII order.
 - Work is accepted just when it's the gearbox's next bulletin, has its prerequisites and creates no
   forbidden combination. It then adds that one bulletin to `done`, and changes just the parts that
   the bulletin names.
@@ -124,7 +131,7 @@ A unit's `plan` has:
   on the bulletins' table, but a new function in src/state.stet that used `put` wouldn't have them.
   They rely on the store to make changes one after another, and on every saved bulletin having come
   through that function.
-- The claims about plans, work and replies are on the functions that the routes call. They end
+- The claims about plans, work, unknown parts and replies are on the functions that the routes call. They end
   before the JSON, and say nothing of timing. It's proved that src/privacy.stet names every read
   route, but only tested that the staff's refuse an operator.
 - Rule 1 is about the moment of publication. A later record or combination can put a unit at risk.

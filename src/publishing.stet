@@ -6,10 +6,12 @@ import server/http { Created, Reply, Request, Response }
 import server/saved_state
 import server/verbs { Verbs }
 import ./access { Chief, Engineer }
+import ./bulletin { Part }
 import ./clearance { Pick }
 import ./state { database, Draft }
 import ./trial { Effect, Verdict }
 import ./turns
+import ./unknown_parts
 
 pub fn add_routes(edit router: http.Router<Text>) {
   // A trial takes time for each unit and each bulletin.
@@ -25,7 +27,15 @@ const max_drafts = 50
 
 type DraftIds = List<Text> where it.size <= max_drafts
 data TrialWanted is http.Query { draft: DraftIds = [] }
-data TriedDraft is Json { id: Text, version: Int, number: Text, effect: Effect }
+
+data TriedDraft is Json {
+  id: Text,
+  version: Int,
+  number: Text,
+  effect: Effect,
+  unknown_parts: List<Part>,
+}
+
 data Report is Json { verdict: Verdict, drafts: List<TriedDraft> }
 
 fn try_drafts(engineer: Engineer, request: Request, wanted: TrialWanted) -> Report {
@@ -39,6 +49,7 @@ fn try_drafts(engineer: Engineer, request: Request, wanted: TrialWanted) -> Repo
   database.read(request, state => {
     drafts = wanted.draft.map(id => (id, error.found(state.drafts.get(id))))
     bulletins = drafts.map(((_, draft)) => draft.bulletin)
+    unknown = unknown_parts.of_each(state, engineer, bulletins)
     verdict = state.try_drafts(engineer, bulletins)
 
     proposed = state.published_and(bulletins)
@@ -46,7 +57,13 @@ fn try_drafts(engineer: Engineer, request: Request, wanted: TrialWanted) -> Repo
     for at, (id, Draft { version, bulletin }) in drafts {
       earlier = proposed[..state.published_count() + at]
       effect = trial.effect_of(earlier, bulletin, state.fleet.all(engineer))
-      tried.push(TriedDraft { id, version, number: bulletin.number, effect })
+      tried.push(TriedDraft {
+        id,
+        version,
+        number: bulletin.number,
+        effect,
+        unknown_parts: unknown[at],
+      })
     }
 
     Report { verdict, drafts: tried }

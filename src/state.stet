@@ -68,7 +68,7 @@ pub fn State.draft_at(self, id: Str, version: Int) -> Draft {
   draft
 }
 
-spec fn State.stored_combinations(self) -> [Combination] {
+pub spec fn State.stored_combinations(self) -> [Combination] {
   @forbidden.entries().map(((_, each)) => each)
 }
 
