@@ -102,6 +102,8 @@ A unit's `plan` has:
 - That holds whatever happens between the trial and the save. Drafts are saved just when every unit,
   combination and bulletin is still as it was tried, and no route can touch a unit or a combination
   in the change that publishes. What's cleared is the versions that the chief engineer named.
+- No change adds a bulletin that wouldn't pass a trial on the records that it's saved with, whichever
+  route or function makes it.
 - No route records, changes or removes a unit, or publishes, without going through src/turns.stet.
 - A draft is flawed unless it covers or releases every serial of the bulletins that it replaces,
   has a new number, and credits only its own earlier revisions.
@@ -127,10 +129,9 @@ A unit's `plan` has:
 - No route changes or removes a published bulletin, or rewrites a draft without a new version.
 
 **Where the proofs stop:**
-- The claims about publishing are on `State.publish`. It's proved that nothing else calls `insert`
-  on the bulletins' table, but a new function in src/state.stet that used `put` wouldn't have them.
-  They rely on the store to make changes one after another, and on every saved bulletin having come
-  through that function.
+- The claims about publishing rely on the store to make changes one after another, and on the data
+  having been saved by this program. The trial isn't made again as a change is saved, so it's
+  `stet prove` that rejects a route which skips it, and `stet build` doesn't.
 - The claims about plans, work, unknown parts and replies are on the functions that the routes call. They end
   before the JSON, and say nothing of timing. It's proved that src/privacy.stet names every read
   route, but only tested that the staff's refuse an operator.

@@ -290,7 +290,8 @@ pub State is saved_state.Stored {
     proved require kept_append_only
 
     // A trial can't vouch for edits that come later in the same change.
-    publishes_alone = publications.all_changes(before.publications, (_, _, _) => false)
+    publishes = not publications.all_changes(before.publications, (_, _, _) => false)
+    publishes_alone = not publishes
       or (fleet.is_unchanged_from(before.fleet)
         and forbidden.all_changes(before.forbidden, (_, _, _) => false))
     kept_publishes_alone = tx.keeps_rule(
@@ -301,6 +302,11 @@ pub State is saved_state.Stored {
 
     if not tx.skips_proof {
       proved require if before.is_valid() { after.is_valid() }
+
+      // Nothing is published that wouldn't pass a trial, whichever function adds it.
+      proved require if before.is_valid() and publishes {
+        after.is_safe_with([]) and are_sound_from(after.published(), before.published().size)
+      }
     }
   }
 }
