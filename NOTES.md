@@ -1,18 +1,7 @@
 # Notes
 
 ## Open questions about the spec
-- **Does a unit that the draft doesn't cover hold it up?** The spec says "any recorded unit", so it
-  does. A bulletin is published only if every recorded unit can then follow its whole sequence. So
-  that two faults can't block each other's cure, several drafts can be published together.
-- **Does an unmet prerequisite refuse a bulletin, or only warn?** The spec has the trial find it,
-  and names only a forbidden combination as a reason to refuse. Here both refuse.
-- **Is a forbidden combination allowed between two bulletins?** A gearbox may fly between them, so
-  no bulletin may create one, even if the next would cure it. One that a unit has already has to be
-  gone by the end of its sequence.
-- **What if a unit lacks a part that a bulletin removes?** It isn't an error. The bulletin removes
-  whichever of its parts are there, so one revision can serve units with and without earlier work.
-- **Are serials whole numbers?** They're taken to be, for one type of gearbox, so that a range has
-  one meaning.
+None.
 
 ## Rules that must always hold
 1. No bulletin is published if following the bulletins in order would leave any recorded gearbox
@@ -31,6 +20,13 @@
    don't know it.
 
 ## Other rules
+- Any unit at risk holds up a publication, whether or not the drafts cover it, and an unmet
+  prerequisite refuses it as a forbidden combination does. So that two faults can't block each
+  other's cure, several drafts can be published together.
+- No step may create a forbidden combination, even if the next would cure it. One that a unit has
+  already has to be gone by the end of its sequence.
+- A bulletin removes whichever of its parts are there. Lacking one isn't an error.
+- Serials are whole numbers.
 - Each revision has a number of its own, and a number is never used twice.
 - Bulletins go in the order of publication. A revision takes the place of the oldest one that it
   stands for, unless it has to wait for a prerequisite. Prerequisites that form a circle are refused.
@@ -58,10 +54,11 @@
   `records_changed`, whatever the verdict would have been, and can be sent again.
 - A chief engineer may publish their own draft. A draft is gone once it's published.
 - A gearbox's parts have no quantities or positions.
-- A title or a reason can't be all white space, but may be all invisible characters.
+- A title or a reason can't be all white space, but may be all invisible characters, since a
+  release's notice still names its bulletin.
 - Part numbers, bulletin numbers and operators' codes are up to 40 capitals, digits, `-`, `.` and `_`.
-- A request may be 1 MiB. A list of serials may have 1,000 ranges, a bulletin's other lists 200 items,
-  and a publication 50 drafts.
+- The size limits in this line and the next two must get no tighter. A request may be 1 MiB. A list
+  of serials may have 1,000 ranges, a bulletin's other lists 200 items, and a publication 50 drafts.
 - A request may use 256 MiB, and a trial holds every bulletin that was ever published. So nothing
   more can be published after about 4,000 that have 20 KB of instructions, and sooner if their lists
   are long too. A refusal that names over 10,000 units, each with a combination of 200 long part

@@ -3,7 +3,7 @@
 An HTTP service that publishes modification bulletins for a helicopter gearbox. Engineers write
 drafts, the service tries them on every recorded gearbox, and a chief engineer publishes those that
 pass. Each operator sees the bulletins still due on its own units, in order, and records its work.
-[NOTES.md](NOTES.md) has the open questions and the finer rules.
+[NOTES.md](NOTES.md) has the rules that must always hold, and the finer ones.
 
 ## Running it
 
