@@ -168,6 +168,7 @@ pub fn State.publish(edit self, clearance: Clearance, tx: Tx) {
   claim if succeeds and (old self).is_valid() and are_sound_from((old self).published(), 0) {
     are_sound_from(@published(), 0)
   } by {
+    // The clearance covers the drafts, and what was published before them was sound already.
     revisions.stay_sound((old self).published(), clearance.bulletins)
   }
 
