@@ -46,6 +46,8 @@ fn without_known(state: State, engineer: Engineer, parts: Set<Part>) -> Set<Part
     result.has(part) == (parts.has(part) and not is_known(state, part))
   }
 
+  if parts.is_empty() { return parts }
+
   var left = copy parts
   strike_out_fitted(edit left, state.fleet.all(engineer))
   strike_out(edit left, state.combinations().flat_map(each => each.parts))
