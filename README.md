@@ -99,12 +99,12 @@ A unit's `plan` has:
   prerequisite is met, no step creates a forbidden combination, and none is left at the end. A trial
   passes just when that would be so and no draft is flawed. Prerequisites are called circular only
   if no order would do.
-- That holds whatever happens between the trial and the save. Drafts are saved just when every unit,
-  combination and bulletin is still as it was tried, and no route can touch a unit or a combination
-  in the change that publishes. What's cleared is the versions that the chief engineer named.
-- No change adds a bulletin that wouldn't pass a trial on the records that it's saved with, whichever
-  route or function makes it.
-- No route records, changes or removes a unit, or publishes, without going through src/turns.stet.
+- That holds whatever happens between the trial and the save. Drafts that passed are saved only if
+  every unit, combination and bulletin is still as it was tried, and no route can touch a unit or a
+  combination in the change that publishes. What's cleared is the versions that the chief engineer
+  named.
+- No change adds a bulletin that wouldn't pass a trial on the records that it's saved with,
+  whichever route or function makes it.
 - A draft is flawed unless it covers or releases every serial of the bulletins that it replaces,
   has a new number, and credits only its own earlier revisions.
 - Through any chain of revisions, a gearbox that was once covered is still covered, or its plan has
@@ -132,9 +132,12 @@ A unit's `plan` has:
 - The claims about publishing rely on the store to make changes one after another, and on the data
   having been saved by this program. The trial isn't made again as a change is saved, so it's
   `stet prove` that rejects a route which skips it, and `stet build` doesn't.
-- The claims about plans, work, unknown parts and replies are on the functions that the routes call. They end
-  before the JSON, and say nothing of timing. It's proved that src/privacy.stet names every read
-  route, but only tested that the staff's refuse an operator.
+- The claims about plans, work, unknown parts and replies are on the functions that the routes call.
+  They end before the JSON, and say nothing of timing. It's proved that src/privacy.stet names every
+  read route, but only tested that the staff's refuse an operator.
+- It's proved that `Fleet.save`, `Fleet.remove` and publishing are only called through
+  src/turns.stet, which makes them take turns. A new way to edit the fleet could skip its turn, and
+  so cause `records_changed`, but never an unsafe bulletin.
 - Rule 1 is about the moment of publication. A later record or combination can put a unit at risk.
 
 **Checked as it runs**, on every change to the data:
@@ -148,14 +151,14 @@ A unit's `plan` has:
 - Which flaw a draft is told, what `effect` lists, and that a revision keeps its place in the order.
   These, and the verdicts, plans and work above, are compared with a slow model on random histories,
   both directly and through the routes.
-- That those turns keep changes to units from spoiling a trial, that a refusal has the verdict on the
-  units as they stand, that no change is refused for having waited, and that reads don't wait.
+- That changes to units never spoil a trial, that a refusal has the verdict on the units as they
+  stand, that no change is lost or refused for having waited, and that reads don't wait.
 - That a trial refuses any name in its query but `draft`.
 - That the routes pass the right caller and records to the proved code, that no other route shows an
   operator a draft or another's unit, and that a publication is saved whole or not at all through
   crashes and disk faults.
 - Size. test/run.stet runs 10,000 units, 500 bulletins and 500 combinations, where a trial takes
   about a second, and publishes while work comes in. The other scripts there run the longest lists
-  of parts, and pages of long plans. slow/long_trial.stet has a trial of over a minute, and is run by
-  hand, with the `PROGRAM`, `PORT` and `URL` that `stet test --scripts` gives the others.
+  of parts, and pages of long plans. slow/long_trial.stet has a trial of over a minute, and is run
+  by hand, with the `PROGRAM`, `PORT` and `URL` that `stet test --scripts` gives the others.
   NOTES.md says at what sizes requests are refused.
