@@ -1,7 +1,9 @@
 # Notes
 
 ## Open questions about the spec
-None.
+- Should a deadline outlast a cancellation? `drops_deadline` looks only at the bulletins that a draft
+  itself replaces. So if one with a deadline is cancelled, and the cancellation is then replaced by a
+  draft with serials, that draft needs no `comply_by`, even if the two are published together.
 
 ## Rules that must always hold
 1. No bulletin is published if following the bulletins in order would leave any recorded gearbox
@@ -18,6 +20,13 @@ None.
 7. Changes to units never stop a publication that's safe, and no accepted change is lost.
 8. A part is in a trial's `unknown_parts` just when the draft removes or fits it and the records
    don't know it.
+9. Work accepted ahead of its turn never creates a forbidden combination or skips a prerequisite.
+   The unit's other `ready` bulletins stay ready, and doing them leaves the same parts as the plan's
+   order would have.
+10. If a bulletin has a deadline, it and all that it must wait for, directly or through others, have
+    a `do_by` no later than that.
+11. Compliance lists a unit just when its plan has that bulletin `ready` or `held`, and tells an
+    operator nothing about another's units, even in a count.
 
 ## Other rules
 - Any unit at risk holds up a publication, whether or not the drafts cover it, and an unmet
@@ -32,7 +41,10 @@ None.
   stands for, unless it has to wait for a prerequisite. Prerequisites that form a circle are refused.
 - A prerequisite means its latest revision. Work under an older one meets it only if that's credited,
   even on a unit that the revision releases.
-- A revision inherits nothing: no serials, prerequisites or credits.
+- A revision inherits nothing: no serials, prerequisites, credits or deadline.
+- A revision may move a deadline either way, but can't forget it. A draft with serials and no
+  `comply_by` that replaces a bulletin with one has the flaw `drops_deadline`, which names the first
+  such in `replaces`. That draft's other flaws come first.
 - A credit can name any earlier revision, however far back, and no other bulletin. Without `serials`
   it's for any unit. It meets the whole bulletin, so where one replaces two, a credit should name the
   work of both.
@@ -45,8 +57,9 @@ None.
 - A unit's record, or a new forbidden combination, is accepted even if it leaves a unit at risk,
   since it states a fact. The unit's plan then shows the problem.
 - Only a unit's first problem is reported.
-- Only the next `ready` bulletin can be recorded as work. For anything else that really happened, such
-  as work under a revision that has since been replaced, an engineer corrects the unit's record.
+- Only a `ready` bulletin that waits for none can be recorded as work. For anything else that really
+  happened, such as work under a revision that has since been replaced, an engineer corrects the
+  unit's record.
 - Work, and recording, correcting or removing a unit, wait for a publication that's under way, and
   so count as wholly before or wholly after it. Reads and other writes don't wait for the trial.
 - Publications go one at a time. Each has 5 minutes, including its wait for any others.
@@ -69,7 +82,9 @@ None.
   unit's whole plan.
 - Units are listed by serial. A page ends early once its units have 50,000 parts and bulletins
   between them. Each unit's plan counts as every published bulletin, and the parts of the forbidden
-  combinations that it has.
+  combinations that it has. A page of compliance never ends early.
+- Compliance refuses an admin before it looks for the bulletin. It leaves out a unit that the
+  bulletin doesn't cover, even one whose record has it done.
 - An admin can't see units or drafts, but chooses each account's first password, and so could act as
   anyone they add. An account's role and operator never change, and nothing resets a lost password:
   disable the account and add another. An admin can't disable themselves.
