@@ -1,5 +1,6 @@
 // A bulletin, and what it asks of one gearbox.
 import json { Json }
+import time { Date }
 import ./names { Code, Line }
 import ./serials { is_in, Ranges, Serial }
 
@@ -25,7 +26,7 @@ pub type Releases = List<Release> where it.size <= 200
 
 // Parts come off before any go on, so one that's in both `removes` and `fits` is renewed. A
 // bulletin with no serials cancels those that it replaces.
-pub data Bulletin is Json {
+pub data Bulletin {
   number: Number,
   title: Line,
   instructions: Instructions = "",
@@ -36,9 +37,12 @@ pub data Bulletin is Json {
   replaces: Numbers = [],
   credits: Credits = [],
   releases: Releases = [],
+  comply_by: Date? = none,
 }
   where not replaces.is_empty() or (not serials.is_empty() and releases.is_empty()),
     "must have serials and no releases, unless it replaces a bulletin"
+
+pub Bulletin is Json { writes_null = true }
 
 // What's recorded of one gearbox. `done` has the bulletins that were really carried out on it, and
 // never one that it's only credited with.

@@ -1,6 +1,7 @@
 // The routes for published bulletins, which anyone with an account may read.
 import error
 import json { Json }
+import time { Date }
 import server/http { Request, SignedIn }
 import server/verbs { Verbs }
 import ./bulletin { Bulletin, Number }
@@ -12,7 +13,14 @@ pub fn add_routes(edit router: http.Router<Text>) {
   router.read("GET /bulletins/:number", show)
 }
 
-pub data BulletinSummary { number: Text, title: Text, published_at: Moment, replaced_by: Text? }
+pub data BulletinSummary {
+  number: Text,
+  title: Text,
+  comply_by: Date?,
+  published_at: Moment,
+  replaced_by: Text?,
+}
+
 BulletinSummary is Json { writes_null = true }
 
 fn list(_: SignedIn<Text>, request: Request, wanted: Wanted) -> Page<BulletinSummary> {
@@ -24,6 +32,7 @@ pub fn page_of(state: State, wanted: Wanted) -> Page<BulletinSummary> {
   items = page.items.map(each => BulletinSummary {
     number: each.bulletin.number,
     title: each.bulletin.title,
+    comply_by: each.bulletin.comply_by,
     published_at: each.published_at,
     replaced_by: state.replacement_of(each.bulletin.number),
   })

@@ -53,3 +53,34 @@ test "when two engineers rewrite the same version, one is told" with scenarios {
     expect statuses.sorted() == [200, 409]
   })
 }
+
+fn with_deadline(comply_by: Str) -> Text {
+  `{"number":"A","title":"A change","serials":[{"first":1,"last":9}],"comply_by":` + comply_by + "}"
+}
+
+test "a draft's deadline is a real date, or null" with scenarios {
+  with_server(() => {
+    eve = hire("eve", :engineer)
+    for bad in [
+      `"2027-02-29"`,
+      `"2027-1-8"`,
+      `"2027-01-08T00:00:00Z"`,
+      `""`,
+      `20270108`,
+      `20000`,
+      `" 2027-01-08"`,
+      `false`,
+      `[]`,
+      `{"year":2027,"month":1,"day":8}`,
+    ] {
+      refused = eve.post("/drafts", with_deadline(bad))
+      expect refused.status() == 400 and refused.text_at("error") == "bad_request"
+    }
+
+    for good in [`"2028-02-29"`, `"1999-12-31"`, `"9999-12-31"`, `null`] {
+      created = eve.post("/drafts", with_deadline(good))
+      expect created.status() == 201
+      expect eve.get("/drafts/{created.text_at("id")}").json_at("bulletin.comply_by") == good
+    }
+  })
+}

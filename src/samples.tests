@@ -1,8 +1,11 @@
 // Short ways to write bulletins and gearboxes in tests.
-import ./bulletin { Bulletin, Gearbox, Number, Numbers, Parts }
+import time { Date }
+import ./bulletin { Bulletin, Gearbox, Number, Numbers, Part, Parts }
 import ./serials { Range, Ranges, Serial }
 
 pub fn serials(first: Serial, last: Serial) -> Ranges { [Range { first, last }] }
+
+pub fn date(text: Str) -> Date { Date.read(text) else panic("that isn't a date") }
 
 // It covers serials 1 to 100, and changes no part.
 pub fn sample(number: Number, requires: Numbers = [], replaces: Numbers = []) -> Bulletin {
@@ -11,4 +14,23 @@ pub fn sample(number: Number, requires: Numbers = [], replaces: Numbers = []) ->
 
 pub fn gearbox(serial: Serial, parts: Parts = [], done: Numbers = []) -> Gearbox {
   Gearbox { serial, parts: Set.of(parts), done: Set.of(done) }
+}
+
+fn swapping(number: Number, removed: Part, fitted: Part) -> Bulletin {
+  Bulletin { ..sample(number), removes: [removed], fits: [fitted] }
+}
+
+// SB-1 to SB-5, in which urgent work comes after routine work.
+pub fn overhaul() -> List<Bulletin> {
+  [
+    swapping("SB-1", "PLATE-1", "PLATE-2"),
+    Bulletin { ..swapping("SB-2", "SHAFT-1", "SHAFT-2"), comply_by: date("2099-12-31") },
+    swapping("SB-3", "SEAL-1", "SEAL-2"),
+    Bulletin { ..swapping("SB-4", "GEAR-1", "GEAR-2"), comply_by: date("2099-03-01") },
+    Bulletin {
+      ..swapping("SB-5", "SEAL-2", "SEAL-3"),
+      requires: ["SB-4"],
+      comply_by: date("2098-06-30"),
+    },
+  ]
 }

@@ -6,6 +6,7 @@ import ./bulletin { Bulletin }
 import ./clearance { Pick }
 import ./main
 import ./roles { Role }
+import ./samples
 
 pub fn with_server(scene: fn()) {
   scenarios.run(main.main, settings: ["ADMIN_NAME=root", "ADMIN_PASSWORD=root password"], scene)
@@ -92,4 +93,20 @@ pub fn publish_during(chief: TestClient, ids: List<Text>, change: concurrent fn(
 
 pub fn record_work(client: TestClient, serial: Int, number: Str) -> Reply {
   client.post("/units/{serial}/work", json.object().put("bulletin", number).finish())
+}
+
+// Records a unit that has the parts which the overhaul replaces.
+pub fn add_original_unit(engineer: TestClient, serial: Int, operator: Str) {
+  add_unit(engineer, serial, operator, ["PLATE-1", "SHAFT-1", "SEAL-1", "GEAR-1"])
+}
+
+// NORTH's unit 7 is due the whole overhaul. The scene gets a chief engineer, and NORTH.
+pub fn with_overhaul(scene: fn(TestClient, TestClient)) {
+  with_server(() => {
+    (chief, north) = (hire("cho", :chief_engineer), add_operator("north"))
+    add_original_unit(chief, 7, "NORTH")
+    forbid(chief, ["GEAR-2", "SHAFT-1"])
+    expect publish(chief, samples.overhaul()).status() == 201
+    scene(chief, north)
+  })
 }
