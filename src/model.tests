@@ -3,6 +3,7 @@
 import json { Json }
 import random { Rng }
 import tasks
+import time { Date }
 import server/scenarios { kill, start, TestClient }
 import server/store
 import ./bulletin { Bulletin, Credit, Gearbox, Number, Part, Release }
@@ -21,6 +22,9 @@ import ./work
 
 const fleet_size = 5
 const all_parts: List<Part> = ["P", "Q", "R", "S", "T"]
+
+// It's the day on which a scene starts.
+const today = Date { year: 2027, month: 3, day: 1 }
 
 // The model
 
@@ -192,6 +196,13 @@ fn flaws(history: [Bulletin], draft: Bulletin) -> List<Flaw> {
     }
   }
 
+  if found.is_empty() and not draft.serials.is_empty() and draft.comply_by is none {
+    dated = history.filter(each => each.comply_by is not none).map(each => each.number)
+    if draft.replaces.first_where(number => dated.has(number)) is some(bulletin) {
+      found.push(:drops_deadline(Named { bulletin }))
+    }
+  }
+
   found
 }
 
@@ -249,6 +260,11 @@ fn any_releases(edit rng: Rng, draft: Bulletin) -> List<Release> {
   releases.filter(release => not release.serials.is_empty())
 }
 
+// Most are within a few days of today, so that they often tie.
+fn any_deadline(edit rng: Rng) -> Date? {
+  today.plus_days(if rng.chance(0.8) { rng.below(5) - 2 } else { rng.below(2_000) - 1_000 })
+}
+
 fn any_draft(edit rng: Rng, history: [Bulletin]) -> Bulletin {
   numbers = history.map(each => each.number)
   replaceable = if rng.chance(0.85) { in_force(history).map(each => each.number) } else { numbers }
@@ -260,6 +276,10 @@ fn any_draft(edit rng: Rng, history: [Bulletin]) -> Bulletin {
     removes: some_of(edit rng, all_parts, 2),
     fits: some_of(edit rng, all_parts, 2),
     replaces: if rng.chance(0.7) { some_of(edit rng, replaceable, 2) } else { [] },
+  }
+
+  if rng.chance(if draft.replaces.is_empty() { 0.4 } else { 0.8 }) {
+    draft.comply_by = any_deadline(edit rng)
   }
 
   if draft.replaces.is_empty() { return draft }
@@ -468,6 +488,7 @@ test "the random histories reach every kind of verdict and plan" {
     "credits_unrelated_work",
     "releases_what_it_covers",
     "drops_serials",
+    "drops_deadline",
     "circular_prerequisites",
     "unmet_prerequisite",
     "would_create_forbidden",

@@ -339,3 +339,24 @@ test "a draft makes no part known, and a published bulletin does for good" with 
     expect unknown_parts(chief, [seal]) == [`["SEAL1"]`]
   })
 }
+
+test "a revision that forgets a deadline is refused" with scenarios {
+  scenes.with_overhaul((chief, _) => {
+    forgetful = Bulletin {
+      ..samples.overhaul()[3],
+      number: "SB-4A",
+      replaces: ["SB-4"],
+      comply_by: none,
+    }
+
+    report = chief.get("/trial?draft={add_draft(chief, forgetful)}")
+    expect report.text_at("verdict.kind") == "flawed_draft"
+    expect report.json_at("verdict.flaw") == `{"kind":"drops_deadline","bulletin":"SB-4"}`
+
+    refused = scenes.publish(chief, [forgetful])
+    expect refused.status() == 409 and refused.text_at("error") == "refused"
+    expect scenes.publish(chief, [Bulletin { ..forgetful, comply_by: samples.date("2099-09-01") }])
+        .status()
+      == 201
+  })
+}

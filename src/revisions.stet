@@ -11,6 +11,7 @@ pub type Flaw =
   | credits_unrelated_work(Named)
   | releases_what_it_covers
   | drops_serials(Dropped)
+  | drops_deadline(Named)
 
 pub Flaw is Json { tag = :member("kind") }
 
@@ -58,8 +59,16 @@ spec fn accounts_for(draft: Bulletin, serial: Int) -> Bool {
   is_in(draft.serials, serial) or any release in draft.releases { is_in(release.serials, serial) }
 }
 
+// The draft has serials and no deadline, though the bulletin with that number has one.
+spec fn forgets_deadline_of(published: [Bulletin], draft: Bulletin, number: Number) -> Bool {
+  not draft.serials.is_empty()
+    and draft.comply_by is none
+    and any earlier in published { earlier.number == number and earlier.comply_by is not none }
+}
+
 // The draft has a new number, names only these bulletins, replaces none that's replaced already,
-// credits only its own earlier revisions, releases nothing that it covers, and drops no serial.
+// credits only its own earlier revisions, releases nothing that it covers, and drops no serial
+// and no deadline.
 pub spec fn can_come_after(published: [Bulletin], draft: Bulletin) -> Bool {
   not has_number(published, draft.number)
     and (every number in draft.requires { has_number(published, number) })
@@ -73,6 +82,7 @@ pub spec fn can_come_after(published: [Bulletin], draft: Bulletin) -> Bool {
     })
     and (every release in draft.releases { not share_a_serial(release.serials, draft.serials) })
     and drops_nothing(published, draft)
+    and every number in draft.replaces { not forgets_deadline_of(published, draft, number) }
 }
 
 // Each bulletin from `first` on can come after the ones before it.
@@ -117,7 +127,18 @@ pub fn find_flaw(published: [Bulletin], draft: Bulletin) -> Flaw? {
     return :releases_what_it_covers
   }
 
-  :drops_serials(try find_dropped(published, draft))
+  if find_dropped(published, draft) is some(dropped) { return :drops_serials(dropped) }
+  :drops_deadline(Named { bulletin: try find_forgotten_deadline(published, draft) })
+}
+
+fn find_forgotten_deadline(published: [Bulletin], draft: Bulletin) -> Number? {
+  claim result
+    == draft.replaces.first_where(number => forgets_deadline_of(published, draft, number))
+
+  if draft.serials.is_empty() or draft.comply_by is not none { return none }
+  draft.replaces.first_where(number => {
+    published.any(earlier => earlier.number == number and earlier.comply_by is not none)
+  })
 }
 
 fn is_published(published: [Bulletin], number: Number) -> Bool {

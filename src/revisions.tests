@@ -1,6 +1,6 @@
 import random
 import ./bulletin { Credit, Release }
-import ./samples { sample }
+import ./samples { date, sample }
 
 // A1 was replaced by A2, and B stands alone.
 fn history() -> List<Bulletin> { [sample("A1"), sample("B"), sample("A2", replaces: ["A1"])] }
@@ -51,6 +51,31 @@ test "a bulletin that replaces two answers for the serials of both" {
   wide = Bulletin { ..sample("W"), serials: samples.serials(1, 150) }
   expect find_flaw(history() + [wide], sample("M", replaces: ["B", "W"]))
     == :drops_serials(Dropped { bulletin: "W", serials: Range { first: 101, last: 150 } })
+}
+
+// Of these, B and C have deadlines.
+fn urgent_history() -> List<Bulletin> {
+  comply_by = date("2030-06-15")
+  [sample("A"), Bulletin { ..sample("B"), comply_by }, Bulletin { ..sample("C"), comply_by }]
+}
+
+test "a revision may move a deadline either way, but can't forget it" {
+  merged = sample("M", replaces: ["A", "C", "B"])
+  expect find_flaw(urgent_history(), merged) == :drops_deadline(named("C"))
+  expect find_flaw(urgent_history(), sample("A2", replaces: ["A"])) == none
+
+  moved = Bulletin { ..merged, comply_by: date(each("2020-01-01", "2099-01-01")) }
+  expect find_flaw(urgent_history(), moved) == none
+}
+
+test "a cancellation needs no deadline" {
+  expect find_flaw(urgent_history(), Bulletin { ..narrowed(1), serials: [] }) == none
+}
+
+test "a draft that forgets a deadline is told its other flaws first" {
+  expect find_flaw(urgent_history(), narrowed(61)) == :drops_deadline(named("B"))
+  expect find_flaw(urgent_history(), narrowed(60)) == :releases_what_it_covers
+  expect find_flaw(urgent_history(), narrowed(62)) is some(:drops_serials(_))
 }
 
 // About as many ranges as fit in one request.
