@@ -61,6 +61,10 @@ pub spec fn still_needs(gearbox: Gearbox, bulletin: Bulletin) -> Bool {
   is_in(bulletin.serials, gearbox.serial) and not has_met(gearbox, bulletin)
 }
 
+pub spec fn names_part(bulletin: Bulletin, part: Part) -> Bool {
+  bulletin.removes.has(part) or bulletin.fits.has(part)
+}
+
 pub fn Bulletin.covers(self, gearbox: Gearbox) -> Bool { serials.cover(@serials, gearbox.serial) }
 
 pub fn Bulletin.release_of(self, gearbox: Gearbox) -> read Release? {

@@ -19,7 +19,7 @@ pub fn Programme.new(take steps: List<Step>, take forbidden: List<Combination>) 
   claim result.steps == steps and result.forbidden == forbidden
 
   by_part = positions_by_part(forbidden)
-  risks = steps.map(step => risks_of(step.bulletin, by_part))
+  risks = steps.map(step => positions_with_any(step.bulletin.fits, by_part))
   Programme { steps, forbidden, risks }
 }
 
@@ -29,13 +29,13 @@ spec fn are_risks_of(risks: [Int], bulletin: Bulletin, forbidden: [Combination])
   }
 }
 
-type PositionsByPart = Map<Part, List<Int>>
+pub type PositionsByPart = Map<Part, List<Int>>
 
-spec fn lists(by_part: PositionsByPart, part: Part, at: Int) -> Bool {
+pub spec fn lists(by_part: PositionsByPart, part: Part, at: Int) -> Bool {
   by_part.get(part) is some(positions) and positions.has(at)
 }
 
-fn positions_by_part(forbidden: [Combination]) -> PositionsByPart {
+pub fn positions_by_part(forbidden: [Combination]) -> PositionsByPart {
   claim every part: Part, at: Int {
     lists(result, part, at) == (0 <= at < forbidden.size and forbidden[at].parts.has(part))
   }
@@ -56,21 +56,21 @@ fn positions_by_part(forbidden: [Combination]) -> PositionsByPart {
   by_part
 }
 
-fn risks_of(bulletin: Bulletin, by_part: PositionsByPart) -> List<Int> {
+pub fn positions_with_any(parts: [Part], by_part: PositionsByPart) -> List<Int> {
   claim every at: Int {
-    result.has(at) == any part in bulletin.fits { lists(by_part, part, at) }
+    result.has(at) == any part in parts { lists(by_part, part, at) }
   }
 
-  var risks = Set<Int>()
-  for count, fitted in bulletin.fits {
+  var found = Set<Int>()
+  for count, each in parts {
     invariant every at: Int {
-      risks.has(at) == any part in bulletin.fits[..count] { lists(by_part, part, at) }
+      found.has(at) == any part in parts[..count] { lists(by_part, part, at) }
     }
 
-    if by_part.get(fitted) is some(positions) { risks.extend(positions) }
+    if by_part.get(each) is some(positions) { found.extend(positions) }
   }
 
-  risks.keys().sorted()
+  found.keys().sorted()
 }
 
 pub type Problem =

@@ -1,12 +1,8 @@
 // Finds the parts that only drafts mention, since those may be mistyped.
 import ./access { Engineer }
-import ./bulletin { Bulletin, Part }
+import ./bulletin { Bulletin, names_part, Part }
 import ./fleet { Units }
 import ./state { State }
-
-spec fn names(bulletin: Bulletin, part: Part) -> Bool {
-  bulletin.removes.has(part) or bulletin.fits.has(part)
-}
 
 spec fn is_in_a_unit(units: Units, part: Part) -> Bool {
   any serial: Int {
@@ -17,7 +13,7 @@ spec fn is_in_a_unit(units: Units, part: Part) -> Bool {
 spec fn is_known(state: State, part: Part) -> Bool {
   is_in_a_unit(state.fleet.table(), part)
     or (any combination in state.stored_combinations() { combination.parts.has(part) })
-    or (any bulletin in state.published() { names(bulletin, part) })
+    or (any bulletin in state.published() { names_part(bulletin, part) })
 }
 
 spec fn is_ascending(parts: [Part]) -> Bool {
@@ -31,7 +27,7 @@ pub fn of_each(state: State, engineer: Engineer, drafts: [Bulletin]) -> List<Lis
   claim result.size == drafts.size
   claim every at, draft in drafts {
     every part: Part {
-      result[at].has(part) == (names(draft, part) and not is_known(state, part))
+      result[at].has(part) == (names_part(draft, part) and not is_known(state, part))
     }
   }
 
@@ -57,7 +53,7 @@ fn without_known(state: State, engineer: Engineer, parts: Set<Part>) -> Set<Part
 
 fn parts_of(bulletins: [Bulletin]) -> List<Part> {
   claim every part: Part {
-    result.has(part) == any bulletin in bulletins { names(bulletin, part) }
+    result.has(part) == any bulletin in bulletins { names_part(bulletin, part) }
   }
 
   bulletins.flat_map(each => each.removes + each.fits)
@@ -92,7 +88,10 @@ fn strike_out(edit left: Set<Part>, known: [Part]) {
 }
 
 fn named_among(draft: Bulletin, parts: Set<Part>) -> List<Part> {
-  claim every part: Part { result.has(part) == (names(draft, part) and parts.has(part)) }
+  claim every part: Part {
+    result.has(part) == (names_part(draft, part) and parts.has(part))
+  }
+
   claim is_ascending(result)
 
   Set.of(draft.removes + draft.fits).keys().filter(part => parts.has(part)).sorted()
