@@ -129,6 +129,38 @@ fn first_problems(
   }
 }
 
+fn names_any(bulletin: Bulletin, parts: [Part]) -> Bool {
+  parts.any(part => bulletin.removes.has(part) or bulletin.fits.has(part))
+}
+
+fn has_to_wait(
+  history: [Bulletin],
+  forbidden: [Combination],
+  later: Bulletin,
+  earlier: Bulletin,
+) -> Bool {
+  later.requires.any(number => current(history, number) == earlier)
+    or names_any(later, earlier.removes + earlier.fits)
+    or forbidden.any(each => names_any(later, each.parts) and names_any(earlier, each.parts))
+}
+
+// `due` is what a gearbox owes.
+fn first_wait(history: [Bulletin], forbidden: [Combination], due: [Bulletin], at: Int) -> Number? {
+  due[..at].first_where(earlier => has_to_wait(history, forbidden, due[at], earlier))?.number
+}
+
+fn refusal_of(
+  history: [Bulletin],
+  forbidden: [Combination],
+  due: [Bulletin],
+  ready_count: Int,
+  chosen: Bulletin,
+) -> work.Refusal? {
+  at = due.find(chosen) else return :not_due
+  if at >= ready_count { return :held }
+  if first_wait(history, forbidden, due, at) is none { none } else { :out_of_order }
+}
+
 fn is_released(bulletin: Bulletin, serial: Int) -> Bool {
   bulletin.releases.any(release => includes(release.serials, serial))
 }
@@ -401,20 +433,27 @@ fn check_plan(plan: Plan, history: [Bulletin], forbidden: [Combination], gearbox
   }
 }
 
-// The operator can really follow the plan, and nothing else is accepted along the way.
+// The operator can really follow the plan, and along the way just the right work is accepted.
 fn check_work(planner: Planner, history: [Bulletin], forbidden: [Combination], gearbox: Gearbox) {
   (due, reached) = (owed(history, gearbox), stages(history, forbidden, gearbox))
-  var now = copy gearbox
-  for at in 0..reached.size {
-    next = if at + 1 < reached.size { some(due[at].number) } else { none }
-    for other in history {
-      if next != other.number {
-        expect work.carry_out(planner.programme, edit now, other.number) fails _
+  (ready, last) = (due[..reached.size - 1], reached[reached.size - 1])
+  for at, stage in reached {
+    for chosen in history {
+      var now = copy stage
+      expected = refusal_of(history, forbidden, due[at..], ready.size - at, chosen)
+      work.carry_out(planner, edit now, chosen.number) catch refusal {
+        expect expected == refusal and now == stage
+        continue
       }
-    }
 
-    work.carry_out(planner.programme, edit now, next else break)
-    expect now == reached[at + 1]
+      expect expected is none and now == after_work(stage, chosen)
+
+      // It does no harm, whatever the rule about waiting says.
+      expect obstacles(history, forbidden, stage, chosen) == []
+      rest = stages(history, forbidden, now)
+      expect owed(history, now)[..rest.size - 1] == ready[at..].filter(each => each != chosen)
+      expect rest.last() == last
+    }
   }
 }
 
@@ -537,7 +576,7 @@ fn check_unit(body: Str, history: [Bulletin], forbidden: [Combination], gearbox:
   check_plan(unit.plan, history, forbidden, gearbox)
 }
 
-// Asks to record some bulletin's work, which is most often the next one.
+// Asks to record some bulletin's work, which is most often one that's due.
 fn try_work(
   edit rng: Rng,
   owner: TestClient,
@@ -545,14 +584,14 @@ fn try_work(
   forbidden: [Combination],
   edit gearbox: Gearbox,
 ) {
-  due = owed(history, gearbox)
-  chosen = (if rng.chance(0.7) { due.first() } else { rng.choice(history) }) else return
+  (due, ready_count) = (owed(history, gearbox), stages(history, forbidden, gearbox).size - 1)
+  chosen = (if rng.chance(0.7) { rng.choice(due) } else { rng.choice(history) }) else return
   reply = record_work(owner, gearbox.serial, chosen.number)
-  if due.first() == chosen and obstacles(history, forbidden, gearbox, chosen).is_empty() {
+  if refusal_of(history, forbidden, due, ready_count, chosen) is some(refusal) {
+    expect reply.status() == 409 and reply.text_at("error") == refusal.name
+  } else {
     gearbox = after_work(gearbox, chosen)
     check_unit(reply.body, history, forbidden, gearbox)
-  } else {
-    expect reply.status() == 409
   }
 }
 

@@ -10,6 +10,7 @@ import ./releases { explain_every_drop, Notice, show_releases }
 import ./revisions { are_sound_from }
 import ./safety { can_follow, can_take }
 import ./serials { is_in }
+import ./waits { is_first_wait, Waits }
 
 pub data Plan {
   ready: List<Entry>,  // These are to be done, in this order.
@@ -24,15 +25,22 @@ pub Plan is Json { writes_null = true }
 
 pub data Entry { number: Number, title: Text }
 
-pub type Planner { pub readonly published: List<Bulletin>, pub readonly programme: Programme }
+pub type Planner {
+  pub readonly published: List<Bulletin>,
+  pub readonly programme: Programme,
+  waits: Waits,
+}
   claim are_in_force(@programme.steps, @published) and follow_their_needs(@programme.steps)
   claim repeat_nothing(@programme.steps, @published)
+  claim @waits.are_for(@programme)
 
 pub fn Planner.new(take published: List<Bulletin>, take forbidden: List<Combination>) -> Planner {
   claim result.published == published and result.programme.forbidden == forbidden
 
   steps = ordering.arrange(published) else panic("a trial lets no circle be published")
-  Planner { published, programme: Programme(steps, forbidden) }
+  programme = Programme(steps, forbidden)
+  waits = Waits(programme)
+  Planner { published, programme, waits }
 }
 
 pub fn Planner.plan_for(self, gearbox: Gearbox) -> Plan {
@@ -79,6 +87,46 @@ pub fn Planner.plan_for(self, gearbox: Gearbox) -> Plan {
     credited: credits_among(@programme.steps, gearbox),
     released: releases.notices_for(@published, gearbox),
   }
+}
+
+// Nothing goes wrong up to and including that step, so if it's due, it's `ready` and not `held`.
+pub spec fn is_clear_through(programme: Programme, at: Int, gearbox: Gearbox) -> Bool {
+  every earlier in 0..=at {
+    can_take(programme.steps, earlier, programme.forbidden, gearbox)
+  }
+}
+
+// That's the number of the first bulletin that the step at `at` must wait for.
+pub spec fn names_first_wait(
+  waits_for: Number?,
+  programme: Programme,
+  gearbox: Gearbox,
+  at: Int,
+) -> Bool {
+  match waits_for {
+    some(number) => any first, step in programme.steps {
+      step.bulletin.number == number and is_first_wait(first, programme, gearbox, at)
+    }
+    none => is_first_wait(none, programme, gearbox, at)
+  }
+}
+
+// What stands in the way of one step that's due on a gearbox.
+pub data Obstacles { is_held: Bool, waits_for: Number? }
+
+pub fn Planner.obstacles_to(self, at: Int, gearbox: Gearbox) -> Obstacles {
+  require 0 <= at < @programme.steps.size
+  claim result.is_held == not is_clear_through(@programme, at, gearbox)
+  claim names_first_wait(result.waits_for, @programme, gearbox, at)
+
+  Obstacles {
+    is_held: @programme.try_on(gearbox) is some(stop) and stop.at <= at,
+    waits_for: @number_at(@waits.first_waits(@programme, gearbox)[at]),
+  }
+}
+
+fn Planner.number_at(self, position: Int?) -> Number? {
+  @programme.steps[try position].bulletin.number
 }
 
 // How many parts and bulletins the lists in the gearbox's plan may name, without working it out.

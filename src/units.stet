@@ -148,7 +148,7 @@ fn record_work(
   turns.change_unit(request, caller, (state, tx) => {
     var unit = find(state, caller, serial)
     planner = state.planner()
-    work.carry_out(planner.programme, edit unit.gearbox, done.bulletin) catch refusal {
+    work.carry_out(planner, edit unit.gearbox, done.bulletin) catch refusal {
       fail match refusal {
         :not_due => error.conflict("that bulletin isn't due on this unit", code: "not_due")
         :out_of_order => error.conflict("another bulletin comes first", code: "out_of_order")

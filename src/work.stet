@@ -1,20 +1,22 @@
-// Recording that a bulletin has been carried out. Only the next one is accepted, since a trial
-// vouches for no other order.
-import ./bulletin { Bulletin, Gearbox, has_met, Number, Part, still_needs }
+// Recording that a bulletin has been carried out. A trial vouches only for the plan's order, so one
+// may go ahead of its turn only if it waits for none of those that it passes.
+import ./bulletin { Bulletin, Gearbox, has_met, names_part, Number, Part, still_needs }
 import ./ordering { Step }
+import ./plans { is_clear_through, Planner }
 import ./programme { Programme }
 import ./safety { can_take, has_all_of, is_fitted }
+import ./waits { waits_on }
 
 pub type Refusal = not_due | out_of_order | held
 
-// That step has this number, is the first that the gearbox still needs, and is safe for it to take.
-spec fn is_next(programme: Programme, at: Int, gearbox: Gearbox, number: Number) -> Bool {
+// That step has this number, is `ready` on the gearbox, and waits for no other.
+spec fn may_be_done(programme: Programme, at: Int, gearbox: Gearbox, number: Number) -> Bool {
   steps = programme.steps
   0 <= at < steps.size
     and steps[at].bulletin.number == number
     and still_needs(gearbox, steps[at].bulletin)
-    and (every earlier in 0..at { not still_needs(gearbox, steps[earlier].bulletin) })
-    and can_take(steps, at, programme.forbidden, gearbox)
+    and is_clear_through(programme, at, gearbox)
+    and every earlier in 0..at { not waits_on(programme, gearbox, at, earlier) }
 }
 
 spec fn shows_work(was: Gearbox, bulletin: Bulletin, now: Gearbox) -> Bool {
@@ -28,7 +30,8 @@ spec fn shows_work(was: Gearbox, bulletin: Bulletin, now: Gearbox) -> Bool {
     }
 }
 
-pub fn carry_out(programme: Programme, edit gearbox: Gearbox, number: Number) {
+pub fn carry_out(planner: Planner, edit gearbox: Gearbox, number: Number) {
+  spec programme = planner.programme
   claim if fails { identical(gearbox, old gearbox) }
 
   // The work never creates a forbidden combination.
@@ -50,34 +53,37 @@ pub fn carry_out(programme: Programme, edit gearbox: Gearbox, number: Number) {
     }
   }
 
-  // The next bulletin is always accepted if it's safe, and no other ever is.
+  // A ready bulletin that waits for none is always accepted, and no other ever is.
   claim succeeds
-    == any at in 0..programme.steps.size { is_next(programme, at, old gearbox, number) }
+    == any at in 0..programme.steps.size { may_be_done(programme, at, old gearbox, number) }
 
   // The record then shows that bulletin's work, and nothing else.
   claim if succeeds {
     any at in 0..programme.steps.size {
-      is_next(programme, at, old gearbox, number)
+      may_be_done(programme, at, old gearbox, number)
         and shows_work(old gearbox, programme.steps[at].bulletin, gearbox)
     }
   }
 
-  steps = programme.steps
+  steps = planner.programme.steps
   at = steps.find_where(step => step.bulletin.number == number and step.bulletin.is_due_on(gearbox))
     else fail Refusal.not_due
-  if programme.try_on(gearbox) is some(stop) and stop.at <= at { fail Refusal.held }
-  if steps[..at].any(step => step.bulletin.is_due_on(gearbox)) { fail Refusal.out_of_order }
+  obstacles = planner.obstacles_to(at, gearbox)
+  if obstacles.is_held { fail Refusal.held }
+  if obstacles.waits_for is not none { fail Refusal.out_of_order }
 
   proof parts_are_unchanged(steps, at, gearbox)
   steps[at].bulletin.swap_parts(edit gearbox.parts)
   gearbox.done.add(number)
 }
 
+// A part stays as it is through steps that don't name it.
 proof fn parts_are_unchanged(steps: [Step], count: Int, gearbox: Gearbox) {
   require 0 <= count <= steps.size
-  require every at in 0..count { not still_needs(gearbox, steps[at].bulletin) }
   claim every part: Part {
-    is_fitted(steps, count, gearbox, part) == gearbox.parts.has(part)
+    is_fitted(steps, count, gearbox, part) == gearbox.parts.has(part) or any at in 0..count {
+      still_needs(gearbox, steps[at].bulletin) and names_part(steps[at].bulletin, part)
+    }
   }
 
   if count > 0 { parts_are_unchanged(steps, count - 1, gearbox) }
