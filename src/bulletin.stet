@@ -61,6 +61,10 @@ pub spec fn still_needs(gearbox: Gearbox, bulletin: Bulletin) -> Bool {
   is_in(bulletin.serials, gearbox.serial) and not has_met(gearbox, bulletin)
 }
 
+pub spec fn is_past_deadline(bulletin: Bulletin, today: Date) -> Bool {
+  bulletin.comply_by is some(deadline) and deadline < today
+}
+
 pub spec fn names_part(bulletin: Bulletin, part: Part) -> Bool {
   bulletin.removes.has(part) or bulletin.fits.has(part)
 }
@@ -93,6 +97,13 @@ pub fn Bulletin.is_due_on(self, gearbox: Gearbox) -> Bool {
   claim result == still_needs(gearbox, self)
 
   @covers(gearbox) and not @is_met_by(gearbox)
+}
+
+// This is for a gearbox that still needs the bulletin. Work on the day of the deadline is in time.
+pub fn Bulletin.is_overdue(self, today: Date) -> Bool {
+  claim result == is_past_deadline(self, today)
+
+  @comply_by is some(deadline) and today > deadline
 }
 
 pub fn Bulletin.is_credited_to(self, gearbox: Gearbox) -> Bool {

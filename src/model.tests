@@ -9,10 +9,11 @@ import server/store
 import ./bulletin { Bulletin, Credit, Gearbox, Number, Part, Release }
 import ./combination { Combination }
 import ./fleet { Unit, Units }
-import ./plans { Entry, Plan, Planner }
+import ./plans { Job, Plan, Planner }
 import ./programme { Clash, Problem, Unmet }
 import ./releases { Notice }
 import ./revisions { Dropped, Flaw, Named }
+import ./samples { today }
 import ./scenes {
   add_draft, add_operator, add_unit, hire, proposal_of, publish_during, record_work, with_server,
 }
@@ -22,9 +23,6 @@ import ./work
 
 const fleet_size = 5
 const all_parts: List<Part> = ["P", "Q", "R", "S", "T"]
-
-// It's the day on which a scene starts.
-const today = Date { year: 2027, month: 3, day: 1 }
 
 // The model
 
@@ -147,6 +145,21 @@ fn has_to_wait(
 // `due` is what a gearbox owes.
 fn first_wait(history: [Bulletin], forbidden: [Combination], due: [Bulletin], at: Int) -> Number? {
   due[..at].first_where(earlier => has_to_wait(history, forbidden, due[at], earlier))?.number
+}
+
+fn do_by(history: [Bulletin], forbidden: [Combination], due: [Bulletin], at: Int) -> Date? {
+  var dates: List<Date?> = [due[at].comply_by]
+  for later in at + 1..due.size {
+    if has_to_wait(history, forbidden, due[later], due[at]) {
+      dates.push(do_by(history, forbidden, due, later))
+    }
+  }
+
+  dates.filter_map(date => date).min()
+}
+
+fn is_late(bulletin: Bulletin) -> Bool {
+  bulletin.comply_by is some(deadline) and time.days_between(deadline, today) >= 1
 }
 
 fn refusal_of(
@@ -402,8 +415,16 @@ fn check_effect(effect: Effect, history: [Bulletin], draft: Bulletin, fleet: [Ge
 }
 
 fn check_plan(plan: Plan, history: [Bulletin], forbidden: [Combination], gearbox: Gearbox) {
-  expect plan.ready + plan.held
-    == owed(history, gearbox).map(each => Entry { number: each.number, title: each.title })
+  (jobs, due) = (plan.ready + plan.held, owed(history, gearbox))
+  expect jobs == List.filled_by(due.size, at => Job {
+    number: due[at].number,
+    title: due[at].title,
+    comply_by: due[at].comply_by,
+    overdue: is_late(due[at]),
+    waits_for: first_wait(history, forbidden, due, at),
+    do_by: do_by(history, forbidden, due, at),
+  })
+
   expect plan.ready.size == stages(history, forbidden, gearbox).size - 1
   expect plan.forbidden_now == clashes(forbidden, gearbox)
 
@@ -494,7 +515,7 @@ fn run_history(seed: u64, edit seen: Seen) {
 
     planner = Planner(history, forbidden)
     for edit gearbox in fleet {
-      plan = planner.plan_for(gearbox)
+      plan = planner.plan_for(gearbox, today)
       check_plan(plan, history, forbidden, gearbox)
       check_work(planner, history, forbidden, gearbox)
       seen.plans.push(plan)
@@ -520,6 +541,10 @@ test "the random histories reach every kind of verdict and plan" {
   expect seen.plans.count(plan => not plan.credited.is_empty()) > 100
   expect seen.plans.count(plan => plan.released.size > 1) > 30
   expect seen.plans.count(plan => not plan.held.is_empty()) > 30
+  expect seen.plans.count(plan => plan.ready.count(job => job.waits_for is none) > 1) > 100
+  jobs = seen.plans.flat_map(plan => plan.ready + plan.held)
+  expect jobs.count(job => job.do_by != job.comply_by) > 100
+    and jobs.count(job => job.overdue) > 100
   for kind in [
     "number_taken",
     "unknown_bulletin",

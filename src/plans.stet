@@ -1,6 +1,7 @@
 // What an operator is told about one gearbox.
 import json { Json }
-import ./bulletin { Bulletin, Gearbox, has_met, Number, still_needs }
+import time { Date }
+import ./bulletin { Bulletin, Gearbox, has_met, is_past_deadline, Number, still_needs }
 import ./combination { Combination }
 import ./ordering {
   are_in_force, follow_their_needs, repeat_nothing, Step, times_in, times_published,
@@ -10,11 +11,11 @@ import ./releases { explain_every_drop, Notice, show_releases }
 import ./revisions { are_sound_from }
 import ./safety { can_follow, can_take }
 import ./serials { is_in }
-import ./waits { is_first_wait, Waits }
+import ./waits { is_do_by, is_first_wait, Waits }
 
 pub data Plan {
-  ready: List<Entry>,  // These are to be done, in this order.
-  held: List<Entry>,   // These apply too, but have to wait until `problem` is dealt with.
+  ready: List<Job>,  // These are to be done, in this order.
+  held: List<Job>,   // These apply too, but have to wait until `problem` is dealt with.
   problem: Problem?,
   forbidden_now: List<Combination>,
   credited: List<Entry>,  // These are met by earlier work.
@@ -24,6 +25,18 @@ pub data Plan {
 pub Plan is Json { writes_null = true }
 
 pub data Entry { number: Number, title: Text }
+
+// A bulletin that the gearbox still needs.
+pub data Job {
+  number: Number,
+  title: Text,
+  comply_by: Date?,
+  overdue: Bool,
+  waits_for: Number?,  // The first job that this one must wait for.
+  do_by: Date?,        // The earliest deadline of this job and of all that it holds up.
+}
+
+pub Job is Json { writes_null = true }
 
 pub type Planner {
   pub readonly published: List<Bulletin>,
@@ -43,17 +56,20 @@ pub fn Planner.new(take published: List<Bulletin>, take forbidden: List<Combinat
   Planner { published, programme, waits }
 }
 
-pub fn Planner.plan_for(self, gearbox: Gearbox) -> Plan {
+pub fn Planner.plan_for(self, gearbox: Gearbox, today: Date) -> Plan {
   spec steps = @programme.steps
-  claim result.ready + result.held == needed_among(steps, gearbox)
+  claim entries_of(result.ready + result.held) == needed_among(steps, gearbox)
   claim any count in 0..=steps.size {
-    result.ready == needed_among(steps[..count], gearbox)
-      and every at in 0..count { can_take(steps, at, @programme.forbidden, gearbox) }
+    entries_of(result.ready) == needed_among(steps[..count], gearbox)
+      and (every at in 0..count { can_take(steps, at, @programme.forbidden, gearbox) })
+      and (count == steps.size or not can_take(steps, count, @programme.forbidden, gearbox))
   }
+
+  claim every job in result.ready + result.held { is_true_job(job, @programme, gearbox, today) }
 
   // Nobody is told to do the same work twice.
   claim every number: Number {
-    (result.ready + result.held).count(entry => entry.number == number)
+    entries_of(result.ready + result.held).count(entry => entry.number == number)
       <= times_published(@published, number)
   } by {
     needs_no_more_often(steps, gearbox, number)
@@ -78,14 +94,49 @@ pub fn Planner.plan_for(self, gearbox: Gearbox) -> Plan {
   }
 
   stop = @programme.try_on(gearbox)
-  ready_count = stop?.at else @programme.steps.size
+  ready_count = due_count(@programme.steps[..stop?.at else @programme.steps.size], gearbox)
+  var ready = @jobs_for(gearbox, today)
+  held = ready.split_off(ready_count)
   Plan {
-    ready: due_among(@programme.steps[..ready_count], gearbox),
-    held: due_among(@programme.steps[ready_count..], gearbox),
+    ready,
+    held,
     problem: stop?.problem,
     forbidden_now: @programme.forbidden.filter(each => each.is_among(gearbox.parts)),
     credited: credits_among(@programme.steps, gearbox),
     released: releases.notices_for(@published, gearbox),
+  }
+}
+
+fn Planner.jobs_for(self, gearbox: Gearbox, today: Date) -> List<Job> {
+  claim entries_of(result) == needed_among(@programme.steps, gearbox)
+  claim every job in result { is_true_job(job, @programme, gearbox, today) }
+
+  first_waits = @waits.first_waits(@programme, gearbox)
+  do_by_dates = @waits.do_by_dates(@programme, gearbox)
+  var jobs = List<Job>()
+  for at, Step { bulletin, .. } in @programme.steps {
+    if not bulletin.is_due_on(gearbox) { continue }
+    jobs.push(Job {
+      number: bulletin.number,
+      title: bulletin.title,
+      comply_by: bulletin.comply_by,
+      overdue: bulletin.is_overdue(today),
+      waits_for: @number_at(first_waits[at]),
+      do_by: do_by_dates[at],
+    })
+  }
+
+  jobs
+}
+
+spec fn is_true_job(job: Job, programme: Programme, gearbox: Gearbox, today: Date) -> Bool {
+  any at, step in programme.steps {
+    job.number == step.bulletin.number
+      and still_needs(gearbox, step.bulletin)
+      and job.comply_by == step.bulletin.comply_by
+      and job.overdue == is_past_deadline(step.bulletin, today)
+      and names_first_wait(job.waits_for, programme, gearbox, at)
+      and is_do_by(job.do_by, programme, gearbox, at)
   }
 }
 
@@ -139,6 +190,10 @@ pub fn Planner.most_codes_for(self, gearbox: Gearbox) -> Int {
     })
 }
 
+spec fn entries_of(jobs: [Job]) -> [Entry] {
+  jobs.map(job => Entry { number: job.number, title: job.title })
+}
+
 spec fn needed_among(steps: [Step], gearbox: Gearbox) -> [Entry] {
   steps.filter(step => still_needs(gearbox, step.bulletin)).map(step => entry_of(step.bulletin))
 }
@@ -159,15 +214,10 @@ proof fn needs_no_more_often(steps: [Step], gearbox: Gearbox, number: Number) {
     <= times_in(steps, number)
 }
 
-fn due_among(steps: [Step], gearbox: Gearbox) -> List<Entry> {
-  claim result == needed_among(steps, gearbox)
+fn due_count(steps: [Step], gearbox: Gearbox) -> Size {
+  claim result == needed_among(steps, gearbox).size
 
-  var due = List<Entry>()
-  for step in steps {
-    if step.bulletin.is_due_on(gearbox) { due.push(entry_of(step.bulletin)) }
-  }
-
-  due
+  steps.count(step => step.bulletin.is_due_on(gearbox))
 }
 
 fn credits_among(steps: [Step], gearbox: Gearbox) -> List<Entry> {

@@ -1,6 +1,7 @@
 // Proves that what an operator reads doesn't depend on what's hidden from it. Nothing calls this
 // code.
 import error
+import time { Date }
 import server/http { SignedIn }
 import ./access
 import ./bulletin { Number }
@@ -32,11 +33,11 @@ type Reply =
   | refused(error.Error)
 
 // A refusal could give a secret away too, so it counts as a reply.
-fn reply_to(state: State, caller: SignedIn<Text>, get: Get) -> Reply fails nothing {
+fn reply_to(state: State, caller: SignedIn<Text>, get: Get, today: Date) -> Reply fails nothing {
   {
     match get {
-      :unit_list(wanted) => Reply.unit_list(units.page_for(state, caller, wanted))
-      :unit(serial) => Reply.unit(units.unit_for(state, caller, serial))
+      :unit_list(wanted) => Reply.unit_list(units.page_for(state, caller, wanted, today))
+      :unit(serial) => Reply.unit(units.unit_for(state, caller, serial, today))
       :bulletin_list(wanted) => Reply.bulletin_list(bulletins.page_of(state, wanted))
       :bulletin(number) => Reply.bulletin(bulletins.bulletin_of(state, number))
     }
@@ -50,18 +51,19 @@ pub fn draft_changes_no_reply(
   edit state: State,
   caller: SignedIn<Text>,
   get: Get,
+  today: Date,
   id: Str,
   draft: Draft?,
 ) -> ProofOnly<Bool> fails nothing {
   claim result
 
-  before = reply_to(state, caller, get)
+  before = reply_to(state, caller, get, today)
   match draft {
     some(written) => state.drafts.put(id, written)
     none => state.drafts.remove(id)
   }
 
-  after = reply_to(state, caller, get)
+  after = reply_to(state, caller, get, today)
   proof_only(identical(before, after))
 }
 
@@ -71,6 +73,7 @@ pub fn other_units_change_no_reply(
   edit state: State,
   caller: SignedIn<Text>,
   get: Get,
+  today: Date,
   take fleet: Fleet,
 ) -> ProofOnly<Bool> fails nothing {
   claim result
@@ -95,9 +98,9 @@ pub fn other_units_change_no_reply(
     }
   }
 
-  before = reply_to(state, caller, get)
+  before = reply_to(state, caller, get, today)
   state.fleet = fleet
-  after = reply_to(state, caller, get)
+  after = reply_to(state, caller, get, today)
   proof_only(not is_hidden or identical(before, after))
 }
 

@@ -3,6 +3,9 @@ import time { Date }
 import ./bulletin { Bulletin, Gearbox, Number, Numbers, Part, Parts }
 import ./serials { Range, Ranges, Serial }
 
+// It's the day on which a scene starts.
+pub const today = Date { year: 2027, month: 3, day: 1 }
+
 pub fn serials(first: Serial, last: Serial) -> Ranges { [Range { first, last }] }
 
 pub fn date(text: Str) -> Date { Date.read(text) else panic("that isn't a date") }

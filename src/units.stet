@@ -2,6 +2,7 @@
 // even if that's unsafe.
 import error
 import json { Json }
+import time { Date }
 import server/http { Created, Reply, Request, Response, SignedIn }
 import server/verbs { Verbs }
 import ./access { Chief, Engineer }
@@ -48,30 +49,37 @@ fn unit_json(unit: Unit) -> UnitJson {
   }
 }
 
-fn with_plan(unit: Unit, planner: Planner) -> UnitJson {
-  UnitJson { ..unit_json(unit), plan: planner.plan_for(unit.gearbox) }
+fn with_plan(unit: Unit, planner: Planner, today: Date) -> UnitJson {
+  UnitJson { ..unit_json(unit), plan: planner.plan_for(unit.gearbox, today) }
 }
 
 fn list(caller: SignedIn<Text>, request: Request, wanted: Wanted) -> Page<UnitJson> {
-  database.read(request, state => page_for(state, caller, wanted))
+  today = time.date(Clock.now())
+  database.read(request, state => page_for(state, caller, wanted, today))
 }
 
-pub fn page_for(state: State, caller: SignedIn<Text>, wanted: Wanted) -> Page<UnitJson> {
+pub fn page_for(
+  state: State,
+  caller: SignedIn<Text>,
+  wanted: Wanted,
+  today: Date,
+) -> Page<UnitJson> {
   first = wanted.from.to_int() else 0  // As in every list, a bad cursor gets the first page.
   (viewer, planner) = (access.viewer_for(state, caller), state.planner())
   page = state.fleet.page(viewer, first, wanted.limit, planner)
   Page {
-    items: page.units.map(unit => with_plan(unit, planner)),
+    items: page.units.map(unit => with_plan(unit, planner, today)),
     next: page.next.map(serial => "{serial}"),
   }
 }
 
 fn show(caller: SignedIn<Text>, request: Request, serial: Serial) -> UnitJson {
-  database.read(request, state => unit_for(state, caller, serial))
+  today = time.date(Clock.now())
+  database.read(request, state => unit_for(state, caller, serial, today))
 }
 
-pub fn unit_for(state: State, caller: SignedIn<Text>, serial: Serial) -> UnitJson {
-  with_plan(find(state, caller, serial), state.planner())
+pub fn unit_for(state: State, caller: SignedIn<Text>, serial: Serial, today: Date) -> UnitJson {
+  with_plan(find(state, caller, serial), state.planner(), today)
 }
 
 fn find(state: State, caller: SignedIn<Text>, serial: Serial) -> Unit {
@@ -158,6 +166,6 @@ fn record_work(
 
     unit.version = tx.new_id()
     state.fleet.save(unit)
-    http.json_of(200, with_plan(unit, planner))
+    http.json_of(200, with_plan(unit, planner, time.date(tx.now)))
   })
 }

@@ -47,6 +47,14 @@ test "a correction can transfer a unit, and only a chief removes one" with scena
   })
 }
 
+fn job_json(number: Str, waits_for: Str) -> Text {
+  `{"number":"`
+    + number
+    + `","title":"A change","comply_by":null,"overdue":false,"waits_for":`
+    + waits_for
+    + `,"do_by":null}`
+}
+
 test "an operator sees the bulletins still due on its units, in order" with scenarios {
   with_server(() => {
     (chief, north) = (hire("cho", :chief_engineer), add_operator("north"))
@@ -57,9 +65,8 @@ test "an operator sees the bulletins still due on its units, in order" with scen
     expect publish(chief, [sample("B"), sample("A", requires: ["B"])]).status() == 201
     expect chief.post("/units", modified).status() == 201
     expect north.get("/units/1").json_at("plan.ready")
-      == `[{"number":"B","title":"A change"},{"number":"A","title":"A change"}]`
-    expect north.get("/units").json_at("items.1.plan.ready")
-      == `[{"number":"A","title":"A change"}]`
+      == "[{job_json("B", "null")},{job_json("A", `"B"`)}]"
+    expect north.get("/units").json_at("items.1.plan.ready") == "[{job_json("A", "null")}]"
   })
 }
 

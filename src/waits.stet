@@ -1,4 +1,5 @@
 // Which of a gearbox's bulletins must wait for which. Any two others can be done in either order.
+import time { Date }
 import ./bulletin { Bulletin, Gearbox, names_part, Number, Part, still_needs }
 import ./combination { Combination }
 import ./ordering { Step }
@@ -32,6 +33,27 @@ pub spec fn waits_on(programme: Programme, gearbox: Gearbox, later: Int, earlier
 pub spec fn is_first_wait(first: Int?, programme: Programme, gearbox: Gearbox, at: Int) -> Bool {
   (if first is some(earlier) { waits_on(programme, gearbox, at, earlier) })
     and every earlier in 0..(first else at) { not waits_on(programme, gearbox, at, earlier) }
+}
+
+// They're the same step, or the later waits on the earlier, directly or through others.
+pub spec fn leads_to(programme: Programme, gearbox: Gearbox, earlier: Int, later: Int) -> Bool {
+  decreases later - earlier
+
+  earlier == later or any next in earlier + 1..=later {
+    waits_on(programme, gearbox, next, earlier) and leads_to(programme, gearbox, next, later)
+  }
+}
+
+// `do_by` is the earliest deadline of the steps that the one at `at` leads to, if any has one.
+pub spec fn is_do_by(do_by: Date?, programme: Programme, gearbox: Gearbox, at: Int) -> Bool {
+  (every later, step in programme.steps {
+    if leads_to(programme, gearbox, at, later) and step.bulletin.comply_by is some(deadline) {
+      do_by is some(date) and date <= deadline
+    }
+  })
+    and (do_by is none or any later, step in programme.steps {
+      leads_to(programme, gearbox, at, later) and step.bulletin.comply_by == do_by
+    })
 }
 
 // A step must wait for an earlier one just when it depends on a concern that the other affects.
@@ -101,6 +123,26 @@ pub fn Waits.first_waits(self, programme: Programme, gearbox: Gearbox) -> List<I
   }
 
   firsts
+}
+
+// Returns a date for each step, which means something only if the gearbox needs that step.
+pub fn Waits.do_by_dates(self, programme: Programme, gearbox: Gearbox) -> List<Date?> {
+  proved require @are_for(programme)
+  claim result.size == programme.steps.size
+  claim every at, step in programme.steps {
+    if still_needs(gearbox, step.bulletin) { is_do_by(result[at], programme, gearbox, at) }
+  }
+
+  var days = List<Int?>.filled(programme.steps.size, none)
+  var needed_by = List<Int?>.filled(@concern_count, none)
+  for at, Step { bulletin, .. } in reverse programme.steps {
+    if not bulletin.is_due_on(gearbox) { continue }
+    days[at] = least_at(needed_by, @by_step[at].affects)
+    if bulletin.comply_by is some(deadline) { days[at] = lesser(days[at], deadline.day_number()) }
+    if days[at] is some(day) { lower_at(edit needed_by, @by_step[at].depends_on, day) }
+  }
+
+  days.map(day => Date.from_day_number(try day))
 }
 
 fn least_at(by_concern: [Int?], ids: [Int]) -> Int? {
