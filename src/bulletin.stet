@@ -110,6 +110,14 @@ pub fn Bulletin.is_credited_to(self, gearbox: Gearbox) -> Bool {
   @covers(gearbox) and @is_met_by(gearbox) and not gearbox.done.has(@number)
 }
 
+pub type Standing = not_covered | done | credited | outstanding
+
+pub fn Bulletin.standing_on(self, gearbox: Gearbox) -> Standing {
+  if not @covers(gearbox) { return :not_covered }
+  if gearbox.done.has(@number) { return :done }
+  if @is_met_by(gearbox) { :credited } else { :outstanding }
+}
+
 pub fn Bulletin.swap_parts(self, edit parts: Set<Part>) {
   claim every part: Part {
     parts.has(part) == (@fits.has(part) or ((old parts).has(part) and not @removes.has(part)))

@@ -3,7 +3,7 @@
 import server/saved_state { Tx }
 import server/store
 import ./access { Engineer, Viewer }
-import ./bulletin { Gearbox }
+import ./bulletin { Bulletin, Gearbox, Standing }
 import ./paging { PageSize }
 import ./plans { Planner }
 import ./roles { Role }
@@ -32,7 +32,7 @@ pub spec fn Fleet.shown_to(self, viewer: Viewer, serial: Int) -> Unit? {
 }
 
 // Another operator's unit looks like one that doesn't exist.
-pub fn Fleet.find(self, viewer: Viewer, serial: Serial) -> Unit? {
+pub fn Fleet.find(self, viewer: Viewer, serial: Int) -> Unit? {
   claim identical(result, @shown_to(viewer, serial))
 
   unit = try @units.get(serial)
@@ -132,6 +132,17 @@ fn Fleet.serials_from(self, viewer: Viewer, first: Int) -> List<Int> {
     some(code) => @units.all_with_key(it => it.operator, code).from(first).keys()
     none => @units.all().from(first).keys()
   }
+}
+
+pub data UnitStanding { serial: Int, standing: Standing }
+
+// Says how each of the viewer's units stands with the bulletin, in order of serial.
+pub fn Fleet.standings(self, viewer: Viewer, bulletin: Bulletin) -> List<UnitStanding> {
+  @serials_from(viewer, Int.min_value()).map(serial => UnitStanding {
+    serial,
+    standing: @units.read(serial, unit => bulletin.standing_on(unit.gearbox))
+      else panic("it was just listed"),
+  })
 }
 
 pub fn Fleet.all(self, _: Engineer) -> read Units { @units }

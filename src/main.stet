@@ -13,6 +13,7 @@ import server/slots
 import ./accounts
 import ./bulletins
 import ./clearance
+import ./compliance
 import ./drafts
 import ./fleet { Fleet }
 import ./forbidden
@@ -43,6 +44,7 @@ fn add_routes(edit router: http.Router<Text>) {
   units.add_routes(edit router)
   publishing.add_routes(edit router)
   bulletins.add_routes(edit router)
+  compliance.add_routes(edit router)
   router.health("/healthz", () => true)
 }
 

@@ -150,6 +150,7 @@ fn set_up_customer(name: Str) -> Customer {
       (eve, "POST DELETE /forbidden/*"),
       (eve, "DELETE /units/:serial"),
       (chief, "/accounts/*"),
+      (admin, "/bulletins/:number/compliance"),
       (admin, "/* except /accounts/* /operators /bulletins/* /login /logout /password /healthz"),
     ],
     leavers: [(log_in("{name}2"), admin.new_request("POST", "/accounts/{spare_id}/disable", ""))],
@@ -158,7 +159,11 @@ fn set_up_customer(name: Str) -> Customer {
 
 test "each route keeps operators apart" with scenarios {
   set_time_limit(5m)
-  access_test.run(with_staff, set_up_customer, [:shared("/bulletins/*")])
+  access_test.run(with_staff, set_up_customer, [
+    :shared("/bulletins"),
+    :shared("/bulletins/:number"),
+    :shared_input("GET /bulletins/:number/compliance", "number"),
+  ])
 }
 
 test "no sequence of requests breaks a rule" (seed: request_search.Seed) with scenarios {
@@ -186,6 +191,9 @@ test "an operator can't tell that there's a draft, or that another has a unit" w
       _ = outsider.put("/drafts/{id}", rewrite_as(sample("SECRET")))
     }
 
-    worlds.also_get(["/units/2", "/bulletins/SECRET"])
+    worlds.also_get([
+      "/units/2", "/bulletins/SECRET", "/bulletins/SECRET/compliance",
+      "/bulletins/A/compliance?limit=1",
+    ])
   })
 }

@@ -8,6 +8,7 @@ import server/scenarios { kill, start, TestClient }
 import server/store
 import ./bulletin { Bulletin, Credit, Gearbox, Number, Part, Release }
 import ./combination { Combination }
+import ./compliance { Counts, Outstanding }
 import ./fleet { Unit, Units }
 import ./plans { Job, Plan, Planner }
 import ./programme { Clash, Problem, Unmet }
@@ -601,6 +602,50 @@ fn check_unit(body: Str, history: [Bulletin], forbidden: [Combination], gearbox:
   check_plan(unit.plan, history, forbidden, gearbox)
 }
 
+// Follows `next` to the end. `visible` is the units that the client may see.
+fn check_compliance(
+  client: TestClient,
+  limit: Int,
+  history: [Bulletin],
+  forbidden: [Combination],
+  visible: [Gearbox],
+  bulletin: Bulletin,
+) {
+  path = "/bulletins/{bulletin.number}/compliance?limit={limit}"
+  if current(history, bulletin.number) != bulletin {
+    expect client.get(path).text_at("error") == "replaced"
+    return
+  }
+
+  expected = visible.filter_map(gearbox => {
+    due = owed(history, gearbox)
+    at = try due.find(bulletin)
+    Outstanding {
+      serial: gearbox.serial,
+      operator: operator_of(gearbox),
+      held: at >= stages(history, forbidden, gearbox).size - 1,
+      waits_for: first_wait(history, forbidden, due, at),
+    }
+  })
+
+  counts = Counts {
+    done: visible.count(
+      each => includes(bulletin.serials, each.serial) and each.done.has(bulletin.number)
+    ),
+    credited: visible.count(each => is_credited(bulletin, each)),
+    outstanding: expected.size,
+    overdue: if is_late(bulletin) { expected.size } else { 0 },
+  }
+
+  var from = ""
+  for start in 0..max(expected.size, 1) by limit {
+    page = json.decode<compliance.Report>(client.get("{path}&from={from}").body)
+    expect page.counts == counts and page.items == expected[start..].first_items(limit)
+    expect (page.next is none) == (start + limit >= expected.size)
+    from = page.next else break
+  }
+}
+
 // Asks to record some bulletin's work, which is most often one that's due.
 fn try_work(
   edit rng: Rng,
@@ -655,6 +700,13 @@ test "the server agrees with the model" (seed: u64) with scenarios {
       for gearbox in fleet {
         body = pages[gearbox.serial % 2].json_at("items.{gearbox.serial / 2}")
         check_unit(body, history, forbidden, gearbox)
+      }
+
+      for bulletin in some_of(edit rng, history, 2) {
+        (limit, side) = (1 + rng.below(3), rng.below(2))
+        own = fleet.filter(each => each.serial % 2 == side)
+        check_compliance(chief, limit, history, forbidden, fleet, bulletin)
+        check_compliance(owners[side], limit, history, forbidden, own, bulletin)
       }
     }
   })

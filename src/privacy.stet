@@ -6,6 +6,7 @@ import server/http { SignedIn }
 import ./access
 import ./bulletin { Number }
 import ./bulletins { BulletinJson, BulletinSummary }
+import ./compliance { Report }
 import ./fleet as fleets { Fleet, Unit }
 import ./paging { Page, Wanted }
 import ./roles { Role }
@@ -15,21 +16,27 @@ import ./units { UnitJson }
 
 // The server is proved to have no reads but these, so a new one has to be put in one of the groups.
 pub spec fn accounts_for(route: Text) -> Bool {
-  is_a_case_of_get =
-    route is "GET /units" | "GET /units/:serial" | "GET /bulletins" | "GET /bulletins/:number"
+  is_a_case_of_get = route is "GET /units" | "GET /units/:serial" | "GET /bulletins"
+    | "GET /bulletins/:number" | "GET /bulletins/:number/compliance"
   refuses_operators = route is "GET /accounts" | "GET /operators" | "GET /drafts"
     | "GET /drafts/:id" | "GET /forbidden" | "GET /trial"
   is_a_case_of_get or refuses_operators or route == "GET /healthz"
 }
 
 // Every GET route that an operator may call and that reads the stored data.
-pub type Get = unit_list(Wanted) | unit(Serial) | bulletin_list(Wanted) | bulletin(Number)
+pub type Get =
+  | unit_list(Wanted)
+  | unit(Serial)
+  | bulletin_list(Wanted)
+  | bulletin(Number)
+  | compliance(Number, Wanted)
 
 type Reply =
   | unit_list(Page<UnitJson>)
   | unit(UnitJson)
   | bulletin_list(Page<BulletinSummary>)
   | bulletin(BulletinJson)
+  | compliance(Report)
   | refused(error.Error)
 
 // A refusal could give a secret away too, so it counts as a reply.
@@ -40,6 +47,8 @@ fn reply_to(state: State, caller: SignedIn<Text>, get: Get, today: Date) -> Repl
       :unit(serial) => Reply.unit(units.unit_for(state, caller, serial, today))
       :bulletin_list(wanted) => Reply.bulletin_list(bulletins.page_of(state, wanted))
       :bulletin(number) => Reply.bulletin(bulletins.bulletin_of(state, number))
+      :compliance(number, wanted) =>
+        Reply.compliance(compliance.report_for(state, caller, number, wanted, today))
     }
   } catch refusal {
     :refused(refusal)
