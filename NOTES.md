@@ -72,10 +72,10 @@
 - Part numbers, bulletin numbers and operators' codes are up to 40 capitals, digits, `-`, `.` and `_`.
 - The size limits in this line and the next two must get no tighter. A request may be 1 MiB. A list
   of serials may have 1,000 ranges, a bulletin's other lists 200 items, and a publication 50 drafts.
-- A request may use 256 MiB, and a trial holds every bulletin that was ever published. So nothing
-  more can be published after about 4,000 that have 20 KB of instructions, and sooner if their lists
-  are long too. A refusal that names over 10,000 units, each with a combination of 200 long part
-  numbers, gets 413 in place of its verdict.
+- A request may use 256 MiB, or 1 GiB for plans, work and compliance. A trial holds every bulletin
+  that was ever published. So nothing more can be published after about 4,000 that have 20 KB of
+  instructions, and sooner if their lists are long too. A refusal that names over 10,000 units, each
+  with a combination of 200 long part numbers, gets 413 in place of its verdict.
 - Recording work may take 10 seconds of CPU, and then gets 422. That takes something like 500
   bulletins and 1,000 combinations that all share the same 200 parts.
 - The reply to a write with an `idempotency-key` is kept in memory for a day. For work, that has the

@@ -12,7 +12,9 @@ import ./plans { Planner }
 import ./state { database, State }
 
 pub fn add_routes(edit router: http.Router<Text>) {
-  router.read("GET /bulletins/:number/compliance", show)
+  router.with(http.Options { memory: plans.max_memory }, group => {
+    group.read("GET /bulletins/:number/compliance", show)
+  })
 }
 
 pub data Report { counts: Counts, items: List<Outstanding>, next: Text? }

@@ -38,6 +38,10 @@ pub data Job {
 
 pub Job is Json { writes_null = true }
 
+// What a request that makes a Planner may use. That takes more than a trial does, and has to fit
+// however much has been published.
+pub const max_memory = 1 << 30
+
 pub type Planner {
   pub readonly published: List<Bulletin>,
   pub readonly programme: Programme,

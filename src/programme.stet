@@ -19,7 +19,7 @@ pub fn Programme.new(take steps: List<Step>, take forbidden: List<Combination>) 
   claim result.steps == steps and result.forbidden == forbidden
 
   by_part = positions_by_part(forbidden)
-  risks = steps.map(step => positions_with_any(step.bulletin.fits, by_part))
+  risks = steps.map(step => positions_with_any(step.bulletin.fits, by_part, forbidden.size))
   Programme { steps, forbidden, risks }
 }
 
@@ -56,21 +56,28 @@ pub fn positions_by_part(forbidden: [Combination]) -> PositionsByPart {
   by_part
 }
 
-pub fn positions_with_any(parts: [Part], by_part: PositionsByPart) -> List<Int> {
+// `total` is the number of combinations. Each may be met once for every part, which is too often
+// for a Set.
+pub fn positions_with_any(parts: [Part], by_part: PositionsByPart, total: Size) -> List<Int> {
   claim every at: Int {
     result.has(at) == any part in parts { lists(by_part, part, at) }
   }
 
-  var found = Set<Int>()
+  var found = List<Int>(), is_found = List.filled(total, false)
   for count, each in parts {
     invariant every at: Int {
       found.has(at) == any part in parts[..count] { lists(by_part, part, at) }
     }
 
-    if by_part.get(each) is some(positions) { found.extend(positions) }
+    for at in by_part.get(each) else continue {
+      if not is_found[at] {
+        is_found[at] = true
+        found.push(at)
+      }
+    }
   }
 
-  found.keys().sorted()
+  found.sorted()
 }
 
 pub type Problem =

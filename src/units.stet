@@ -17,8 +17,11 @@ import ./turns
 import ./work
 
 pub fn add_routes(edit router: http.Router<Text>) {
-  router.read("GET /units", list)
-  router.read("GET /units/:serial", show)
+  planning = http.Options { memory: plans.max_memory }
+  router.with(planning, group => {
+    group.read("GET /units", list)
+    group.read("GET /units/:serial", show)
+  })
 
   // These may wait for a publication, so their time limit is longer than its own. Having one also
   // keeps them out of the slots that reads need.
@@ -26,7 +29,7 @@ pub fn add_routes(edit router: http.Router<Text>) {
     group.write("POST /units", record)
     group.write("PUT /units/:serial", correct)
     group.write("DELETE /units/:serial", remove)
-    group.write("POST /units/:serial/work", record_work)
+    group.with(planning, inner => inner.write("POST /units/:serial/work", record_work))
   })
 }
 

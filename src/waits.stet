@@ -1,6 +1,6 @@
 // Which of a gearbox's bulletins must wait for which. Any two others can be done in either order.
 import time { Date }
-import ./bulletin { Bulletin, Gearbox, names_part, Number, Part, still_needs }
+import ./bulletin { Bulletin, Gearbox, names_part, Part, still_needs }
 import ./combination { Combination }
 import ./ordering { Step }
 import ./programme as programmes { PositionsByPart, Programme }
@@ -58,7 +58,7 @@ pub spec fn is_do_by(do_by: Date?, programme: Programme, gearbox: Gearbox, at: I
 
 // A step must wait for an earlier one just when it depends on a concern that the other affects.
 // Going by concerns saves comparing every two steps, for every unit on a page.
-type Concern = bulletin(Number) | part(Part) | combination(Int)
+type Concern = bulletin(Str) | part(Str) | combination(Int)
 
 // Concerns go by their ids here, which count up from 0.
 data Concerns { affects: List<Int>, depends_on: List<Int> }
@@ -86,7 +86,7 @@ pub fn Waits.new(programme: Programme) -> Waits {
   by_part = programmes.positions_by_part(programme.forbidden)
   var known = Set<Concern>(), by_step = List<Concerns>()
   for Step { bulletin, needs } in programme.steps {
-    shared = ids_of(shared_concerns(bulletin, by_part), edit known)
+    shared = ids_of(shared_concerns(bulletin, by_part, programme.forbidden.size), edit known)
     own = ids_of([:bulletin(bulletin.number)], edit known)
     needed = ids_of(needs.map(need => Concern.bulletin(need)), edit known)
     by_step.push(Concerns { affects: shared + own, depends_on: shared + needed })
@@ -96,17 +96,23 @@ pub fn Waits.new(programme: Programme) -> Waits {
 }
 
 // These are the concerns that the bulletin both affects and depends on.
-fn shared_concerns(bulletin: Bulletin, by_part: PositionsByPart) -> List<Concern> {
-  parts = bulletin.removes + bulletin.fits
-  parts.map(part => Concern.part(part))
-    + programmes.positions_with_any(parts, by_part).map(at => Concern.combination(at))
+fn shared_concerns(bulletin: Bulletin, by_part: PositionsByPart, total: Size) -> List<Concern> {
+  touched = programmes.positions_with_any(bulletin.removes + bulletin.fits, by_part, total)
+  bulletin.removes.map(part => Concern.part(part))
+    + bulletin.fits.map(part => Concern.part(part))
+    + touched.map(at => Concern.combination(at))
 }
 
 // A concern's id is its position in `known`.
 fn ids_of(concerns: [Concern], edit known: Set<Concern>) -> List<Int> {
+  from concerns
+
   known.extend(concerns)
   concerns.map(concern => known.position(concern) else panic("it was just added"))
 }
+
+// This is more than any position or day number. The loops below are much slower on optionals.
+const unset = Int.max_value()
 
 // Returns, for each step, the position of the first that it must wait for on this gearbox.
 pub fn Waits.first_waits(self, programme: Programme, gearbox: Gearbox) -> List<Int?> {
@@ -115,10 +121,11 @@ pub fn Waits.first_waits(self, programme: Programme, gearbox: Gearbox) -> List<I
   claim every at, first in result { is_first_wait(first, programme, gearbox, at) }
 
   var firsts = List<Int?>.filled(programme.steps.size, none)
-  var first_to_affect = List<Int?>.filled(@concern_count, none)
+  var first_to_affect = List.filled(@concern_count, unset)
   for at, step in programme.steps {
     if not step.bulletin.is_due_on(gearbox) { continue }
-    firsts[at] = least_at(first_to_affect, @by_step[at].depends_on)
+    first = least_at(first_to_affect, @by_step[at].depends_on)
+    if first != unset { firsts[at] = first }
     lower_at(edit first_to_affect, @by_step[at].affects, at)
   }
 
@@ -133,29 +140,29 @@ pub fn Waits.do_by_dates(self, programme: Programme, gearbox: Gearbox) -> List<D
     if still_needs(gearbox, step.bulletin) { is_do_by(result[at], programme, gearbox, at) }
   }
 
-  var days = List<Int?>.filled(programme.steps.size, none)
-  var needed_by = List<Int?>.filled(@concern_count, none)
+  var dates = List<Date?>.filled(programme.steps.size, none)
+  var needed_by = List.filled(@concern_count, unset)
   for at, Step { bulletin, .. } in reverse programme.steps {
     if not bulletin.is_due_on(gearbox) { continue }
-    days[at] = least_at(needed_by, @by_step[at].affects)
-    if bulletin.comply_by is some(deadline) { days[at] = lesser(days[at], deadline.day_number()) }
-    if days[at] is some(day) { lower_at(edit needed_by, @by_step[at].depends_on, day) }
+    day = min(day_of(bulletin.comply_by), least_at(needed_by, @by_step[at].affects))
+    if day == unset { continue }
+    dates[at] = Date.from_day_number(day)
+    lower_at(edit needed_by, @by_step[at].depends_on, day)
   }
 
-  days.map(day => Date.from_day_number(try day))
+  dates
 }
 
-fn least_at(by_concern: [Int?], ids: [Int]) -> Int? {
-  var least: Int? = none
-  for id in ids {
-    if by_concern[id] is some(value) { least = lesser(least, value) }
-  }
+fn day_of(deadline: Date?) -> Int {
+  if deadline is some(date) { date.day_number() } else { unset }
+}
 
+fn least_at(by_concern: [Int], ids: [Int]) -> Int {
+  var least = unset
+  for id in ids { least = min(least, by_concern[id]) }
   least
 }
 
-fn lower_at(edit by_concern: [Int?], ids: [Int], value: Int) {
-  for id in ids { by_concern[id] = lesser(by_concern[id], value) }
+fn lower_at(edit by_concern: [Int], ids: [Int], value: Int) {
+  for id in ids { by_concern[id] = min(by_concern[id], value) }
 }
-
-fn lesser(so_far: Int?, value: Int) -> Int { min(so_far else value, value) }

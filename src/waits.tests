@@ -1,4 +1,4 @@
-import ./bulletin { Credit, Parts }
+import ./bulletin { Credit, Number, Parts }
 import ./samples { gearbox, overhaul, sample, serials }
 
 fn fitting(number: Number, fits: Parts) -> Bulletin { Bulletin { ..sample(number), fits } }
