@@ -19,6 +19,7 @@ pub data Bulletin is Json {
   fits: List<Text> = [],
   replaces: List<Text> = [],
   releases: List<Release> = [],
+  comply_by: Text? = none,
 }
 
 // Starts the server, and waits until it says that it's ready.

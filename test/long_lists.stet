@@ -17,6 +17,7 @@ fn nth_kit(n: Int) -> Bulletin {
     instructions: "i".repeat(20_000),
     removes: codes("OLD-{n}", 200),
     fits: codes("NEW-{n}", 195) + codes("SEAL", 5),
+    comply_by: "{3000 - n}-01-01",
   }
 }
 
@@ -44,6 +45,7 @@ fn main() {
     _ = operator.get("/units/1")
     _ = operator.get("/units")
     _ = operator.get("/bulletins?limit=200")
+    _ = operator.get("/bulletins/SB-{count - 1}/compliance")
     _ = chief.get("/forbidden?limit=200")
     _ = chief.get("/trial")
     publish(chief, [nth_kit(count + round)])

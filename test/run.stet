@@ -21,6 +21,7 @@ fn nth_bulletin(n: Int) -> Bulletin {
     requires: if n < positions { [] } else { ["SB-{n - positions}"] },
     removes: [part(n % positions, n / positions)],
     fits: [part(n % positions, n / positions + 1)],
+    comply_by: "{2500 - n}-01-01",
   }
 }
 
@@ -65,6 +66,29 @@ fn publish_on_a_busy_day(chief: web.Client, operator: web.Client) {
   )
 }
 
+// Takes the best of three tries, since other scripts run beside this one.
+fn check_is_quick(api: web.Client, path: Url) {
+  for _ in 0..3 {
+    began = Clock.monotonic()
+    _ = api.get(path)
+    if Clock.monotonic() - began < 1s { return }
+  }
+
+  panic("a page took a second or more")
+}
+
+// The last bulletin is long overdue. Its first wait is two rounds back, through a combination.
+fn check_compliance(api: web.Client) {
+  path: Url = "/bulletins/SB-{bulletin_count - 1}/compliance?limit=200"
+  check_is_quick(api, path)
+  page = json.parse(api.get(path).body)
+  if page.at("counts").at("overdue").int() != unit_count { panic("a unit wasn't counted") }
+  waits = page.at("items").items().map(item => item.at("waits_for").text())
+  if waits.size != 200 or waits.any(number => number != "SB-{bulletin_count - 1 - 2 * positions}") {
+    panic("a unit's wait is wrong")
+  }
+}
+
 fn main() {
   var server = start()
   (chief, operator) = add_people()
@@ -74,6 +98,9 @@ fn main() {
   }
 
   publish(chief, [largest_bulletin()])
+  check_is_quick(operator, "/units?limit=200")
+  check_compliance(chief)
+  check_compliance(operator)
 
   // It fits an older part beside the last one, which only the whole sequence shows.
   unsafe =
