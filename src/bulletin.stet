@@ -112,7 +112,15 @@ pub fn Bulletin.is_credited_to(self, gearbox: Gearbox) -> Bool {
 
 pub type Standing = not_covered | done | credited | outstanding
 
+pub spec fn standing_of(gearbox: Gearbox, bulletin: Bulletin) -> Standing {
+  if still_needs(gearbox, bulletin) { return :outstanding }
+  if not is_in(bulletin.serials, gearbox.serial) { return :not_covered }
+  if gearbox.done.has(bulletin.number) { :done } else { :credited }
+}
+
 pub fn Bulletin.standing_on(self, gearbox: Gearbox) -> Standing {
+  claim result == standing_of(gearbox, self)
+
   if not @covers(gearbox) { return :not_covered }
   if gearbox.done.has(@number) { return :done }
   if @is_met_by(gearbox) { :credited } else { :outstanding }

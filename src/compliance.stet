@@ -5,10 +5,10 @@ import time { Date }
 import server/http { Request, SignedIn }
 import server/verbs { Verbs }
 import ./access { Viewer }
-import ./bulletin { Number }
-import ./fleet { Fleet }
+import ./bulletin { is_past_deadline, Number, still_needs }
+import ./fleet as fleets { are_in_order, Fleet, is_on_page, UnitStanding }
 import ./paging { PageSize, Wanted }
-import ./plans { Planner }
+import ./plans { is_clear_through, names_first_wait, Planner }
 import ./state { database, State }
 
 pub fn add_routes(edit router: http.Router<Text>) {
@@ -62,6 +62,36 @@ pub fn survey(
   today: Date,
 ) -> Survey {
   require 0 <= at < planner.programme.steps.size
+  spec asked = planner.programme.steps[at].bulletin
+
+  // A page has just the viewer's units in its range that still need the bulletin.
+  claim every item in result.items {
+    is_on_page(item.serial, first, result.next) and is_true_item(item, fleet, viewer, planner, at)
+  }
+
+  claim every serial: Int {
+    if is_on_page(serial, first, result.next)
+        and fleet.shown_to(viewer, serial) is some(unit)
+        and still_needs(unit.gearbox, asked) {
+      any item in result.items { item.serial == serial }
+    }
+  }
+
+  claim every later in 0..result.items.size {
+    every earlier in 0..later { result.items[earlier].serial < result.items[later].serial }
+  }
+
+  // Each page is full unless it's the last, and moves on.
+  claim result.items.size <= limit
+  claim if result.next is some(next) { next > first and result.items.size == limit }
+
+  claim result.counts.done == fleet.standings(viewer, asked).count(each => each.standing is :done)
+  claim result.counts.credited
+    == fleet.standings(viewer, asked).count(each => each.standing is :credited)
+  claim result.counts.outstanding
+    == fleet.standings(viewer, asked).count(each => each.standing is :outstanding)
+  claim result.counts.overdue
+    == if is_past_deadline(asked, today) { result.counts.outstanding } else { 0 }
 
   bulletin = planner.programme.steps[at].bulletin
   standings = fleet.standings(viewer, bulletin)
@@ -73,9 +103,54 @@ pub fn survey(
     overdue: if bulletin.is_overdue(today) { outstanding } else { 0 },
   }
 
-  left = standings.filter(each => each.standing is :outstanding and each.serial >= first)
-  items = left.first_items(limit).map(each => item_for(fleet, viewer, planner, at, each.serial))
-  Survey { counts, items, next: left.get(limit)?.serial }
+  left = outstanding_from(standings, first)
+  items = left.first_items(limit).map(serial => item_for(fleet, viewer, planner, at, serial))
+  Survey { counts, items, next: left.get(limit) }
+}
+
+fn outstanding_from(standings: [UnitStanding], first: Int) -> List<Int> {
+  proved require are_in_order(standings)
+  claim every serial: Int {
+    result.has(serial)
+      == (serial >= first and standings.has(UnitStanding { serial, standing: :outstanding }))
+  }
+
+  claim every later in 0..result.size {
+    every earlier in 0..later { result[earlier] < result[later] }
+  }
+
+  var serials = List<Int>()
+  for at, each in standings {
+    invariant every serial: Int {
+      serials.has(serial)
+        == (serial >= first
+          and standings[..at].has(UnitStanding { serial, standing: :outstanding }))
+    }
+
+    invariant every later in 0..serials.size {
+      every earlier in 0..later { serials[earlier] < serials[later] }
+    }
+
+    if each.standing is :outstanding and each.serial >= first { serials.push(each.serial) }
+  }
+
+  serials
+}
+
+spec fn is_true_item(
+  item: Outstanding,
+  fleet: Fleet,
+  viewer: Viewer,
+  planner: Planner,
+  at: Int,
+) -> Bool {
+  programme = planner.programme
+  fleet.shown_to(viewer, item.serial) is some(unit)
+    and programme.steps.get(at) is some(step)
+    and still_needs(unit.gearbox, step.bulletin)
+    and item.operator == unit.operator
+    and item.held == not is_clear_through(programme, at, unit.gearbox)
+    and names_first_wait(item.waits_for, programme, unit.gearbox, at)
 }
 
 fn item_for(fleet: Fleet, viewer: Viewer, planner: Planner, at: Int, serial: Int) -> Outstanding {
@@ -87,4 +162,28 @@ fn item_for(fleet: Fleet, viewer: Viewer, planner: Planner, at: Int, serial: Int
     held: obstacles.is_held,
     waits_for: obstacles.waits_for,
   }
+}
+
+pub proof fn surveys_agree(
+  one: Fleet,
+  other: Fleet,
+  viewer: Viewer,
+  planner: Planner,
+  at: Int,
+  first: Int,
+  limit: PageSize,
+  today: Date,
+) {
+  require 0 <= at < planner.programme.steps.size
+  require every serial: Int {
+    identical(one.shown_to(viewer, serial), other.shown_to(viewer, serial))
+  }
+
+  claim if survey(one, viewer, planner, at, first, limit, today) returns found {
+    if survey(other, viewer, planner, at, first, limit, today) returns other_found {
+      identical(found, other_found)
+    }
+  }
+
+  fleets.standings_agree(one, other, viewer, planner.programme.steps[at].bulletin)
 }

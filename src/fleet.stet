@@ -3,7 +3,7 @@
 import server/saved_state { Tx }
 import server/store
 import ./access { Engineer, Viewer }
-import ./bulletin { Bulletin, Gearbox, Standing }
+import ./bulletin { Bulletin, Gearbox, Standing, standing_of }
 import ./paging { PageSize }
 import ./plans { Planner }
 import ./roles { Role }
@@ -115,7 +115,7 @@ pub proof fn pages_agree(
   }
 }
 
-spec fn is_on_page(serial: Int, first: Int, next: Int?) -> Bool {
+pub spec fn is_on_page(serial: Int, first: Int, next: Int?) -> Bool {
   first <= serial and (if next is some(end) { serial < end } else { true })
 }
 
@@ -136,13 +136,50 @@ fn Fleet.serials_from(self, viewer: Viewer, first: Int) -> List<Int> {
 
 pub data UnitStanding { serial: Int, standing: Standing }
 
+pub spec fn are_in_order(standings: [UnitStanding]) -> Bool {
+  every later in 0..standings.size {
+    every earlier in 0..later { standings[earlier].serial < standings[later].serial }
+  }
+}
+
 // Says how each of the viewer's units stands with the bulletin, in order of serial.
 pub fn Fleet.standings(self, viewer: Viewer, bulletin: Bulletin) -> List<UnitStanding> {
+  claim every each in result {
+    @shown_to(viewer, each.serial) is some(unit)
+      and each.standing == standing_of(unit.gearbox, bulletin)
+  }
+
+  claim every serial: Int {
+    if @shown_to(viewer, serial) is not none {
+      any each in result { each.serial == serial }
+    }
+  }
+
+  claim are_in_order(result)
+
   @serials_from(viewer, Int.min_value()).map(serial => UnitStanding {
     serial,
     standing: @units.read(serial, unit => bulletin.standing_on(unit.gearbox))
       else panic("it was just listed"),
   })
+}
+
+pub proof fn standings_agree(one: Fleet, other: Fleet, viewer: Viewer, bulletin: Bulletin) {
+  require every serial: Int {
+    identical(one.shown_to(viewer, serial), other.shown_to(viewer, serial))
+  }
+
+  claim one.standings(viewer, bulletin) == other.standings(viewer, bulletin)
+
+  first = Int.min_value()
+  same_members_sorted(
+    one.serials_from(viewer, first),
+    other.serials_from(viewer, first),
+    (a, b) => a < b,
+  )
+  prove every serial in one.serials_from(viewer, first) {
+    identical(one.units.row(serial), other.units.row(serial))
+  }
 }
 
 pub fn Fleet.all(self, _: Engineer) -> read Units { @units }

@@ -107,6 +107,24 @@ pub fn other_units_change_no_reply(
     }
   }
 
+  if get is :compliance(_, wanted) {
+    viewer = access.viewer_for(state, caller) catch _ { return proof_only(false) }
+    first = wanted.from.to_int() else 0
+    planner = state.planner()
+    prove every at in 0..planner.programme.steps.size {
+      if is_hidden
+          and compliance.survey(
+            state.fleet, viewer, planner, at, first, wanted.limit, today,
+          ) returns found {
+        if compliance.survey(fleet, viewer, planner, at, first, wanted.limit, today) returns other {
+          identical(found, other)
+        }
+      }
+    } by {
+      compliance.surveys_agree(state.fleet, fleet, viewer, planner, at, first, wanted.limit, today)
+    }
+  }
+
   before = reply_to(state, caller, get, today)
   state.fleet = fleet
   after = reply_to(state, caller, get, today)

@@ -69,10 +69,20 @@ pub fn positions_with_any(parts: [Part], by_part: PositionsByPart, total: Size) 
       found.has(at) == any part in parts[..count] { lists(by_part, part, at) }
     }
 
-    for at in by_part.get(each) else continue {
-      if not is_found[at] {
-        is_found[at] = true
-        found.push(at)
+    invariant every at, was_found in is_found { was_found == found.has(at) }
+
+    positions = by_part.get(each) else continue
+    for seen, position in positions {
+      invariant every at: Int {
+        found.has(at)
+          == (positions[..seen].has(at) or any part in parts[..count] { lists(by_part, part, at) })
+      }
+
+      invariant every at, was_found in is_found { was_found == found.has(at) }
+
+      if not is_found[position] {
+        is_found[position] = true
+        found.push(position)
       }
     }
   }

@@ -16,7 +16,11 @@ spec fn may_be_done(programme: Programme, at: Int, gearbox: Gearbox, number: Num
     and steps[at].bulletin.number == number
     and still_needs(gearbox, steps[at].bulletin)
     and is_clear_through(programme, at, gearbox)
-    and every earlier in 0..at { not waits_on(programme, gearbox, at, earlier) }
+    and (every earlier in 0..at { not waits_on(programme, gearbox, at, earlier) })
+    // A number is never used twice, but a Programme doesn't say so.
+    and every earlier in 0..at {
+      steps[earlier].bulletin.number != number or not still_needs(gearbox, steps[earlier].bulletin)
+    }
 }
 
 spec fn shows_work(was: Gearbox, bulletin: Bulletin, now: Gearbox) -> Bool {
