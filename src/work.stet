@@ -1,9 +1,11 @@
 // Recording that a bulletin has been carried out. A trial vouches only for the plan's order, so one
 // may go ahead of its turn only if it waits for none of those that it passes.
 import ./bulletin { Bulletin, Gearbox, has_met, names_part, Number, Part, still_needs }
+import ./early_work { shows_work, spoils_nothing }
 import ./ordering { Step }
 import ./plans { is_clear_through, Planner }
 import ./programme { Programme }
+import ./revisions { are_sound_from }
 import ./safety { can_take, has_all_of, is_fitted }
 import ./waits { waits_on }
 
@@ -20,17 +22,6 @@ spec fn may_be_done(programme: Programme, at: Int, gearbox: Gearbox, number: Num
     // A number is never used twice, but a Programme doesn't say so.
     and every earlier in 0..at {
       steps[earlier].bulletin.number != number or not still_needs(gearbox, steps[earlier].bulletin)
-    }
-}
-
-spec fn shows_work(was: Gearbox, bulletin: Bulletin, now: Gearbox) -> Bool {
-  now.serial == was.serial
-    and (every number: Number {
-      now.done.has(number) == (was.done.has(number) or number == bulletin.number)
-    })
-    and every part: Part {
-      now.parts.has(part)
-        == (bulletin.fits.has(part) or (was.parts.has(part) and not bulletin.removes.has(part)))
     }
 }
 
@@ -69,6 +60,13 @@ pub fn carry_out(planner: Planner, edit gearbox: Gearbox, number: Number) {
     }
   }
 
+  // The rest of the plan holds as it did, and leads to the same parts.
+  claim if succeeds and are_sound_from(planner.published, 0) {
+    any at, step in programme.steps {
+      step.bulletin.number == number and spoils_nothing(programme, at, old gearbox, gearbox)
+    }
+  }
+
   steps = planner.programme.steps
   at = steps.find_where(step => step.bulletin.number == number and step.bulletin.is_due_on(gearbox))
     else fail Refusal.not_due
@@ -79,6 +77,11 @@ pub fn carry_out(planner: Planner, edit gearbox: Gearbox, number: Number) {
   proof parts_are_unchanged(steps, at, gearbox)
   steps[at].bulletin.swap_parts(edit gearbox.parts)
   gearbox.done.add(number)
+  prove if are_sound_from(planner.published, 0) {
+    spoils_nothing(programme, at, old gearbox, gearbox)
+  } by {
+    early_work.is_harmless(planner.published, programme, at, old gearbox, gearbox)
+  }
 }
 
 // A part stays as it is through steps that don't name it.

@@ -1,0 +1,198 @@
+// Why work that goes ahead of its turn leaves the rest of a plan as it was. This is all proof.
+import ./bulletin { Bulletin, Gearbox, has_met, names_part, Number, Part, still_needs }
+import ./ordering { are_in_force, repeat_nothing, Step, times_in, times_published }
+import ./programme { Programme }
+import ./revisions { are_sound_from, can_come_after, is_retired, latest_of }
+import ./safety { can_take, has_all_of, is_behind, is_fitted }
+import ./waits { touches, waits_on }
+
+pub spec fn shows_work(was: Gearbox, bulletin: Bulletin, now: Gearbox) -> Bool {
+  now.serial == was.serial
+    and (every number: Number {
+      now.done.has(number) == (was.done.has(number) or number == bulletin.number)
+    })
+    and every part: Part {
+      now.parts.has(part)
+        == (bulletin.fits.has(part) or (was.parts.has(part) and not bulletin.removes.has(part)))
+    }
+}
+
+// With the step at `at` done, the same other steps are due, and the same steps are safe, so those
+// that were ready still are. From that step's place on, the parts are those of the plan's order.
+pub spec fn spoils_nothing(programme: Programme, at: Int, was: Gearbox, now: Gearbox) -> Bool {
+  (steps, forbidden) = (programme.steps, programme.forbidden)
+  (every other, step in steps {
+    still_needs(now, step.bulletin) == (other != at and still_needs(was, step.bulletin))
+  })
+    and (every other in 0..steps.size {
+      can_take(steps, other, forbidden, now) == can_take(steps, other, forbidden, was)
+    })
+    and every count in at + 1..=steps.size {
+      every part: Part {
+        is_fitted(steps, count, now, part) == is_fitted(steps, count, was, part)
+      }
+    }
+}
+
+pub proof fn is_harmless(
+  published: [Bulletin],
+  programme: Programme,
+  at: Int,
+  was: Gearbox,
+  now: Gearbox,
+) {
+  require are_sound_from(published, 0)
+  require are_in_force(programme.steps, published), repeat_nothing(programme.steps, published)
+  require 0 <= at < programme.steps.size, still_needs(was, programme.steps[at].bulletin)
+  require can_take(programme.steps, at, programme.forbidden, was)
+  require every earlier in 0..at { not waits_on(programme, was, at, earlier) }
+  require shows_work(was, programme.steps[at].bulletin, now)
+  claim spoils_nothing(programme, at, was, now)
+
+  steps = programme.steps
+  prove every other in 0..steps.size {
+    if other != at {
+      has_met(now, steps[other].bulletin) == has_met(was, steps[other].bulletin)
+    }
+  } by {
+    numbers_differ(published, steps, at, other)
+    credits_only_what_is_retired(published, steps[other].bulletin)
+  }
+
+  prove is_only_change(steps, at, was, now)
+  prove every count in 0..=steps.size {
+    every part: Part { fares_as_expected(steps, at, count, was, now, part) }
+  } by {
+    follow_part(steps, at, count, was, now, part)
+  }
+
+  prove every other in 0..steps.size {
+    can_take(steps, other, programme.forbidden, now)
+      == can_take(steps, other, programme.forbidden, was)
+  } by {
+    is_as_safe(programme, at, other, was, now)
+  }
+}
+
+// The step at `at` has been done, and was due. No other step is met that wasn't.
+spec fn is_only_change(steps: [Step], at: Int, was: Gearbox, now: Gearbox) -> Bool {
+  0 <= at < steps.size
+    and still_needs(was, steps[at].bulletin)
+    and shows_work(was, steps[at].bulletin, now)
+    and every other, step in steps {
+      has_met(now, step.bulletin) == (other == at or has_met(was, step.bulletin))
+        and still_needs(now, step.bulletin) == (other != at and still_needs(was, step.bulletin))
+    }
+}
+
+// Only the early step's own parts differ from the plan's order, and only until its turn comes.
+spec fn fares_as_expected(
+  steps: [Step],
+  at: Int,
+  count: Int,
+  was: Gearbox,
+  now: Gearbox,
+  part: Part,
+) -> Bool {
+  if count <= at and steps.get(at) is some(early) and names_part(early.bulletin, part) {
+    is_fitted(steps, count, now, part) == now.parts.has(part)
+  } else {
+    is_fitted(steps, count, now, part) == is_fitted(steps, count, was, part)
+  }
+}
+
+proof fn follow_part(steps: [Step], at: Int, count: Int, was: Gearbox, now: Gearbox, part: Part) {
+  require 0 <= count <= steps.size, 0 <= at < steps.size, is_only_change(steps, at, was, now)
+  require every earlier in 0..at {
+    not (still_needs(was, steps[earlier].bulletin)
+      and names_part(steps[earlier].bulletin, part)
+      and names_part(steps[at].bulletin, part))
+  }
+
+  claim fares_as_expected(steps, at, count, was, now, part)
+
+  if count > 0 { follow_part(steps, at, count - 1, was, now, part) }
+}
+
+proof fn is_as_safe(programme: Programme, at: Int, other: Int, was: Gearbox, now: Gearbox) {
+  require 0 <= other < programme.steps.size, is_only_change(programme.steps, at, was, now)
+  require can_take(programme.steps, at, programme.forbidden, was)
+  require not waits_on(programme, was, at, other)
+  require every part: Part {
+    fares_as_expected(programme.steps, at, other, was, now, part)
+      and fares_as_expected(programme.steps, at, other + 1, was, now, part)
+  }
+
+  claim can_take(programme.steps, other, programme.forbidden, now)
+    == can_take(programme.steps, other, programme.forbidden, was)
+
+  steps = programme.steps
+  if other != at and still_needs(was, steps[other].bulletin) {
+    prove every need: Number {
+      is_behind(steps, other, now, need) == is_behind(steps, other, was, need)
+    }
+
+    // If the early step touches a combination, then no step that it passed does.
+    prove every combination in programme.forbidden {
+      if other < at and touches(steps[at].bulletin, combination) {
+        has_all_of(steps, other + 1, now, combination) == has_all_of(steps, other, now, combination)
+          and has_all_of(steps, other + 1, was, combination)
+            == has_all_of(steps, other, was, combination)
+      }
+    }
+
+    prove every combination in programme.forbidden {
+      if other > at or not touches(steps[at].bulletin, combination) {
+        has_all_of(steps, other, now, combination) == has_all_of(steps, other, was, combination)
+          and has_all_of(steps, other + 1, now, combination)
+            == has_all_of(steps, other + 1, was, combination)
+      }
+    }
+  }
+}
+
+// ## Why one bulletin's work meets no other that's in force
+
+proof fn numbers_differ(published: [Bulletin], steps: [Step], one: Int, other: Int) {
+  require are_sound_from(published, 0), repeat_nothing(steps, published)
+  require 0 <= one < steps.size, 0 <= other < steps.size, one != other
+  claim steps[one].bulletin.number != steps[other].bulletin.number
+
+  number = steps[one].bulletin.number
+  is_published_once(published, number)
+  split = max(one, other)
+  prove times_in(steps, number)
+    == times_in(steps[..split], number) + times_in(steps[split..], number)
+  prove if steps[other].bulletin.number == number {
+    times_in(steps[..split], number) >= 1 and times_in(steps[split..], number) >= 1
+  }
+}
+
+proof fn is_published_once(published: [Bulletin], number: Number) {
+  require are_sound_from(published, 0)
+  claim times_published(published, number) <= 1
+
+  if published.size > 0 { is_published_once(published[..published.size - 1], number) }
+}
+
+proof fn credits_only_what_is_retired(published: [Bulletin], bulletin: Bulletin) {
+  require are_sound_from(published, 0), published.has(bulletin)
+  claim every credit in bulletin.credits {
+    every number in credit.work { is_retired(published, number) }
+  }
+
+  if published.find(bulletin) is some(at) {
+    prove can_come_after(published[..at], bulletin)
+    prove every number: Number {
+      is_retired(published[..at], number) or latest_of(published[..at], number) == number
+    } by {
+      is_own_latest(published[..at], number)
+    }
+  }
+}
+
+proof fn is_own_latest(published: [Bulletin], number: Number) {
+  claim is_retired(published, number) or latest_of(published, number) == number
+
+  if published.size > 0 { is_own_latest(published[..published.size - 1], number) }
+}
