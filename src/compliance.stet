@@ -120,17 +120,7 @@ fn outstanding_from(standings: [UnitStanding], first: Int) -> List<Int> {
   }
 
   var serials = List<Int>()
-  for at, each in standings {
-    invariant every serial: Int {
-      serials.has(serial)
-        == (serial >= first
-          and standings[..at].has(UnitStanding { serial, standing: :outstanding }))
-    }
-
-    invariant every later in 0..serials.size {
-      every earlier in 0..later { serials[earlier] < serials[later] }
-    }
-
+  for each in standings {
     if each.standing is :outstanding and each.serial >= first { serials.push(each.serial) }
   }
 

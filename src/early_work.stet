@@ -1,9 +1,9 @@
 // Why work that goes ahead of its turn leaves the rest of a plan as it was. This is all proof.
 import ./bulletin { Bulletin, Gearbox, has_met, names_part, Number, Part, still_needs }
-import ./ordering { are_in_force, repeat_nothing, Step, times_in, times_published }
+import ./ordering { are_in_force, repeat_nothing, Step, times_published }
 import ./programme { Programme }
-import ./revisions { are_sound_from, can_come_after, is_retired, latest_of }
-import ./safety { can_take, has_all_of, is_behind, is_fitted }
+import ./revisions { are_sound_from, is_retired, latest_of }
+import ./safety { can_take, has_all_of, is_fitted }
 import ./waits { touches, waits_on }
 
 pub spec fn shows_work(was: Gearbox, bulletin: Bulletin, now: Gearbox) -> Bool {
@@ -59,7 +59,6 @@ pub proof fn is_harmless(
     credits_only_what_is_retired(published, steps[other].bulletin)
   }
 
-  prove is_only_change(steps, at, was, now)
   prove every count in 0..=steps.size {
     every part: Part { fares_as_expected(steps, at, count, was, now, part) }
   } by {
@@ -128,24 +127,12 @@ proof fn is_as_safe(programme: Programme, at: Int, other: Int, was: Gearbox, now
 
   steps = programme.steps
   if other != at and still_needs(was, steps[other].bulletin) {
-    prove every need: Number {
-      is_behind(steps, other, now, need) == is_behind(steps, other, was, need)
-    }
-
     // If the early step touches a combination, then no step that it passed does.
     prove every combination in programme.forbidden {
       if other < at and touches(steps[at].bulletin, combination) {
         has_all_of(steps, other + 1, now, combination) == has_all_of(steps, other, now, combination)
           and has_all_of(steps, other + 1, was, combination)
             == has_all_of(steps, other, was, combination)
-      }
-    }
-
-    prove every combination in programme.forbidden {
-      if other > at or not touches(steps[at].bulletin, combination) {
-        has_all_of(steps, other, now, combination) == has_all_of(steps, other, was, combination)
-          and has_all_of(steps, other + 1, now, combination)
-            == has_all_of(steps, other + 1, was, combination)
       }
     }
   }
@@ -158,14 +145,7 @@ proof fn numbers_differ(published: [Bulletin], steps: [Step], one: Int, other: I
   require 0 <= one < steps.size, 0 <= other < steps.size, one != other
   claim steps[one].bulletin.number != steps[other].bulletin.number
 
-  number = steps[one].bulletin.number
-  is_published_once(published, number)
-  split = max(one, other)
-  prove times_in(steps, number)
-    == times_in(steps[..split], number) + times_in(steps[split..], number)
-  prove if steps[other].bulletin.number == number {
-    times_in(steps[..split], number) >= 1 and times_in(steps[split..], number) >= 1
-  }
+  is_published_once(published, steps[one].bulletin.number)
 }
 
 proof fn is_published_once(published: [Bulletin], number: Number) {
@@ -182,7 +162,6 @@ proof fn credits_only_what_is_retired(published: [Bulletin], bulletin: Bulletin)
   }
 
   if published.find(bulletin) is some(at) {
-    prove can_come_after(published[..at], bulletin)
     prove every number: Number {
       is_retired(published[..at], number) or latest_of(published[..at], number) == number
     } by {

@@ -177,9 +177,6 @@ pub proof fn standings_agree(one: Fleet, other: Fleet, viewer: Viewer, bulletin:
     other.serials_from(viewer, first),
     (a, b) => a < b,
   )
-  prove every serial in one.serials_from(viewer, first) {
-    identical(one.units.row(serial), other.units.row(serial))
-  }
 }
 
 pub fn Fleet.all(self, _: Engineer) -> read Units { @units }

@@ -56,8 +56,8 @@ pub fn positions_by_part(forbidden: [Combination]) -> PositionsByPart {
   by_part
 }
 
-// `total` is the number of combinations. Each may be met once for every part, which is too often
-// for a Set.
+// Finds the combinations that have any of these parts, out of `total`. Each may come up once for
+// every part, so a Set would be too slow.
 pub fn positions_with_any(parts: [Part], by_part: PositionsByPart, total: Size) -> List<Int> {
   claim every at: Int {
     result.has(at) == any part in parts { lists(by_part, part, at) }
@@ -65,10 +65,6 @@ pub fn positions_with_any(parts: [Part], by_part: PositionsByPart, total: Size) 
 
   var found = List<Int>(), is_found = List.filled(total, false)
   for count, each in parts {
-    invariant every at: Int {
-      found.has(at) == any part in parts[..count] { lists(by_part, part, at) }
-    }
-
     invariant every at, was_found in is_found { was_found == found.has(at) }
 
     positions = by_part.get(each) else continue
@@ -77,8 +73,6 @@ pub fn positions_with_any(parts: [Part], by_part: PositionsByPart, total: Size) 
         found.has(at)
           == (positions[..seen].has(at) or any part in parts[..count] { lists(by_part, part, at) })
       }
-
-      invariant every at, was_found in is_found { was_found == found.has(at) }
 
       if not is_found[position] {
         is_found[position] = true

@@ -172,7 +172,7 @@ pub fn Waits.first_waits(self, programme: Programme, gearbox: Gearbox) -> List<I
   var firsts = List<Int?>.filled(programme.steps.size, none)
   var first_to_affect = List.filled(@concern_count, unset)
   for at, step in programme.steps {
-    invariant firsts.size == programme.steps.size
+    // The steps so far have their answers, and each concern has the first of them that affects it.
     invariant every done in 0..at { is_first_wait(firsts[done], programme, gearbox, done) }
     invariant every left in at..firsts.size { firsts[left] is none }
     invariant every id, first in first_to_affect {
@@ -203,14 +203,14 @@ pub fn Waits.do_by_dates(self, programme: Programme, gearbox: Gearbox) -> List<D
   var dates = List<Date?>.filled(programme.steps.size, none)
   var needed_by = List.filled(@concern_count, unset)
   for at, Step { bulletin, .. } in reverse programme.steps {
-    invariant dates.size == programme.steps.size
+    // The later steps have their dates, and each concern has the earliest of those that depend on
+    // it.
     invariant every done in at..dates.size {
       if still_needs(gearbox, programme.steps[done].bulletin) {
         is_do_by(dates[done], programme, gearbox, done)
       }
     }
 
-    invariant every left in 0..at { dates[left] is none }
     invariant every id, day in needed_by {
       every later in at..dates.size {
         if @depends_on(programme, gearbox, later, id) { day <= day_of(dates[later]) }
@@ -249,7 +249,6 @@ fn day_of(deadline: Date?) -> Int {
 fn date_of(day: Int) -> Date? {
   claim day_of(result) == day
 
-  proof time.date_round_trip_from_day(day)
   if day == unset { none } else { Date.from_day_number(day) }
 }
 
@@ -267,13 +266,7 @@ fn lower_at(edit by_concern: [Int], ids: [Int], value: Int) {
     by_concern[id] == if ids.has(id) { min(was, value) } else { was }
   }
 
-  for count, lowered in ids {
-    invariant every id, was in old by_concern {
-      by_concern[id] == if ids[..count].has(id) { min(was, value) } else { was }
-    }
-
-    by_concern[lowered] = min(by_concern[lowered], value)
-  }
+  for id in ids { by_concern[id] = min(by_concern[id], value) }
 }
 
 // ## Why going by concerns gives the rule's waits
@@ -314,11 +307,6 @@ proof fn ids_last(
 ) {
   require describe(ids, step, forbidden, known), known.is_prefix_of(more)
   claim describe(ids, step, forbidden, more)
-
-  prove every concern: Concern {
-    include(ids.affects, more, concern) == include(ids.affects, known, concern)
-      and include(ids.depends_on, more, concern) == include(ids.depends_on, known, concern)
-  }
 }
 
 proof fn ties_are_waits(
@@ -404,31 +392,4 @@ proof fn do_by_follows(
     }
 
   claim is_do_by(date, programme, gearbox, at)
-
-  prove every other: Date? {
-    if day_of(date) == day_of(other) { date == other }
-  } by {
-    days_sort_as_dates(date, other)
-  }
-
-  prove leads_to(programme, gearbox, at, at)
-  prove every next in at + 1..dates.size {
-    every later in 0..dates.size {
-      if waits_on(programme, gearbox, next, at) and leads_to(programme, gearbox, next, later) {
-        leads_to(programme, gearbox, at, later)
-      }
-    }
-  }
-}
-
-proof fn days_sort_as_dates(one: Date?, other: Date?) {
-  claim (day_of(one) == day_of(other)) == (one == other)
-  claim if one is some(first) and other is some(second) {
-    (first <= second) == (day_of(one) <= day_of(other))
-  }
-
-  if one is some(first) and other is some(second) {
-    time.epoch_day_is_monotonic(first, second)
-    time.epoch_day_is_monotonic(second, first)
-  }
 }
