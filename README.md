@@ -2,7 +2,8 @@
 
 An HTTP service that publishes modification bulletins for a helicopter gearbox. Engineers write
 drafts, the service tries them on every recorded gearbox, and a chief engineer publishes those that
-pass. Each operator sees the bulletins still due on its own units, in order, and records its work.
+pass. Each operator sees the bulletins still due on its own units, in order and with their
+deadlines, and records its work.
 [NOTES.md](NOTES.md) has the rules that must always hold, and the finer ones.
 
 ## Running it
@@ -56,12 +57,13 @@ api $north /units/7/work '{"bulletin":"SB-1"}'
 | `PUT /units/:serial` | engineer | Corrects or transfers a unit: its current `version`, `operator`, `parts`, `done` |
 | `DELETE /units/:serial` | chief | |
 | `GET /units`, `GET /units/:serial` | engineer, its operator | Each unit, with its plan |
-| `POST /units/:serial/work` | engineer, its operator | The `bulletin` that was carried out |
+| `POST /units/:serial/work` | engineer, its operator | The `bulletin` that was carried out, which has to be `ready` and wait for none. Otherwise 409 `out_of_order`, `held` or `not_due` |
 | `GET`, `POST /drafts` | engineer | A bulletin |
 | `GET`, `PUT`, `DELETE /drafts/:id` | engineer | `PUT` takes the current `version` and a `bulletin` |
 | `GET /trial?draft=ID&draft=ID` | engineer | The `verdict` on those drafts together, and the serials that each is due on, credits and releases, and its `unknown_parts`. With none, how the fleet stands today. Any other name in the query gets 400 |
 | `POST /publications` | chief | `drafts`, each an `id` and a `version`. If they don't pass, 409 `refused` with the `verdict`. Changes to units wait for it |
-| `GET /bulletins`, `GET /bulletins/:number` | any account | What's published, and what replaced it |
+| `GET /bulletins`, `GET /bulletins/:number` | any account | What's published, its deadline, and what replaced it |
+| `GET /bulletins/:number/compliance` | engineer, operator | How far the units that the bulletin covers have got with it. An operator's report has only its own. A replaced bulletin gets 409 `replaced` |
 | `GET /healthz` | anyone | |
 
 A bulletin needs only its `number`, `title` and `serials`. This revision has everything. It credits
@@ -75,9 +77,14 @@ work under SB-2 on serials 1 to 40, and releases the last 20 that SB-2 covered:
   "removes": ["GEAR-1", "GEAR-2"], "fits": ["GEAR-2", "SHIM-1"],
   "replaces": ["SB-2"],
   "credits": [{"work": ["SB-2"], "serials": [{"first": 1, "last": 40}]}],
-  "releases": [{"serials": [{"first": 81, "last": 100}], "reason": "Built with the shim"}]
+  "releases": [{"serials": [{"first": 81, "last": 100}], "reason": "Built with the shim"}],
+  "comply_by": "2027-03-31"
 }
 ```
+
+`comply_by` is a real date, past or future. Left out or null, there's no deadline, and it's shown as
+null. A bulletin is overdue on a unit that still needs it once today's date in UTC is after that.
+Being overdue stops nothing.
 
 A draft's `unknown_parts` helps to spot a mistyped part. It has those that the draft removes or fits
 which are in no recorded unit, no forbidden combination, and no published bulletin's `removes` or
@@ -91,6 +98,28 @@ A unit's `plan` has:
 - `forbidden_now`: the forbidden combinations that it has today.
 - `credited`: the bulletins that its earlier work meets.
 - `released`: the revisions that stopped covering it, and why.
+
+Work can be done ahead of its turn. Among a unit's `ready` and then `held` bulletins, a later one
+must wait for an earlier one just when:
+- it requires that one, a prerequisite meaning its latest revision; or
+- they both remove or fit the same part; or
+- some forbidden combination has a part that one removes or fits, and a part that the other does.
+
+What the unit has fitted doesn't come into this, so **a wait may be needless**, as when the unit
+could never have the rest of that combination.
+
+Each entry of `ready` and `held` has its `number` and `title`, and:
+- `comply_by`: its own deadline, or null.
+- `overdue`: whether it's overdue, by its own deadline.
+- `waits_for`: the first bulletin in this plan that it must wait for, or null.
+- `do_by`: the earliest of its own deadline and the `do_by` of every entry that must wait for it, or
+  null. So routine work that blocks an urgent job shows the urgent date.
+
+A bulletin's compliance has:
+- `counts`, over all its units whatever the page: `done`, `credited` (met without being done),
+  `outstanding` (the rest), and `overdue` (those outstanding that are overdue).
+- `items` and `next`: the outstanding units by serial. Each has its `serial` and `operator`, whether
+  the bulletin is `held` on it, and the bulletin's `waits_for` there.
 
 ## How far you can rely on it
 
@@ -106,7 +135,8 @@ A unit's `plan` has:
 - No change adds a bulletin that wouldn't pass a trial on the records that it's saved with,
   whichever route or function makes it.
 - A draft is flawed unless it covers or releases every serial of the bulletins that it replaces,
-  has a new number, and credits only its own earlier revisions.
+  has a new number, and credits only its own earlier revisions. If it has serials and replaces a
+  bulletin with a deadline, it's flawed unless it has one too.
 - Through any chain of revisions, a gearbox that was once covered is still covered, or its plan has
   a release from that chain. `released` has a reason from each revision whose release still stands,
   if an earlier one covered the gearbox, and nothing else.
@@ -120,21 +150,31 @@ A unit's `plan` has:
   true of that unit, and comes at the first step that goes wrong.
 - `unknown_parts` has just the parts that the draft removes or fits and the records don't know, each
   once, in ASCII order.
-- Work is accepted just when it's the gearbox's next bulletin, has its prerequisites and creates no
-  forbidden combination. It then adds that one bulletin to `done`, and changes just the parts that
-  the bulletin names.
+- Each entry's `comply_by`, `overdue` and `waits_for` are as given above. Its `do_by` is the earliest
+  deadline of itself and all that must wait for it, directly or through others.
+- Work is accepted just when the bulletin is `ready` and waits for none. It has its prerequisites,
+  and creates no forbidden combination. It adds that one bulletin to `done`, and changes just the
+  parts that the bulletin names.
+- After any accepted work, the gearbox's other bulletins are still due, those that were `ready` still
+  are, and doing them leaves the same parts as the plan's order would have.
+- Compliance lists just the caller's units that still need the bulletin, which are those whose plans
+  have it, and its pages leave none out. `held` and `waits_for` follow the same rules as in a plan.
+  Each of the caller's units that the bulletin covers is counted once, as done, credited or
+  outstanding, and the outstanding ones are overdue just when the deadline has passed.
 - Looking up or listing units for an operator gives only that operator's, and the pages leave none
-  out. What an operator gets from `GET /units`, `GET /bulletins` or one item of either, even a
-  refusal, doesn't depend on any draft or on another operator's units.
+  out. What an operator gets from `GET /units`, `GET /bulletins`, one item of either or a bulletin's
+  compliance, even a count or a refusal, doesn't depend on any draft or on another operator's units.
 - No route changes or removes a published bulletin, or rewrites a draft without a new version.
 
 **Where the proofs stop:**
 - The claims about publishing rely on the store to make changes one after another, and on the data
   having been saved by this program. The trial isn't made again as a change is saved, so it's
   `stet prove` that rejects a route which skips it, and `stet build` doesn't.
-- The claims about plans, work, unknown parts and replies are on the functions that the routes call.
-  They end before the JSON, and say nothing of timing. It's proved that src/privacy.stet names every
-  read route, but only tested that the staff's refuse an operator.
+- The claims about plans, work, compliance, unknown parts and replies are on the functions that the
+  routes call. They end before the JSON, and say nothing of timing. It's proved that
+  src/privacy.stet names every read route, but only tested that the staff's refuse an operator.
+- That work leaves the rest of a plan as it was takes it that no published bulletin is flawed, which
+  the claims about publishing give.
 - It's proved that `Fleet.save`, `Fleet.remove` and publishing are only called through
   src/turns.stet, which makes them take turns. A new way to edit the fleet could skip its turn, and
   so cause `records_changed`, but never an unsafe bulletin.
@@ -151,6 +191,10 @@ A unit's `plan` has:
 - Which flaw a draft is told, what `effect` lists, and that a revision keeps its place in the order.
   These, and the verdicts, plans and work above, are compared with a slow model on random histories,
   both directly and through the routes.
+- Which 409 refused work gets. That compliance finds the bulletin that was asked for, and refuses an
+  admin or a bulletin that's unknown or replaced. That the routes use today's date in UTC, and that
+  `comply_by` has to be a real date.
+- That data saved before there were deadlines opens. test/old_data.stet runs on some.
 - That changes to units never spoil a trial, that a refusal has the verdict on the units as they
   stand, that no change is lost or refused for having waited, and that reads don't wait.
 - That a trial refuses any name in its query but `draft`.
@@ -158,7 +202,9 @@ A unit's `plan` has:
   operator a draft or another's unit, and that a publication is saved whole or not at all through
   crashes and disk faults.
 - Size. test/run.stet runs 10,000 units, 500 bulletins and 500 combinations, where a trial takes
-  about a second, and publishes while work comes in. The other scripts there run the longest lists
-  of parts, and pages of long plans. slow/long_trial.stet has a trial of over a minute, and is run
-  by hand, with the `PROGRAM`, `PORT` and `URL` that `stet test --scripts` gives the others.
-  NOTES.md says at what sizes requests are refused.
+  about a second and a page of plans or compliance about a tenth of one, and publishes while work
+  comes in. A page tries each of its units, so it can take several seconds where a trial of that
+  fleet takes minutes, as when every bulletin has 400 parts. The other scripts there run the longest
+  lists of parts, pages of long plans, and as many bulletins as fit. slow/long_trial.stet has a trial
+  of over a minute, and is run by hand, with the `PROGRAM`, `PORT` and `URL` that
+  `stet test --scripts` gives the others. NOTES.md says at what sizes requests are refused.
