@@ -1,9 +1,14 @@
 # Notes
 
 ## Open questions about the spec
-- Should a deadline outlast a cancellation? `drops_deadline` looks only at the bulletins that a draft
-  itself replaces. So if one with a deadline is cancelled, and the cancellation is then replaced by a
-  draft with serials, that draft needs no `comply_by`, even if the two are published together.
+- Is `do_by` the right order for a plan that can't safely go by deadline? The ticket for
+  `order=deadline` asks for the earliest `comply_by` first, always. That can put a job above its
+  prerequisite, or where it would create a forbidden combination, which rule 4 forbids. Just those
+  plans go by `do_by`, so the urgent job comes up with the work that it must wait for.
+- Should every wait count in that way? Where it breaks no rule, a job is listed by its `comply_by`
+  as the ticket asks, even above one that it must wait for, as when the two only share a part. Its
+  `waits_for` says so, and recording it first gets 409 `out_of_order`. Always going by `do_by` would
+  give a list that can always be recorded from the top.
 
 ## Rules that must always hold
 1. No bulletin is published if following the bulletins in order would leave any recorded gearbox
@@ -13,7 +18,8 @@
    one did, or releases it with a reason that its operator is shown.
 3. Work done under an earlier revision is credited only where the new one says so.
 4. An operator is shown every bulletin that its gearbox still needs, each after its prerequisites,
-   and is never told to do one that would create a forbidden combination.
+   and is never told to do one that would create a forbidden combination. That holds for working
+   down `ready` from the top, in either order.
 5. Only a chief engineer publishes, what's published is the draft that they named, and it never
    changes afterward.
 6. An operator sees and changes only its own gearboxes, and never sees a draft.
@@ -27,6 +33,8 @@
     a `do_by` no later than that.
 11. Compliance lists a unit just when its plan has that bulletin `ready` or `held`, and tells an
     operator nothing about another's units, even in a count.
+12. In either order, a plan has the same entries with the same fields, and none is missing or
+    repeated. Only `order=deadline` changes a reply, and only the order of its `ready` lists.
 
 ## Other rules
 - Any unit at risk holds up a publication, whether or not the drafts cover it, and an unmet
@@ -45,6 +53,8 @@
 - A revision may move a deadline either way, but can't forget it. A draft with serials and no
   `comply_by` that replaces a bulletin with one has the flaw `drops_deadline`, which names the first
   such in `replaces`. That draft's other flaws come first.
+- A cancellation ends its bulletin's deadline, so a draft that replaces the cancellation needs no
+  `comply_by`, even if the two are published together.
 - A credit can name any earlier revision, however far back, and no other bulletin. Without `serials`
   it's for any unit. It meets the whole bulletin, so where one replaces two, a credit should name the
   work of both.
