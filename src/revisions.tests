@@ -72,6 +72,11 @@ test "a cancellation needs no deadline" {
   expect find_flaw(urgent_history(), Bulletin { ..narrowed(1), serials: [] }) == none
 }
 
+test "a cancellation ends its bulletin's deadline" {
+  cancelled = urgent_history() + [Bulletin { ..narrowed(1), serials: [] }]
+  expect find_flaw(cancelled, sample("B3", replaces: ["B2"])) == none
+}
+
 test "a draft that forgets a deadline is told its other flaws first" {
   expect find_flaw(urgent_history(), narrowed(61)) == :drops_deadline(named("B"))
   expect find_flaw(urgent_history(), narrowed(60)) == :releases_what_it_covers
