@@ -13,6 +13,7 @@ import ./roles { Role }
 import ./serials { Serial }
 import ./state { Draft, State }
 import ./units { UnitJson }
+import ./urgency { Order }
 
 // The server is proved to have no reads but these, so a new one has to be put in one of the groups.
 pub spec fn accounts_for(route: Text) -> Bool {
@@ -25,8 +26,8 @@ pub spec fn accounts_for(route: Text) -> Bool {
 
 // Every GET route that an operator may call and that reads the stored data.
 pub type Get =
-  | unit_list(Wanted)
-  | unit(Serial)
+  | unit_list(Wanted, Order)
+  | unit(Serial, Order)
   | bulletin_list(Wanted)
   | bulletin(Number)
   | compliance(Number, Wanted)
@@ -43,8 +44,9 @@ type Reply =
 fn reply_to(state: State, caller: SignedIn<Text>, get: Get, today: Date) -> Reply fails nothing {
   {
     match get {
-      :unit_list(wanted) => Reply.unit_list(units.page_for(state, caller, wanted, today))
-      :unit(serial) => Reply.unit(units.unit_for(state, caller, serial, today))
+      :unit_list(wanted, order) =>
+        Reply.unit_list(units.page_for(state, caller, wanted, order, today))
+      :unit(serial, order) => Reply.unit(units.unit_for(state, caller, serial, order, today))
       :bulletin_list(wanted) => Reply.bulletin_list(bulletins.page_of(state, wanted))
       :bulletin(number) => Reply.bulletin(bulletins.bulletin_of(state, number))
       :compliance(number, wanted) =>
@@ -93,7 +95,7 @@ pub fn other_units_change_no_reply(
     identical(own_unit(state.fleet, employer, serial), own_unit(fleet, employer, serial))
   }
 
-  if get is :unit_list(wanted) {
+  if get is :unit_list(wanted, _) {
     viewer = access.viewer_for(state, caller) catch _ { return proof_only(false) }
     first = wanted.from.to_int() else 0
     planner = state.planner()

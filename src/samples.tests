@@ -19,7 +19,7 @@ pub fn gearbox(serial: Serial, parts: Parts = [], done: Numbers = []) -> Gearbox
   Gearbox { serial, parts: Set.of(parts), done: Set.of(done) }
 }
 
-fn swapping(number: Number, removed: Part, fitted: Part) -> Bulletin {
+pub fn swapping(number: Number, removed: Part, fitted: Part) -> Bulletin {
   Bulletin { ..sample(number), removes: [removed], fits: [fitted] }
 }
 

@@ -14,6 +14,7 @@ import ./plans { Plan, Planner }
 import ./serials { Serial }
 import ./state { database, State }
 import ./turns
+import ./urgency { Order }
 import ./work
 
 pub fn add_routes(edit router: http.Router<Text>) {
@@ -52,37 +53,51 @@ fn unit_json(unit: Unit) -> UnitJson {
   }
 }
 
-fn with_plan(unit: Unit, planner: Planner, today: Date) -> UnitJson {
-  UnitJson { ..unit_json(unit), plan: planner.plan_for(unit.gearbox, today) }
+fn with_plan(unit: Unit, planner: Planner, order: Order, today: Date) -> UnitJson {
+  UnitJson { ..unit_json(unit), plan: urgency.plan_in(order, planner, unit.gearbox, today) }
 }
 
-fn list(caller: SignedIn<Text>, request: Request, wanted: Wanted) -> Page<UnitJson> {
+data OrderWanted is http.Query { order: Order = :plan }
+
+fn list(
+  caller: SignedIn<Text>,
+  request: Request,
+  wanted: Wanted,
+  query: OrderWanted,
+) -> Page<UnitJson> {
   today = time.date(Clock.now())
-  database.read(request, state => page_for(state, caller, wanted, today))
+  database.read(request, state => page_for(state, caller, wanted, query.order, today))
 }
 
 pub fn page_for(
   state: State,
   caller: SignedIn<Text>,
   wanted: Wanted,
+  order: Order,
   today: Date,
 ) -> Page<UnitJson> {
   first = wanted.from.to_int() else 0  // As in every list, a bad cursor gets the first page.
   (viewer, planner) = (access.viewer_for(state, caller), state.planner())
   page = state.fleet.page(viewer, first, wanted.limit, planner)
   Page {
-    items: page.units.map(unit => with_plan(unit, planner, today)),
+    items: page.units.map(unit => with_plan(unit, planner, order, today)),
     next: page.next.map(serial => "{serial}"),
   }
 }
 
-fn show(caller: SignedIn<Text>, request: Request, serial: Serial) -> UnitJson {
+fn show(caller: SignedIn<Text>, request: Request, serial: Serial, query: OrderWanted) -> UnitJson {
   today = time.date(Clock.now())
-  database.read(request, state => unit_for(state, caller, serial, today))
+  database.read(request, state => unit_for(state, caller, serial, query.order, today))
 }
 
-pub fn unit_for(state: State, caller: SignedIn<Text>, serial: Serial, today: Date) -> UnitJson {
-  with_plan(find(state, caller, serial), state.planner(), today)
+pub fn unit_for(
+  state: State,
+  caller: SignedIn<Text>,
+  serial: Serial,
+  order: Order,
+  today: Date,
+) -> UnitJson {
+  with_plan(find(state, caller, serial), state.planner(), order, today)
 }
 
 fn find(state: State, caller: SignedIn<Text>, serial: Serial) -> Unit {
@@ -169,6 +184,6 @@ fn record_work(
 
     unit.version = tx.new_id()
     state.fleet.save(unit)
-    http.json_of(200, with_plan(unit, planner, time.date(tx.now)))
+    http.json_of(200, with_plan(unit, planner, :plan, time.date(tx.now)))
   })
 }

@@ -242,7 +242,8 @@ pub fn Waits.do_by_dates(self, programme: Programme, gearbox: Gearbox) -> List<D
   dates
 }
 
-fn day_of(deadline: Date?) -> Int {
+// No deadline counts as later than any.
+pub fn day_of(deadline: Date?) -> Int {
   if deadline is some(date) { date.day_number() } else { unset }
 }
 
