@@ -20,6 +20,7 @@ import ./scenes {
 }
 import ./serials { Range, Ranges }
 import ./trial { Effect, Verdict }
+import ./urgency
 import ./work
 
 const fleet_size = 5
@@ -161,6 +162,29 @@ fn do_by(history: [Bulletin], forbidden: [Combination], due: [Bulletin], at: Int
 
 fn is_late(bulletin: Bulletin) -> Bool {
   bulletin.comply_by is some(deadline) and time.days_between(deadline, today) >= 1
+}
+
+// The earliest date first, then those with none. Ties stay as they were.
+fn earliest_first(jobs: [Job], date_of: fn(Job) -> Date?) -> List<Job> {
+  dates = Set.of(jobs.filter_map(job => date_of(job))).keys().sorted()
+  dates.flat_map(date => jobs.filter(job => date_of(job) == date))
+    + jobs.filter(job => date_of(job) is none)
+}
+
+fn is_safe_from_the_top(
+  history: [Bulletin],
+  forbidden: [Combination],
+  gearbox: Gearbox,
+  jobs: [Job],
+) -> Bool {
+  var now = copy gearbox
+  for job in jobs {
+    next = current(history, job.number)
+    if not obstacles(history, forbidden, now, next).is_empty() { return false }
+    now = after_work(now, next)
+  }
+
+  true
 }
 
 fn refusal_of(
@@ -455,6 +479,25 @@ fn check_plan(plan: Plan, history: [Bulletin], forbidden: [Combination], gearbox
   }
 }
 
+// `urgent` is `plan` by deadline.
+fn check_urgent_plan(
+  urgent: Plan,
+  plan: Plan,
+  history: [Bulletin],
+  forbidden: [Combination],
+  gearbox: Gearbox,
+) {
+  var ready = earliest_first(plan.ready, job => job.comply_by)
+  if not is_safe_from_the_top(history, forbidden, gearbox, ready) {
+    ready = earliest_first(plan.ready, job => job.do_by)
+  }
+
+  expect urgent == Plan { ..plan, ready }
+
+  // It does no harm, whatever the rule about its order says.
+  expect is_safe_from_the_top(history, forbidden, gearbox, urgent.ready)
+}
+
 // The operator can really follow the plan, and along the way just the right work is accepted.
 fn check_work(planner: Planner, history: [Bulletin], forbidden: [Combination], gearbox: Gearbox) {
   (due, reached) = (owed(history, gearbox), stages(history, forbidden, gearbox))
@@ -518,6 +561,8 @@ fn run_history(seed: u64, edit seen: Seen) {
     for edit gearbox in fleet {
       plan = planner.plan_for(gearbox, today)
       check_plan(plan, history, forbidden, gearbox)
+      urgent = urgency.plan_in(:deadline, planner, gearbox, today)
+      check_urgent_plan(urgent, plan, history, forbidden, gearbox)
       check_work(planner, history, forbidden, gearbox)
       seen.plans.push(plan)
       if rng.chance(0.4) {
@@ -561,6 +606,42 @@ test "the random histories reach every kind of verdict and plan" {
   ] {
     expect json.encode(seen.verdicts).contains(kind)
   }
+}
+
+// A history's plans are mostly short, and seldom have an order that creates a combination.
+test "long plans by deadline agree with the model" {
+  var rng = random.new(1), passing_a_wait = 0, by_do_by = 0
+  for _ in 0..1_000 {
+    var history = List<Bulletin>()
+    for n in 0..6 {
+      history.push(Bulletin {
+        ..samples.sample("B{n}"),
+        requires: if rng.chance(0.2) {
+          some_of(edit rng, history, 1).map(each => each.number)
+        } else {
+          []
+        },
+        removes: some_of(edit rng, all_parts, 3),
+        fits: some_of(edit rng, all_parts, 2),
+        comply_by: if rng.chance(0.7) { any_deadline(edit rng) } else { none },
+      })
+    }
+
+    forbidden = List.filled_by(rng.below(4), _ => any_combination(edit rng))
+    (planner, gearbox) = (Planner(history, forbidden), any_gearbox(edit rng, 1, history))
+    (plan, urgent) =
+      (planner.plan_for(gearbox, today), urgency.plan_in(:deadline, planner, gearbox, today))
+    check_plan(plan, history, forbidden, gearbox)
+    check_urgent_plan(urgent, plan, history, forbidden, gearbox)
+
+    if urgent.ready != earliest_first(plan.ready, job => job.comply_by) {
+      if history.all(each => each.requires.is_empty()) { by_do_by += 1 }
+    } else if urgent.ready.first()?.waits_for is not none {
+      passing_a_wait += 1
+    }
+  }
+
+  expect passing_a_wait > 100 and by_do_by > 20
 }
 
 // The same, through the routes
@@ -696,10 +777,14 @@ test "the server agrees with the model" (seed: u64) with scenarios {
       }
 
       pages = owners.map(owner => owner.get("/units"))
+      urgent_pages = owners.map(owner => owner.get("/units?order=deadline"))
       expect pages.sum(page => page.int_at("items.size")) == fleet_size
       for gearbox in fleet {
-        body = pages[gearbox.serial % 2].json_at("items.{gearbox.serial / 2}")
-        check_unit(body, history, forbidden, gearbox)
+        (side, item) = (gearbox.serial % 2, "items.{gearbox.serial / 2}")
+        check_unit(pages[side].json_at(item), history, forbidden, gearbox)
+        plan = json.decode<Plan>(pages[side].json_at("{item}.plan"))
+        urgent = json.decode<Plan>(urgent_pages[side].json_at("{item}.plan"))
+        check_urgent_plan(urgent, plan, history, forbidden, gearbox)
       }
 
       for bulletin in some_of(edit rng, history, 2) {
