@@ -20,7 +20,7 @@ import ./scenes {
 }
 import ./serials { Range, Ranges }
 import ./trial { Effect, Verdict }
-import ./urgency
+import ./urgency { Lister }
 import ./work
 
 const fleet_size = 5
@@ -561,7 +561,7 @@ fn run_history(seed: u64, edit seen: Seen) {
     for edit gearbox in fleet {
       plan = planner.plan_for(gearbox, today)
       check_plan(plan, history, forbidden, gearbox)
-      urgent = urgency.plan_in(:deadline, planner, gearbox, today)
+      urgent = Lister(planner, :deadline).plan_for(gearbox, today)
       check_urgent_plan(urgent, plan, history, forbidden, gearbox)
       check_work(planner, history, forbidden, gearbox)
       seen.plans.push(plan)
@@ -630,7 +630,7 @@ test "long plans by deadline agree with the model" {
     forbidden = List.filled_by(rng.below(4), _ => any_combination(edit rng))
     (planner, gearbox) = (Planner(history, forbidden), any_gearbox(edit rng, 1, history))
     (plan, urgent) =
-      (planner.plan_for(gearbox, today), urgency.plan_in(:deadline, planner, gearbox, today))
+      (planner.plan_for(gearbox, today), Lister(planner, :deadline).plan_for(gearbox, today))
     check_plan(plan, history, forbidden, gearbox)
     check_urgent_plan(urgent, plan, history, forbidden, gearbox)
 

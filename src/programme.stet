@@ -10,8 +10,7 @@ import ./safety { can_follow, can_take, has_all_of, is_behind, is_fitted }
 pub type Programme {
   pub readonly steps: List<Step>,
   pub readonly forbidden: List<Combination>,
-  risks: List<List<Int>>,
-  positions: Map<Number, Int>,
+  pub readonly risks: List<List<Int>>,
 }
   claim @risks.size == @steps.size
     and every at, step in @steps { are_risks_of(@risks[at], step.bulletin, @forbidden) }
@@ -21,9 +20,7 @@ pub fn Programme.new(take steps: List<Step>, take forbidden: List<Combination>) 
 
   by_part = positions_by_part(forbidden)
   risks = steps.map(step => positions_with_any(step.bulletin.fits, by_part, forbidden.size))
-  var positions = Map<Number, Int>()
-  for at, step in steps { positions[step.bulletin.number] = at }
-  Programme { steps, forbidden, risks, positions }
+  Programme { steps, forbidden, risks }
 }
 
 spec fn are_risks_of(risks: [Int], bulletin: Bulletin, forbidden: [Combination]) -> Bool {
@@ -194,24 +191,4 @@ pub fn Programme.try_on(self, gearbox: Gearbox) -> Stop? {
 
   left = try @forbidden.first_where(combination => combination.is_among(parts))
   Stop { at: @steps.size, problem: :left_with_forbidden(left) }
-}
-
-// Follows these bulletins on paper in the order given. Returns false if one comes before its
-// prerequisite, or creates a forbidden combination.
-pub fn Programme.allows(self, numbers: [Number], gearbox: Gearbox) -> Bool {
-  var parts = copy gearbox.parts, left = Set.of(numbers)
-  for number in numbers {
-    at = @positions.get(number) else panic("it isn't in force")
-    Step { bulletin, needs } = @steps[at]
-    if needs.any(need => left.has(need)) { return false }
-    had = @risks[at].filter(risk => @forbidden[risk].is_among(parts))
-    bulletin.swap_parts(edit parts)
-    if @risks[at].any(risk => @forbidden[risk].is_among(parts) and not had.has(risk)) {
-      return false
-    }
-
-    left.swap_remove(number)
-  }
-
-  true
 }

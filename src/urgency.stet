@@ -3,14 +3,23 @@ import time { Date }
 import ./bulletin { Gearbox, Number }
 import ./plans { Job, Plan, Planner }
 import ./programme { Programme }
+import ./rehearsal { Rehearsal }
 import ./waits { day_of }
 
 pub type Order = plan | deadline
 
-pub fn plan_in(order: Order, planner: Planner, gearbox: Gearbox, today: Date) -> Plan {
-  var plan = planner.plan_for(gearbox, today)
-  if order is :deadline {
-    plan.ready = by_deadline(plan.ready, planner.programme, gearbox)
+// Makes one request's plans. Only those that go by deadline need a Rehearsal.
+pub type Lister { pub readonly planner: Planner, rehearsal: Rehearsal? }
+
+pub fn Lister.new(take planner: Planner, order: Order) -> Lister {
+  rehearsal = if order is :deadline { some(Rehearsal(planner.programme)) } else { none }
+  Lister { planner, rehearsal }
+}
+
+pub fn Lister.plan_for(self, gearbox: Gearbox, today: Date) -> Plan {
+  var plan = @planner.plan_for(gearbox, today)
+  if @rehearsal is some(rehearsal) {
+    plan.ready = by_deadline(plan.ready, rehearsal, @planner.programme, gearbox)
   }
 
   plan
@@ -18,8 +27,13 @@ pub fn plan_in(order: Order, planner: Planner, gearbox: Gearbox, today: Date) ->
 
 // Mechanics work down the list, so it can't go by `comply_by` where that's unsafe. By `do_by`, no
 // job passes one that it must wait for.
-fn by_deadline(ready: [Job], programme: Programme, gearbox: Gearbox) -> List<Job> {
+fn by_deadline(
+  ready: [Job],
+  rehearsal: Rehearsal,
+  programme: Programme,
+  gearbox: Gearbox,
+) -> List<Job> {
   wanted = ready.sorted_by(job => day_of(job.comply_by))
-  if programme.allows(wanted.map(job => job.number), gearbox) { return wanted }
+  if rehearsal.allows(programme, wanted.map(job => job.number), gearbox) { return wanted }
   ready.sorted_by(job => day_of(job.do_by))
 }

@@ -18,7 +18,7 @@ fn listed(
   unit: Gearbox = gearbox(1),
 ) -> Text {
   planner = Planner(published, forbidden.map(parts => Combination { parts, reason: "They fret" }))
-  plan_in(:deadline, planner, unit, today).ready.map(job => job.number).join(" ")
+  Lister(planner, :deadline).plan_for(unit, today).ready.map(job => job.number).join(" ")
 }
 
 test "the earliest deadline comes first, none comes last, and ties keep the plan's order" {

@@ -44,6 +44,7 @@ fn main() {
     _ = operator.post_json<json.Tree>("/units/1/work", work)
     _ = operator.get("/units/1")
     _ = operator.get("/units")
+    _ = operator.get("/units?order=deadline")
     _ = operator.get("/bulletins?limit=200")
     _ = operator.get("/bulletins/SB-{count - 1}/compliance")
     _ = chief.get("/forbidden?limit=200")

@@ -44,6 +44,8 @@ fn main() {
   _ = chief.post_json<json.Tree>("/units", `{"serial":1,"operator":"NORTH","parts":["CASE"]}`)
   _ = operator.get("/units/1")
   _ = operator.get("/units")
+  _ = operator.get("/units/1?order=deadline")
+  _ = operator.get("/units?order=deadline")
   _ = operator.get("/bulletins/{last}/compliance")
   _ = operator.post_json<json.Tree>("/units/1/work", json.object().put("bulletin", last).finish())
   _ = exec.stop(server, :kill, 0s)

@@ -99,6 +99,7 @@ fn main() {
 
   publish(chief, [largest_bulletin()])
   check_is_quick(operator, "/units?limit=200")
+  check_is_quick(operator, "/units?limit=200&order=deadline")
   check_compliance(chief)
   check_compliance(operator)
 
