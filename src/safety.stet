@@ -71,3 +71,60 @@ pub proof fn equal_gearboxes_fare_alike(
     }
   }
 }
+
+// ## Working down a list of bulletins' numbers, which may be in any order
+
+// This is -1 if no step has that number.
+pub spec fn position_of(steps: [Step], number: Number) -> Int {
+  steps.find_last_where(step => step.bulletin.number == number) else -1
+}
+
+// The part is in the gearbox once it has had the first `count` bulletins on the list.
+pub spec fn is_fitted_after(
+  steps: [Step],
+  list: [Number],
+  count: Int,
+  gearbox: Gearbox,
+  part: Part,
+) -> Bool {
+  if count <= 0 or count > list.size { return gearbox.parts.has(part) }
+  was_fitted = is_fitted_after(steps, list, count - 1, gearbox, part)
+  last = steps.get(position_of(steps, list[count - 1])) else return was_fitted
+  last.bulletin.fits.has(part) or (was_fitted and not last.bulletin.removes.has(part))
+}
+
+pub spec fn has_all_after(
+  steps: [Step],
+  list: [Number],
+  count: Int,
+  gearbox: Gearbox,
+  combination: Combination,
+) -> Bool {
+  every part in combination.parts { is_fitted_after(steps, list, count, gearbox, part) }
+}
+
+// None of that bulletin's prerequisites is still to come, and it creates no forbidden combination.
+pub spec fn is_safe_turn(
+  steps: [Step],
+  list: [Number],
+  turn: Int,
+  forbidden: [Combination],
+  gearbox: Gearbox,
+) -> Bool {
+  0 <= turn < list.size
+    and steps.get(position_of(steps, list[turn])) is some(step)
+    and (every later in turn..list.size { not step.needs.has(list[later]) })
+    and every combination in forbidden {
+      has_all_after(steps, list, turn, gearbox, combination)
+        or not has_all_after(steps, list, turn + 1, gearbox, combination)
+    }
+}
+
+pub spec fn can_work_down(
+  steps: [Step],
+  list: [Number],
+  forbidden: [Combination],
+  gearbox: Gearbox,
+) -> Bool {
+  every turn in 0..list.size { is_safe_turn(steps, list, turn, forbidden, gearbox) }
+}

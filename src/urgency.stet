@@ -10,6 +10,7 @@ pub type Order = plan | deadline
 
 // Makes one request's plans. Only those that go by deadline need a Rehearsal.
 pub type Lister { pub readonly planner: Planner, rehearsal: Rehearsal? }
+  claim if @rehearsal is some(rehearsal) { rehearsal.is_for(@planner.programme) }
 
 pub fn Lister.new(take planner: Planner, order: Order) -> Lister {
   rehearsal = if order is :deadline { some(Rehearsal(planner.programme)) } else { none }
@@ -33,6 +34,8 @@ fn by_deadline(
   programme: Programme,
   gearbox: Gearbox,
 ) -> List<Job> {
+  proved require rehearsal.is_for(programme)
+
   wanted = ready.sorted_by(job => day_of(job.comply_by))
   if rehearsal.allows(programme, wanted.map(job => job.number), gearbox) { return wanted }
   ready.sorted_by(job => day_of(job.do_by))
