@@ -140,7 +140,7 @@ proof fn is_as_safe(programme: Programme, at: Int, other: Int, was: Gearbox, now
 
 // ## Why one bulletin's work meets no other that's in force
 
-proof fn numbers_differ(published: [Bulletin], steps: [Step], one: Int, other: Int) {
+pub proof fn numbers_differ(published: [Bulletin], steps: [Step], one: Int, other: Int) {
   require are_sound_from(published, 0), repeat_nothing(steps, published)
   require 0 <= one < steps.size, 0 <= other < steps.size, one != other
   claim steps[one].bulletin.number != steps[other].bulletin.number

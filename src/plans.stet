@@ -133,7 +133,7 @@ fn Planner.jobs_for(self, gearbox: Gearbox, today: Date) -> List<Job> {
   jobs
 }
 
-spec fn is_true_job(job: Job, programme: Programme, gearbox: Gearbox, today: Date) -> Bool {
+pub spec fn is_true_job(job: Job, programme: Programme, gearbox: Gearbox, today: Date) -> Bool {
   any at, step in programme.steps {
     job.number == step.bulletin.number
       and still_needs(gearbox, step.bulletin)
@@ -194,11 +194,11 @@ pub fn Planner.most_codes_for(self, gearbox: Gearbox) -> Int {
     })
 }
 
-spec fn entries_of(jobs: [Job]) -> [Entry] {
+pub spec fn entries_of(jobs: [Job]) -> [Entry] {
   jobs.map(job => Entry { number: job.number, title: job.title })
 }
 
-spec fn needed_among(steps: [Step], gearbox: Gearbox) -> [Entry] {
+pub spec fn needed_among(steps: [Step], gearbox: Gearbox) -> [Entry] {
   steps.filter(step => still_needs(gearbox, step.bulletin)).map(step => entry_of(step.bulletin))
 }
 

@@ -1,11 +1,15 @@
 // Lists a plan's `ready` jobs with the most urgent at the top.
 import time { Date }
-import ./bulletin { Gearbox, Number }
-import ./plans { Job, Plan, Planner }
+import ./bulletin { Gearbox, Number, still_needs }
+import ./early_work
+import ./ordering { Step }
+import ./plans { entries_of, is_true_job, Job, needed_among, Plan, Planner }
 import ./programme { Programme }
 import ./rehearsal { Rehearsal }
-import ./safety { can_work_down }
-import ./waits { day_of }
+import ./reordering { have_own_numbers, keeps_waits, lists_what_is_due }
+import ./revisions { are_sound_from }
+import ./safety { can_take, can_work_down, position_of }
+import ./waits { day_of, is_do_by, waits_on }
 
 pub type Order = plan | deadline
 
@@ -32,6 +36,16 @@ pub fn Lister.plan_for(self, gearbox: Gearbox, today: Date) -> Plan {
     identical(result, usual)
   } else {
     is_by_deadline(result.ready, usual.ready, @planner.programme, gearbox)
+  }
+
+  // In either order, no job is above its prerequisite, or creates a forbidden combination when the
+  // list is done from the top.
+  claim if are_sound_from(@planner.published, 0) {
+    is_safe(result.ready, @planner.programme, gearbox)
+  } by {
+    if result.ready == usual.ready or not is_safe(result.ready, @planner.programme, gearbox) {
+      is_safe_to_list(result.ready, usual.ready, @planner, gearbox, today)
+    }
   }
 
   var plan = @planner.plan_for(gearbox, today)
@@ -89,5 +103,114 @@ spec fn is_sooner(one: Date?, other: Date?) -> Bool {
 }
 
 spec fn is_safe(listed: [Job], programme: Programme, gearbox: Gearbox) -> Bool {
-  can_work_down(programme.steps, listed.map(job => job.number), programme.forbidden, gearbox)
+  can_work_down(programme.steps, numbers_of(listed), programme.forbidden, gearbox)
+}
+
+spec fn numbers_of(jobs: [Job]) -> [Number] { jobs.map(job => job.number) }
+
+// ## Why the plan's own order, and the order by `do_by`, are safe without a rehearsal
+
+proof fn is_safe_to_list(
+  listed: [Job],
+  ready: [Job],
+  planner: Planner,
+  gearbox: Gearbox,
+  today: Date,
+) {
+  require are_sound_from(planner.published, 0)
+  require listed == ready or is_in_order(listed, ready, job => job.do_by)
+  require every job in ready { is_true_job(job, planner.programme, gearbox, today) }
+  require any count in 0..=planner.programme.steps.size {
+    are_ready(ready, planner.programme, count, gearbox)
+  }
+
+  claim is_safe(listed, planner.programme, gearbox)
+
+  programme = planner.programme
+  steps = programme.steps
+  prove every one in 0..steps.size {
+    every other in 0..one { steps[one].bulletin.number != steps[other].bulletin.number }
+  } by {
+    early_work.numbers_differ(planner.published, steps, one, other)
+  }
+
+  prove have_own_numbers(steps)
+
+  prove every count in 0..=steps.size {
+    if are_ready(ready, programme, count, gearbox) { is_safe(listed, programme, gearbox) }
+  } by {
+    follow_the_steps(ready, steps, count, gearbox)
+    if listed != ready { do_by_keeps_waits(listed, ready, programme, gearbox, today) }
+    prove lists_what_is_due(numbers_of(listed), steps, count, gearbox)
+    reordering.is_harmless(numbers_of(listed), programme, count, gearbox)
+  }
+}
+
+spec fn are_ready(ready: [Job], programme: Programme, count: Int, gearbox: Gearbox) -> Bool {
+  0 <= count <= programme.steps.size
+    and entries_of(ready) == needed_among(programme.steps[..count], gearbox)
+    and every at in 0..count { can_take(programme.steps, at, programme.forbidden, gearbox) }
+}
+
+spec fn are_in_plan_order(jobs: [Job], steps: [Step]) -> Bool {
+  every lower in 0..jobs.size {
+    every upper in 0..lower {
+      position_of(steps, jobs[upper].number) < position_of(steps, jobs[lower].number)
+    }
+  }
+}
+
+proof fn follow_the_steps(ready: [Job], steps: [Step], count: Int, gearbox: Gearbox) {
+  require have_own_numbers(steps), 0 <= count <= steps.size
+  require entries_of(ready) == needed_among(steps[..count], gearbox)
+  claim lists_what_is_due(numbers_of(ready), steps, count, gearbox)
+    and are_in_plan_order(ready, steps)
+
+  if count > 0 {
+    rest = if still_needs(gearbox, steps[count - 1].bulletin) {
+      ready[..ready.size - 1]
+    } else {
+      ready
+    }
+
+    follow_the_steps(rest, steps, count - 1, gearbox)
+  }
+}
+
+proof fn do_by_keeps_waits(
+  listed: [Job],
+  ready: [Job],
+  programme: Programme,
+  gearbox: Gearbox,
+  today: Date,
+) {
+  require have_own_numbers(programme.steps), are_in_plan_order(ready, programme.steps)
+  require every job in ready { is_true_job(job, programme, gearbox, today) }
+  require is_in_order(listed, ready, job => job.do_by)
+  claim keeps_waits(numbers_of(listed), programme, gearbox)
+
+  steps = programme.steps
+  prove every job in listed {
+    is_do_by(job.do_by, programme, gearbox, position_of(steps, job.number))
+  }
+
+  prove every lower in 0..listed.size {
+    every upper in 0..lower {
+      listed[upper].number != listed[lower].number
+        and not waits_on(
+          programme,
+          gearbox,
+          position_of(steps, listed[upper].number),
+          position_of(steps, listed[lower].number),
+        )
+    }
+  } by {
+    (above, below) = (listed[upper], listed[lower])
+    (later, earlier) = (position_of(steps, above.number), position_of(steps, below.number))
+    prove if waits_on(programme, gearbox, later, earlier) {
+      not is_sooner(above.do_by, below.do_by)
+    }
+
+    prove is_sooner(above.do_by, below.do_by) or later < earlier
+  }
 }

@@ -1,0 +1,163 @@
+// Why a gearbox can have its `ready` bulletins done in any order that keeps every wait. This is all
+// proof.
+import ./bulletin { Gearbox, names_part, Number, Part, still_needs }
+import ./ordering { follow_their_needs, Step }
+import ./programme { Programme }
+import ./safety {
+  can_take, can_work_down, has_all_after, has_all_of, is_fitted, is_fitted_after, is_safe_turn,
+  position_of,
+}
+import ./waits { touches, waits_on }
+
+pub spec fn have_own_numbers(steps: [Step]) -> Bool {
+  every at, step in steps { position_of(steps, step.bulletin.number) == at }
+}
+
+// The list has just those of the first `count` steps that the gearbox needs.
+pub spec fn lists_what_is_due(list: [Number], steps: [Step], count: Int, gearbox: Gearbox) -> Bool {
+  0 <= count <= steps.size
+    and (every number in list {
+      0 <= position_of(steps, number) < count
+        and still_needs(gearbox, steps[position_of(steps, number)].bulletin)
+    })
+    and every at in 0..count {
+      if still_needs(gearbox, steps[at].bulletin) { list.has(steps[at].bulletin.number) }
+    }
+}
+
+// None is listed twice, or above one that it must wait for.
+pub spec fn keeps_waits(list: [Number], programme: Programme, gearbox: Gearbox) -> Bool {
+  steps = programme.steps
+  every lower in 0..list.size {
+    every upper in 0..lower {
+      list[upper] != list[lower]
+        and not waits_on(
+          programme,
+          gearbox,
+          position_of(steps, list[upper]),
+          position_of(steps, list[lower]),
+        )
+    }
+  }
+}
+
+spec fn is_reordering(list: [Number], programme: Programme, count: Int, gearbox: Gearbox) -> Bool {
+  have_own_numbers(programme.steps)
+    and lists_what_is_due(list, programme.steps, count, gearbox)
+    and keeps_waits(list, programme, gearbox)
+}
+
+pub proof fn is_harmless(list: [Number], programme: Programme, count: Int, gearbox: Gearbox) {
+  require is_reordering(list, programme, count, gearbox), follow_their_needs(programme.steps)
+  require every at in 0..count { can_take(programme.steps, at, programme.forbidden, gearbox) }
+  claim can_work_down(programme.steps, list, programme.forbidden, gearbox)
+
+  prove every turn in 0..list.size {
+    is_safe_turn(programme.steps, list, turn, programme.forbidden, gearbox)
+  } by {
+    turn_is_harmless(
+      list,
+      programme,
+      count,
+      gearbox,
+      turn,
+      position_of(programme.steps, list[turn]),
+    )
+  }
+}
+
+proof fn turn_is_harmless(
+  list: [Number],
+  programme: Programme,
+  count: Int,
+  gearbox: Gearbox,
+  turn: Int,
+  at: Int,
+) {
+  require is_reordering(list, programme, count, gearbox), follow_their_needs(programme.steps)
+  require 0 <= turn < list.size, at == position_of(programme.steps, list[turn])
+  require can_take(programme.steps, at, programme.forbidden, gearbox)
+  claim is_safe_turn(programme.steps, list, turn, programme.forbidden, gearbox)
+
+  steps = programme.steps
+  prove 0 <= at < count and still_needs(gearbox, steps[at].bulletin)
+  prove every need in steps[at].needs { 0 <= position_of(steps, need) < at }
+  prove every later in turn..list.size { not steps[at].needs.has(list[later]) }
+
+  // The steps that touch a combination all wait for one another, so they keep the plan's order.
+  prove every combination in programme.forbidden {
+    if touches(steps[at].bulletin, combination) {
+      every part in combination.parts {
+        is_fitted_after(steps, list, turn, gearbox, part) == is_fitted(steps, at, gearbox, part)
+      }
+    }
+  } by {
+    prove every part in combination.parts {
+      is_fitted_after(steps, list, turn, gearbox, part) == is_fitted(steps, at, gearbox, part)
+    } by {
+      prove every other in 0..list.size {
+        if names(steps, list[other], part) {
+          (other < turn) == (position_of(steps, list[other]) < at)
+        }
+      } by {
+        prove touches(steps[position_of(steps, list[other])].bulletin, combination)
+      }
+
+      follow_part(list, programme, count, gearbox, turn, at, part)
+    }
+  }
+
+  prove every combination in programme.forbidden {
+    has_all_after(steps, list, turn, gearbox, combination)
+      or not has_all_after(steps, list, turn + 1, gearbox, combination)
+  } by {
+    if touches(steps[at].bulletin, combination) {
+      prove has_all_after(steps, list, turn, gearbox, combination)
+        == has_all_of(steps, at, gearbox, combination)
+      prove has_all_after(steps, list, turn + 1, gearbox, combination)
+        == has_all_of(steps, at + 1, gearbox, combination)
+    }
+  }
+}
+
+spec fn names(steps: [Step], number: Number, part: Part) -> Bool {
+  steps.get(position_of(steps, number)) is some(step) and names_part(step.bulletin, part)
+}
+
+// The last bulletin to name a part settles whether it's fitted. That's the same one in the list's
+// first `turn` as in the plan's first `at`.
+proof fn follow_part(
+  list: [Number],
+  programme: Programme,
+  count: Int,
+  gearbox: Gearbox,
+  turn: Int,
+  at: Int,
+  part: Part,
+) {
+  require is_reordering(list, programme, count, gearbox), 0 <= turn <= list.size, 0 <= at <= count
+  require every other, number in list {
+    if names(programme.steps, number, part) {
+      (other < turn) == (position_of(programme.steps, number) < at)
+    }
+  }
+
+  claim is_fitted_after(programme.steps, list, turn, gearbox, part)
+    == is_fitted(programme.steps, at, gearbox, part)
+  decreases turn + at
+
+  steps = programme.steps
+  if turn > 0 and not names(steps, list[turn - 1], part) {
+    follow_part(list, programme, count, gearbox, turn - 1, at, part)
+  } else if at > 0 {
+    last = steps[at - 1].bulletin
+    if still_needs(gearbox, last) and names_part(last, part) {
+      if list.find(last.number) is some(other) {
+        prove other < turn
+        prove other == turn - 1
+      }
+    } else {
+      follow_part(list, programme, count, gearbox, turn, at - 1, part)
+    }
+  }
+}
