@@ -81,8 +81,6 @@ proof fn turn_is_harmless(
 
   steps = programme.steps
   prove 0 <= at < count and still_needs(gearbox, steps[at].bulletin)
-  prove every need in steps[at].needs { 0 <= position_of(steps, need) < at }
-  prove every later in turn..list.size { not steps[at].needs.has(list[later]) }
 
   // The steps that touch a combination all wait for one another, so they keep the plan's order.
   prove every combination in programme.forbidden {
@@ -104,18 +102,6 @@ proof fn turn_is_harmless(
       }
 
       follow_part(list, programme, count, gearbox, turn, at, part)
-    }
-  }
-
-  prove every combination in programme.forbidden {
-    has_all_after(steps, list, turn, gearbox, combination)
-      or not has_all_after(steps, list, turn + 1, gearbox, combination)
-  } by {
-    if touches(steps[at].bulletin, combination) {
-      prove has_all_after(steps, list, turn, gearbox, combination)
-        == has_all_of(steps, at, gearbox, combination)
-      prove has_all_after(steps, list, turn + 1, gearbox, combination)
-        == has_all_of(steps, at + 1, gearbox, combination)
     }
   }
 }
@@ -152,10 +138,7 @@ proof fn follow_part(
   } else if at > 0 {
     last = steps[at - 1].bulletin
     if still_needs(gearbox, last) and names_part(last, part) {
-      if list.find(last.number) is some(other) {
-        prove other < turn
-        prove other == turn - 1
-      }
+      if list.find(last.number) is some(other) { prove other == turn - 1 }
     } else {
       follow_part(list, programme, count, gearbox, turn, at - 1, part)
     }

@@ -207,6 +207,9 @@ proof fn do_by_keeps_waits(
   } by {
     (above, below) = (listed[upper], listed[lower])
     (later, earlier) = (position_of(steps, above.number), position_of(steps, below.number))
+
+    // A job's `do_by` is no later than that of any which waits for it, and ties keep the plan's
+    // order.
     prove if waits_on(programme, gearbox, later, earlier) {
       not is_sooner(above.do_by, below.do_by)
     }
