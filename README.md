@@ -56,7 +56,7 @@ api $north /units/7/work '{"bulletin":"SB-1"}'
 | `POST /units` | engineer | `serial`, `operator`, `parts`, and any bulletins already `done` |
 | `PUT /units/:serial` | engineer | Corrects or transfers a unit: its current `version`, `operator`, `parts`, `done` |
 | `DELETE /units/:serial` | chief | |
-| `GET /units`, `GET /units/:serial` | engineer, its operator | Each unit, with its plan |
+| `GET /units`, `GET /units/:serial` | engineer, its operator | Each unit, with its plan. `order` is `plan` (the default) or `deadline`. Any other value, or more than one, gets 400 |
 | `POST /units/:serial/work` | engineer, its operator | The `bulletin` that was carried out, which has to be `ready` and wait for none. Otherwise 409 `out_of_order`, `held` or `not_due` |
 | `GET`, `POST /drafts` | engineer | A bulletin |
 | `GET`, `PUT`, `DELETE /drafts/:id` | engineer | `PUT` takes the current `version` and a `bulletin` |
@@ -115,6 +115,14 @@ Each entry of `ready` and `held` has its `number` and `title`, and:
 - `do_by`: the earliest of its own deadline and the `do_by` of every entry that must wait for it, or
   null. So routine work that blocks an urgent job shows the urgent date.
 
+With `order=deadline`, each plan's `ready` has the earliest `comply_by` first, past or future, and
+entries with no deadline last. Ties keep the plan's order. Nothing else in the reply changes.
+- **If that list would be unsafe, the plan goes by `do_by` instead**, in the same way. That's when a
+  job would come above its prerequisite, or doing the list from the top would create a forbidden
+  combination on that unit. The urgent job then comes up with the work that it must wait for.
+- Otherwise a job may be listed above one that it must wait for, as when the two only share a part.
+  It still can't be recorded first, so **check `waits_for` before starting a job**.
+
 A bulletin's compliance has:
 - `counts`, over all its units whatever the page: `done`, `credited` (met without being done),
   `outstanding` (the rest), and `overdue` (those outstanding that are overdue).
@@ -152,6 +160,11 @@ A bulletin's compliance has:
   once, in ASCII order.
 - Each entry's `comply_by`, `overdue` and `waits_for` are as given above. Its `do_by` is the earliest
   deadline of itself and all that must wait for it, directly or through others.
+- In either order, a plan has the same entries with the same fields, none missing or repeated, and
+  only the order of `ready` differs. By deadline, that order is just as given above.
+- In either order, no job in `ready` is above its prerequisite, and doing them from the top creates
+  no forbidden combination. The order by `comply_by` is tried for that on every call, by a check
+  that's proved exact. The plan's own order and the order by `do_by` are proved to need no check.
 - Work is accepted just when the bulletin is `ready` and waits for none. It has its prerequisites,
   and creates no forbidden combination. It adds that one bulletin to `done`, and changes just the
   parts that the bulletin names.
@@ -173,8 +186,8 @@ A bulletin's compliance has:
 - The claims about plans, work, compliance, unknown parts and replies are on the functions that the
   routes call. They end before the JSON, and say nothing of timing. It's proved that
   src/privacy.stet names every read route, but only tested that the staff's refuse an operator.
-- That work leaves the rest of a plan as it was takes it that no published bulletin is flawed, which
-  the claims about publishing give.
+- That work leaves the rest of a plan as it was, and that either order is safe from the top, take it
+  that no published bulletin is flawed, which the claims about publishing give.
 - It's proved that `Fleet.save`, `Fleet.remove` and publishing are only called through
   src/turns.stet, which makes them take turns. A new way to edit the fleet could skip its turn, and
   so cause `records_changed`, but never an unsafe bulletin.
@@ -194,6 +207,8 @@ A bulletin's compliance has:
 - Which 409 refused work gets. That compliance finds the bulletin that was asked for, and refuses an
   admin or a bulletin that's unknown or replaced. That the routes use today's date in UTC, and that
   `comply_by` has to be a real date.
+- That the routes use the `order` that was asked for and refuse any other, and that a reply without
+  one, or to recorded work, has the plan's order.
 - That data saved before there were deadlines opens. test/old_data.stet runs on some.
 - That changes to units never spoil a trial, that a refusal has the verdict on the units as they
   stand, that no change is lost or refused for having waited, and that reads don't wait.
@@ -203,8 +218,9 @@ A bulletin's compliance has:
   crashes and disk faults.
 - Size. test/run.stet runs 10,000 units, 500 bulletins and 500 combinations, where a trial takes
   about a second and a page of plans or compliance about a tenth of one, and publishes while work
-  comes in. A page tries each of its units, so it can take several seconds where a trial of that
-  fleet takes minutes, as when every bulletin has 400 parts. The other scripts there run the longest
-  lists of parts, pages of long plans, and as many bulletins as fit. slow/long_trial.stet has a trial
-  of over a minute, and is run by hand, with the `PROGRAM`, `PORT` and `URL` that
-  `stet test --scripts` gives the others. NOTES.md says at what sizes requests are refused.
+  comes in. Timed by hand, a page takes about as long in either order. It tries each of its units,
+  so it can take several seconds where a trial of that fleet takes minutes, as when every bulletin
+  has 400 parts. The other scripts there run the longest lists of parts, pages of long plans, and as
+  many bulletins as fit. slow/long_trial.stet has a trial of over a minute, and is run by hand, with
+  the `PROGRAM`, `PORT` and `URL` that `stet test --scripts` gives the others. NOTES.md says at what
+  sizes requests are refused.
