@@ -23,7 +23,7 @@ pub fn Programme.new(take steps: List<Step>, take forbidden: List<Combination>) 
   Programme { steps, forbidden, risks }
 }
 
-pub spec fn are_risks_of(risks: [Int], bulletin: Bulletin, forbidden: [Combination]) -> Bool {
+spec fn are_risks_of(risks: [Int], bulletin: Bulletin, forbidden: [Combination]) -> Bool {
   (every at in risks { 0 <= at < forbidden.size }) and every at, combination in forbidden {
     risks.has(at) or every part in combination.parts { not bulletin.fits.has(part) }
   }
