@@ -131,67 +131,72 @@ A bulletin's compliance has:
 
 ## How far you can rely on it
 
-**Proved**, taking the store and sign-in on trust:
-- Once drafts are saved as published, every recorded gearbox can follow its whole sequence: each
-  prerequisite is met, no step creates a forbidden combination, and none is left at the end. A trial
-  passes just when that would be so and no draft is flawed. Prerequisites are called circular only
-  if no order would do.
-- That holds whatever happens between the trial and the save. Drafts that passed are saved only if
-  every unit, combination and bulletin is still as it was tried, and no route can touch a unit or a
-  combination in the change that publishes. What's cleared is the versions that the chief engineer
-  named.
-- No change adds a bulletin that wouldn't pass a trial on the records that it's saved with,
-  whichever route or function makes it.
+**Proved**, taking the store and sign-in on trust.
+
+Publishing:
+- At the moment that drafts are published, every recorded gearbox can follow its whole sequence: each
+  prerequisite is met, no step creates a forbidden combination, and none is left at the end. That
+  holds whichever route publishes, and whatever happens between the trial and the save.
+- A trial passes just when that would be so and no draft is flawed. Prerequisites are called circular
+  only if no order would do.
+- What's tried is the versions that the chief engineer named. They're saved only if every unit,
+  combination and bulletin is still as it was in the trial.
 - A draft is flawed unless it covers or releases every serial of the bulletins that it replaces,
   has a new number, and credits only its own earlier revisions. If it has serials and replaces a
-  bulletin with a deadline, it's flawed unless it has one too.
-- Through any chain of revisions, a gearbox that was once covered is still covered, or its plan has
-  a release from that chain. `released` has a reason from each revision whose release still stands,
-  if an earlier one covered the gearbox, and nothing else.
-- A gearbox has met a bulletin just when it has had that bulletin done, or all the work that one of
-  that bulletin's own credits names for its serial. `credited` is just the bulletins in force that
-  cover it and that it has met without doing them.
-- A plan lists just the bulletins in force that the gearbox still needs, and none more often than
-  its number was published. Each that's `ready` comes after its prerequisites, and creates no
-  forbidden combination.
+  bulletin with a deadline, it needs a deadline too.
 - A trial that finds units at risk names them all. The problem that it or a plan gives for a unit is
   true of that unit, and comes at the first step that goes wrong.
 - `unknown_parts` has just the parts that the draft removes or fits and the records don't know, each
   once, in ASCII order.
-- Each entry's `comply_by`, `overdue` and `waits_for` are as given above. Its `do_by` is the earliest
-  deadline of itself and all that must wait for it, directly or through others.
+- No route changes or removes a published bulletin, or rewrites a draft without a new version.
+
+Plans:
+- A plan lists just the bulletins in force that the gearbox still needs, each once.
+- A gearbox has met a bulletin just when it has had that bulletin done, or all the work that one of
+  that bulletin's own credits names for its serial. `credited` is just the bulletins in force that
+  cover it and that it has met without doing them.
+- However often a bulletin is revised, a gearbox that it once covered is still covered, or its plan
+  says why it was released. `released` has just the revisions that released it after an earlier one
+  covered it, and only until a later one covers it again.
+- Each entry's `comply_by`, `overdue`, `waits_for` and `do_by` are as given above.
 - In either order, a plan has the same entries with the same fields, none missing or repeated, and
   only the order of `ready` differs. By deadline, that order is just as given above.
 - In either order, no job in `ready` is above its prerequisite, and doing them from the top creates
-  no forbidden combination. The order by `comply_by` is tried for that on every call, by a check
-  that's proved exact. The plan's own order and the order by `do_by` are proved to need no check.
-- Work is accepted just when the bulletin is `ready` and waits for none. It has its prerequisites,
-  and creates no forbidden combination. It adds that one bulletin to `done`, and changes just the
-  parts that the bulletin names.
+  no forbidden combination. **By deadline, that can still leave the wrong parts fitted**, if a job is
+  done before the one that it `waits_for`.
+
+Work:
+- Work is accepted just when the bulletin is `ready` and waits for none. Such work has its
+  prerequisites, and creates no forbidden combination. It adds that one bulletin to `done`, and
+  changes just the parts that the bulletin names.
 - After any accepted work, the gearbox's other bulletins are still due, those that were `ready` still
-  are, and doing them leaves the same parts as the plan's order would have.
+  are, and doing them in the plan's order leaves the same parts as if none had gone early.
+
+Compliance and privacy:
 - Compliance lists just the caller's units that still need the bulletin, which are those whose plans
   have it, and its pages leave none out. `held` and `waits_for` follow the same rules as in a plan.
   Each of the caller's units that the bulletin covers is counted once, as done, credited or
   outstanding, and the outstanding ones are overdue just when the deadline has passed.
 - Looking up or listing units for an operator gives only that operator's, and the pages leave none
-  out. What an operator gets from `GET /units`, `GET /bulletins`, one item of either or a bulletin's
-  compliance, even a count or a refusal, doesn't depend on any draft or on another operator's units.
-- No route changes or removes a published bulletin, or rewrites a draft without a new version.
+  out.
+- What an operator reads of units, bulletins or compliance, even a count or a refusal, doesn't depend
+  on any draft or on another operator's units.
 
 **Where the proofs stop:**
-- The claims about publishing rely on the store to make changes one after another, and on the data
-  having been saved by this program. The trial isn't made again as a change is saved, so it's
-  `stet prove` that rejects a route which skips it, and `stet build` doesn't.
-- The claims about plans, work, compliance, unknown parts and replies are on the functions that the
-  routes call. They end before the JSON, and say nothing of timing. It's proved that
-  src/privacy.stet names every read route, but only tested that the staff's refuse an operator.
-- That work leaves the rest of a plan as it was, and that either order is safe from the top, take it
-  that no published bulletin is flawed, which the claims about publishing give.
-- It's proved that `Fleet.save`, `Fleet.remove` and publishing are only called through
-  src/turns.stet, which makes them take turns. A new way to edit the fleet could skip its turn, and
-  so cause `records_changed`, but never an unsafe bulletin.
-- Rule 1 is about the moment of publication. A later record or combination can put a unit at risk.
+- They're about the records, so a mistyped part in a unit or a combination can hide a real risk. A
+  unit or a combination that's recorded after a publication can put a gearbox at risk.
+- A trial and a plan are each proved to put prerequisites first. That they use the same order, the
+  order of publication with each revision in the old one's place, is only tested.
+- They cover working out each answer. That a route passes in the right caller and records, sends or
+  saves the answer as it is, and passes `next` and `from` between pages, is only tested.
+- They say nothing of time or memory, so a very large request can still fail.
+- They rely on the data having been saved by this program, and on the store making changes one after
+  another.
+- It's `stet prove` that rejects a new route which publishes without a trial, or a new read route
+  that src/privacy.stet doesn't list. `stet build` doesn't.
+- Today's ways of changing a unit are proved to go through src/turns.stet, which makes them wait for
+  a publication. A new way could skip that, and so cause `records_changed`, but never an unsafe
+  bulletin.
 
 **Checked as it runs**, on every change to the data:
 - Only a chief engineer publishes, and what's published is a draft as it stood, under a new number.
@@ -201,9 +206,8 @@ A bulletin's compliance has:
   appears. The order of the work isn't checked again here.
 
 **Only tested:**
-- Which flaw a draft is told, what `effect` lists, and that a revision keeps its place in the order.
-  These, and the verdicts, plans and work above, are compared with a slow model on random histories,
-  both directly and through the routes.
+- Which flaw a draft is told, and what `effect` lists. These, and the verdicts, plans and work above,
+  are compared with a slow model on random histories, both directly and through the routes.
 - Which 409 refused work gets. That compliance finds the bulletin that was asked for, and refuses an
   admin or a bulletin that's unknown or replaced. That the routes use today's date in UTC, and that
   `comply_by` has to be a real date.
@@ -213,14 +217,16 @@ A bulletin's compliance has:
 - That changes to units never spoil a trial, that a refusal has the verdict on the units as they
   stand, that no change is lost or refused for having waited, and that reads don't wait.
 - That a trial refuses any name in its query but `draft`.
-- That the routes pass the right caller and records to the proved code, that no other route shows an
-  operator a draft or another's unit, and that a publication is saved whole or not at all through
-  crashes and disk faults.
+- That the staff's routes refuse an operator, and that no other route shows it a draft or another's
+  unit.
+- That a publication is saved whole or not at all through crashes and disk faults.
 - Size. test/run.stet runs 10,000 units, 500 bulletins and 500 combinations, where a trial takes
   about a second and a page of plans or compliance about a tenth of one, and publishes while work
   comes in. Timed by hand, a page takes about as long in either order. It tries each of its units,
   so it can take several seconds where a trial of that fleet takes minutes, as when every bulletin
-  has 400 parts. The other scripts there run the longest lists of parts, pages of long plans, and as
-  many bulletins as fit. slow/long_trial.stet has a trial of over a minute, and is run by hand, with
-  the `PROGRAM`, `PORT` and `URL` that `stet test --scripts` gives the others. NOTES.md says at what
+  has 400 parts. If those parts are in many combinations too, it can pass 30 seconds and get 504, so
+  ask for a smaller `limit`.
+- The other scripts in test/ run the longest lists of parts, pages of long plans, and as many
+  bulletins as fit. slow/long_trial.stet has a trial of over a minute, and is run by hand, with the
+  `PROGRAM`, `PORT` and `URL` that `stet test --scripts` gives the others. NOTES.md says at what
   sizes requests are refused.
