@@ -50,3 +50,59 @@ cover serials 1 to 100.
      seconds".
    - With 500 bulletins whose titles are 499 control characters, `GET /units?limit=200` got 500
      `over_cpu`. Titles of 500 bytes of letters or quotes were fine.
+
+## 2027-01-08, of 90e1a99
+**No bug found.** This review looked where the one above didn't, again on the built server:
+- Merging, splitting and cancelling bulletins, and revisions that move in the order, each followed
+  through to the parts that a unit ends with.
+- Accounts: odd names and passwords, changing a password, logging out, wrong guesses, and restarting
+  with the `ADMIN_` settings naming a disabled admin or an engineer.
+- Form bodies, misspelt or missing fields, and names repeated in a list. One idempotency key from two
+  operators, for two units, and after a transfer. The server's time zone set to another day.
+- Upgrading from the first release (baa194c) after a kill, which kept the records, sessions and keys.
+  Going back to it, which it refuses, and so loses no deadline.
+- No room to save a publication. It gets 507, saves nothing, and goes through when there's room.
+- During a publication: 600 callers waiting to record work, floods of work, pages and trials, callers
+  that hang up or stall, and SIGTERM. A trial past its 5 minutes gets 503 and publishes nothing, and
+  the work that waited for it is saved.
+- 50 very large drafts published together, bulletins with 300 ranges of serials on 10,000 units, work
+  among 3,000 bulletins, and a refusal that names 30,000 units.
+
+### For the owner to decide
+These are besides the nine above. The worst is first. Bulletins cover serials 1 to 100 unless it says
+otherwise.
+
+1. **A revision can reverse two jobs, so that the plan's own order leaves the wrong parts fitted.**
+   Unit 7 has GEAR-1. SB-1 replaces it with GEAR-2, and SB-2 replaces GEAR-2 with GEAR-3, without
+   requiring SB-1. SB-3 fits a shim. Then SB-1A revises SB-1 only to require SB-3. It passes, and
+   `ready` becomes SB-2, SB-3, SB-1A. Working down that fits the old gear last, and the record has both
+   GEAR-2 and GEAR-3. A merge does the same: if one bulletin replaces an early seal change and the
+   change to GEAR-3, it goes ahead of the change to GEAR-2. Recording the GEAR-2 work first then gets
+   409 `out_of_order`. Should a trial say when a draft reverses two bulletins that share a part?
+2. **Splitting a bulletin, as NOTES.md says to, can lose its deadline and does lose its credit.** SB-1
+   is overdue. SB-1A keeps 1 to 80 and releases the rest, and SB-9, with the same parts and no
+   `comply_by`, covers those. Both are published, and unit 90 is no longer overdue. Unit 91, which has
+   had SB-1, is told to do the job again, and crediting it gets `credits_unrelated_work`. If SB-2
+   requires SB-1, the split is refused, since SB-9 doesn't meet that for unit 90. Should two bulletins
+   be able to replace one between them?
+3. **A revision that leaves out its parts drops the work, with no warning.** SB-1A corrects SB-1's
+   title, and gives only `number`, `title`, `serials` and `replaces`. It passes. Once it's recorded,
+   unit 7 has nothing `ready`, and its record still has GEAR-1. Forgetting a deadline is a flaw. Should
+   forgetting every part be one?
+4. **A bulletin passes on a unit that has none of the parts that it removes.** Unit 7 has GEAR-1B and
+   unit 8 has GEAR-1. A draft that replaces GEAR-1 with GEAR-2 is due on both, and GEAR-1 isn't in
+   `unknown_parts`. Unit 7's record ends with two gears. A trial that listed such units would also
+   show the cases in 1.
+5. **An engineer can undo a refusal, and the old record is gone.** A draft is refused because of unit
+   7. An engineer corrects the unit to `"parts": []`, and the same draft is published, though only a
+   chief may remove a unit from trials. The log says who wrote to unit 7 and when, but not what
+   changed, nor which bulletin a piece of work was for. Should units keep a history?
+6. **A repeat doesn't always get the first reply,** though NOTES.md says that it's kept for a day. With
+   500 bulletins and `STET_MEMORY=512M`, half of memory was used after about 2,750 pieces of work with
+   keys, and repeats of later ones got 409 `already_done`. So did a repeat whose reply was 1.5 MB, with
+   memory to spare. That's the server library's way, and nothing is done twice, but a client has to
+   take that 409 as success.
+7. **On extreme data, one operator's reads can stall a publication,** and changes to units wait with
+   it. With 500 bulletins that each renew the same 200 parts, and 30 combinations of those, a
+   36-second publication took 197 s while 40 callers read pages. On 25,000 units with 800 ordinary
+   bulletins, such readers only took it from 10 s to between 13 and 24 s.
