@@ -37,3 +37,18 @@ pub fn overhaul() -> List<Bulletin> {
     },
   ]
 }
+
+// The second gear change takes off what the first one fits, but doesn't require it.
+pub fn first_gear() -> Bulletin { swapping("SB-1", "GEAR-1", "GEAR-2") }
+pub fn second_gear() -> Bulletin { swapping("SB-2", "GEAR-2", "GEAR-3") }
+pub fn new_seal() -> Bulletin { swapping("SB-3", "SEAL-1", "SEAL-2") }
+
+// It has the serials and parts of all that it replaces.
+pub fn revision(number: Number, replaced: [Bulletin], requires: Numbers = []) -> Bulletin {
+  Bulletin {
+    ..sample(number, requires, replaced.map(each => each.number)),
+    serials: replaced.flat_map(each => each.serials),
+    removes: replaced.flat_map(each => each.removes),
+    fits: replaced.flat_map(each => each.fits),
+  }
+}

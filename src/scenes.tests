@@ -110,3 +110,41 @@ pub fn with_overhaul(scene: fn(TestClient, TestClient)) {
     scene(chief, north)
   })
 }
+
+// NORTH's unit 7 has GEAR-1 and SEAL-1, and these are published. The scene gets a chief engineer,
+// and NORTH.
+pub fn with_published(bulletins: List<Bulletin>, scene: fn(TestClient, TestClient)) {
+  with_server(() => {
+    (chief, north) = (hire("cho", :chief_engineer), add_operator("north"))
+    add_unit(chief, 7, "NORTH", ["GEAR-1", "SEAL-1"])
+    expect publish(chief, bulletins).status() == 201
+    scene(chief, north)
+  })
+}
+
+pub fn try_out(engineer: TestClient, bulletins: List<Bulletin>) -> Reply {
+  engineer.get("/trial?{bulletins.map(each => "draft={add_draft(engineer, each)}").join("&")}")
+}
+
+// The trial has this verdict, and publishing is refused with it.
+pub fn expect_refusal(chief: TestClient, bulletins: List<Bulletin>, verdict: Str) {
+  expect try_out(chief, bulletins).json_at("verdict") == verdict
+  refusal = publish(chief, bulletins)
+  expect refusal.status() == 409 and refusal.text_at("error") == "refused"
+  expect refusal.json_at("verdict") == verdict
+}
+
+// The numbers of unit 7's `ready` jobs.
+pub fn ready(client: TestClient, order: Str = "plan") -> Text {
+  unit = client.get("/units/7?order={order}")
+  List
+    .filled_by(unit.int_at("plan.ready.size"), at => unit.text_at("plan.ready.{at}.number"))
+    .join(" ")
+}
+
+// Records unit 7's `ready` jobs from the top, and returns the parts that it ends with.
+pub fn work_down(client: TestClient, order: Str = "plan") -> Text {
+  numbers = ready(client, order)
+  for number in numbers.words() { expect record_work(client, 7, number).status() == 200 }
+  client.get("/units/7").json_at("parts")
+}
