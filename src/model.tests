@@ -13,6 +13,7 @@ import ./fleet { Unit, Units }
 import ./plans { Job, Plan, Planner }
 import ./programme { Clash, Problem, Unmet }
 import ./releases { Notice }
+import ./reversals { Reversal }
 import ./revisions { Dropped, Flaw, Named }
 import ./samples { today }
 import ./scenes {
@@ -24,6 +25,7 @@ import ./urgency { Lister }
 import ./work
 
 const fleet_size = 5
+const all_serials: List<Int> = List.filled_by(fleet_size, serial => Int(serial))
 const all_parts: List<Part> = ["P", "Q", "R", "S", "T"]
 
 // The model
@@ -58,8 +60,8 @@ fn in_force(history: [Bulletin]) -> List<Bulletin> {
   found
 }
 
-// What the gearbox owes: each time, the oldest bulletin whose prerequisites are out of the way.
-fn owed(history: [Bulletin], gearbox: Gearbox) -> List<Bulletin> {
+// Each time, the oldest bulletin whose prerequisites are out of the way.
+fn in_order(history: [Bulletin]) -> List<Bulletin> {
   var order = List<Bulletin>()
   while in_force(history).first_where(each => {
     not order.has(each) and each.requires.all(number => order.has(current(history, number)))
@@ -67,7 +69,12 @@ fn owed(history: [Bulletin], gearbox: Gearbox) -> List<Bulletin> {
     order.push(next)
   }
 
-  order.filter(each => includes(each.serials, gearbox.serial) and not is_settled(each, gearbox))
+  order
+}
+
+fn owed(history: [Bulletin], gearbox: Gearbox) -> List<Bulletin> {
+  in_order(history)
+    .filter(each => includes(each.serials, gearbox.serial) and not is_settled(each, gearbox))
 }
 
 fn clashes(forbidden: [Combination], gearbox: Gearbox) -> List<Combination> {
@@ -80,6 +87,12 @@ fn after_work(gearbox: Gearbox, bulletin: Bulletin) -> Gearbox {
     parts: gearbox.parts.difference(Set.of(bulletin.removes)).union(Set.of(bulletin.fits)),
     done: gearbox.done.union(Set.of([bulletin.number])),
   }
+}
+
+fn final_parts(history: [Bulletin], gearbox: Gearbox) -> Set<Part> {
+  var now = copy gearbox
+  for next in owed(history, gearbox) { now = after_work(now, next) }
+  now.parts
 }
 
 // Each reason why the gearbox can't have this bulletin done now.
@@ -276,6 +289,32 @@ fn flaws(history: [Bulletin], draft: Bulletin) -> List<Flaw> {
   found
 }
 
+fn first_reversal(history: [Bulletin], drafts: [Bulletin]) -> Reversal? {
+  proposed = history + drafts
+  (before, after) = (in_order(history), in_order(proposed))
+  var swapped = List<(Bulletin, Bulletin)>()
+  for at, second in before {
+    for first in before[..at] {
+      swapped.push((current(proposed, second.number), current(proposed, first.number)))
+    }
+  }
+
+  for at, ahead in after {
+    for behind in after[at + 1..] {
+      if swapped.has((ahead, behind))
+          and all_serials.any(
+            each => includes(ahead.serials, each) and includes(behind.serials, each)
+          )
+          and names_any(ahead, behind.removes + behind.fits)
+          and not behind.requires.any(number => current(proposed, number) == ahead) {
+        return Reversal { bulletin: ahead.number, ahead_of: behind.number }
+      }
+    }
+  }
+
+  none
+}
+
 // The draft's parts that nothing in the records mentions.
 fn unknown_parts(
   history: [Bulletin],
@@ -411,6 +450,11 @@ fn check_verdict(
   proposed = history + drafts
   if in_force(proposed).any(each => depends_on_itself(proposed, each, [])) {
     expect verdict is :circular_prerequisites
+    return
+  }
+
+  if first_reversal(history, drafts) is some(reversal) {
+    expect verdict == :reverses_order(reversal)
     return
   }
 
@@ -600,6 +644,7 @@ test "the random histories reach every kind of verdict and plan" {
     "drops_serials",
     "drops_deadline",
     "circular_prerequisites",
+    "reverses_order",
     "unmet_prerequisite",
     "would_create_forbidden",
     "left_with_forbidden",
@@ -642,6 +687,69 @@ test "long plans by deadline agree with the model" {
   }
 
   expect passing_a_wait > 100 and by_do_by > 20
+}
+
+// Seven bulletins, none of which is a revision. Some change no part.
+fn any_long_history(edit rng: Rng) -> List<Bulletin> {
+  var history = List<Bulletin>()
+  for n in 0..7 {
+    most_parts = if rng.chance(0.7) { 2 } else { 0 }
+    history.push(Bulletin {
+      number: "B{n}",
+      title: "Change {n}",
+      serials: any_ranges(edit rng),
+      requires: if rng.chance(0.3) {
+        some_of(edit rng, history, 1).map(each => each.number)
+      } else {
+        []
+      },
+      removes: some_of(edit rng, all_parts, most_parts),
+      fits: some_of(edit rng, all_parts, most_parts),
+    })
+  }
+
+  history
+}
+
+// A history seldom has several reversals to choose from.
+test "revisions and merges of long histories are judged as the model says" {
+  var rng = random.new(1), refused = 0, passed = 0
+  for _ in 0..1_000 {
+    history = any_long_history(edit rng)
+    var drafts = List<Bulletin>()
+    for n in 0..1 + rng.below(3) {
+      drafts.push(
+        samples.revision(
+          "R{n}",
+          rng.sample(in_force(history + drafts), 1 + rng.below(2)),
+          requires: some_of(edit rng, history, 1).map(each => each.number),
+        )
+      )
+    }
+
+    verdict = trial.judge(history + drafts, history.size, [], table_of([]))
+    check_verdict(verdict, history, drafts, [], [])
+    if verdict is :reverses_order(_) { refused += 1 }
+    if verdict is :passed { passed += 1 }
+  }
+
+  expect refused > 100 and passed > 100
+}
+
+// This is about the harm, whatever the rule about reversals says.
+test "a revision that only waits for an inspection leaves each gearbox the same parts" (seed: u64) {
+  var rng = random.new(seed)
+  inspection = samples.sample("INSPECTION")
+  history =
+    any_long_history(edit rng) + [Bulletin { ..inspection, serials: samples.serials(0, 100) }]
+  for revised in history {
+    draft = samples.revision("R", [revised], requires: revised.requires + [inspection.number])
+    if trial.judge(history + [draft], history.size, [], table_of([])) is not :passed { continue }
+    for serial in all_serials {
+      gearbox = any_gearbox(edit rng, serial, [])
+      expect final_parts(history + [draft], gearbox) == final_parts(history, gearbox)
+    }
+  }
 }
 
 // The same, through the routes

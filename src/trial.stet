@@ -6,6 +6,7 @@ import ./fleet { Units }
 import ./ordering { Step }
 import ./programme { is_first_problem, Problem, Programme }
 import ./releases
+import ./reversals { Reversal }
 import ./revisions { are_sound_from, Flaw }
 import ./safety { can_follow }
 
@@ -13,6 +14,7 @@ pub type Verdict =
   | passed
   | flawed_draft(FlawedDraft)
   | circular_prerequisites
+  | reverses_order(Reversal)
   | units_at_risk(AtRisk)
 
 pub Verdict is Json { tag = :member("kind") }
