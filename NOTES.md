@@ -35,6 +35,9 @@
     operator nothing about another's units, even in a count.
 12. In either order, a plan has the same entries with the same fields, and none is missing or
     repeated. Only `order=deadline` changes a reply, and only the order of its `ready` lists.
+13. Nothing is published that puts two bulletins in force in the opposite order, if their latest
+    revisions share a serial and both remove or fit the same part, unless the one that's now later
+    directly requires the other.
 
 ## Other rules
 - Any unit at risk holds up a publication, whether or not the drafts cover it, and an unmet
@@ -47,6 +50,9 @@
 - Each revision has a number of its own, and a number is never used twice.
 - Bulletins go in the order of publication. A revision takes the place of the oldest one that it
   stands for, unless it has to wait for a prerequisite. Prerequisites that form a circle are refused.
+- A verdict gives the first of these that applies: a flaw, a circle, `reverses_order`, and units at
+  risk. Of several reversals, it names the earliest `bulletin` in the new order, and then the
+  earliest `ahead_of` in it. Only bulletins that were in force before the drafts can be reversed.
 - A prerequisite means its latest revision. Work under an older one meets it only if that's credited,
   even on a unit that the revision releases.
 - A revision inherits nothing: no serials, prerequisites, credits or deadline.

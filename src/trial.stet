@@ -50,9 +50,20 @@ pub fn judge(
     }
   }
 
+  // This comes first, so that two sets of steps are never in memory together.
+  before = numbers_in_order(proposed[..published_count])
   steps = ordering.arrange(proposed) else return :circular_prerequisites
+  if reversals.find_first(before, proposed[published_count..], steps) is some(reversal) {
+    return :reverses_order(reversal)
+  }
+
   findings = try_on_all(Programme(steps, forbidden), units)
   if findings.is_empty() { :passed } else { :units_at_risk(AtRisk { units: findings }) }
+}
+
+fn numbers_in_order(published: [Bulletin]) -> List<Number> {
+  steps = ordering.arrange(published) else panic("a trial lets no circle be published")
+  steps.map(step => step.bulletin.number)
 }
 
 // The bulletins can be put in order, and every unit can follow them. No list in code is longer than
