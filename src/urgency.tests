@@ -207,3 +207,15 @@ test "where deadlines alone would be unsafe, the list can be recorded from the t
     for job in jobs_in(urgent) { expect record_work(north, 7, job.number).status() == 200 }
   })
 }
+
+test "an urgent job comes after one that it waits for, so the right gear ends up fitted"
+    with scenarios {
+  urgent = Bulletin { ..samples.second_gear(), comply_by: date("2020-01-01") }
+  scenes.with_published([samples.new_seal(), samples.first_gear(), urgent], (_, north) => {
+    expect numbers_in(north.get("/units/7?order=deadline")) == "SB-1 SB-2 SB-3"
+    expect numbers_in(north.get("/units?order=deadline"), "items.0.plan.ready") == "SB-1 SB-2 SB-3"
+    expect numbers_in(north.get("/units/7")) == "SB-3 SB-1 SB-2"
+    expect numbers_in(north.get("/units"), "items.0.plan.ready") == "SB-3 SB-1 SB-2"
+    expect scenes.work_down(north, "deadline") == `["GEAR-3","SEAL-2"]`
+  })
+}
