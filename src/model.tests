@@ -542,6 +542,23 @@ fn check_urgent_plan(
   expect is_safe_from_the_top(history, forbidden, gearbox, urgent.ready)
 }
 
+// Each job is accepted in its turn, and the gearbox ends as it would by the plan's own order.
+fn check_from_the_top(
+  listed: [Job],
+  planner: Planner,
+  history: [Bulletin],
+  forbidden: [Combination],
+  gearbox: Gearbox,
+) {
+  var now = copy gearbox, refused = List<Number>()
+  for job in listed {
+    work.carry_out(planner, edit now, job.number) catch _ { refused.push(job.number) }
+  }
+
+  expect refused == []
+  expect stages(history, forbidden, gearbox).last() == now
+}
+
 // The operator can really follow the plan, and along the way just the right work is accepted.
 fn check_work(planner: Planner, history: [Bulletin], forbidden: [Combination], gearbox: Gearbox) {
   (due, reached) = (owed(history, gearbox), stages(history, forbidden, gearbox))
@@ -608,6 +625,10 @@ fn run_history(seed: u64, edit seen: Seen) {
       urgent = Lister(planner, :deadline).plan_for(gearbox, today)
       check_urgent_plan(urgent, plan, history, forbidden, gearbox)
       check_work(planner, history, forbidden, gearbox)
+      for each in [plan, urgent] {
+        check_from_the_top(each.ready, planner, history, forbidden, gearbox)
+      }
+
       seen.plans.push(plan)
       if rng.chance(0.4) {
         gearbox = rng.choice(stages(history, forbidden, gearbox)) else panic("no stage")
@@ -678,6 +699,7 @@ test "long plans by deadline agree with the model" {
       (planner.plan_for(gearbox, today), Lister(planner, :deadline).plan_for(gearbox, today))
     check_plan(plan, history, forbidden, gearbox)
     check_urgent_plan(urgent, plan, history, forbidden, gearbox)
+    check_from_the_top(urgent.ready, planner, history, forbidden, gearbox)
 
     if urgent.ready != earliest_first(plan.ready, job => job.comply_by) {
       if history.all(each => each.requires.is_empty()) { by_do_by += 1 }
