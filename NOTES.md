@@ -1,14 +1,7 @@
 # Notes
 
 ## Open questions about the spec
-- Is `do_by` the right order for a plan that can't safely go by deadline? The ticket for
-  `order=deadline` asks for the earliest `comply_by` first, always. That can put a job above its
-  prerequisite, or where it would create a forbidden combination, which rule 4 forbids. Just those
-  plans go by `do_by`, so the urgent job comes up with the work that it must wait for.
-- Should every wait count in that way? Where it breaks no rule, a job is listed by its `comply_by`
-  as the ticket asks, even above one that it must wait for, as when the two only share a part. Its
-  `waits_for` says so, and recording it first gets 409 `out_of_order`. Always going by `do_by` would
-  give a list that can always be recorded from the top.
+None.
 
 ## Rules that must always hold
 1. No bulletin is published if following the bulletins in order would leave any recorded gearbox
@@ -18,8 +11,8 @@
    one did, or releases it with a reason that its operator is shown.
 3. Work done under an earlier revision is credited only where the new one says so.
 4. An operator is shown every bulletin that its gearbox still needs, each after its prerequisites,
-   and is never told to do one that would create a forbidden combination. That holds for working
-   down `ready` from the top, in either order.
+   and is never told to do one that would create a forbidden combination. In either order, every
+   `ready` job can be recorded from the top, and the unit ends with the same parts.
 5. Only a chief engineer publishes, what's published is the draft that they named, and it never
    changes afterward.
 6. An operator sees and changes only its own gearboxes, and never sees a draft.

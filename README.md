@@ -115,13 +115,9 @@ Each entry of `ready` and `held` has its `number` and `title`, and:
 - `do_by`: the earliest of its own deadline and the `do_by` of every entry that must wait for it, or
   null. So routine work that blocks an urgent job shows the urgent date.
 
-With `order=deadline`, each plan's `ready` has the earliest `comply_by` first, past or future, and
-entries with no deadline last. Ties keep the plan's order. Nothing else in the reply changes.
-- **If that list would be unsafe, the plan goes by `do_by` instead**, in the same way. That's when a
-  job would come above its prerequisite, or doing the list from the top would create a forbidden
-  combination on that unit. The urgent job then comes up with the work that it must wait for.
-- Otherwise a job may be listed above one that it must wait for, as when the two only share a part.
-  It still can't be recorded first, so **check `waits_for` before starting a job**.
+With `order=deadline`, each plan's `ready` has the earliest `do_by` first, past or future, and entries
+with none last. Ties keep the plan's order. So an urgent job comes up with the work that it must wait
+for, and the list can be worked and recorded from the top. Nothing else in the reply changes.
 
 A bulletin's compliance has:
 - `counts`, over all its units whatever the page: `done`, `credited` (met without being done),

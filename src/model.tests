@@ -21,7 +21,7 @@ import ./scenes {
 }
 import ./serials { Range, Ranges }
 import ./trial { Effect, Verdict }
-import ./urgency { Lister }
+import ./urgency
 import ./work
 
 const fleet_size = 5
@@ -531,12 +531,7 @@ fn check_urgent_plan(
   forbidden: [Combination],
   gearbox: Gearbox,
 ) {
-  var ready = earliest_first(plan.ready, job => job.comply_by)
-  if not is_safe_from_the_top(history, forbidden, gearbox, ready) {
-    ready = earliest_first(plan.ready, job => job.do_by)
-  }
-
-  expect urgent == Plan { ..plan, ready }
+  expect urgent == Plan { ..plan, ready: earliest_first(plan.ready, job => job.do_by) }
 
   // It does no harm, whatever the rule about its order says.
   expect is_safe_from_the_top(history, forbidden, gearbox, urgent.ready)
@@ -622,7 +617,7 @@ fn run_history(seed: u64, edit seen: Seen) {
     for edit gearbox in fleet {
       plan = planner.plan_for(gearbox, today)
       check_plan(plan, history, forbidden, gearbox)
-      urgent = Lister(planner, :deadline).plan_for(gearbox, today)
+      urgent = urgency.plan_for(planner, gearbox, :deadline, today)
       check_urgent_plan(urgent, plan, history, forbidden, gearbox)
       check_work(planner, history, forbidden, gearbox)
       for each in [plan, urgent] {
@@ -676,7 +671,7 @@ test "the random histories reach every kind of verdict and plan" {
 
 // A history's plans are mostly short, and seldom have an order that creates a combination.
 test "long plans by deadline agree with the model" {
-  var rng = random.new(1), passing_a_wait = 0, by_do_by = 0
+  var rng = random.new(1), reordered = 0, brought_up = 0
   for _ in 0..1_000 {
     var history = List<Bulletin>()
     for n in 0..6 {
@@ -696,19 +691,16 @@ test "long plans by deadline agree with the model" {
     forbidden = List.filled_by(rng.below(4), _ => any_combination(edit rng))
     (planner, gearbox) = (Planner(history, forbidden), any_gearbox(edit rng, 1, history))
     (plan, urgent) =
-      (planner.plan_for(gearbox, today), Lister(planner, :deadline).plan_for(gearbox, today))
+      (planner.plan_for(gearbox, today), urgency.plan_for(planner, gearbox, :deadline, today))
     check_plan(plan, history, forbidden, gearbox)
     check_urgent_plan(urgent, plan, history, forbidden, gearbox)
     check_from_the_top(urgent.ready, planner, history, forbidden, gearbox)
 
-    if urgent.ready != earliest_first(plan.ready, job => job.comply_by) {
-      if history.all(each => each.requires.is_empty()) { by_do_by += 1 }
-    } else if urgent.ready.first()?.waits_for is not none {
-      passing_a_wait += 1
-    }
+    if urgent.ready != plan.ready { reordered += 1 }
+    if urgent.ready != earliest_first(plan.ready, job => job.comply_by) { brought_up += 1 }
   }
 
-  expect passing_a_wait > 100 and by_do_by > 20
+  expect reordered > 100 and brought_up > 100
 }
 
 // Seven bulletins, none of which is a revision. Some change no part.

@@ -10,11 +10,11 @@ import ./bulletin { Gearbox, Number, Part }
 import ./fleet { Unit }
 import ./names { OperatorCode }
 import ./paging { Page, Wanted }
-import ./plans { Plan }
+import ./plans { Plan, Planner }
 import ./serials { Serial }
 import ./state { database, State }
 import ./turns
-import ./urgency { Lister, Order }
+import ./urgency { Order }
 import ./work
 
 pub fn add_routes(edit router: http.Router<Text>) {
@@ -53,8 +53,8 @@ fn unit_json(unit: Unit) -> UnitJson {
   }
 }
 
-fn with_plan(unit: Unit, lister: Lister, today: Date) -> UnitJson {
-  UnitJson { ..unit_json(unit), plan: lister.plan_for(unit.gearbox, today) }
+fn with_plan(unit: Unit, planner: Planner, order: Order, today: Date) -> UnitJson {
+  UnitJson { ..unit_json(unit), plan: urgency.plan_for(planner, unit.gearbox, order, today) }
 }
 
 data OrderWanted is http.Query { order: Order = :plan }
@@ -77,10 +77,10 @@ pub fn page_for(
   today: Date,
 ) -> Page<UnitJson> {
   first = wanted.from.to_int() else 0  // As in every list, a bad cursor gets the first page.
-  (viewer, lister) = (access.viewer_for(state, caller), Lister(state.planner(), order))
-  page = state.fleet.page(viewer, first, wanted.limit, lister.planner)
+  (viewer, planner) = (access.viewer_for(state, caller), state.planner())
+  page = state.fleet.page(viewer, first, wanted.limit, planner)
   Page {
-    items: page.units.map(unit => with_plan(unit, lister, today)),
+    items: page.units.map(unit => with_plan(unit, planner, order, today)),
     next: page.next.map(serial => "{serial}"),
   }
 }
@@ -97,7 +97,7 @@ pub fn unit_for(
   order: Order,
   today: Date,
 ) -> UnitJson {
-  with_plan(find(state, caller, serial), Lister(state.planner(), order), today)
+  with_plan(find(state, caller, serial), state.planner(), order, today)
 }
 
 fn find(state: State, caller: SignedIn<Text>, serial: Serial) -> Unit {
@@ -184,6 +184,6 @@ fn record_work(
 
     unit.version = tx.new_id()
     state.fleet.save(unit)
-    http.json_of(200, with_plan(unit, Lister(planner, :plan), time.date(tx.now)))
+    http.json_of(200, with_plan(unit, planner, :plan, time.date(tx.now)))
   })
 }

@@ -5,7 +5,6 @@ import ./early_work
 import ./ordering { Step }
 import ./plans { entries_of, is_true_job, Job, needed_among, Plan, Planner }
 import ./programme { Programme }
-import ./rehearsal { Rehearsal }
 import ./reordering { have_own_numbers, keeps_waits, lists_what_is_due }
 import ./revisions { are_sound_from }
 import ./safety { can_take, can_work_down, position_of }
@@ -13,89 +12,41 @@ import ./waits { day_of, is_do_by, waits_on }
 
 pub type Order = plan | deadline
 
-// Makes one request's plans. Only those that go by deadline need a Rehearsal.
-pub type Lister { pub readonly planner: Planner, rehearsal: Rehearsal? }
-  claim if @rehearsal is some(rehearsal) { rehearsal.is_for(@planner.programme) }
-
-pub spec fn Lister.order(self) -> Order {
-  if @rehearsal is none { :plan } else { :deadline }
-}
-
-pub fn Lister.new(take planner: Planner, order: Order) -> Lister {
-  claim identical(result.planner, planner) and result.order() == order
-
-  rehearsal = if order is :deadline { some(Rehearsal(planner.programme)) } else { none }
-  Lister { planner, rehearsal }
-}
-
-pub fn Lister.plan_for(self, gearbox: Gearbox, today: Date) -> Plan {
-  spec usual = @planner.plan_for(gearbox, today)
+// Mechanics work down the list, so it goes by `do_by` and not `comply_by`. That way no job passes
+// one that it must wait for.
+pub fn plan_for(planner: Planner, gearbox: Gearbox, order: Order, today: Date) -> Plan {
+  spec usual = planner.plan_for(gearbox, today)
   claim identical(result, Plan { ..usual, ready: result.ready })
   claim is_permutation(result.ready, usual.ready)
-  claim if @order() is :plan {
+  claim if order is :plan {
     identical(result, usual)
   } else {
-    is_by_deadline(result.ready, usual.ready, @planner.programme, gearbox)
+    is_by_do_by(result.ready, usual.ready)
   }
 
   // In either order, no job is above its prerequisite, or creates a forbidden combination when the
   // list is done from the top.
-  claim if are_sound_from(@planner.published, 0) {
-    is_safe(result.ready, @planner.programme, gearbox)
+  claim if are_sound_from(planner.published, 0) {
+    is_safe(result.ready, planner.programme, gearbox)
   } by {
-    if result.ready == usual.ready or not is_safe(result.ready, @planner.programme, gearbox) {
-      is_safe_to_list(result.ready, usual.ready, @planner, gearbox, today)
-    }
+    is_safe_to_list(result.ready, usual.ready, planner, gearbox, today)
   }
 
-  var plan = @planner.plan_for(gearbox, today)
-  if @rehearsal is some(rehearsal) {
-    plan.ready = by_deadline(plan.ready, rehearsal, @planner.programme, gearbox)
-  }
-
+  var plan = planner.plan_for(gearbox, today)
+  if order is :deadline { plan.ready = by_do_by(plan.ready) }
   plan
 }
 
-// Mechanics work down the list, so it can't go by `comply_by` where that's unsafe. By `do_by`, no
-// job passes one that it must wait for.
-fn by_deadline(
-  ready: [Job],
-  rehearsal: Rehearsal,
-  programme: Programme,
-  gearbox: Gearbox,
-) -> List<Job> {
-  proved require rehearsal.is_for(programme)
-  claim is_permutation(result, ready) and is_by_deadline(result, ready, programme, gearbox)
+fn by_do_by(ready: [Job]) -> List<Job> {
+  claim is_permutation(result, ready) and is_by_do_by(result, ready)
 
-  wanted = ready.sorted_by(job => day_of(job.comply_by))
-  prove is_in_order(wanted, ready, job => job.comply_by)
-  if rehearsal.allows(programme, wanted.map(job => job.number), gearbox) { return wanted }
-  safe = ready.sorted_by(job => day_of(job.do_by))
-  prove is_in_order(safe, ready, job => job.do_by)
-  safe
-}
-
-// `listed` is `ready` in order of `comply_by` if that can be worked down, and otherwise of `do_by`.
-spec fn is_by_deadline(
-  listed: [Job],
-  ready: [Job],
-  programme: Programme,
-  gearbox: Gearbox,
-) -> Bool {
-  any wanted: List<Job> {
-    is_in_order(wanted, ready, job => job.comply_by)
-      and if is_safe(wanted, programme, gearbox) {
-        listed == wanted
-      } else {
-        is_in_order(listed, ready, job => job.do_by)
-      }
-  }
+  ready.sorted_by(job => day_of(job.do_by))
 }
 
 // The earliest date is first, those with none are last, and ties keep their order in `ready`.
-spec fn is_in_order(listed: [Job], ready: [Job], date_of: fn(Job) -> Date?) -> Bool {
-  listed.sorted((a, b) => is_sooner(date_of(a), date_of(b)))
-    and keeps_ties(listed, ready, (a, b) => is_sooner(date_of(a), date_of(b)))
+spec fn is_by_do_by(listed: [Job], ready: [Job]) -> Bool {
+  listed.sorted((a, b) => is_sooner(a.do_by, b.do_by))
+    and keeps_ties(listed, ready, (a, b) => is_sooner(a.do_by, b.do_by))
 }
 
 spec fn is_sooner(one: Date?, other: Date?) -> Bool {
@@ -108,7 +59,7 @@ spec fn is_safe(listed: [Job], programme: Programme, gearbox: Gearbox) -> Bool {
 
 spec fn numbers_of(jobs: [Job]) -> [Number] { jobs.map(job => job.number) }
 
-// ## Why the plan's own order, and the order by `do_by`, are safe without a rehearsal
+// ## Why both orders are safe to work down
 
 proof fn is_safe_to_list(
   listed: [Job],
@@ -118,7 +69,7 @@ proof fn is_safe_to_list(
   today: Date,
 ) {
   require are_sound_from(planner.published, 0)
-  require listed == ready or is_in_order(listed, ready, job => job.do_by)
+  require listed == ready or is_by_do_by(listed, ready)
   require every job in ready { is_true_job(job, planner.programme, gearbox, today) }
   require any count in 0..=planner.programme.steps.size {
     are_ready(ready, planner.programme, count, gearbox)
@@ -186,7 +137,7 @@ proof fn do_by_keeps_waits(
 ) {
   require have_own_numbers(programme.steps), are_in_plan_order(ready, programme.steps)
   require every job in ready { is_true_job(job, programme, gearbox, today) }
-  require is_in_order(listed, ready, job => job.do_by)
+  require is_by_do_by(listed, ready)
   claim keeps_waits(numbers_of(listed), programme, gearbox)
 
   steps = programme.steps

@@ -18,7 +18,7 @@ fn listed(
   unit: Gearbox = gearbox(1),
 ) -> Text {
   planner = Planner(published, forbidden.map(parts => Combination { parts, reason: "They fret" }))
-  Lister(planner, :deadline).plan_for(unit, today).ready.map(job => job.number).join(" ")
+  plan_for(planner, unit, :deadline, today).ready.map(job => job.number).join(" ")
 }
 
 test "the earliest deadline comes first, none comes last, and ties keep the plan's order" {
@@ -46,7 +46,7 @@ test "an urgent job brings its prerequisites up with it, and never passes them" 
   expect listed(published, unit: gearbox(1, done: ["B2"])) == "URGENT SOON ROUTINE A"
 }
 
-test "an urgent job passes one that it waits for, unless it would create a combination" {
+test "an urgent job never passes one that it waits for, even if the wait is needless" {
   published: List<Bulletin> = [
     sample("ROUTINE"),
     Bulletin { ..sample("SHAFT"), removes: ["SHAFT-1"] },
@@ -54,19 +54,18 @@ test "an urgent job passes one that it waits for, unless it would create a combi
   ]
   forbidden: List<Parts> = [["GEAR-2", "SHAFT-1"]]
   expect listed(published, forbidden, gearbox(1, ["SHAFT-1"])) == "SHAFT GEAR ROUTINE"
-  expect listed(published, forbidden, gearbox(1, ["SHAFT-9"])) == "GEAR ROUTINE SHAFT"
-
-  // One that the gearbox has already isn't the job's doing.
-  expect listed(published, forbidden, gearbox(1, ["SHAFT-1", "GEAR-2"])) == "GEAR ROUTINE SHAFT"
+  expect listed(published, forbidden, gearbox(1, ["SHAFT-9"])) == "SHAFT GEAR ROUTINE"
+  expect listed(published, forbidden, gearbox(1, ["SHAFT-1", "GEAR-2"])) == "SHAFT GEAR ROUTINE"
+  expect listed(published) == "GEAR ROUTINE SHAFT"
 }
 
-test "an urgent job doesn't go first if one that it passed would then create a combination" {
+test "an urgent job doesn't pass one that changes the same part" {
   published: List<Bulletin> = [
     Bulletin { ..sample("FIT"), fits: ["SHIM"] },
     Bulletin { ..due("SWAP", "2020-01-01"), removes: ["SHIM"], fits: ["SPACER"] },
   ]
   expect listed(published, [["SHIM", "SPACER"]]) == "FIT SWAP"
-  expect listed(published) == "SWAP FIT"
+  expect listed(published) == "FIT SWAP"
 }
 
 // Through the routes
