@@ -238,6 +238,39 @@ fn is_covered_later(history: [Bulletin], bulletin: Bulletin, serial: Int) -> Boo
   includes(newer.serials, serial) or is_covered_later(history, newer, serial)
 }
 
+fn earlier_revisions(history: [Bulletin], bulletin: Bulletin) -> List<Bulletin> {
+  var found = List<Bulletin>()
+  for at, older in history {
+    if bulletin.replaces.has(older.number) {
+      found.extend([older] + earlier_revisions(history[..at], older))
+    }
+  }
+
+  found
+}
+
+fn is_same_work(history: [Bulletin], one: Bulletin, other: Bulletin) -> Bool {
+  one == other
+    or earlier_revisions(history, one).has(other)
+    or earlier_revisions(history, other).has(one)
+}
+
+fn is_left_out(history: [Bulletin], draft: Bulletin, bulletin: Bulletin) -> Bool {
+  is_merged = ([draft] + earlier_revisions(history, draft)).any(each => {
+    each.replaces.has(bulletin.number) and Set.of(each.replaces).size > 1
+  })
+
+  is_merged and draft.credits.any(credit => {
+    applies = all_serials.any(serial => {
+      includes(bulletin.serials, serial)
+        and (credit.serials is none or includes(credit.serials else [], serial))
+    })
+
+    named = history.filter(each => credit.work.has(each.number))
+    applies and not named.any(each => is_same_work(history, each, bulletin))
+  })
+}
+
 // All that's wrong with a draft, whatever is in the fleet. It may be told any one of these.
 fn flaws(history: [Bulletin], draft: Bulletin) -> List<Flaw> {
   var found = List<Flaw>()
@@ -284,6 +317,11 @@ fn flaws(history: [Bulletin], draft: Bulletin) -> List<Flaw> {
     if draft.replaces.first_where(number => dated.has(number)) is some(bulletin) {
       found.push(:drops_deadline(Named { bulletin }))
     }
+  }
+
+  if found.is_empty()
+      and history.first_where(each => is_left_out(history, draft, each)) is some(left_out) {
+    found.push(:partial_credit(Named { bulletin: left_out.number }))
   }
 
   found
@@ -659,6 +697,7 @@ test "the random histories reach every kind of verdict and plan" {
     "releases_what_it_covers",
     "drops_serials",
     "drops_deadline",
+    "partial_credit",
     "circular_prerequisites",
     "reverses_order",
     "unmet_prerequisite",
@@ -764,6 +803,63 @@ test "a revision that only waits for an inspection leaves each gearbox the same 
       expect final_parts(history + [draft], gearbox) == final_parts(history, gearbox)
     }
   }
+}
+
+// The seven originals come first, and then revisions and merges of them, several deep.
+fn any_merged_history(edit rng: Rng) -> List<Bulletin> {
+  var history = any_long_history(edit rng)
+  for n in 0..1 + rng.below(6) {
+    // The last bulletin is often revised again, or named twice.
+    standing = in_force(history)
+    var replaced = rng.sample(standing, min(1 + rng.below(2), standing.size))
+    if rng.chance(0.5) { replaced.push(history[history.size - 1]) }
+    history.push(Bulletin {
+      ..samples.revision("R{n}", Set.of(replaced).keys()),
+      replaces: replaced.map(each => each.number),
+    })
+  }
+
+  history
+}
+
+test "credits after many merges are judged as the model says, and let no gearbox off any work" {
+  var rng = random.new(1), refused = 0, let_off = 0
+  for _ in 0..2_000 {
+    var history = any_merged_history(edit rng)
+    var draft = history.pop() else panic("it has a revision")
+    own = earlier_revisions(history, draft)
+    draft.credits = List.filled_by(1 + rng.below(2), _ => Credit {
+      work: rng.sample(own, 1 + rng.below(own.size)).map(each => each.number),
+      serials: if rng.chance(0.5) { any_ranges(edit rng) } else { none },
+    })
+
+    flaw = revisions.find_flaw(history, draft)
+    if flaw is none {
+      // This is about the harm: whoever is credited has had each original that covered them, or a
+      // revision of it.
+      for credit in draft.credits {
+        for serial in all_serials {
+          gearbox = samples.gearbox(serial, done: credit.work)
+          if not is_credited(draft, gearbox) { continue }
+          let_off += 1
+          done = own.filter(each => gearbox.done.has(each.number))
+          skipped = own.filter(each => {
+            each.replaces.is_empty()
+              and includes(each.serials, serial)
+              and not done.any(work => is_same_work(history, work, each))
+          })
+
+          expect skipped.map(each => each.number) == []
+        }
+      }
+    } else {
+      refused += 1
+    }
+
+    expect flaw == flaws(history, draft).first()
+  }
+
+  expect refused > 300 and let_off > 300
 }
 
 // The same, through the routes

@@ -12,6 +12,7 @@ pub type Flaw =
   | releases_what_it_covers
   | drops_serials(Dropped)
   | drops_deadline(Named)
+  | partial_credit(Named)
 
 pub Flaw is Json { tag = :member("kind") }
 
