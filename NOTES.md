@@ -31,6 +31,8 @@ None.
 13. Nothing is published that puts two bulletins in force in the opposite order, if their latest
     revisions share a serial and both remove or fit the same part, unless the one that's now later
     directly requires the other.
+14. Nothing is published that credits half a merge. Each credit that applies to any serial of a
+    merged bulletin names that bulletin, or an earlier or later revision of it.
 
 ## Other rules
 - Any unit at risk holds up a publication, whether or not the drafts cover it, and an unmet
@@ -51,12 +53,14 @@ None.
 - A revision inherits nothing: no serials, prerequisites, credits or deadline.
 - A revision may move a deadline either way, but can't forget it. A draft with serials and no
   `comply_by` that replaces a bulletin with one has the flaw `drops_deadline`, which names the first
-  such in `replaces`. That draft's other flaws come first.
+  such in `replaces`. That draft's other flaws come first, except `partial_credit`.
 - A cancellation ends its bulletin's deadline, so a draft that replaces the cancellation needs no
   `comply_by`, even if the two are published together.
 - A credit can name any earlier revision, however far back, and no other bulletin. Without `serials`
-  it's for any unit. It meets the whole bulletin, so where one replaces two, a credit should name the
-  work of both.
+  it's for any unit. It meets the whole bulletin.
+- A bulletin counts as merged if the draft, or an earlier revision of the draft, replaces it together
+  with another. Naming one twice isn't a merge. A credit applies to a merged bulletin's serials even
+  where the draft releases them, since it still meets a prerequisite there.
 - A bulletin is replaced only once. To split one, release some serials and publish another for them.
   To cancel one, replace it with a bulletin that has no serials and releases them all.
 - A serial can't be both covered and released. A release is shown until a later revision covers the

@@ -2,6 +2,7 @@
 // those, oldest first, including the ones that have been replaced.
 import json { Json }
 import ./bulletin { Bulletin, Number }
+import ./merges
 import ./serials { is_in, Range, share_a_serial }
 
 pub type Flaw =
@@ -129,7 +130,11 @@ pub fn find_flaw(published: [Bulletin], draft: Bulletin) -> Flaw? {
   }
 
   if find_dropped(published, draft) is some(dropped) { return :drops_serials(dropped) }
-  :drops_deadline(Named { bulletin: try find_forgotten_deadline(published, draft) })
+  if find_forgotten_deadline(published, draft) is some(bulletin) {
+    return :drops_deadline(Named { bulletin })
+  }
+
+  :partial_credit(Named { bulletin: try merges.find_left_out(published, draft) })
 }
 
 fn find_forgotten_deadline(published: [Bulletin], draft: Bulletin) -> Number? {
