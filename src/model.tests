@@ -366,6 +366,28 @@ fn unknown_parts(
   Set.of(draft.removes + draft.fits).keys().filter(part => not known.has(part)).sorted()
 }
 
+fn nothing_to_remove(
+  verdict: Verdict,
+  proposed: [Bulletin],
+  forbidden: [Combination],
+  fleet: [Gearbox],
+  draft: Bulletin,
+) -> List<Int> {
+  if draft.removes.is_empty() or verdict is not :passed | :units_at_risk(_) { return [] }
+  fleet
+    .filter_map(gearbox => {
+      (at, reached) =
+        (try owed(proposed, gearbox).find(draft), stages(proposed, forbidden, gearbox))
+      is_ready = at < reached.size - 1
+      if is_ready and not reached[at].parts.has_any(Set.of(draft.removes)) {
+        Int(gearbox.serial)
+      } else {
+        none
+      }
+    })
+    .sorted()
+}
+
 // Random inputs
 
 fn some_of<T: Copy>(edit rng: Rng, items: [T], most: Size) -> List<T> {
@@ -864,7 +886,7 @@ test "credits after many merges are judged as the model says, and let no gearbox
 
 // The same, through the routes
 
-data TriedDraft is Json { effect: Effect, unknown_parts: List<Part> }
+data TriedDraft is Json { effect: Effect, unknown_parts: List<Part>, nothing_to_remove: List<Int> }
 data Report is Json { verdict: Verdict, drafts: List<TriedDraft> }
 data UnitReply is Json { serial: Int, parts: List<Part>, done: List<Number>, plan: Plan }
 
@@ -882,6 +904,8 @@ fn propose(
   for at, draft in drafts {
     check_effect(report.drafts[at].effect, history + drafts[..at], draft, fleet)
     expect report.drafts[at].unknown_parts == unknown_parts(history, forbidden, fleet, draft)
+    expect report.drafts[at].nothing_to_remove
+      == nothing_to_remove(report.verdict, history + drafts, forbidden, fleet, draft)
   }
 
   reply = chief.post("/publications", proposal_of(ids))
