@@ -60,7 +60,7 @@ api $north /units/7/work '{"bulletin":"SB-1"}'
 | `POST /units/:serial/work` | engineer, its operator | The `bulletin` that was carried out, which has to be `ready` and wait for none. Otherwise 409 `out_of_order`, `held` or `not_due` |
 | `GET`, `POST /drafts` | engineer | A bulletin |
 | `GET`, `PUT`, `DELETE /drafts/:id` | engineer | `PUT` takes the current `version` and a `bulletin` |
-| `GET /trial?draft=ID&draft=ID` | engineer | The `verdict` on those drafts together, and the serials that each is due on, credits and releases, and its `unknown_parts`. With none, how the fleet stands today. Any other name in the query gets 400 |
+| `GET /trial?draft=ID&draft=ID` | engineer | The `verdict` on those drafts together, and the serials that each is due on, credits and releases, its `unknown_parts` and its `nothing_to_remove`. With none, how the fleet stands today. Any other name in the query gets 400 |
 | `POST /publications` | chief | `drafts`, each an `id` and a `version`. If they don't pass, 409 `refused` with the `verdict`. Changes to units wait for it |
 | `GET /bulletins`, `GET /bulletins/:number` | any account | What's published, its deadline, and what replaced it |
 | `GET /bulletins/:number/compliance` | engineer, operator | How far the units that the bulletin covers have got with it. An operator's report has only its own. A replaced bulletin gets 409 `replaced` |
@@ -90,6 +90,12 @@ A draft's `unknown_parts` helps to spot a mistyped part. It has those that the d
 which are in no recorded unit, no forbidden combination, and no published bulletin's `removes` or
 `fits`, replaced or not. Drafts make nothing known. It changes no verdict and stops no publication.
 There's no catalogue, so a really new part is listed too, and a typo that matches a known part isn't.
+
+A draft's `nothing_to_remove` helps to spot a job that would leave two parts where one belongs. It
+lists, ascending, the recorded serials where the draft would be `ready` once the tried drafts are
+published, but none of the parts that it removes would be there after the jobs above it in the plan's
+order. It's empty if the draft removes nothing, or the verdict is neither `passed` nor
+`units_at_risk`. It changes no verdict and stops no publication.
 
 A unit's `plan` has:
 - `ready`: the bulletins to do, in order.

@@ -126,6 +126,10 @@ pub fn Bulletin.standing_on(self, gearbox: Gearbox) -> Standing {
   if @is_met_by(gearbox) { :credited } else { :outstanding }
 }
 
+pub fn Bulletin.has_nothing_to_remove(self, parts: Set<Part>) -> Bool {
+  not @removes.is_empty() and not @removes.any(part => parts.has(part))
+}
+
 pub fn Bulletin.swap_parts(self, edit parts: Set<Part>) {
   claim every part: Part {
     parts.has(part) == (@fits.has(part) or ((old parts).has(part) and not @removes.has(part)))

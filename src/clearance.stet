@@ -45,7 +45,7 @@ pub fn clear(state: Frozen<State>, chief: Chief, picks: [Pick]) -> Outcome {
     bulletins.push(draft.bulletin)
   }
 
-  verdict = state.try_drafts(chief.as_engineer(), bulletins)
+  verdict = state.try_drafts(chief.as_engineer(), bulletins).verdict
   if verdict is not :passed { return :refused(verdict) }
   :cleared(Clearance { bulletins, tried_on: state })
 }

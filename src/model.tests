@@ -648,7 +648,12 @@ fn table_of(fleet: [Gearbox]) -> Units {
 }
 
 // What a history came across, to show that the inputs aren't too tame.
-data Seen { verdicts: List<Verdict> = [], plans: List<Plan> = [], passed_together: Int = 0 }
+data Seen {
+  verdicts: List<Verdict> = [],
+  plans: List<Plan> = [],
+  passed_together: Int = 0,
+  idle_drafts: Int = 0,
+}
 
 fn run_history(seed: u64, edit seen: Seen) {
   var rng = random.new(seed), history = List<Bulletin>(), forbidden = List<Combination>()
@@ -659,11 +664,16 @@ fn run_history(seed: u64, edit seen: Seen) {
     }
 
     (drafts, units) = (any_drafts(edit rng, history), table_of(fleet))
-    verdict = trial.judge(history + drafts, history.size, forbidden, units)
+    judgement =
+      trial.judge(history + drafts, history.size, forbidden, units, drafts.map(each => each.number))
+    verdict = judgement.verdict
     check_verdict(verdict, history, drafts, forbidden, fleet)
     for at, draft in drafts {
       earlier = history + drafts[..at]
       check_effect(trial.effect_of(earlier, draft, units), earlier, draft, fleet)
+      idle = nothing_to_remove(verdict, history + drafts, forbidden, fleet, draft)
+      expect (judgement.nothing_to_remove.get(draft.number) else []) == idle
+      if not idle.is_empty() { seen.idle_drafts += 1 }
     }
 
     if verdict is :passed {
@@ -704,6 +714,7 @@ test "the random histories reach every kind of verdict and plan" {
   var seen = Seen {}
   for seed in 0..30 { run_history(u64(seed), edit seen) }
   expect seen.verdicts.count(each => each is :passed) > 150 and seen.passed_together > 30
+  expect seen.idle_drafts > 100
   expect seen.plans.count(plan => not plan.credited.is_empty()) > 100
   expect seen.plans.count(plan => plan.released.size > 1) > 30
   expect seen.plans.count(plan => not plan.held.is_empty()) > 30
@@ -802,7 +813,7 @@ test "revisions and merges of long histories are judged as the model says" {
       )
     }
 
-    verdict = trial.judge(history + drafts, history.size, [], table_of([]))
+    verdict = trial.judge(history + drafts, history.size, [], table_of([])).verdict
     check_verdict(verdict, history, drafts, [], [])
     if verdict is :reverses_order(_) { refused += 1 }
     if verdict is :passed { passed += 1 }
@@ -819,7 +830,10 @@ test "a revision that only waits for an inspection leaves each gearbox the same 
     any_long_history(edit rng) + [Bulletin { ..inspection, serials: samples.serials(0, 100) }]
   for revised in history {
     draft = samples.revision("R", [revised], requires: revised.requires + [inspection.number])
-    if trial.judge(history + [draft], history.size, [], table_of([])) is not :passed { continue }
+    if trial.judge(history + [draft], history.size, [], table_of([])).verdict is not :passed {
+      continue
+    }
+
     for serial in all_serials {
       gearbox = any_gearbox(edit rng, serial, [])
       expect final_parts(history + [draft], gearbox) == final_parts(history, gearbox)

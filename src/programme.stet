@@ -145,6 +145,17 @@ spec fn is_due_at(steps: [Step], at: Int, gearbox: Gearbox, number: Number) -> B
 
 // Follows the bulletins on paper, and returns the first thing that goes wrong.
 pub fn Programme.try_on(self, gearbox: Gearbox) -> Stop? {
+  var idle = List<Number>()
+  @try_watching(gearbox, Set(), edit idle)
+}
+
+// This also adds to `idle` each watched bulletin that's ready, but finds nothing to remove.
+pub fn Programme.try_watching(
+  self,
+  gearbox: Gearbox,
+  watched: Set<Number>,
+  edit idle: List<Number>,
+) -> Stop? {
   claim (result is none) == can_follow(@steps, @forbidden, gearbox)
   claim if result is some(stop) {
     stop.at <= @steps.size
@@ -172,6 +183,7 @@ pub fn Programme.try_on(self, gearbox: Gearbox) -> Stop? {
         }
       }
 
+      is_idle = watched.has(bulletin.number) and bulletin.has_nothing_to_remove(parts)
       had = @risks[at].filter(risk => @forbidden[risk].is_among(parts))
       bulletin.swap_parts(edit parts)
       created =
@@ -184,6 +196,7 @@ pub fn Programme.try_on(self, gearbox: Gearbox) -> Stop? {
       }
 
       prove can_take(@steps, at, @forbidden, gearbox)
+      if is_idle { idle.push(bulletin.number) }
     }
 
     behind.add(bulletin.number)

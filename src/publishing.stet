@@ -9,7 +9,7 @@ import ./access { Chief, Engineer }
 import ./bulletin { Part }
 import ./clearance { Pick }
 import ./state { database, Draft }
-import ./trial { Effect, Verdict }
+import ./trial { Effect, Judgement, Verdict }
 import ./turns
 import ./unknown_parts
 
@@ -34,6 +34,7 @@ data TriedDraft is Json {
   number: Text,
   effect: Effect,
   unknown_parts: List<Part>,
+  nothing_to_remove: List<Int>,
 }
 
 data Report is Json { verdict: Verdict, drafts: List<TriedDraft> }
@@ -50,7 +51,8 @@ fn try_drafts(engineer: Engineer, request: Request, wanted: TrialWanted) -> Repo
     drafts = wanted.draft.map(id => (id, error.found(state.drafts.get(id))))
     bulletins = drafts.map(((_, draft)) => draft.bulletin)
     unknown = unknown_parts.of_each(state, engineer, bulletins)
-    verdict = state.try_drafts(engineer, bulletins)
+    Judgement { verdict, nothing_to_remove } =
+      state.try_drafts(engineer, bulletins, watched: bulletins.map(each => each.number))
 
     proposed = state.published_and(bulletins)
     var tried = List<TriedDraft>()
@@ -63,6 +65,7 @@ fn try_drafts(engineer: Engineer, request: Request, wanted: TrialWanted) -> Repo
         number: bulletin.number,
         effect,
         unknown_parts: unknown[at],
+        nothing_to_remove: nothing_to_remove.get(bulletin.number) else [],
       })
     }
 

@@ -3,7 +3,7 @@ import error
 import server/saved_state { Tx }
 import server/store
 import ./access { Engineer }
-import ./bulletin { Bulletin, Gearbox }
+import ./bulletin { Bulletin, Gearbox, Number }
 import ./clearance { Clearance }
 import ./combination { Combination }
 import ./fleet { Fleet }
@@ -12,7 +12,7 @@ import ./paging { Page, Wanted }
 import ./plans { Planner }
 import ./roles { Role }
 import ./revisions { are_sound_from }
-import ./trial { is_safe, Verdict }
+import ./trial { is_safe, Judgement }
 
 // A company that flies gearboxes.
 pub data Operator { name: Line }
@@ -126,10 +126,21 @@ pub spec fn State.is_sound_with(self, drafts: [Bulletin]) -> Bool {
   are_sound_from(@published() + drafts, @published().size)
 }
 
-pub fn State.try_drafts(self, engineer: Engineer, drafts: [Bulletin]) -> Verdict {
-  claim (result is :passed) == (@is_sound_with(drafts) and @is_safe_with(drafts))
+pub fn State.try_drafts(
+  self,
+  engineer: Engineer,
+  drafts: [Bulletin],
+  watched: [Number] = [],
+) -> Judgement {
+  claim (result.verdict is :passed) == (@is_sound_with(drafts) and @is_safe_with(drafts))
 
-  trial.judge(@published_and(drafts), @published_count(), @combinations(), @fleet.all(engineer))
+  trial.judge(
+    @published_and(drafts),
+    @published_count(),
+    @combinations(),
+    @fleet.all(engineer),
+    watched,
+  )
 }
 
 // Fails unless a trial on `tried_on` holds for these records too.

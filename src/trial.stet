@@ -23,42 +23,52 @@ pub data FlawedDraft { draft: Number, flaw: Flaw }
 pub data AtRisk { units: List<Finding> }
 pub data Finding { serial: Int, operator: Text, problem: Problem }
 
+// By a bulletin's number, the serials where it would be ready but find nothing to remove.
+pub type IdleSerials = Map<Number, List<Int>>
+
+pub data Judgement { verdict: Verdict, nothing_to_remove: IdleSerials = Map() }
+
 // `proposed` is the bulletins that are published, which is the first `published_count`, and then
-// the drafts. With no drafts, this says how the fleet stands today.
+// the drafts. With no drafts, this says how the fleet stands today. `nothing_to_remove` is worked
+// out just for the `watched` bulletins, so that publishing needn't pay for it.
 pub fn judge(
   proposed: [Bulletin],
   published_count: Size,
   forbidden: [Combination],
   units: Units,
-) -> Verdict {
-  claim (result is :flawed_draft(_)) == not are_sound_from(proposed, published_count)
+  watched: [Number] = [],
+) -> Judgement {
+  claim (result.verdict is :flawed_draft(_)) == not are_sound_from(proposed, published_count)
 
-  claim (result is :passed)
+  claim (result.verdict is :passed)
     == (are_sound_from(proposed, published_count) and is_safe(proposed, forbidden, units))
 
-  claim if result is :units_at_risk(found) {
+  claim if result.verdict is :units_at_risk(found) {
     ordering.arrange(proposed) is some(steps)
       and not all_can_follow(steps, forbidden, units)
       and name_those_at_risk(found.units, steps, forbidden, units)
   }
 
-  claim if result is :circular_prerequisites { ordering.arrange(proposed) is none }
+  claim if result.verdict is :circular_prerequisites { ordering.arrange(proposed) is none }
 
   for at in published_count..proposed.size {
     if revisions.find_flaw(proposed[..at], proposed[at]) is some(flaw) {
-      return :flawed_draft(FlawedDraft { draft: proposed[at].number, flaw })
+      return Judgement { verdict: :flawed_draft(FlawedDraft { draft: proposed[at].number, flaw }) }
     }
   }
 
   // This comes first, so that two sets of steps are never in memory together.
   before = numbers_in_order(proposed[..published_count])
-  steps = ordering.arrange(proposed) else return :circular_prerequisites
+  steps = ordering.arrange(proposed) else return Judgement { verdict: :circular_prerequisites }
   if reversals.find_first(before, proposed[published_count..], steps) is some(reversal) {
-    return :reverses_order(reversal)
+    return Judgement { verdict: :reverses_order(reversal) }
   }
 
-  findings = try_on_all(Programme(steps, forbidden), units)
-  if findings.is_empty() { :passed } else { :units_at_risk(AtRisk { units: findings }) }
+  (findings, nothing_to_remove) = try_on_all(Programme(steps, forbidden), units, Set.of(watched))
+  Judgement {
+    verdict: if findings.is_empty() { :passed } else { :units_at_risk(AtRisk { units: findings }) },
+    nothing_to_remove,
+  }
 }
 
 fn numbers_in_order(published: [Bulletin]) -> List<Number> {
@@ -129,11 +139,15 @@ spec fn is_true_finding(
   }
 }
 
-fn try_on_all(programme: Programme, units: Units) -> List<Finding> {
-  claim result.is_empty() == all_can_follow(programme.steps, programme.forbidden, units)
-  claim name_those_at_risk(result, programme.steps, programme.forbidden, units)
+fn try_on_all(
+  programme: Programme,
+  units: Units,
+  watched: Set<Number>,
+) -> (List<Finding>, IdleSerials) {
+  claim result.0.is_empty() == all_can_follow(programme.steps, programme.forbidden, units)
+  claim name_those_at_risk(result.0, programme.steps, programme.forbidden, units)
 
-  var findings = List<Finding>()
+  var findings = List<Finding>(), idle_on = IdleSerials()
   for row in units.all() {
     invariant findings.is_empty() == every serial: Int {
       if units.row(serial) is some(tried) and not _rest.rows_left().has(serial) {
@@ -153,16 +167,19 @@ fn try_on_all(programme: Programme, units: Units) -> List<Finding> {
     }
 
     unit = row.value()
-    if programme.try_on(unit.gearbox) is some(stop) {
+    var idle = List<Number>()
+    if programme.try_watching(unit.gearbox, watched, edit idle) is some(stop) {
       findings.push(Finding {
         serial: unit.gearbox.serial,
         operator: unit.operator,
         problem: stop.problem,
       })
     }
+
+    for number in idle { idle_on.get_or_insert(number, []).push(unit.gearbox.serial) }
   }
 
-  findings
+  (findings, idle_on)
 }
 
 // The recorded serials that a draft would ask for work on, credit or release, for a chief engineer

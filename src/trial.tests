@@ -27,23 +27,23 @@ test "a trial finds every unit at risk, even one that the draft doesn't cover" {
     gearbox(101, ["SHAFT"]),
     gearbox(102, ["GEAR", "SHAFT"]),
   ])
-  expect serials_at_risk(judge([draft], 0, forbidden, units)) == [1, 100, 102]
+  expect serials_at_risk(judge([draft], 0, forbidden, units).verdict) == [1, 100, 102]
   expect judge(
     [Bulletin { ..draft, serials: serials(1, 200), removes: ["SHAFT"] }],
     0,
     forbidden,
     units,
-  ) == :passed
+  ).verdict == :passed
 }
 
 test "each draft is checked against the ones before it" {
   (first, second) = (sample("A"), sample("B", requires: ["A"]))
-  expect judge([first, second], 0, [], fleet_of([])) == :passed
-  expect judge([second, first], 0, [], fleet_of([]))
+  expect judge([first, second], 0, [], fleet_of([])).verdict == :passed
+  expect judge([second, first], 0, [], fleet_of([])).verdict
     is :flawed_draft(FlawedDraft { draft: "B", .. })
 
   circular = sample("A2", requires: ["B"], replaces: ["A"])
-  expect judge([first, second, circular], 2, [], fleet_of([])) == :circular_prerequisites
+  expect judge([first, second, circular], 2, [], fleet_of([])).verdict == :circular_prerequisites
 }
 
 test "a draft's effect says who has work to do, who is credited and who is released" {
