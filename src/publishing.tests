@@ -360,3 +360,21 @@ test "a revision that forgets a deadline is refused" with scenarios {
       == 201
   })
 }
+
+test "a revision that forgets its parts is refused, but a cancellation needs none" with scenarios {
+  scenes.with_published(
+    [samples.first_gear(), samples.second_gear(), samples.new_seal()],
+    (chief, _) => {
+      forgetful = sample("SB-1A", replaces: ["SB-1"])
+      scenes.expect_refusal(
+        chief,
+        [forgetful],
+        `{"kind":"flawed_draft","draft":"SB-1A","flaw":{"kind":"drops_parts","bulletin":"SB-1"}}`,
+      )
+
+      releases = [Release { serials: serials(1, 100), reason: "Not needed" }]
+      cancellation = Bulletin { ..forgetful, serials: [], releases }
+      expect scenes.try_out(chief, [cancellation]).text_at("verdict.kind") == "passed"
+    },
+  )
+}
