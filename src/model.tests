@@ -324,6 +324,14 @@ fn flaws(history: [Bulletin], draft: Bulletin) -> List<Flaw> {
     found.push(:partial_credit(Named { bulletin: left_out.number }))
   }
 
+  if found.is_empty() and not draft.serials.is_empty() and (draft.removes + draft.fits).is_empty() {
+    with_parts =
+      history.filter(each => not (each.removes + each.fits).is_empty()).map(each => each.number)
+    if draft.replaces.first_where(number => with_parts.has(number)) is some(bulletin) {
+      found.push(:drops_parts(Named { bulletin }))
+    }
+  }
+
   found
 }
 
@@ -731,6 +739,7 @@ test "the random histories reach every kind of verdict and plan" {
     "drops_serials",
     "drops_deadline",
     "partial_credit",
+    "drops_parts",
     "circular_prerequisites",
     "reverses_order",
     "unmet_prerequisite",

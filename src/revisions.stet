@@ -14,6 +14,7 @@ pub type Flaw =
   | drops_serials(Dropped)
   | drops_deadline(Named)
   | partial_credit(Named)
+  | drops_parts(Named)
 
 pub Flaw is Json { tag = :member("kind") }
 
