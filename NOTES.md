@@ -33,6 +33,8 @@ None.
     directly requires the other.
 14. Nothing is published that credits half a merge. Each credit that applies to any serial of a
     merged bulletin names that bulletin, or an earlier or later revision of it.
+15. Nothing is published that has serials and no parts, if it replaces a bulletin that removes or
+    fits any.
 
 ## Other rules
 - Any unit at risk holds up a publication, whether or not the drafts cover it, and an unmet
@@ -50,10 +52,13 @@ None.
   earliest `ahead_of` in it. Only bulletins that were in force before the drafts can be reversed.
 - A prerequisite means its latest revision. Work under an older one meets it only if that's credited,
   even on a unit that the revision releases.
-- A revision inherits nothing: no serials, prerequisites, credits or deadline.
+- A revision inherits nothing: no serials, prerequisites, parts, credits or deadline.
 - A revision may move a deadline either way, but can't forget it. A draft with serials and no
   `comply_by` that replaces a bulletin with one has the flaw `drops_deadline`, which names the first
-  such in `replaces`. That draft's other flaws come first, except `partial_credit`.
+  such in `replaces`.
+- A draft's last three flaws are `drops_deadline`, `partial_credit` and `drops_parts`, in that order.
+  `partial_credit` names the earliest published of the bulletins that any credit leaves out, and
+  `drops_parts` the first in `replaces` that has parts.
 - A cancellation ends its bulletin's deadline, so a draft that replaces the cancellation needs no
   `comply_by`, even if the two are published together.
 - A credit can name any earlier revision, however far back, and no other bulletin. Without `serials`

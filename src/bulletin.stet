@@ -126,6 +126,8 @@ pub fn Bulletin.standing_on(self, gearbox: Gearbox) -> Standing {
   if @is_met_by(gearbox) { :credited } else { :outstanding }
 }
 
+pub fn Bulletin.has_parts(self) -> Bool { not @removes.is_empty() or not @fits.is_empty() }
+
 pub fn Bulletin.has_nothing_to_remove(self, parts: Set<Part>) -> Bool {
   not @removes.is_empty() and not @removes.any(part => parts.has(part))
 }

@@ -1,6 +1,6 @@
 import server/scenarios { anonymous, move_clock }
 import ./bulletin { Bulletin, Credit }
-import ./samples { date, overhaul, sample, today }
+import ./samples { date, overhaul, revision, sample, today }
 import ./scenes {
   add_draft, add_operator, add_original_unit, forbid, log_in, publish, record_work, with_overhaul,
 }
@@ -53,7 +53,7 @@ test "compliance counts all the units that the caller may see, and lists those o
 
 test "compliance is only for a bulletin in force, and never for an admin" with scenarios {
   with_overhaul((chief, north) => {
-    expect publish(chief, [sample("SB-1A", replaces: ["SB-1"])]).status() == 201
+    expect publish(chief, [revision("SB-1A", overhaul()[..1])]).status() == 201
     _ = add_draft(chief, sample("SB-9"))
     for client in [chief, north] {
       replaced = client.get("/bulletins/SB-1/compliance")

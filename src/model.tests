@@ -663,6 +663,15 @@ data Seen {
   idle_drafts: Int = 0,
 }
 
+// Earlier releases published such drafts, and later trials and plans have to work on top of them.
+fn could_be_in_old_data(verdict: Verdict, history: [Bulletin], drafts: [Bulletin]) -> Bool {
+  if verdict is :reverses_order(_) { return true }
+  verdict is :flawed_draft(found)
+    and found.flaw is :partial_credit(_) | :drops_parts(_)
+    and drafts.size == 1
+    and not depends_on_itself(history + drafts, drafts[0], [])
+}
+
 fn run_history(seed: u64, edit seen: Seen) {
   var rng = random.new(seed), history = List<Bulletin>(), forbidden = List<Combination>()
   var fleet = List.filled_by(fleet_size, serial => any_gearbox(edit rng, serial, []))
@@ -687,6 +696,8 @@ fn run_history(seed: u64, edit seen: Seen) {
     if verdict is :passed {
       history.extend(drafts)
       if drafts.size > 1 { seen.passed_together += 1 }
+    } else if could_be_in_old_data(verdict, history, drafts) and rng.chance(0.5) {
+      history.extend(drafts)
     }
 
     seen.verdicts.push(verdict)

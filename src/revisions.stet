@@ -135,7 +135,11 @@ pub fn find_flaw(published: [Bulletin], draft: Bulletin) -> Flaw? {
     return :drops_deadline(Named { bulletin })
   }
 
-  :partial_credit(Named { bulletin: try merges.find_left_out(published, draft) })
+  if merges.find_left_out(published, draft) is some(bulletin) {
+    return :partial_credit(Named { bulletin })
+  }
+
+  :drops_parts(Named { bulletin: try find_forgotten_parts(published, draft) })
 }
 
 fn find_forgotten_deadline(published: [Bulletin], draft: Bulletin) -> Number? {
@@ -145,6 +149,13 @@ fn find_forgotten_deadline(published: [Bulletin], draft: Bulletin) -> Number? {
   if draft.serials.is_empty() or draft.comply_by is not none { return none }
   draft.replaces.first_where(number => {
     published.any(earlier => earlier.number == number and earlier.comply_by is not none)
+  })
+}
+
+fn find_forgotten_parts(published: [Bulletin], draft: Bulletin) -> Number? {
+  if draft.serials.is_empty() or draft.has_parts() { return none }
+  draft.replaces.first_where(number => {
+    published.any(earlier => earlier.number == number and earlier.has_parts())
   })
 }
 

@@ -77,10 +77,35 @@ test "a cancellation ends its bulletin's deadline" {
   expect find_flaw(cancelled, sample("B3", replaces: ["B2"])) == none
 }
 
-test "a draft that forgets a deadline is told its other flaws first" {
+test "a draft that forgets a deadline is told the flaws in its serials first" {
   expect find_flaw(urgent_history(), narrowed(61)) == :drops_deadline(named("B"))
   expect find_flaw(urgent_history(), narrowed(60)) == :releases_what_it_covers
   expect find_flaw(urgent_history(), narrowed(62)) is some(:drops_serials(_))
+}
+
+// B only fits a part. C only removes one, and has a deadline.
+fn history_with_parts() -> List<Bulletin> {
+  [
+    sample("A"),
+    Bulletin { ..sample("B"), fits: ["SHIM"] },
+    Bulletin { ..sample("C"), removes: ["PLATE"], comply_by: date("2030-06-15") },
+  ]
+}
+
+test "a revision may change its parts, but can't forget them all" {
+  merged = Bulletin { ..sample("M", replaces: ["A", "C", "B"]), comply_by: date("2030-06-15") }
+  expect find_flaw(history_with_parts(), merged) == :drops_parts(named("C"))
+  expect find_flaw(history_with_parts(), sample("B2", replaces: ["B"])) == :drops_parts(named("B"))
+  expect find_flaw(history_with_parts(), sample("A2", replaces: ["A"])) == none
+  expect find_flaw(history_with_parts(), Bulletin { ..merged, removes: ["SEAL"] }) == none
+  expect find_flaw(history_with_parts(), Bulletin { ..merged, fits: ["SEAL"] }) == none
+}
+
+test "a forgotten deadline is told first, then a partial credit, and then forgotten parts" {
+  merged = Bulletin { ..sample("M", replaces: ["A", "C", "B"]), credits: [Credit { work: ["A"] }] }
+  expect find_flaw(history_with_parts(), merged) == :drops_deadline(named("C"))
+  expect find_flaw(history_with_parts(), Bulletin { ..merged, comply_by: date("2030-06-15") })
+    == :partial_credit(named("B"))
 }
 
 // About as many ranges as fit in one request.

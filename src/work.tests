@@ -2,7 +2,7 @@ import json
 import tasks
 import server/scenarios { kill, Reply, start }
 import ./bulletin { Bulletin, Credit }
-import ./samples { sample }
+import ./samples { revision, sample }
 import ./scenes {
   add_operator, add_unit, forbid, hire, publish, record_work, with_overhaul, with_server,
 }
@@ -49,12 +49,12 @@ test "credit lasts only as long as each revision repeats it" with scenarios {
     expect publish(chief, [new_gear()]).status() == 201
     expect record_work(north, 1, "A").status() == 200
 
-    second = Bulletin { ..sample("A2", replaces: ["A"]), credits: [Credit { work: ["A"] }] }
+    second = Bulletin { ..revision("A2", [new_gear()]), credits: [Credit { work: ["A"] }] }
     expect publish(chief, [second]).status() == 201
     expect north.get("/units/1").json_at("plan.ready") == "[]"
     expect north.get("/units/1").json_at("plan.credited") == `[{"number":"A2","title":"A change"}]`
 
-    third = Bulletin { ..sample("A3", replaces: ["A2"]), credits: [Credit { work: ["A2"] }] }
+    third = Bulletin { ..revision("A3", [second]), credits: [Credit { work: ["A2"] }] }
     expect publish(chief, [third]).status() == 201
     expect north.get("/units/1").text_at("plan.ready.0.number") == "A3"
     expect north.get("/units/1").json_at("plan.credited") == "[]"
