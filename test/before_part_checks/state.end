@@ -1,0 +1,2 @@
+
+490009672 7907 18 2 4418
