@@ -75,17 +75,33 @@ pub spec fn share_a_serial(some_ranges: [Range], others: [Range]) -> Bool {
   any serial: Int { is_in(some_ranges, serial) and is_in(others, serial) }
 }
 
+// A trial may compare very many long lists, so this doesn't try every two ranges.
 pub fn overlap(some_ranges: [Range], others: [Range]) -> Bool {
   claim result == share_a_serial(some_ranges, others)
 
-  prove every one in some_ranges {
-    every other in others {
-      if one.first <= other.last and other.first <= one.last {
-        is_in(some_ranges, max(one.first, other.first))
-          and is_in(others, max(one.first, other.first))
+  left = some_ranges.sorted_by(range => range.first)
+  right = others.sorted_by(range => range.first)
+  var left_at = 0, right_at = 0
+  while left_at < left.size and right_at < right.size {
+    // The ranges that have been passed share no serial with any on the other side.
+    invariant 0 <= left_at <= left.size and 0 <= right_at <= right.size
+    invariant every i, one in left {
+      every j, other in right {
+        if i < left_at or j < right_at { one.last < other.first or other.last < one.first }
       }
+    }
+
+    (one, other) = (left[left_at], right[right_at])
+    if one.last < other.first {
+      left_at += 1
+    } else if other.last < one.first {
+      right_at += 1
+    } else {
+      prove is_in(some_ranges, max(one.first, other.first))
+        and is_in(others, max(one.first, other.first))
+      return true
     }
   }
 
-  some_ranges.any(one => others.any(other => one.first <= other.last and other.first <= one.last))
+  false
 }

@@ -21,3 +21,12 @@ test "ranges overlap if they share even one serial" {
   expect overlap([range(1, 5)], [range(9, 9), range(5, 6)])
   expect not overlap([range(1, 5), range(7, 8)], [range(6, 6)])
 }
+
+test "very many ranges are compared in good time" {
+  (even, odd) = (
+    List.filled_by(100_000, n => range(2 * n, 2 * n)).reversed(),
+    List.filled_by(100_000, n => range(2 * n + 1, 2 * n + 1)),
+  )
+  expect not overlap(even, odd)
+  expect overlap(even, odd + [range(199_998, 199_998)])
+}
