@@ -54,6 +54,9 @@ pub fn arrange(published: [Bulletin]) -> List<Step>? {
   }
 
   var waiting = oldest_first(published), steps = List<Step>(), placed = Set<Number>()
+
+  // The next step is nearly always the oldest, and it's quicker to take the last.
+  waiting.reverse()
   while not waiting.is_empty() {
     invariant every step in waiting { is_step_of(step, published) }
     invariant every bulletin in published {
@@ -72,7 +75,7 @@ pub fn arrange(published: [Bulletin]) -> List<Step>? {
       times_in(steps, number) + times_in(waiting, number) <= times_published(published, number)
     }
 
-    first_ready = waiting.find_where(step => step.needs.all(need => placed.has(need))) else {
+    first_ready = waiting.find_last_where(step => step.needs.all(need => placed.has(need))) else {
       prove every order: List<Step> {
         not (are_in_force(order, published) and follow_their_needs(order))
       } by {
@@ -111,12 +114,13 @@ fn oldest_first(published: [Bulletin]) -> List<Step> {
   claim are_in_force(result, published)
   claim repeat_nothing(result, published)
 
-  by_age = Set.of(published.map(bulletin => revisions.latest(published, bulletin.number)))
+  latest = revisions.latest_by_replaced(published)
+  by_age = Set.of(published.map(bulletin => latest.get(bulletin.number) else bulletin.number))
   published
-    .filter(bulletin => not revisions.is_replaced(published, bulletin.number))
+    .filter(bulletin => not latest.has(bulletin.number))
     .map(bulletin => Step {
       bulletin,
-      needs: bulletin.requires.map(number => revisions.latest(published, number)),
+      needs: bulletin.requires.map(number => latest.get(number) else number),
     })
     .sorted_by(step => by_age.position(step.bulletin.number) else panic("it's its own latest"))
 }

@@ -40,7 +40,48 @@ pub spec fn latest_of(published: [Bulletin], number: Number) -> Number {
   if newest.replaces.has(before) { newest.number } else { before }
 }
 
-pub fn is_replaced(published: [Bulletin], number: Number) -> Bool {
+// Gives `latest` for every bulletin that has been replaced, in one pass.
+pub fn latest_by_replaced(published: [Bulletin]) -> Map<Number, Number> {
+  claim every number: Number {
+    result.has(number) == is_retired(published, number)
+      and (result.get(number) else number) == latest_of(published, number)
+  }
+
+  var found = Map<Number, Number>()
+  for at, bulletin in reverse published {
+    invariant every number: Number {
+      found.has(number) == is_retired(published[at..], number)
+        and (found.get(number) else number) == latest_of(published[at..], number)
+    }
+
+    newest = found.get(bulletin.number) else bulletin.number
+    for replaced in bulletin.replaces { found[replaced] = newest }
+    prove every number: Number {
+      latest_of(published[at..], number) == latest_of(
+        published[at + 1..],
+        if bulletin.replaces.has(number) { bulletin.number } else { number },
+      )
+    } by {
+      starts_with_the_oldest(published[at..], number)
+    }
+  }
+
+  found
+}
+
+proof fn starts_with_the_oldest(published: [Bulletin], number: Number) {
+  require published.size > 0
+  claim latest_of(published, number) == latest_of(
+    published[1..],
+    if published[0].replaces.has(number) { published[0].number } else { number },
+  )
+
+  if published.size > 1 {
+    starts_with_the_oldest(published[..published.size - 1], number)
+  }
+}
+
+fn is_replaced(published: [Bulletin], number: Number) -> Bool {
   claim result == is_retired(published, number)
 
   published.any(bulletin => bulletin.replaces.has(number))
