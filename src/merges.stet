@@ -1,7 +1,7 @@
 // A credit meets the whole of a bulletin, so it has to answer for all that was ever merged into it.
 // In this module, `published` is every bulletin before the draft, oldest first.
 import ./bulletin { Bulletin, Credit, Number }
-import ./serials { share_a_serial }
+import ./serials { is_in, share_a_serial }
 
 // `later` is `earlier`, or a later revision of it.
 spec fn descends_from(published: [Bulletin], later: Number, earlier: Number) -> Bool {
@@ -49,10 +49,19 @@ pub fn find_left_out(published: [Bulletin], draft: Bulletin) -> Number? {
 }
 
 fn merged_into(published: [Bulletin], draft: Bulletin) -> Set<Number> {
+  claim every number: Number { result.has(number) == is_merged(published, draft, number) }
+
   earlier = with_earlier_revisions(published, draft.replaces)
   var merged = Set<Number>()
   if is_merge(draft) { merged.extend(draft.replaces) }
-  for revision in published {
+  for at, revision in published {
+    invariant every number: Number {
+      merged.has(number)
+        == (replaces_with_another(draft, number) or any seen in published[..at] {
+          earlier.has(seen.number) and replaces_with_another(seen, number)
+        })
+    }
+
     if earlier.has(revision.number) and is_merge(revision) { merged.extend(revision.replaces) }
   }
 
@@ -61,11 +70,16 @@ fn merged_into(published: [Bulletin], draft: Bulletin) -> Set<Number> {
 
 // Naming one bulletin twice merges nothing.
 fn is_merge(revision: Bulletin) -> Bool {
+  claim every number in revision.replaces { result == replaces_with_another(revision, number) }
+
   revision.replaces.any(number => number != revision.replaces[0])
 }
 
 // Returns a position in `published`.
 fn first_left_out(published: [Bulletin], merged: Set<Number>, credit: Credit) -> Int? {
+  claim result
+    == published.find_where(each => merged.has(each.number) and leaves_out(published, credit, each))
+
   earlier = with_earlier_revisions(published, credit.work)
   later = with_later_revisions(published, credit.work)
   published.find_where(bulletin => {
@@ -77,6 +91,9 @@ fn first_left_out(published: [Bulletin], merged: Set<Number>, credit: Credit) ->
 }
 
 fn applies_to_any_of(credit: Credit, bulletin: Bulletin) -> Bool {
+  claim result == share_a_serial(credit.serials else bulletin.serials, bulletin.serials)
+
+  prove every range in bulletin.serials { is_in(bulletin.serials, range.first) }
   match credit.serials {
     some(ranges) => serials.overlap(ranges, bulletin.serials)
     none => not bulletin.serials.is_empty()
@@ -84,8 +101,17 @@ fn applies_to_any_of(credit: Credit, bulletin: Bulletin) -> Bool {
 }
 
 fn with_earlier_revisions(published: [Bulletin], numbers: [Number]) -> Set<Number> {
+  claim every earlier: Number {
+    result.has(earlier) == any number in numbers { descends_from(published, number, earlier) }
+  }
+
   var found = Set.of(numbers)
-  for bulletin in reverse published {
+  for at, bulletin in reverse published {
+    invariant every earlier: Number {
+      (any number in found { descends_from(published[..at], number, earlier) })
+        == any number in numbers { descends_from(published, number, earlier) }
+    }
+
     if found.has(bulletin.number) { found.extend(bulletin.replaces) }
   }
 
@@ -93,8 +119,16 @@ fn with_earlier_revisions(published: [Bulletin], numbers: [Number]) -> Set<Numbe
 }
 
 fn with_later_revisions(published: [Bulletin], numbers: [Number]) -> Set<Number> {
+  claim every later: Number {
+    result.has(later) == any number in numbers { descends_from(published, later, number) }
+  }
+
   var found = Set.of(numbers)
-  for bulletin in published {
+  for at, bulletin in published {
+    invariant every later: Number {
+      found.has(later) == any number in numbers { descends_from(published[..at], later, number) }
+    }
+
     if bulletin.replaces.any(number => found.has(number)) { found.add(bulletin.number) }
   }
 

@@ -101,6 +101,12 @@ pub fn Planner.plan_for(self, gearbox: Gearbox, today: Date) -> Plan {
   ready_count = due_count(@programme.steps[..stop?.at else @programme.steps.size], gearbox)
   var ready = @jobs_for(gearbox, today)
   held = ready.split_off(ready_count)
+  spec count = stop?.at else steps.size
+  prove needed_among(steps, gearbox)
+    == needed_among(steps[..count], gearbox) + needed_among(steps[count..], gearbox)
+  prove entries_of(ready) == needed_among(steps[..count], gearbox)
+  prove every at in 0..count { can_take(steps, at, @programme.forbidden, gearbox) }
+  prove count == steps.size or not can_take(steps, count, @programme.forbidden, gearbox)
   Plan {
     ready,
     held,

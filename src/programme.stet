@@ -143,8 +143,21 @@ spec fn is_due_at(steps: [Step], at: Int, gearbox: Gearbox, number: Number) -> B
     and still_needs(gearbox, step.bulletin)
 }
 
+// `stop` is the first thing that goes wrong, or none if nothing does.
+spec fn is_stop(stop: Stop?, steps: [Step], forbidden: [Combination], gearbox: Gearbox) -> Bool {
+  (stop is none) == can_follow(steps, forbidden, gearbox)
+    and if stop is some(Stop { at, problem }) {
+      at <= steps.size
+        and (every earlier in 0..at { can_take(steps, earlier, forbidden, gearbox) })
+        and (at == steps.size or not can_take(steps, at, forbidden, gearbox))
+        and arises_at(problem, steps, at, forbidden, gearbox)
+    }
+}
+
 // Follows the bulletins on paper, and returns the first thing that goes wrong.
 pub fn Programme.try_on(self, gearbox: Gearbox) -> Stop? {
+  claim is_stop(result, @steps, @forbidden, gearbox)
+
   var idle = List<Number>()
   @try_watching(gearbox, Set(), edit idle)
 }
@@ -156,16 +169,7 @@ pub fn Programme.try_watching(
   watched: Set<Number>,
   edit idle: List<Number>,
 ) -> Stop? {
-  claim (result is none) == can_follow(@steps, @forbidden, gearbox)
-  claim if result is some(stop) {
-    stop.at <= @steps.size
-      and (every at in 0..stop.at { can_take(@steps, at, @forbidden, gearbox) })
-      and (stop.at == @steps.size or not can_take(@steps, stop.at, @forbidden, gearbox))
-  }
-
-  claim if result is some(stop) {
-    arises_at(stop.problem, @steps, stop.at, @forbidden, gearbox)
-  }
+  claim is_stop(result, @steps, @forbidden, gearbox)
 
   var parts = copy gearbox.parts, behind = Set<Number>()
   for at, Step { bulletin, needs } in @steps {

@@ -2,7 +2,7 @@
 // those, oldest first, including the ones that have been replaced.
 import json { Json }
 import ./bulletin { Bulletin, Number }
-import ./merges
+import ./merges { is_left_out }
 import ./serials { is_in, Range, share_a_serial }
 
 pub type Flaw =
@@ -55,7 +55,16 @@ pub fn latest_by_replaced(published: [Bulletin]) -> Map<Number, Number> {
     }
 
     newest = found.get(bulletin.number) else bulletin.number
-    for replaced in bulletin.replaces { found[replaced] = newest }
+    spec later = found
+    for count, replaced in bulletin.replaces {
+      invariant every number: Number {
+        found.get(number)
+          == if bulletin.replaces[..count].has(number) { some(newest) } else { later.get(number) }
+      }
+
+      found[replaced] = newest
+    }
+
     prove every number: Number {
       latest_of(published[at..], number) == latest_of(
         published[at + 1..],
@@ -134,6 +143,27 @@ pub spec fn are_sound_from(bulletins: [Bulletin], first: Int) -> Bool {
   every at in max(first, 0)..bulletins.size { can_come_after(bulletins[..at], bulletins[at]) }
 }
 
+// The draft has serials and no parts, though the bulletin with that number has some.
+spec fn forgets_parts_of(published: [Bulletin], draft: Bulletin, number: Number) -> Bool {
+  not draft.serials.is_empty()
+    and draft.removes.size + draft.fits.size == 0
+    and any earlier in published {
+      earlier.number == number and earlier.removes.size + earlier.fits.size > 0
+    }
+}
+
+// The draft credits no half of a merge, and drops no parts. This isn't part of `can_come_after`,
+// which proofs about plans assume of all that's published, since earlier releases didn't check it.
+spec fn keeps_the_work(published: [Bulletin], draft: Bulletin) -> Bool {
+  (every earlier in published { not is_left_out(published, draft, earlier) })
+    and every number in draft.replaces { not forgets_parts_of(published, draft, number) }
+}
+
+pub spec fn are_flawless_from(bulletins: [Bulletin], first: Int) -> Bool {
+  are_sound_from(bulletins, first)
+    and every at in max(first, 0)..bulletins.size { keeps_the_work(bulletins[..at], bulletins[at]) }
+}
+
 pub proof fn stay_sound(published: [Bulletin], drafts: [Bulletin]) {
   require are_sound_from(published, 0), are_sound_from(published + drafts, published.size)
   claim are_sound_from(published + drafts, 0)
@@ -149,7 +179,7 @@ pub spec fn is_retired(published: [Bulletin], number: Number) -> Bool {
 
 // Returns the first reason why the draft can't follow these bulletins, whatever is in the fleet.
 pub fn find_flaw(published: [Bulletin], draft: Bulletin) -> Flaw? {
-  claim (result is none) == can_come_after(published, draft)
+  claim (result is none) == (can_come_after(published, draft) and keeps_the_work(published, draft))
 
   if is_published(published, draft.number) { return :number_taken }
   credited = draft.credits.flat_map(credit => credit.work)
@@ -194,6 +224,8 @@ fn find_forgotten_deadline(published: [Bulletin], draft: Bulletin) -> Number? {
 }
 
 fn find_forgotten_parts(published: [Bulletin], draft: Bulletin) -> Number? {
+  claim result == draft.replaces.first_where(number => forgets_parts_of(published, draft, number))
+
   if draft.serials.is_empty() or draft.has_parts() { return none }
   draft.replaces.first_where(number => {
     published.any(earlier => earlier.number == number and earlier.has_parts())

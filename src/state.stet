@@ -12,7 +12,7 @@ import ./paging { Page, Wanted }
 import ./plans { Planner }
 import ./roles { Role }
 import ./revisions { are_sound_from }
-import ./trial { is_safe, Judgement }
+import ./trial { is_safe, Judgement, may_be_published_from }
 
 // A company that flies gearboxes.
 pub data Operator { name: Line }
@@ -123,7 +123,7 @@ pub spec fn State.is_safe_with(self, drafts: [Bulletin]) -> Bool {
 }
 
 pub spec fn State.is_sound_with(self, drafts: [Bulletin]) -> Bool {
-  are_sound_from(@published() + drafts, @published().size)
+  may_be_published_from(@published() + drafts, @published().size)
 }
 
 pub fn State.try_drafts(
@@ -317,7 +317,7 @@ pub State is saved_state.Stored {
 
       // Nothing is published that wouldn't pass a trial, whichever function adds it.
       proved require if before.is_valid() and publishes {
-        after.is_safe_with([]) and are_sound_from(after.published(), before.published().size)
+        after.is_safe_with([]) and may_be_published_from(after.published(), before.published().size)
       }
     }
   }

@@ -6,8 +6,8 @@ import ./fleet { Units }
 import ./ordering { Step }
 import ./programme { is_first_problem, Problem, Programme }
 import ./releases
-import ./reversals { Reversal }
-import ./revisions { are_sound_from, Flaw }
+import ./reversals { Reversal, reverse_nothing }
+import ./revisions { are_flawless_from, Flaw }
 import ./safety { can_follow }
 
 pub type Verdict =
@@ -38,10 +38,10 @@ pub fn judge(
   units: Units,
   watched: [Number] = [],
 ) -> Judgement {
-  claim (result.verdict is :flawed_draft(_)) == not are_sound_from(proposed, published_count)
+  claim (result.verdict is :flawed_draft(_)) == not are_flawless_from(proposed, published_count)
 
   claim (result.verdict is :passed)
-    == (are_sound_from(proposed, published_count) and is_safe(proposed, forbidden, units))
+    == (may_be_published_from(proposed, published_count) and is_safe(proposed, forbidden, units))
 
   claim if result.verdict is :units_at_risk(found) {
     ordering.arrange(proposed) is some(steps)
@@ -49,6 +49,13 @@ pub fn judge(
       and name_those_at_risk(found.units, steps, forbidden, units)
   }
 
+  claim if result.verdict is :reverses_order(reversal) {
+    ordering.arrange(proposed[..published_count]) is some(before)
+      and ordering.arrange(proposed) is some(after)
+      and reversals.is_first(reversal, numbers_of(before), proposed[published_count..], after)
+  }
+
+  claim if result.verdict is :units_at_risk(_) { keeps_order(proposed, published_count) }
   claim if result.verdict is :circular_prerequisites { ordering.arrange(proposed) is none }
 
   for at in published_count..proposed.size {
@@ -72,8 +79,24 @@ pub fn judge(
 }
 
 fn numbers_in_order(published: [Bulletin]) -> List<Number> {
+  claim ordering.arrange(published) is some(steps) and result == numbers_of(steps)
+
   steps = ordering.arrange(published) else panic("a trial lets no circle be published")
   steps.map(step => step.bulletin.number)
+}
+
+spec fn numbers_of(steps: [Step]) -> [Number] { steps.map(step => step.bulletin.number) }
+
+// The bulletins from `first` on have no flaw, and reverse none of those before them.
+pub spec fn may_be_published_from(bulletins: [Bulletin], first: Int) -> Bool {
+  are_flawless_from(bulletins, first) and keeps_order(bulletins, first)
+}
+
+spec fn keeps_order(bulletins: [Bulletin], first: Int) -> Bool {
+  0 <= first <= bulletins.size <= 1 << 48
+    and ordering.arrange(bulletins[..first]) is some(before)
+    and ordering.arrange(bulletins) is some(after)
+    and reverse_nothing(numbers_of(before), bulletins[first..], after)
 }
 
 // The bulletins can be put in order, and every unit can follow them. No list in code is longer than
