@@ -143,6 +143,23 @@ spec fn is_due_at(steps: [Step], at: Int, gearbox: Gearbox, number: Number) -> B
     and still_needs(gearbox, step.bulletin)
 }
 
+// That bulletin is one of the first `count` steps, and would be ready on the gearbox. It removes
+// parts, and none of them would be there by its turn.
+pub spec fn is_idle(
+  steps: [Step],
+  count: Int,
+  forbidden: [Combination],
+  gearbox: Gearbox,
+  number: Number,
+) -> Bool {
+  any at in 0..min(count, steps.size) {
+    is_due_at(steps, at, gearbox, number)
+      and (every earlier in 0..=at { can_take(steps, earlier, forbidden, gearbox) })
+      and steps[at].bulletin.removes.size > 0
+      and every part in steps[at].bulletin.removes { not is_fitted(steps, at, gearbox, part) }
+  }
+}
+
 // `stop` is the first thing that goes wrong, or none if nothing does.
 spec fn is_stop(stop: Stop?, steps: [Step], forbidden: [Combination], gearbox: Gearbox) -> Bool {
   (stop is none) == can_follow(steps, forbidden, gearbox)
@@ -170,6 +187,11 @@ pub fn Programme.try_watching(
   edit idle: List<Number>,
 ) -> Stop? {
   claim is_stop(result, @steps, @forbidden, gearbox)
+  claim every number: Number {
+    idle.has(number)
+      == ((old idle).has(number)
+        or (watched.has(number) and is_idle(@steps, @steps.size, @forbidden, gearbox, number)))
+  }
 
   var parts = copy gearbox.parts, behind = Set<Number>()
   for at, Step { bulletin, needs } in @steps {
@@ -177,6 +199,11 @@ pub fn Programme.try_watching(
     invariant every part: Part { parts.has(part) == is_fitted(@steps, at, gearbox, part) }
     invariant every number: Number { behind.has(number) == is_behind(@steps, at, gearbox, number) }
     invariant every earlier in 0..at { can_take(@steps, earlier, @forbidden, gearbox) }
+    invariant every number: Number {
+      idle.has(number)
+        == ((old idle).has(number)
+          or (watched.has(number) and is_idle(@steps, at, @forbidden, gearbox, number)))
+    }
 
     if not bulletin.is_met_by(gearbox) {
       if not bulletin.covers(gearbox) { continue }
@@ -187,7 +214,7 @@ pub fn Programme.try_watching(
         }
       }
 
-      is_idle = watched.has(bulletin.number) and bulletin.has_nothing_to_remove(parts)
+      finds_nothing = watched.has(bulletin.number) and bulletin.has_nothing_to_remove(parts)
       had = @risks[at].filter(risk => @forbidden[risk].is_among(parts))
       bulletin.swap_parts(edit parts)
       created =
@@ -200,7 +227,7 @@ pub fn Programme.try_watching(
       }
 
       prove can_take(@steps, at, @forbidden, gearbox)
-      if is_idle { idle.push(bulletin.number) }
+      if finds_nothing { idle.push(bulletin.number) }
     }
 
     behind.add(bulletin.number)

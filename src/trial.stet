@@ -4,7 +4,7 @@ import ./bulletin { Bulletin, Number }
 import ./combination { Combination }
 import ./fleet { Units }
 import ./ordering { Step }
-import ./programme { is_first_problem, Problem, Programme }
+import ./programme { is_first_problem, is_idle, Problem, Programme }
 import ./releases
 import ./reversals { Reversal, reverse_nothing }
 import ./revisions { are_flawless_from, Flaw }
@@ -53,6 +53,13 @@ pub fn judge(
     ordering.arrange(proposed[..published_count]) is some(before)
       and ordering.arrange(proposed) is some(after)
       and reversals.is_first(reversal, numbers_of(before), proposed[published_count..], after)
+  }
+
+  claim if result.verdict is :passed | :units_at_risk(_) {
+    ordering.arrange(proposed) is some(steps)
+      and lists_the_idle(result.nothing_to_remove, watched, steps, forbidden, units)
+  } else {
+    result.nothing_to_remove.is_empty()
   }
 
   claim if result.verdict is :units_at_risk(_) { keeps_order(proposed, published_count) }
@@ -162,6 +169,37 @@ spec fn is_true_finding(
   }
 }
 
+// Each watched bulletin has just the serials of the units where it would be idle.
+spec fn lists_the_idle(
+  found: IdleSerials,
+  watched: [Number],
+  steps: [Step],
+  forbidden: [Combination],
+  units: Units,
+) -> Bool {
+  every number: Number, serial: Int {
+    lists(found, number, serial)
+      == (watched.has(number) and any key: Int {
+        units.row(key) is some(unit)
+          and unit.gearbox.serial == serial
+          and is_idle(steps, steps.size, forbidden, unit.gearbox, number)
+      })
+  }
+}
+
+spec fn lists(found: IdleSerials, number: Number, serial: Int) -> Bool {
+  found.get(number) is some(serials) and serials.has(serial)
+}
+
+fn add_serial(edit found: IdleSerials, numbers: [Number], added: Int) {
+  claim every number: Number, serial: Int {
+    lists(found, number, serial)
+      == (lists(old found, number, serial) or (numbers.has(number) and serial == added))
+  }
+
+  for number in numbers { found.get_or_insert(number, []).push(added) }
+}
+
 fn try_on_all(
   programme: Programme,
   units: Units,
@@ -169,6 +207,7 @@ fn try_on_all(
 ) -> (List<Finding>, IdleSerials) {
   claim result.0.is_empty() == all_can_follow(programme.steps, programme.forbidden, units)
   claim name_those_at_risk(result.0, programme.steps, programme.forbidden, units)
+  claim lists_the_idle(result.1, watched.keys(), programme.steps, programme.forbidden, units)
 
   var findings = List<Finding>(), idle_on = IdleSerials()
   for row in units.all() {
@@ -189,6 +228,18 @@ fn try_on_all(
       is_true_finding(finding, programme.steps, programme.forbidden, units)
     }
 
+    invariant every number: Number, serial: Int {
+      lists(idle_on, number, serial)
+        == (watched.has(number) and any key: Int {
+          not _rest.rows_left().has(key)
+            and units.row(key) is some(tried)
+            and tried.gearbox.serial == serial
+            and is_idle(
+              programme.steps, programme.steps.size, programme.forbidden, tried.gearbox, number,
+            )
+        })
+    }
+
     unit = row.value()
     var idle = List<Number>()
     if programme.try_watching(unit.gearbox, watched, edit idle) is some(stop) {
@@ -199,7 +250,7 @@ fn try_on_all(
       })
     }
 
-    for number in idle { idle_on.get_or_insert(number, []).push(unit.gearbox.serial) }
+    add_serial(edit idle_on, idle, unit.gearbox.serial)
   }
 
   (findings, idle_on)
