@@ -1,13 +1,16 @@
 // Why a gearbox can have its `ready` bulletins done in any order that keeps every wait. This is all
 // proof.
-import ./bulletin { Gearbox, names_part, Number, Part, still_needs }
-import ./ordering { follow_their_needs, Step }
+import ./bulletin { Bulletin, Gearbox, names_part, Number, Part, still_needs }
+import ./early_work { shows_work }
+import ./ordering { are_in_force, follow_their_needs, repeat_nothing, Step }
 import ./programme { Programme }
+import ./revisions { are_sound_from }
 import ./safety {
   can_take, can_work_down, has_all_after, has_all_of, is_fitted, is_fitted_after, is_safe_turn,
   position_of,
 }
 import ./waits { touches, waits_on }
+import ./work { may_be_done }
 
 pub spec fn have_own_numbers(steps: [Step]) -> Bool {
   every at, step in steps { position_of(steps, step.bulletin.number) == at }
@@ -63,6 +66,82 @@ pub proof fn is_harmless(list: [Number], programme: Programme, count: Int, gearb
       turn,
       position_of(programme.steps, list[turn]),
     )
+  }
+}
+
+// The first bulletin's work is accepted, and after that the rest can be recorded in the same way.
+pub spec fn can_record(list: [Number], programme: Programme, gearbox: Gearbox) -> Bool {
+  first = list.first() else return true
+  at = position_of(programme.steps, first)
+  may_be_done(programme, at, gearbox, first) and every now: Gearbox {
+    if shows_work(gearbox, programme.steps[at].bulletin, now) {
+      can_record(list[1..], programme, now)
+    }
+  }
+}
+
+pub proof fn is_accepted(
+  list: [Number],
+  published: [Bulletin],
+  programme: Programme,
+  count: Int,
+  gearbox: Gearbox,
+) {
+  require are_sound_from(published, 0)
+  require are_in_force(programme.steps, published), repeat_nothing(programme.steps, published)
+  require is_reordering(list, programme, count, gearbox)
+  require every at in 0..count { can_take(programme.steps, at, programme.forbidden, gearbox) }
+  claim can_record(list, programme, gearbox)
+  decreases list.size
+
+  if list.size > 0 {
+    steps = programme.steps
+    at = position_of(steps, list[0])
+    top_waits_for_none(list, programme, count, gearbox)
+    prove may_be_done(programme, at, gearbox, list[0])
+    prove every now: Gearbox {
+      if shows_work(gearbox, steps[at].bulletin, now) { can_record(list[1..], programme, now) }
+    } by {
+      early_work.is_harmless(published, programme, at, gearbox, now)
+      rest_is_a_reordering(list, programme, count, gearbox, now)
+      is_accepted(list[1..], published, programme, count, now)
+    }
+  }
+}
+
+proof fn top_waits_for_none(list: [Number], programme: Programme, count: Int, gearbox: Gearbox) {
+  require is_reordering(list, programme, count, gearbox), list.size > 0
+  claim every earlier: Int {
+    not waits_on(programme, gearbox, position_of(programme.steps, list[0]), earlier)
+  }
+}
+
+proof fn rest_is_a_reordering(
+  list: [Number],
+  programme: Programme,
+  count: Int,
+  was: Gearbox,
+  now: Gearbox,
+) {
+  require is_reordering(list, programme, count, was), list.size > 0
+  require every at, step in programme.steps {
+    still_needs(now, step.bulletin)
+      == (at != position_of(programme.steps, list[0]) and still_needs(was, step.bulletin))
+  }
+
+  claim is_reordering(list[1..], programme, count, now)
+
+  prove lists_what_is_due(list[1..], programme.steps, count, now)
+  prove keeps_waits(list[1..], programme, now)
+}
+
+pub proof fn ends_as_planned(list: [Number], programme: Programme, count: Int, gearbox: Gearbox) {
+  require is_reordering(list, programme, count, gearbox)
+  claim every part: Part {
+    is_fitted_after(programme.steps, list, list.size, gearbox, part)
+      == is_fitted(programme.steps, count, gearbox, part)
+  } by {
+    follow_part(list, programme, count, gearbox, list.size, count, part)
   }
 }
 

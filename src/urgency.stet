@@ -1,13 +1,13 @@
 // Lists a plan's `ready` jobs with the most urgent at the top.
 import time { Date }
-import ./bulletin { Gearbox, Number, still_needs }
+import ./bulletin { Gearbox, Number, Part, still_needs }
 import ./early_work
 import ./ordering { Step }
 import ./plans { entries_of, is_true_job, Job, needed_among, Plan, Planner }
 import ./programme { Programme }
-import ./reordering { have_own_numbers, keeps_waits, lists_what_is_due }
+import ./reordering { can_record, have_own_numbers, keeps_waits, lists_what_is_due }
 import ./revisions { are_sound_from }
-import ./safety { can_take, can_work_down, position_of }
+import ./safety { can_take, can_work_down, is_fitted_after, position_of }
 import ./waits { day_of, is_do_by, waits_on }
 
 pub type Order = plan | deadline
@@ -24,10 +24,8 @@ pub fn plan_for(planner: Planner, gearbox: Gearbox, order: Order, today: Date) -
     is_by_do_by(result.ready, usual.ready)
   }
 
-  // In either order, no job is above its prerequisite, or creates a forbidden combination when the
-  // list is done from the top.
   claim if are_sound_from(planner.published, 0) {
-    is_safe(result.ready, planner.programme, gearbox)
+    is_safe(result.ready, usual.ready, planner.programme, gearbox)
   } by {
     is_safe_to_list(result.ready, usual.ready, planner, gearbox, today)
   }
@@ -53,8 +51,16 @@ spec fn is_sooner(one: Date?, other: Date?) -> Bool {
   one is some(date) and if other is some(later) { date < later }
 }
 
-spec fn is_safe(listed: [Job], programme: Programme, gearbox: Gearbox) -> Bool {
-  can_work_down(programme.steps, numbers_of(listed), programme.forbidden, gearbox)
+// From the top, no job comes before its prerequisite or creates a forbidden combination, each can
+// be recorded, and the gearbox ends with the parts that `ready` would leave.
+spec fn is_safe(listed: [Job], ready: [Job], programme: Programme, gearbox: Gearbox) -> Bool {
+  steps = programme.steps
+  can_work_down(steps, numbers_of(listed), programme.forbidden, gearbox)
+    and can_record(numbers_of(listed), programme, gearbox)
+    and every part: Part {
+      is_fitted_after(steps, numbers_of(listed), listed.size, gearbox, part)
+        == is_fitted_after(steps, numbers_of(ready), ready.size, gearbox, part)
+    }
 }
 
 spec fn numbers_of(jobs: [Job]) -> [Number] { jobs.map(job => job.number) }
@@ -75,7 +81,7 @@ proof fn is_safe_to_list(
     are_ready(ready, planner.programme, count, gearbox)
   }
 
-  claim is_safe(listed, planner.programme, gearbox)
+  claim is_safe(listed, ready, planner.programme, gearbox)
 
   programme = planner.programme
   steps = programme.steps
@@ -88,12 +94,16 @@ proof fn is_safe_to_list(
   prove have_own_numbers(steps)
 
   prove every count in 0..=steps.size {
-    if are_ready(ready, programme, count, gearbox) { is_safe(listed, programme, gearbox) }
+    if are_ready(ready, programme, count, gearbox) { is_safe(listed, ready, programme, gearbox) }
   } by {
     follow_the_steps(ready, steps, count, gearbox)
     if listed != ready { do_by_keeps_waits(listed, ready, programme, gearbox, today) }
     prove lists_what_is_due(numbers_of(listed), steps, count, gearbox)
+    prove keeps_waits(numbers_of(ready), programme, gearbox)
     reordering.is_harmless(numbers_of(listed), programme, count, gearbox)
+    reordering.is_accepted(numbers_of(listed), planner.published, programme, count, gearbox)
+    reordering.ends_as_planned(numbers_of(listed), programme, count, gearbox)
+    reordering.ends_as_planned(numbers_of(ready), programme, count, gearbox)
   }
 }
 

@@ -12,7 +12,7 @@ import ./waits { waits_on }
 pub type Refusal = not_due | out_of_order | held
 
 // That step has this number, is `ready` on the gearbox, and waits for no other.
-spec fn may_be_done(programme: Programme, at: Int, gearbox: Gearbox, number: Number) -> Bool {
+pub spec fn may_be_done(programme: Programme, at: Int, gearbox: Gearbox, number: Number) -> Bool {
   steps = programme.steps
   0 <= at < steps.size
     and steps[at].bulletin.number == number
