@@ -7,6 +7,7 @@ import web
 data Session is Json { token: Text }
 pub data Pick is Json { id: Text, version: Int }
 pub data Range is Json { first: Int, last: Int }
+pub data Credit is Json { work: List<Text>, serials: List<Range> }
 pub data Release is Json { serials: List<Range>, reason: Text }
 
 pub data Bulletin is Json {
@@ -18,6 +19,7 @@ pub data Bulletin is Json {
   removes: List<Text> = [],
   fits: List<Text> = [],
   replaces: List<Text> = [],
+  credits: List<Credit> = [],
   releases: List<Release> = [],
   comply_by: Text? = none,
 }
