@@ -124,11 +124,7 @@ fn with_later_revisions(published: [Bulletin], numbers: [Number]) -> Set<Number>
   }
 
   var found = Set.of(numbers)
-  for at, bulletin in published {
-    invariant every later: Number {
-      found.has(later) == any number in numbers { descends_from(published[..at], later, number) }
-    }
-
+  for bulletin in published {
     if bulletin.replaces.any(number => found.has(number)) { found.add(bulletin.number) }
   }
 

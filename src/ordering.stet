@@ -76,19 +76,12 @@ pub fn arrange(published: [Bulletin]) -> List<Step>? {
     }
 
     first_ready = waiting.find_last_where(step => step.needs.all(need => placed.has(need))) else {
-      prove every step in waiting {
-        any need in step.needs { not placed.has(need) }
-      }
-
       prove every order: List<Step> {
         not (are_in_force(order, published) and follow_their_needs(order))
       } by {
         if are_in_force(order, published) and follow_their_needs(order) {
-          prove every step in order { placed.has(step.bulletin.number) or waiting.has(step) }
           no_order_has_a_stuck_step(order, order.size, waiting, placed)
           prove is_step_of(waiting[0], published)
-          prove any step in order { step.bulletin == waiting[0].bulletin }
-          prove order.has(waiting[0])
         }
       }
 

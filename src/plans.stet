@@ -105,8 +105,6 @@ pub fn Planner.plan_for(self, gearbox: Gearbox, today: Date) -> Plan {
   prove needed_among(steps, gearbox)
     == needed_among(steps[..count], gearbox) + needed_among(steps[count..], gearbox)
   prove entries_of(ready) == needed_among(steps[..count], gearbox)
-  prove every at in 0..count { can_take(steps, at, @programme.forbidden, gearbox) }
-  prove count == steps.size or not can_take(steps, count, @programme.forbidden, gearbox)
   Plan {
     ready,
     held,

@@ -98,12 +98,10 @@ pub proof fn is_accepted(
     steps = programme.steps
     at = position_of(steps, list[0])
     top_waits_for_none(list, programme, count, gearbox)
-    prove may_be_done(programme, at, gearbox, list[0])
     prove every now: Gearbox {
       if shows_work(gearbox, steps[at].bulletin, now) { can_record(list[1..], programme, now) }
     } by {
       early_work.is_harmless(published, programme, at, gearbox, now)
-      rest_is_a_reordering(list, programme, count, gearbox, now)
       is_accepted(list[1..], published, programme, count, now)
     }
   }
@@ -114,25 +112,6 @@ proof fn top_waits_for_none(list: [Number], programme: Programme, count: Int, ge
   claim every earlier: Int {
     not waits_on(programme, gearbox, position_of(programme.steps, list[0]), earlier)
   }
-}
-
-proof fn rest_is_a_reordering(
-  list: [Number],
-  programme: Programme,
-  count: Int,
-  was: Gearbox,
-  now: Gearbox,
-) {
-  require is_reordering(list, programme, count, was), list.size > 0
-  require every at, step in programme.steps {
-    still_needs(now, step.bulletin)
-      == (at != position_of(programme.steps, list[0]) and still_needs(was, step.bulletin))
-  }
-
-  claim is_reordering(list[1..], programme, count, now)
-
-  prove lists_what_is_due(list[1..], programme.steps, count, now)
-  prove keeps_waits(list[1..], programme, now)
 }
 
 pub proof fn ends_as_planned(list: [Number], programme: Programme, count: Int, gearbox: Gearbox) {
@@ -217,6 +196,7 @@ proof fn follow_part(
   } else if at > 0 {
     last = steps[at - 1].bulletin
     if still_needs(gearbox, last) and names_part(last, part) {
+      // Those that name the part keep their order, so it's the last on the list too.
       if list.find(last.number) is some(other) { prove other == turn - 1 }
     } else {
       follow_part(list, programme, count, gearbox, turn, at - 1, part)

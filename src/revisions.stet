@@ -49,6 +49,7 @@ pub fn latest_by_replaced(published: [Bulletin]) -> Map<Number, Number> {
 
   var found = Map<Number, Number>()
   for at, bulletin in reverse published {
+    // `found` has the answers for the newer bulletins alone.
     invariant every number: Number {
       found.has(number) == is_retired(published[at..], number)
         and (found.get(number) else number) == latest_of(published[at..], number)
@@ -206,6 +207,12 @@ pub fn find_flaw(published: [Bulletin], draft: Bulletin) -> Flaw? {
     return :drops_deadline(Named { bulletin })
   }
 
+  // Naming these halfway keeps the proof quick.
+  prove every credit in draft.credits {
+    every number in credit.work { credited.has(number) }
+  }
+
+  prove can_come_after(published, draft)
   if merges.find_left_out(published, draft) is some(bulletin) {
     return :partial_credit(Named { bulletin })
   }
