@@ -1,7 +1,9 @@
 # Notes
 
 ## Open questions about the spec
-None.
+- Should `partial_credit` look at serials that the draft releases? It does, since a credit without
+  `serials` applies to any unit, and meets a prerequisite even on a released one. So a merge that
+  releases all of one half's serials needs `serials` on a credit for the other half alone.
 
 ## Rules that must always hold
 1. No bulletin is published if following the bulletins in order would leave any recorded gearbox
@@ -64,8 +66,7 @@ None.
 - A credit can name any earlier revision, however far back, and no other bulletin. Without `serials`
   it's for any unit. It meets the whole bulletin.
 - A bulletin counts as merged if the draft, or an earlier revision of the draft, replaces it together
-  with another. Naming one twice isn't a merge. A credit applies to a merged bulletin's serials even
-  where the draft releases them, since it still meets a prerequisite there.
+  with another. Naming one twice isn't a merge.
 - A bulletin is replaced only once. To split one, release some serials and publish another for them.
   To cancel one, replace it with a bulletin that has no serials and releases them all.
 - A serial can't be both covered and released. A release is shown until a later revision covers the

@@ -86,6 +86,15 @@ work under SB-2 on serials 1 to 40, and releases the last 20 that SB-2 covered:
 null. A bulletin is overdue on a unit that still needs it once today's date in UTC is after that.
 Being overdue stops nothing.
 
+Three checks keep a revision from leaving the wrong parts fitted, even if none is forbidden:
+- The verdict `reverses_order`: two bulletins in force would change places, and their latest
+  revisions share a serial and both remove or fit the same part. It names the one that went ahead as
+  `bulletin`, and the other as `ahead_of`. It's allowed if the one that's now later directly requires
+  the other. To keep the old order, make `bulletin` require `ahead_of`, by a revision if need be.
+- The flaw `partial_credit`: the draft or an earlier revision of it merged `bulletin` with another,
+  and a credit that applies to one of its serials names neither it nor any revision of it.
+- The flaw `drops_parts`: the draft has serials and no parts, and replaces a `bulletin` that has some.
+
 A draft's `unknown_parts` helps to spot a mistyped part. It has those that the draft removes or fits
 which are in no recorded unit, no forbidden combination, and no published bulletin's `removes` or
 `fits`, replaced or not. Drafts make nothing known. It changes no verdict and stops no publication.
@@ -96,6 +105,21 @@ lists, ascending, the recorded serials where the draft would be `ready` once the
 published, but none of the parts that it removes would be there after the jobs above it in the plan's
 order. It's empty if the draft removes nothing, or the verdict is neither `passed` nor
 `units_at_risk`. It changes no verdict and stops no publication.
+
+**What these checks can't catch.** The service doesn't know that two part numbers are the same gear,
+so only a forbidden combination really keeps them apart.
+- Two jobs can still change places if they name no part in common, or if the later requires the
+  other, even when that fits the old gear last. So can they in two publications, if one drops the
+  shared part or serials while it moves the job, and the next puts them back.
+- A new bulletin can be published in the wrong order, and a merge can fit both an old and a new gear.
+- A credit is taken at its word. The revision that it names may have done less than the draft does.
+- A revision can forget some of its parts, such as its `fits` or those of half a merge. One that
+  replaces a bulletin with no parts, such as a cancellation, needs none, whatever came before that.
+- `nothing_to_remove` only warns. It leaves out a unit that has any one of the parts, isn't recorded
+  yet, or has the draft `held`. It says nothing of a draft that only fits parts, or of a published
+  job whose part the draft takes away.
+- Bulletins that are already published aren't checked again. They keep their order and effect, even
+  if they'd now be refused.
 
 A unit's `plan` has:
 - `ready`: the bulletins to do, in order.
@@ -139,8 +163,10 @@ Publishing:
 - At the moment that drafts are published, every recorded gearbox can follow its whole sequence: each
   prerequisite is met, no step creates a forbidden combination, and none is left at the end. That
   holds whichever route publishes, and whatever happens between the trial and the save.
-- A trial passes just when that would be so and no draft is flawed. Prerequisites are called circular
-  only if no order would do.
+- Nothing is published that reverses jobs, credits half a merge or drops its parts, as given above,
+  whichever route publishes. A `reverses_order` verdict names the first pair that's reversed.
+- A trial passes just when both of those would be so and no draft is flawed. Prerequisites are called
+  circular only if no order would do.
 - What's tried is the versions that the chief engineer named. They're saved only if every unit,
   combination and bulletin is still as it was in the trial.
 - A draft is flawed unless it covers or releases every serial of the bulletins that it replaces,
@@ -150,6 +176,7 @@ Publishing:
   true of that unit, and comes at the first step that goes wrong.
 - `unknown_parts` has just the parts that the draft removes or fits and the records don't know, each
   once, in ASCII order.
+- `nothing_to_remove` has just the serials given above.
 - No route changes or removes a published bulletin, or rewrites a draft without a new version.
 
 Plans:
@@ -164,8 +191,8 @@ Plans:
 - In either order, a plan has the same entries with the same fields, none missing or repeated, and
   only the order of `ready` differs. By deadline, that order is just as given above.
 - In either order, no job in `ready` is above its prerequisite, and doing them from the top creates
-  no forbidden combination. **By deadline, that can still leave the wrong parts fitted**, if a job is
-  done before the one that it `waits_for`.
+  no forbidden combination. Each is accepted in its turn, if no record changes meanwhile, and the
+  gearbox ends with the same parts.
 
 Work:
 - Work is accepted just when the bulletin is `ready` and waits for none. Such work has its
@@ -188,7 +215,8 @@ Compliance and privacy:
 - They're about the records, so a mistyped part in a unit or a combination can hide a real risk. A
   unit or a combination that's recorded after a publication can put a gearbox at risk.
 - A trial and a plan are each proved to put prerequisites first. That they use the same order, the
-  order of publication with each revision in the old one's place, is only tested.
+  order of publication with each revision in the old one's place, is only tested. So is that
+  `reverses_order` compares the orders that plans really have before and after.
 - They cover working out each answer. That a route passes in the right caller and records, sends or
   saves the answer as it is, and passes `next` and `from` between pages, is only tested.
 - They say nothing of time or memory, so a very large request can still fail.
@@ -208,14 +236,16 @@ Compliance and privacy:
   appears. The order of the work isn't checked again here.
 
 **Only tested:**
-- Which flaw a draft is told, and what `effect` lists. These, and the verdicts, plans and work above,
-  are compared with a slow model on random histories, both directly and through the routes.
+- Which flaw a draft is told, what `effect` lists, and that `nothing_to_remove` is ascending with no
+  repeats. These, and the verdicts, plans and work above, are compared with a slow model on random
+  histories, both directly and through the routes.
 - Which 409 refused work gets. That compliance finds the bulletin that was asked for, and refuses an
   admin or a bulletin that's unknown or replaced. That the routes use today's date in UTC, and that
   `comply_by` has to be a real date.
 - That the routes use the `order` that was asked for and refuse any other, and that a reply without
   one, or to recorded work, has the plan's order.
-- That data saved before there were deadlines opens. test/old_data.stet runs on some.
+- That data from earlier releases opens. test/old_data.stet runs on some from before there were
+  deadlines, and test/old_flaws.stet on some with a revision that forgot its parts.
 - That changes to units never spoil a trial, that a refusal has the verdict on the units as they
   stand, that no change is lost or refused for having waited, and that reads don't wait.
 - That a trial refuses any name in its query but `draft`.
@@ -228,7 +258,7 @@ Compliance and privacy:
   so it can take several seconds where a trial of that fleet takes minutes, as when every bulletin
   has 400 parts. If those parts are in many combinations too, it can pass 30 seconds and get 504, so
   ask for a smaller `limit`.
-- The other scripts in test/ run the longest lists of parts, pages of long plans, and as many
-  bulletins as fit. slow/long_trial.stet has a trial of over a minute, and is run by hand, with the
-  `PROGRAM`, `PORT` and `URL` that `stet test --scripts` gives the others. NOTES.md says at what
-  sizes requests are refused.
+- The other scripts in test/ run the longest lists of parts, pages of long plans, the largest
+  revisions, and as many bulletins as fit. slow/long_trial.stet has a trial of over a minute, and is
+  run by hand, with the `PROGRAM`, `PORT` and `URL` that `stet test --scripts` gives the others.
+  NOTES.md says at what sizes requests are refused.
