@@ -31,6 +31,15 @@ test "a new password replaces the one that the admin chose" with scenarios {
   })
 }
 
+test "logging out ends just that session" with scenarios {
+  scenes.with_published([], (_, first) => {
+    second = scenes.log_in("north")
+    expect first.post("/logout", "").status() == 204
+    expect first.get("/units/7").status() == 401
+    expect second.get("/units/7").status() == 200
+  })
+}
+
 test "a disabled account is shut out, but the last admin can't be" with scenarios {
   with_server(() => {
     id = add_account("ada", :admin)

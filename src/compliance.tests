@@ -51,6 +51,15 @@ test "compliance counts all the units that the caller may see, and lists those o
   })
 }
 
+test "compliance leaves out a unit that the bulletin doesn't cover, even if it was done there"
+    with scenarios {
+  scenes.with_published([samples.first_gear()], (chief, _) => {
+    outside = `{"serial":200,"operator":"NORTH","parts":["GEAR-2"],"done":["SB-1"]}`
+    expect chief.post("/units", outside).status() == 201
+    expect chief.get("/bulletins/SB-1/compliance").json_at("counts") == counts_json(0, 0, 1, 0)
+  })
+}
+
 test "compliance is only for a bulletin in force, and never for an admin" with scenarios {
   with_overhaul((chief, north) => {
     expect publish(chief, [revision("SB-1A", overhaul()[..1])]).status() == 201

@@ -1,5 +1,5 @@
 import server/scenarios
-import ./bulletin { Bulletin, Credit }
+import ./bulletin { Bulletin, Credit, Release }
 import ./samples { first_gear, new_seal, revision, serials }
 import ./scenes { expect_refusal, publish, ready, record_work, try_out, with_published }
 
@@ -38,5 +38,22 @@ test "a credit needn't name a merged bulletin whose serials it leaves alone" wit
 
     overlapping = crediting(merged, Credit { work: ["SB-1"], serials: serials(1, 51) })
     expect_refusal(chief, [overlapping], leaves_out_the_seal("SB-4"))
+  })
+}
+
+test "a credit without serials applies even to a half that the merge releases" with scenarios {
+  later_seal = Bulletin { ..new_seal(), serials: serials(101, 200) }
+  with_published([first_gear(), later_seal], (chief, _) => {
+    merged = Bulletin {
+      ..revision("SB-4", [first_gear()]),
+      replaces: ["SB-1", "SB-3"],
+      releases: [Release { serials: serials(101, 200), reason: "Not needed" }],
+    }
+
+    everywhere = crediting(merged, Credit { work: ["SB-1"] })
+    expect_refusal(chief, [everywhere], leaves_out_the_seal("SB-4"))
+
+    clear = crediting(merged, Credit { work: ["SB-1"], serials: serials(1, 100) })
+    expect try_out(chief, [clear]).text_at("verdict.kind") == "passed"
   })
 }

@@ -1,6 +1,6 @@
 import server/scenarios { TestClient }
 import ./bulletin { Bulletin, Credit }
-import ./samples { first_gear, new_seal, revision, sample, second_gear }
+import ./samples { first_gear, new_seal, revision, sample, second_gear, swapping }
 import ./scenes { add_unit, forbid, publish, record_work, try_out, with_published }
 
 // Unit 7 has had both gear changes, unit 8 has just GEAR-1, and unit 9 just GEAR-1B.
@@ -51,5 +51,14 @@ test "only a draft that would be ready, and removes some part, has nothing to re
     expect tried(chief, [repeated()]) == "units_at_risk [7,9]"
     forbid(chief, ["GEAR-1B", "GEAR-2"])
     expect tried(chief, [repeated()]) == "units_at_risk [7]"
+  })
+}
+
+test "a draft has the parts that the drafts before it would leave" with scenarios {
+  with_published([], (chief, _) => {
+    add_unit(chief, 9, "NORTH", ["GEAR-1"])
+    renewal = swapping("SB-3", "SEAL-1", "SEAL-1")
+    expect tried(chief, [first_gear(), second_gear(), renewal]) == "passed [] [] [9]"
+    expect tried(chief, [second_gear(), first_gear(), renewal]) == "passed [7,9] [] [9]"
   })
 }

@@ -257,6 +257,24 @@ test "a trial with a misspelt name in its query is refused" with scenarios {
   })
 }
 
+test "a trial reports on a draft each time that it's named, up to 50 times" with scenarios {
+  scenes.with_published([], (chief, _) => {
+    named = "draft={add_draft(chief, samples.second_gear())}&"
+    report = chief.get("/trial?{named.repeat(2)}")
+    expect report.json_at("verdict")
+      == `{"kind":"flawed_draft","draft":"SB-2","flaw":{"kind":"number_taken"}}`
+    expect report.int_at("drafts.size") == 2
+    for at in 0..2 {
+      expect report.json_at("drafts.{at}.effect.due_on") == "[7]"
+      expect report.json_at("drafts.{at}.unknown_parts") == `["GEAR-2","GEAR-3"]`
+      expect report.json_at("drafts.{at}.nothing_to_remove") == "[]"
+    }
+
+    expect chief.get("/trial?{named.repeat(50)}").status() == 200
+    expect chief.get("/trial?{named.repeat(51)}").status() == 400
+  })
+}
+
 // A query for a trial, whose names may be right, wrong or nearly right.
 type QueryName = draft | encoded_draft | other(Text) | around_draft(Text, Text)
 type QueryValue = the_id | nothing | no_equals_sign

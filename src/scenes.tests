@@ -117,7 +117,7 @@ pub fn with_published(bulletins: List<Bulletin>, scene: fn(TestClient, TestClien
   with_server(() => {
     (chief, north) = (hire("cho", :chief_engineer), add_operator("north"))
     add_unit(chief, 7, "NORTH", ["GEAR-1", "SEAL-1"])
-    expect publish(chief, bulletins).status() == 201
+    if not bulletins.is_empty() { expect publish(chief, bulletins).status() == 201 }
     scene(chief, north)
   })
 }

@@ -1,7 +1,7 @@
 import server/scenarios { TestClient }
 import ./bulletin { Bulletin, Release }
-import ./samples { sample }
-import ./scenes { add_operator, add_unit, hire, log_in, publish, with_server }
+import ./samples { first_gear, sample }
+import ./scenes { add_operator, add_unit, hire, log_in, publish, with_published, with_server }
 
 test "an operator sees only its own units, and an engineer sees them all" with scenarios {
   with_server(() => {
@@ -105,6 +105,22 @@ test "a unit isn't said to be released from a bulletin that never covered it" wi
     expect north.get("/units/100").text_at("plan.released.0.by") == "A2"
     expect north.get("/units/101").json_at("plan.released") == "[]"
     expect report.json_at("drafts.0.effect.released") == "[100]"
+  })
+}
+
+test "a unit that two of one bulletin's releases name is told the first reason" with scenarios {
+  with_published([first_gear()], (chief, north) => {
+    add_unit(chief, 60, "NORTH", ["GEAR-1"])
+    releases = [
+      Release { serials: samples.serials(1, 50), reason: "Built right" },
+      Release { serials: samples.serials(1, 100), reason: "Scrapped" },
+    ]
+    cancellation = Bulletin { ..sample("SB-1A", replaces: ["SB-1"]), serials: [], releases }
+    expect publish(chief, [cancellation]).status() == 201
+    expect north.get("/units/7").json_at("plan.released")
+      == `[{"by":"SB-1A","replaces":["SB-1"],"reason":"Built right"}]`
+    expect north.get("/units/60").json_at("plan.released")
+      == `[{"by":"SB-1A","replaces":["SB-1"],"reason":"Scrapped"}]`
   })
 }
 
