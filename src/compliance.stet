@@ -43,8 +43,7 @@ pub fn report_for(
   at = planner.programme.steps.find_where(step => step.bulletin.number == number)
     else fail error.conflict("that bulletin has been replaced", code: "replaced")
 
-  first = wanted.from.to_int() else 0  // As in every list, a bad cursor gets the first page.
-  found = survey(state.fleet, viewer, planner, at, first, wanted.limit, today)
+  found = survey(state.fleet, viewer, planner, at, wanted.first_serial(), wanted.limit, today)
   Report { counts: found.counts, items: found.items, next: found.next.map(serial => "{serial}") }
 }
 

@@ -97,7 +97,7 @@ pub fn other_units_change_no_reply(
 
   if get is :unit_list(wanted, _) {
     viewer = access.viewer_for(state, caller) catch _ { return proof_only(false) }
-    first = wanted.from.to_int() else 0
+    first = wanted.first_serial()
     planner = state.planner()
     prove if is_hidden {
       identical(
@@ -111,7 +111,7 @@ pub fn other_units_change_no_reply(
 
   if get is :compliance(_, wanted) {
     viewer = access.viewer_for(state, caller) catch _ { return proof_only(false) }
-    first = wanted.from.to_int() else 0
+    first = wanted.first_serial()
     planner = state.planner()
     prove every at in 0..planner.programme.steps.size {
       if is_hidden

@@ -76,9 +76,8 @@ pub fn page_for(
   order: Order,
   today: Date,
 ) -> Page<UnitJson> {
-  first = wanted.from.to_int() else 0  // As in every list, a bad cursor gets the first page.
   (viewer, planner) = (access.viewer_for(state, caller), state.planner())
-  page = state.fleet.page(viewer, first, wanted.limit, planner)
+  page = state.fleet.page(viewer, wanted.first_serial(), wanted.limit, planner)
   Page {
     items: page.units.map(unit => with_plan(unit, planner, order, today)),
     next: page.next.map(serial => "{serial}"),
