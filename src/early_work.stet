@@ -1,8 +1,9 @@
 // Why work that goes ahead of its turn leaves the rest of a plan as it was. This is all proof.
 import ./bulletin { Bulletin, Gearbox, has_met, names_part, Number, Part, still_needs }
+import ./flaws { are_sound_from }
 import ./ordering { are_in_force, repeat_nothing, Step, times_published }
 import ./programme { Programme }
-import ./revisions { are_sound_from, is_retired, latest_of }
+import ./revisions { is_retired, latest_of }
 import ./safety { can_take, has_all_of, is_fitted }
 import ./waits { touches, waits_on }
 

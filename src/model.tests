@@ -9,12 +9,12 @@ import server/store
 import ./bulletin { Bulletin, Credit, Gearbox, Number, Part, Release }
 import ./combination { Combination }
 import ./compliance { Counts, Outstanding }
+import ./flaws { Dropped, Flaw, Named }
 import ./fleet { Unit, Units }
 import ./plans { Job, Plan, Planner }
 import ./programme { Clash, Problem, Unmet }
 import ./releases { Notice }
 import ./reversals { Reversal }
-import ./revisions { Dropped, Flaw, Named }
 import ./samples { today }
 import ./scenes {
   add_draft, add_operator, add_unit, hire, proposal_of, publish_during, record_work, with_server,
@@ -272,7 +272,7 @@ fn is_left_out(history: [Bulletin], draft: Bulletin, bulletin: Bulletin) -> Bool
 }
 
 // All that's wrong with a draft, whatever is in the fleet. It may be told any one of these.
-fn flaws(history: [Bulletin], draft: Bulletin) -> List<Flaw> {
+fn flaws_of(history: [Bulletin], draft: Bulletin) -> List<Flaw> {
   var found = List<Flaw>()
   known = history.map(each => each.number)
   work = draft.credits.flat_map(credit => credit.work)
@@ -472,7 +472,7 @@ fn any_drafts(edit rng: Rng, history: [Bulletin]) -> List<Bulletin> {
   var drafts = List<Bulletin>(), sound = copy history
   for _ in 0..if rng.chance(0.5) { 1 } else { 2 + rng.below(2) } {
     draft = any_draft(edit rng, sound)
-    if flaws(sound, draft).is_empty() { sound.push(draft) }
+    if flaws_of(sound, draft).is_empty() { sound.push(draft) }
     drafts.push(draft)
   }
 
@@ -506,7 +506,7 @@ fn check_verdict(
   fleet: [Gearbox],
 ) {
   for at, draft in drafts {
-    possible = flaws(history + drafts[..at], draft)
+    possible = flaws_of(history + drafts[..at], draft)
     if not possible.is_empty() {
       expect verdict is :flawed_draft(found)
         and found.draft == draft.number
@@ -889,7 +889,7 @@ test "credits after many merges are judged as the model says, and let no gearbox
       serials: if rng.chance(0.5) { any_ranges(edit rng) } else { none },
     })
 
-    flaw = revisions.find_flaw(history, draft)
+    flaw = flaws.find_flaw(history, draft)
     if flaw is none {
       // This is about the harm: whoever is credited has had each original that covered them, or a
       // revision of it.
@@ -912,7 +912,7 @@ test "credits after many merges are judged as the model says, and let no gearbox
       refused += 1
     }
 
-    expect flaw == flaws(history, draft).first()
+    expect flaw == flaws_of(history, draft).first()
   }
 
   expect refused > 300 and let_off > 300

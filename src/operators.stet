@@ -4,8 +4,8 @@ import json { Json }
 import server/http { Created, Reply, Request, Response, Staff }
 import server/verbs { Verbs }
 import ./access { Maker }
-import ./paging { Page, Wanted }
 import ./names { Line, OperatorCode }
+import ./paging { Page, Wanted }
 import ./state { database, Operator }
 
 pub fn add_routes(edit router: http.Router<Text>) {

@@ -3,12 +3,12 @@ import json { Json }
 import time { Date }
 import ./bulletin { Bulletin, Gearbox, has_met, is_past_deadline, Number, still_needs }
 import ./combination { Combination }
+import ./flaws { are_sound_from }
 import ./ordering {
   are_in_force, follow_their_needs, repeat_nothing, Step, times_in, times_published,
 }
 import ./programme { is_first_problem, Problem, Programme }
 import ./releases { explain_every_drop, Notice, show_releases }
-import ./revisions { are_sound_from }
 import ./safety { can_follow, can_take }
 import ./serials { is_in }
 import ./waits { is_do_by, is_first_wait, Waits }

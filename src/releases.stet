@@ -1,7 +1,8 @@
 // What an operator is told when a revision stops covering its gearbox. In this module, `published`
 // is every published bulletin, oldest first.
 import ./bulletin { Bulletin, Gearbox, Number, Numbers }
-import ./revisions { are_sound_from, is_retired, latest_of }
+import ./flaws { are_sound_from }
+import ./revisions { is_retired, latest_of }
 import ./serials { is_in }
 
 // The bulletin `by` took the gearbox out of those that it `replaces`.

@@ -2,9 +2,9 @@
 // proof.
 import ./bulletin { Bulletin, Gearbox, names_part, Number, Part, still_needs }
 import ./early_work { shows_work }
+import ./flaws { are_sound_from }
 import ./ordering { are_in_force, follow_their_needs, repeat_nothing, Step }
 import ./programme { Programme }
-import ./revisions { are_sound_from }
 import ./safety {
   can_take, can_work_down, has_all_after, has_all_of, is_fitted, is_fitted_after, is_safe_turn,
   position_of,

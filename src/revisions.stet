@@ -1,25 +1,6 @@
-// How a draft has to fit the bulletins that came before it. In this module, `published` is all of
-// those, oldest first, including the ones that have been replaced.
-import json { Json }
+// Which bulletin stands for which. In this module, `published` is every published bulletin, oldest
+// first, including the ones that have been replaced.
 import ./bulletin { Bulletin, Number }
-import ./merges { is_left_out }
-import ./serials { is_in, Range, share_a_serial }
-
-pub type Flaw =
-  | number_taken
-  | unknown_bulletin(Named)
-  | already_replaced(Named)
-  | credits_unrelated_work(Named)
-  | releases_what_it_covers
-  | drops_serials(Dropped)
-  | drops_deadline(Named)
-  | partial_credit(Named)
-  | drops_parts(Named)
-
-pub Flaw is Json { tag = :member("kind") }
-
-pub data Named { bulletin: Number }
-pub data Dropped { bulletin: Number, serials: Range }
 
 // Returns the number of the bulletin that now stands for `number`, which is itself until it's
 // replaced.
@@ -91,180 +72,12 @@ proof fn starts_with_the_oldest(published: [Bulletin], number: Number) {
   }
 }
 
-fn is_replaced(published: [Bulletin], number: Number) -> Bool {
+pub fn is_replaced(published: [Bulletin], number: Number) -> Bool {
   claim result == is_retired(published, number)
 
   published.any(bulletin => bulletin.replaces.has(number))
 }
 
-// Each serial of each bulletin that the draft replaces is one that it covers or releases. That goes
-// for serials that have no record yet, too.
-pub spec fn drops_nothing(published: [Bulletin], draft: Bulletin) -> Bool {
-  every earlier in published {
-    if draft.replaces.has(earlier.number) {
-      every serial: Int {
-        if is_in(earlier.serials, serial) { accounts_for(draft, serial) }
-      }
-    }
-  }
-}
-
-spec fn accounts_for(draft: Bulletin, serial: Int) -> Bool {
-  is_in(draft.serials, serial) or any release in draft.releases { is_in(release.serials, serial) }
-}
-
-// The draft has serials and no deadline, though the bulletin with that number has one.
-spec fn forgets_deadline_of(published: [Bulletin], draft: Bulletin, number: Number) -> Bool {
-  not draft.serials.is_empty()
-    and draft.comply_by is none
-    and any earlier in published { earlier.number == number and earlier.comply_by is not none }
-}
-
-// The draft has a new number, names only these bulletins, replaces none that's replaced already,
-// credits only its own earlier revisions, releases nothing that it covers, and drops no serial
-// and no deadline.
-pub spec fn can_come_after(published: [Bulletin], draft: Bulletin) -> Bool {
-  not has_number(published, draft.number)
-    and (every number in draft.requires { has_number(published, number) })
-    and (every number in draft.replaces {
-      has_number(published, number) and not is_retired(published, number)
-    })
-    and (every credit in draft.credits {
-      every number in credit.work {
-        has_number(published, number) and draft.replaces.has(latest_of(published, number))
-      }
-    })
-    and (every release in draft.releases { not share_a_serial(release.serials, draft.serials) })
-    and drops_nothing(published, draft)
-    and every number in draft.replaces { not forgets_deadline_of(published, draft, number) }
-}
-
-// Each bulletin from `first` on can come after the ones before it.
-pub spec fn are_sound_from(bulletins: [Bulletin], first: Int) -> Bool {
-  every at in max(first, 0)..bulletins.size { can_come_after(bulletins[..at], bulletins[at]) }
-}
-
-// The draft has serials and no parts, though the bulletin with that number has some.
-spec fn forgets_parts_of(published: [Bulletin], draft: Bulletin, number: Number) -> Bool {
-  not draft.serials.is_empty()
-    and draft.removes.size + draft.fits.size == 0
-    and any earlier in published {
-      earlier.number == number and earlier.removes.size + earlier.fits.size > 0
-    }
-}
-
-// The draft credits no half of a merge, and drops no parts. This isn't part of `can_come_after`,
-// which proofs about plans assume of all that's published, since earlier releases didn't check it.
-spec fn keeps_the_work(published: [Bulletin], draft: Bulletin) -> Bool {
-  (every earlier in published { not is_left_out(published, draft, earlier) })
-    and every number in draft.replaces { not forgets_parts_of(published, draft, number) }
-}
-
-pub spec fn are_flawless_from(bulletins: [Bulletin], first: Int) -> Bool {
-  are_sound_from(bulletins, first)
-    and every at in max(first, 0)..bulletins.size { keeps_the_work(bulletins[..at], bulletins[at]) }
-}
-
-pub proof fn stay_sound(published: [Bulletin], drafts: [Bulletin]) {
-  require are_sound_from(published, 0), are_sound_from(published + drafts, published.size)
-  claim are_sound_from(published + drafts, 0)
-}
-
-spec fn has_number(published: [Bulletin], number: Number) -> Bool {
-  any bulletin in published { bulletin.number == number }
-}
-
 pub spec fn is_retired(published: [Bulletin], number: Number) -> Bool {
   any bulletin in published { bulletin.replaces.has(number) }
-}
-
-// Returns the first reason why the draft can't follow these bulletins, whatever is in the fleet.
-pub fn find_flaw(published: [Bulletin], draft: Bulletin) -> Flaw? {
-  claim (result is none) == (can_come_after(published, draft) and keeps_the_work(published, draft))
-
-  if is_published(published, draft.number) { return :number_taken }
-  credited = draft.credits.flat_map(credit => credit.work)
-  for number in draft.requires + draft.replaces + credited {
-    if not is_published(published, number) { return :unknown_bulletin(Named { bulletin: number }) }
-  }
-
-  for number in draft.replaces {
-    if is_replaced(published, number) { return :already_replaced(Named { bulletin: number }) }
-  }
-
-  for number in credited {
-    if not draft.replaces.has(latest(published, number)) {
-      return :credits_unrelated_work(Named { bulletin: number })
-    }
-  }
-
-  if draft.releases.any(release => serials.overlap(release.serials, draft.serials)) {
-    return :releases_what_it_covers
-  }
-
-  if find_dropped(published, draft) is some(dropped) { return :drops_serials(dropped) }
-  if find_forgotten_deadline(published, draft) is some(bulletin) {
-    return :drops_deadline(Named { bulletin })
-  }
-
-  // Naming these halfway keeps the proof quick.
-  prove every credit in draft.credits {
-    every number in credit.work { credited.has(number) }
-  }
-
-  prove can_come_after(published, draft)
-  if merges.find_left_out(published, draft) is some(bulletin) {
-    return :partial_credit(Named { bulletin })
-  }
-
-  :drops_parts(Named { bulletin: try find_forgotten_parts(published, draft) })
-}
-
-fn find_forgotten_deadline(published: [Bulletin], draft: Bulletin) -> Number? {
-  claim result
-    == draft.replaces.first_where(number => forgets_deadline_of(published, draft, number))
-
-  if draft.serials.is_empty() or draft.comply_by is not none { return none }
-  draft.replaces.first_where(number => {
-    published.any(earlier => earlier.number == number and earlier.comply_by is not none)
-  })
-}
-
-fn find_forgotten_parts(published: [Bulletin], draft: Bulletin) -> Number? {
-  claim result == draft.replaces.first_where(number => forgets_parts_of(published, draft, number))
-
-  if draft.serials.is_empty() or draft.has_parts() { return none }
-  draft.replaces.first_where(number => {
-    published.any(earlier => earlier.number == number and earlier.has_parts())
-  })
-}
-
-fn is_published(published: [Bulletin], number: Number) -> Bool {
-  claim result == has_number(published, number)
-
-  published.any(bulletin => bulletin.number == number)
-}
-
-fn find_dropped(published: [Bulletin], draft: Bulletin) -> Dropped? {
-  claim if result is none { drops_nothing(published, draft) }
-  claim if result is some(Dropped { bulletin: number, serials: gap }) {
-    draft.replaces.has(number) and not accounts_for(draft, gap.first) and any earlier in published {
-      earlier.number == number and is_in(earlier.serials, gap.first)
-    }
-  }
-
-  kept = accounted_serials(draft)
-  for earlier in published {
-    if draft.replaces.has(earlier.number) and serials.find_gap(earlier.serials, kept) is some(gap) {
-      return Dropped { bulletin: earlier.number, serials: gap }
-    }
-  }
-
-  none
-}
-
-fn accounted_serials(draft: Bulletin) -> List<Range> {
-  claim every serial: Int { is_in(result, serial) == accounts_for(draft, serial) }
-
-  draft.serials + draft.releases.flat_map(release => release.serials)
 }

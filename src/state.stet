@@ -6,12 +6,12 @@ import ./access { Engineer }
 import ./bulletin { Bulletin, Gearbox, Number }
 import ./clearance { Clearance }
 import ./combination { Combination }
+import ./flaws { are_sound_from }
 import ./fleet { Fleet }
 import ./names { Line }
 import ./paging { Page, Wanted }
 import ./plans { Planner }
 import ./roles { Role }
-import ./revisions { are_sound_from }
 import ./trial { is_safe, Judgement, may_be_published_from }
 
 // A company that flies gearboxes.
@@ -180,7 +180,7 @@ pub fn State.publish(edit self, clearance: Clearance, tx: Tx) {
     are_sound_from(@published(), 0)
   } by {
     // The clearance covers the drafts, and what was published before them was sound already.
-    revisions.stay_sound((old self).published(), clearance.bulletins)
+    flaws.stay_sound((old self).published(), clearance.bulletins)
   }
 
   @check_same_records_as(clearance.tried_on.value)

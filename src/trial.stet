@@ -2,12 +2,12 @@
 import json { Json }
 import ./bulletin { Bulletin, Number }
 import ./combination { Combination }
+import ./flaws { are_flawless_from, Flaw }
 import ./fleet { Units }
 import ./ordering { Step }
 import ./programme { is_first_problem, is_idle, Problem, Programme }
 import ./releases
 import ./reversals { Reversal, reverse_nothing }
-import ./revisions { are_flawless_from, Flaw }
 import ./safety { can_follow }
 
 pub type Verdict =
@@ -66,7 +66,7 @@ pub fn judge(
   claim if result.verdict is :circular_prerequisites { ordering.arrange(proposed) is none }
 
   for at in published_count..proposed.size {
-    if revisions.find_flaw(proposed[..at], proposed[at]) is some(flaw) {
+    if flaws.find_flaw(proposed[..at], proposed[at]) is some(flaw) {
       return Judgement { verdict: :flawed_draft(FlawedDraft { draft: proposed[at].number, flaw }) }
     }
   }

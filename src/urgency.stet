@@ -2,11 +2,11 @@
 import time { Date }
 import ./bulletin { Gearbox, Number, Part, still_needs }
 import ./early_work
+import ./flaws { are_sound_from }
 import ./ordering { Step }
 import ./plans { entries_of, is_true_job, Job, needed_among, Plan, Planner }
 import ./programme { Programme }
 import ./reordering { can_record, have_own_numbers, keeps_waits, lists_what_is_due }
-import ./revisions { are_sound_from }
 import ./safety { can_take, can_work_down, is_fitted_after, position_of }
 import ./waits { day_of, is_do_by, waits_on }
 

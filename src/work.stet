@@ -2,10 +2,10 @@
 // may go ahead of its turn only if it waits for none of those that it passes.
 import ./bulletin { Bulletin, Gearbox, has_met, names_part, Number, Part, still_needs }
 import ./early_work { shows_work, spoils_nothing }
+import ./flaws { are_sound_from }
 import ./ordering { Step }
 import ./plans { is_clear_through, Planner }
 import ./programme { Programme }
-import ./revisions { are_sound_from }
 import ./safety { can_take, has_all_of, is_fitted }
 import ./waits { waits_on }
 
