@@ -10,7 +10,7 @@ pub data Pick is Json { id: Text, version: Int }
 
 // These bulletins passed on those records. `State.publish` takes them on no others.
 pub type Clearance { pub readonly bulletins: List<Bulletin>, pub readonly tried_on: Frozen<State> }
-  claim @tried_on.is_safe_with(@bulletins) and @tried_on.is_sound_with(@bulletins)
+  claim @tried_on.is_safe_with(@bulletins) and @tried_on.keeps_publishing_rules_with(@bulletins)
 
 pub type Outcome = cleared(Clearance) | refused(Verdict) | stale_pick
 
@@ -34,7 +34,7 @@ pub fn clear(state: Frozen<State>, chief: Chief, picks: [Pick]) -> Outcome {
   claim if result is :refused(_) {
     any drafts: List<Bulletin> {
       are_picked(drafts, state.value, picks)
-        and not (state.is_sound_with(drafts) and state.is_safe_with(drafts))
+        and not (state.keeps_publishing_rules_with(drafts) and state.is_safe_with(drafts))
     }
   }
 

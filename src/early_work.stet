@@ -1,6 +1,6 @@
 // Why work that goes ahead of its turn leaves the rest of a plan as it was. This is all proof.
 import ./bulletin { Bulletin, Gearbox, has_met, names_part, Number, Part, still_needs }
-import ./flaws { are_sound_from }
+import ./flaws { all_keep_stored_rules }
 import ./ordering { are_in_force, repeat_nothing, Step, times_published }
 import ./programme { Programme }
 import ./revisions { is_retired, latest_of }
@@ -42,7 +42,7 @@ pub proof fn is_harmless(
   was: Gearbox,
   now: Gearbox,
 ) {
-  require are_sound_from(published, 0)
+  require all_keep_stored_rules(published)
   require are_in_force(programme.steps, published), repeat_nothing(programme.steps, published)
   require 0 <= at < programme.steps.size, still_needs(was, programme.steps[at].bulletin)
   require can_take(programme.steps, at, programme.forbidden, was)
@@ -142,7 +142,7 @@ proof fn is_as_safe(programme: Programme, at: Int, other: Int, was: Gearbox, now
 // ## Why one bulletin's work meets no other that's in force
 
 pub proof fn numbers_differ(published: [Bulletin], steps: [Step], one: Int, other: Int) {
-  require are_sound_from(published, 0), repeat_nothing(steps, published)
+  require all_keep_stored_rules(published), repeat_nothing(steps, published)
   require 0 <= one < steps.size, 0 <= other < steps.size, one != other
   claim steps[one].bulletin.number != steps[other].bulletin.number
 
@@ -150,14 +150,14 @@ pub proof fn numbers_differ(published: [Bulletin], steps: [Step], one: Int, othe
 }
 
 proof fn is_published_once(published: [Bulletin], number: Number) {
-  require are_sound_from(published, 0)
+  require all_keep_stored_rules(published)
   claim times_published(published, number) <= 1
 
   if published.size > 0 { is_published_once(published[..published.size - 1], number) }
 }
 
 proof fn credits_only_what_is_retired(published: [Bulletin], bulletin: Bulletin) {
-  require are_sound_from(published, 0), published.has(bulletin)
+  require all_keep_stored_rules(published), published.has(bulletin)
   claim every credit in bulletin.credits {
     every number in credit.work { is_retired(published, number) }
   }

@@ -1,5 +1,14 @@
 // How a draft has to fit the bulletins that came before it. In this module, `published` is all of
 // those, oldest first, including the ones that have been replaced.
+//
+// There are two sets of rules, since what's published is never checked again:
+// - The *stored rules* hold of every bulletin in any release's data. Proofs about plans and work
+//   assume just these.
+// - The *publishing rules* are what a new publication has to keep. They add three that earlier
+//   releases didn't check, and so old data may break: no partial credit, no dropped parts, and no
+//   reversed jobs. The first two are flaws. `trial.keep_publishing_rules_from` adds the third.
+//
+// A new check belongs with the publishing rules, unless no data that's stored could break it.
 import json { Json }
 import ./bulletin { Bulletin, Number }
 import ./merges { is_left_out }
@@ -21,6 +30,8 @@ pub Flaw is Json { tag = :member("kind") }
 
 pub data Named { bulletin: Number }
 pub data Dropped { bulletin: Number, serials: Range }
+
+// ## What all stored data keeps
 
 // Each serial of each bulletin that the draft replaces is one that it covers or releases. That goes
 // for serials that have no record yet, too.
@@ -45,10 +56,14 @@ spec fn forgets_deadline_of(published: [Bulletin], draft: Bulletin, number: Numb
     and any earlier in published { earlier.number == number and earlier.comply_by is not none }
 }
 
+spec fn has_number(published: [Bulletin], number: Number) -> Bool {
+  any bulletin in published { bulletin.number == number }
+}
+
 // The draft has a new number, names only these bulletins, replaces none that's replaced already,
 // credits only its own earlier revisions, releases nothing that it covers, and drops no serial
 // and no deadline.
-pub spec fn can_come_after(published: [Bulletin], draft: Bulletin) -> Bool {
+spec fn keeps_stored_rules(published: [Bulletin], draft: Bulletin) -> Bool {
   not has_number(published, draft.number)
     and (every number in draft.requires { has_number(published, number) })
     and (every number in draft.replaces {
@@ -64,10 +79,11 @@ pub spec fn can_come_after(published: [Bulletin], draft: Bulletin) -> Bool {
     and every number in draft.replaces { not forgets_deadline_of(published, draft, number) }
 }
 
-// Each bulletin from `first` on can come after the ones before it.
-pub spec fn are_sound_from(bulletins: [Bulletin], first: Int) -> Bool {
-  every at in max(first, 0)..bulletins.size { can_come_after(bulletins[..at], bulletins[at]) }
+pub spec fn all_keep_stored_rules(published: [Bulletin]) -> Bool {
+  every at, bulletin in published { keeps_stored_rules(published[..at], bulletin) }
 }
+
+// ## What only a new publication must keep
 
 // The draft has serials and no parts, though the bulletin with that number has some.
 spec fn forgets_parts_of(published: [Bulletin], draft: Bulletin, number: Number) -> Bool {
@@ -78,30 +94,29 @@ spec fn forgets_parts_of(published: [Bulletin], draft: Bulletin, number: Number)
     }
 }
 
-// The draft credits no half of a merge, and drops no parts. This isn't part of `can_come_after`,
-// which proofs about plans assume of all that's published, since earlier releases didn't check it.
-spec fn keeps_the_work(published: [Bulletin], draft: Bulletin) -> Bool {
-  (every earlier in published { not is_left_out(published, draft, earlier) })
+// Besides keeping the stored rules, the draft credits no half of a merge, and drops no parts.
+spec fn is_flawless_draft(published: [Bulletin], draft: Bulletin) -> Bool {
+  keeps_stored_rules(published, draft)
+    and (every earlier in published { not is_left_out(published, draft, earlier) })
     and every number in draft.replaces { not forgets_parts_of(published, draft, number) }
 }
 
-pub spec fn are_flawless_from(bulletins: [Bulletin], first: Int) -> Bool {
-  are_sound_from(bulletins, first)
-    and every at in max(first, 0)..bulletins.size { keeps_the_work(bulletins[..at], bulletins[at]) }
+// The bulletins from `first` on are drafts, and each is judged against all that come before it.
+pub spec fn are_flawless_drafts_from(proposed: [Bulletin], first: Int) -> Bool {
+  every at in max(first, 0)..proposed.size { is_flawless_draft(proposed[..at], proposed[at]) }
 }
 
-pub proof fn stay_sound(published: [Bulletin], drafts: [Bulletin]) {
-  require are_sound_from(published, 0), are_sound_from(published + drafts, published.size)
-  claim are_sound_from(published + drafts, 0)
+pub proof fn publishing_keeps_stored_rules(published: [Bulletin], drafts: [Bulletin]) {
+  require all_keep_stored_rules(published)
+  require are_flawless_drafts_from(published + drafts, published.size)
+  claim all_keep_stored_rules(published + drafts)
 }
 
-spec fn has_number(published: [Bulletin], number: Number) -> Bool {
-  any bulletin in published { bulletin.number == number }
-}
+// ## Finding a flaw
 
 // Returns the first reason why the draft can't follow these bulletins, whatever is in the fleet.
 pub fn find_flaw(published: [Bulletin], draft: Bulletin) -> Flaw? {
-  claim (result is none) == (can_come_after(published, draft) and keeps_the_work(published, draft))
+  claim (result is none) == is_flawless_draft(published, draft)
 
   if is_published(published, draft.number) { return :number_taken }
   credited = draft.credits.flat_map(credit => credit.work)
@@ -133,7 +148,7 @@ pub fn find_flaw(published: [Bulletin], draft: Bulletin) -> Flaw? {
     every number in credit.work { credited.has(number) }
   }
 
-  prove can_come_after(published, draft)
+  prove keeps_stored_rules(published, draft)
   if merges.find_left_out(published, draft) is some(bulletin) {
     return :partial_credit(Named { bulletin })
   }

@@ -469,10 +469,10 @@ fn any_draft(edit rng: Rng, history: [Bulletin]) -> Bulletin {
 
 // Each may name the ones before it, unless that one is flawed.
 fn any_drafts(edit rng: Rng, history: [Bulletin]) -> List<Bulletin> {
-  var drafts = List<Bulletin>(), sound = copy history
+  var drafts = List<Bulletin>(), flawless = copy history
   for _ in 0..if rng.chance(0.5) { 1 } else { 2 + rng.below(2) } {
-    draft = any_draft(edit rng, sound)
-    if flaws_of(sound, draft).is_empty() { sound.push(draft) }
+    draft = any_draft(edit rng, flawless)
+    if flaws_of(flawless, draft).is_empty() { flawless.push(draft) }
     drafts.push(draft)
   }
 

@@ -3,7 +3,7 @@ import json { Json }
 import time { Date }
 import ./bulletin { Bulletin, Gearbox, has_met, is_past_deadline, Number, still_needs }
 import ./combination { Combination }
-import ./flaws { are_sound_from }
+import ./flaws { all_keep_stored_rules }
 import ./ordering {
   are_in_force, follow_their_needs, repeat_nothing, Step, times_in, times_published,
 }
@@ -93,7 +93,7 @@ pub fn Planner.plan_for(self, gearbox: Gearbox, today: Date) -> Plan {
   claim show_releases(result.released, @published, gearbox.serial)
 
   // No bulletin ever stops applying to the gearbox without a word to its operator.
-  claim if are_sound_from(@published, 0) {
+  claim if all_keep_stored_rules(@published) {
     explain_every_drop(result.released, @published, gearbox.serial)
   }
 

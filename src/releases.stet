@@ -1,7 +1,7 @@
 // What an operator is told when a revision stops covering its gearbox. In this module, `published`
 // is every published bulletin, oldest first.
 import ./bulletin { Bulletin, Gearbox, Number, Numbers }
-import ./flaws { are_sound_from }
+import ./flaws { all_keep_stored_rules }
 import ./revisions { is_retired, latest_of }
 import ./serials { is_in }
 
@@ -79,7 +79,7 @@ spec fn is_in_force_on(published: [Bulletin], number: Number, serial: Int) -> Bo
 // A release is shown for good, unless a later revision covers the gearbox again.
 pub fn notices_for(published: [Bulletin], gearbox: Gearbox) -> List<Notice> {
   claim show_releases(result, published, gearbox.serial)
-  claim if are_sound_from(published, 0) {
+  claim if all_keep_stored_rules(published) {
     explain_every_drop(result, published, gearbox.serial)
   } by {
     prove every earlier in published {
@@ -144,7 +144,7 @@ spec fn is_accounted_for(published: [Bulletin], number: Number, serial: Int) -> 
 }
 
 proof fn stays_accounted_for(published: [Bulletin], earlier: Bulletin, serial: Int) {
-  require are_sound_from(published, 0), published.has(earlier), is_in(earlier.serials, serial)
+  require all_keep_stored_rules(published), published.has(earlier), is_in(earlier.serials, serial)
   claim is_accounted_for(published, earlier.number, serial)
 
   before = published[..published.size - 1]

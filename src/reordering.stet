@@ -2,7 +2,7 @@
 // proof.
 import ./bulletin { Bulletin, Gearbox, names_part, Number, Part, still_needs }
 import ./early_work { shows_work }
-import ./flaws { are_sound_from }
+import ./flaws { all_keep_stored_rules }
 import ./ordering { are_in_force, follow_their_needs, repeat_nothing, Step }
 import ./programme { Programme }
 import ./safety {
@@ -87,7 +87,7 @@ pub proof fn is_accepted(
   count: Int,
   gearbox: Gearbox,
 ) {
-  require are_sound_from(published, 0)
+  require all_keep_stored_rules(published)
   require are_in_force(programme.steps, published), repeat_nothing(programme.steps, published)
   require is_reordering(list, programme, count, gearbox)
   require every at in 0..count { can_take(programme.steps, at, programme.forbidden, gearbox) }

@@ -6,13 +6,13 @@ import ./access { Engineer }
 import ./bulletin { Bulletin, Gearbox, Number }
 import ./clearance { Clearance }
 import ./combination { Combination }
-import ./flaws { are_sound_from }
+import ./flaws { all_keep_stored_rules }
 import ./fleet { Fleet }
 import ./names { Line }
 import ./paging { Page, Wanted }
 import ./plans { Planner }
 import ./roles { Role }
-import ./trial { is_safe, Judgement, may_be_published_from }
+import ./trial { is_safe, Judgement, keep_publishing_rules_from }
 
 // A company that flies gearboxes.
 pub data Operator { name: Line }
@@ -122,8 +122,8 @@ pub spec fn State.is_safe_with(self, drafts: [Bulletin]) -> Bool {
   is_safe(@published() + drafts, @stored_combinations(), @fleet.table())
 }
 
-pub spec fn State.is_sound_with(self, drafts: [Bulletin]) -> Bool {
-  may_be_published_from(@published() + drafts, @published().size)
+pub spec fn State.keeps_publishing_rules_with(self, drafts: [Bulletin]) -> Bool {
+  keep_publishing_rules_from(@published() + drafts, @published().size)
 }
 
 pub fn State.try_drafts(
@@ -132,7 +132,8 @@ pub fn State.try_drafts(
   drafts: [Bulletin],
   watched: [Number] = [],
 ) -> Judgement {
-  claim (result.verdict is :passed) == (@is_sound_with(drafts) and @is_safe_with(drafts))
+  claim (result.verdict is :passed)
+    == (@keeps_publishing_rules_with(drafts) and @is_safe_with(drafts))
 
   trial.judge(
     @published_and(drafts),
@@ -171,16 +172,16 @@ pub fn State.publish(edit self, clearance: Clearance, tx: Tx) {
     @is_valid() and @published() == (old self).published() + clearance.bulletins
   }
 
-  // Whatever changes have come between the trial and now, what's saved is safe and sound.
+  // Whatever changes have come between the trial and now, what's saved is safe.
   claim if succeeds and (old self).is_valid() { @is_safe_with([]) } by {
     clearance_carries_over(clearance, old self)
   }
 
-  claim if succeeds and (old self).is_valid() and are_sound_from((old self).published(), 0) {
-    are_sound_from(@published(), 0)
+  claim if succeeds and (old self).is_valid() and all_keep_stored_rules((old self).published()) {
+    all_keep_stored_rules(@published())
   } by {
-    // The clearance covers the drafts, and what was published before them was sound already.
-    flaws.stay_sound((old self).published(), clearance.bulletins)
+    // The clearance covers the drafts, and what was published before them kept the rules already.
+    flaws.publishing_keeps_stored_rules((old self).published(), clearance.bulletins)
   }
 
   @check_same_records_as(clearance.tried_on.value)
@@ -198,7 +199,8 @@ pub fn State.publish(edit self, clearance: Clearance, tx: Tx) {
 
 proof fn clearance_carries_over(clearance: Clearance, state: State) {
   require state.has_same_records_as(clearance.tried_on.value)
-  claim state.is_safe_with(clearance.bulletins) and state.is_sound_with(clearance.bulletins)
+  claim state.is_safe_with(clearance.bulletins)
+    and state.keeps_publishing_rules_with(clearance.bulletins)
 
   tried = clearance.tried_on
   trial.equal_fleets_are_as_safe(
@@ -317,7 +319,8 @@ pub State is saved_state.Stored {
 
       // Nothing is published that wouldn't pass a trial, whichever function adds it.
       proved require if before.is_valid() and publishes {
-        after.is_safe_with([]) and may_be_published_from(after.published(), before.published().size)
+        after.is_safe_with([])
+          and keep_publishing_rules_from(after.published(), before.published().size)
       }
     }
   }

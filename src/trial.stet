@@ -2,7 +2,7 @@
 import json { Json }
 import ./bulletin { Bulletin, Number }
 import ./combination { Combination }
-import ./flaws { are_flawless_from, Flaw }
+import ./flaws { are_flawless_drafts_from, Flaw }
 import ./fleet { Units }
 import ./ordering { Step }
 import ./programme { is_first_problem, is_idle, Problem, Programme }
@@ -38,10 +38,12 @@ pub fn judge(
   units: Units,
   watched: [Number] = [],
 ) -> Judgement {
-  claim (result.verdict is :flawed_draft(_)) == not are_flawless_from(proposed, published_count)
+  claim (result.verdict is :flawed_draft(_))
+    == not are_flawless_drafts_from(proposed, published_count)
 
   claim (result.verdict is :passed)
-    == (may_be_published_from(proposed, published_count) and is_safe(proposed, forbidden, units))
+    == (keep_publishing_rules_from(proposed, published_count)
+      and is_safe(proposed, forbidden, units))
 
   claim if result.verdict is :units_at_risk(found) {
     ordering.arrange(proposed) is some(steps)
@@ -94,9 +96,10 @@ fn numbers_in_order(published: [Bulletin]) -> List<Number> {
 
 spec fn numbers_of(steps: [Step]) -> [Number] { steps.map(step => step.bulletin.number) }
 
-// The bulletins from `first` on have no flaw, and reverse none of those before them.
-pub spec fn may_be_published_from(bulletins: [Bulletin], first: Int) -> Bool {
-  are_flawless_from(bulletins, first) and keeps_order(bulletins, first)
+// The drafts, from `first` on, have no flaw, and reverse none of the bulletins before them. Data
+// from earlier releases may not keep these rules, as flaws.stet explains.
+pub spec fn keep_publishing_rules_from(bulletins: [Bulletin], first: Int) -> Bool {
+  are_flawless_drafts_from(bulletins, first) and keeps_order(bulletins, first)
 }
 
 spec fn keeps_order(bulletins: [Bulletin], first: Int) -> Bool {

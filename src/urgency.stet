@@ -2,7 +2,7 @@
 import time { Date }
 import ./bulletin { Gearbox, Number, Part, still_needs }
 import ./early_work
-import ./flaws { are_sound_from }
+import ./flaws { all_keep_stored_rules }
 import ./ordering { Step }
 import ./plans { entries_of, is_true_job, Job, needed_among, Plan, Planner }
 import ./programme { Programme }
@@ -24,7 +24,7 @@ pub fn plan_for(planner: Planner, gearbox: Gearbox, order: Order, today: Date) -
     is_by_do_by(result.ready, usual.ready)
   }
 
-  claim if are_sound_from(planner.published, 0) {
+  claim if all_keep_stored_rules(planner.published) {
     is_safe(result.ready, usual.ready, planner.programme, gearbox)
   } by {
     is_safe_to_list(result.ready, usual.ready, planner, gearbox, today)
@@ -74,7 +74,7 @@ proof fn is_safe_to_list(
   gearbox: Gearbox,
   today: Date,
 ) {
-  require are_sound_from(planner.published, 0)
+  require all_keep_stored_rules(planner.published)
   require listed == ready or is_by_do_by(listed, ready)
   require every job in ready { is_true_job(job, planner.programme, gearbox, today) }
   require any count in 0..=planner.programme.steps.size {

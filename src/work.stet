@@ -2,7 +2,7 @@
 // may go ahead of its turn only if it waits for none of those that it passes.
 import ./bulletin { Bulletin, Gearbox, has_met, names_part, Number, Part, still_needs }
 import ./early_work { shows_work, spoils_nothing }
-import ./flaws { are_sound_from }
+import ./flaws { all_keep_stored_rules }
 import ./ordering { Step }
 import ./plans { is_clear_through, Planner }
 import ./programme { Programme }
@@ -61,7 +61,7 @@ pub fn carry_out(planner: Planner, edit gearbox: Gearbox, number: Number) {
   }
 
   // The rest of the plan holds as it did, and leads to the same parts.
-  claim if succeeds and are_sound_from(planner.published, 0) {
+  claim if succeeds and all_keep_stored_rules(planner.published) {
     any at, step in programme.steps {
       step.bulletin.number == number and spoils_nothing(programme, at, old gearbox, gearbox)
     }
@@ -77,7 +77,7 @@ pub fn carry_out(planner: Planner, edit gearbox: Gearbox, number: Number) {
   proof parts_are_unchanged(steps, at, gearbox)
   steps[at].bulletin.swap_parts(edit gearbox.parts)
   gearbox.done.add(number)
-  prove if are_sound_from(planner.published, 0) {
+  prove if all_keep_stored_rules(planner.published) {
     spoils_nothing(programme, at, old gearbox, gearbox)
   } by {
     early_work.is_harmless(planner.published, programme, at, old gearbox, gearbox)
