@@ -1,6 +1,7 @@
 // Tries the bulletins in force on one gearbox at a time.
 import json { Json }
 import ./bulletin { Bulletin, Gearbox, Number, Part, still_needs }
+import ./code_index { CodeIndex, lists }
 import ./combination { Combination }
 import ./ordering { Step }
 import ./safety { can_follow, can_take, has_all_of, is_behind, is_fitted }
@@ -29,36 +30,19 @@ spec fn are_risks_of(risks: [Int], bulletin: Bulletin, forbidden: [Combination])
   }
 }
 
-pub type PositionsByPart = Map<Part, List<Int>>
-
-pub spec fn lists(by_part: PositionsByPart, part: Part, at: Int) -> Bool {
-  by_part.get(part) is some(positions) and positions.has(at)
-}
-
-pub fn positions_by_part(forbidden: [Combination]) -> PositionsByPart {
+pub fn positions_by_part(forbidden: [Combination]) -> CodeIndex {
   claim every part: Part, at: Int {
     lists(result, part, at) == (0 <= at < forbidden.size and forbidden[at].parts.has(part))
   }
 
-  var by_part = PositionsByPart()
-  for position, combination in forbidden {
-    for count, each in combination.parts {
-      invariant every part: Part, at: Int {
-        lists(by_part, part, at)
-          == ((0 <= at < position and forbidden[at].parts.has(part))
-            or (at == position and combination.parts[..count].has(part)))
-      }
-
-      by_part.get_or_insert(each, []).push(position)
-    }
-  }
-
+  var by_part = CodeIndex()
+  for at, combination in forbidden { code_index.add(edit by_part, combination.parts, at) }
   by_part
 }
 
 // Finds the combinations that have any of these parts, out of `total`. Each may come up once for
 // every part, so a Set would be too slow.
-pub fn positions_with_any(parts: [Part], by_part: PositionsByPart, total: Size) -> List<Int> {
+pub fn positions_with_any(parts: [Part], by_part: CodeIndex, total: Size) -> List<Int> {
   claim every at: Int {
     result.has(at) == any part in parts { lists(by_part, part, at) }
   }

@@ -1,6 +1,7 @@
 // Tries drafts on every recorded gearbox, as if they had been published.
 import json { Json }
 import ./bulletin { Bulletin, Number }
+import ./code_index { CodeIndex, lists }
 import ./combination { Combination }
 import ./flaws { are_flawless_drafts_from, Flaw }
 import ./fleet { Units }
@@ -23,10 +24,8 @@ pub data FlawedDraft { draft: Number, flaw: Flaw }
 pub data AtRisk { units: List<Finding> }
 pub data Finding { serial: Int, operator: Text, problem: Problem }
 
-// By a bulletin's number, the serials where it would be ready but find nothing to remove.
-pub type IdleSerials = Map<Number, List<Int>>
-
-pub data Judgement { verdict: Verdict, nothing_to_remove: IdleSerials = Map() }
+// `nothing_to_remove` has serials, by a bulletin's number.
+pub data Judgement { verdict: Verdict, nothing_to_remove: CodeIndex = Map() }
 
 // `proposed` is the bulletins that are published, which is the first `published_count`, and then
 // the drafts. With no drafts, this says how the fleet stands today. `nothing_to_remove` is worked
@@ -174,7 +173,7 @@ spec fn is_true_finding(
 
 // Each watched bulletin has just the serials of the units where it would be idle.
 spec fn lists_the_idle(
-  found: IdleSerials,
+  found: CodeIndex,
   watched: [Number],
   steps: [Step],
   forbidden: [Combination],
@@ -190,29 +189,16 @@ spec fn lists_the_idle(
   }
 }
 
-spec fn lists(found: IdleSerials, number: Number, serial: Int) -> Bool {
-  found.get(number) is some(serials) and serials.has(serial)
-}
-
-fn add_serial(edit found: IdleSerials, numbers: [Number], added: Int) {
-  claim every number: Number, serial: Int {
-    lists(found, number, serial)
-      == (lists(old found, number, serial) or (numbers.has(number) and serial == added))
-  }
-
-  for number in numbers { found.get_or_insert(number, []).push(added) }
-}
-
 fn try_on_all(
   programme: Programme,
   units: Units,
   watched: Set<Number>,
-) -> (List<Finding>, IdleSerials) {
+) -> (List<Finding>, CodeIndex) {
   claim result.0.is_empty() == all_can_follow(programme.steps, programme.forbidden, units)
   claim name_those_at_risk(result.0, programme.steps, programme.forbidden, units)
   claim lists_the_idle(result.1, watched.keys(), programme.steps, programme.forbidden, units)
 
-  var findings = List<Finding>(), idle_on = IdleSerials()
+  var findings = List<Finding>(), idle_on = CodeIndex()
   for row in units.all() {
     invariant findings.is_empty() == every serial: Int {
       if units.row(serial) is some(tried) and not _rest.rows_left().has(serial) {
@@ -253,7 +239,7 @@ fn try_on_all(
       })
     }
 
-    add_serial(edit idle_on, idle, unit.gearbox.serial)
+    code_index.add(edit idle_on, idle, unit.gearbox.serial)
   }
 
   (findings, idle_on)

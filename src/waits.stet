@@ -1,9 +1,10 @@
 // Which of a gearbox's bulletins must wait for which. Any two others can be done in either order.
 import time { Date }
 import ./bulletin { Bulletin, Gearbox, names_part, Part, still_needs }
+import ./code_index { CodeIndex, lists }
 import ./combination { Combination }
 import ./ordering { Step }
-import ./programme as programmes { lists, PositionsByPart, Programme }
+import ./programme as programmes { Programme }
 
 // What the gearbox has fitted doesn't come into this, so a wait may be needless.
 pub spec fn must_wait(later: Step, earlier: Step, forbidden: [Combination]) -> Bool {
@@ -132,7 +133,7 @@ pub fn Waits.new(programme: Programme) -> Waits {
 fn shared_concerns(
   bulletin: Bulletin,
   forbidden: [Combination],
-  by_part: PositionsByPart,
+  by_part: CodeIndex,
 ) -> List<Concern> {
   proved require every part: Part, at: Int {
     lists(by_part, part, at) == (0 <= at < forbidden.size and forbidden[at].parts.has(part))
