@@ -660,7 +660,7 @@ data Seen {
   verdicts: List<Verdict> = [],
   plans: List<Plan> = [],
   passed_together: Int = 0,
-  idle_drafts: Int = 0,
+  with_nothing_to_remove: Int = 0,
 }
 
 // Earlier releases published such drafts, and later trials and plans have to work on top of them.
@@ -682,15 +682,15 @@ fn run_history(seed: u64, edit seen: Seen) {
 
     (drafts, units) = (any_drafts(edit rng, history), table_of(fleet))
     judgement =
-      trial.judge(history + drafts, history.size, forbidden, units, drafts.map(each => each.number))
+      trial.judge(history + drafts, history.size, forbidden, units, :with_nothing_to_remove)
     verdict = judgement.verdict
     check_verdict(verdict, history, drafts, forbidden, fleet)
     for at, draft in drafts {
       earlier = history + drafts[..at]
       check_effect(trial.effect_of(earlier, draft, units), earlier, draft, fleet)
-      idle = nothing_to_remove(verdict, history + drafts, forbidden, fleet, draft)
-      expect (judgement.nothing_to_remove.get(draft.number) else []) == idle
-      if not idle.is_empty() { seen.idle_drafts += 1 }
+      expected = nothing_to_remove(verdict, history + drafts, forbidden, fleet, draft)
+      expect judgement.nothing_to_remove[at] == expected
+      if not expected.is_empty() { seen.with_nothing_to_remove += 1 }
     }
 
     if verdict is :passed {
@@ -733,7 +733,7 @@ test "the random histories reach every kind of verdict and plan" {
   var seen = Seen {}
   for seed in 0..30 { run_history(u64(seed), edit seen) }
   expect seen.verdicts.count(each => each is :passed) > 150 and seen.passed_together > 30
-  expect seen.idle_drafts > 100
+  expect seen.with_nothing_to_remove > 100
   expect seen.plans.count(plan => not plan.credited.is_empty()) > 100
   expect seen.plans.count(plan => plan.released.size > 1) > 30
   expect seen.plans.count(plan => not plan.held.is_empty()) > 30

@@ -97,7 +97,7 @@ pub fn Planner.plan_for(self, gearbox: Gearbox, today: Date) -> Plan {
     explain_every_drop(result.released, @published, gearbox.serial)
   }
 
-  stop = @programme.try_on(gearbox)
+  stop = @programme.try_on(gearbox).stop
   ready_count = due_count(@programme.steps[..stop?.at else @programme.steps.size], gearbox)
   var ready = @jobs_for(gearbox, today)
   held = ready.split_off(ready_count)
@@ -179,7 +179,7 @@ pub fn Planner.obstacles_to(self, at: Int, gearbox: Gearbox) -> Obstacles {
   claim names_first_wait(result.waits_for, @programme, gearbox, at)
 
   Obstacles {
-    is_held: @programme.try_on(gearbox) is some(stop) and stop.at <= at,
+    is_held: @programme.try_on(gearbox).stop is some(stop) and stop.at <= at,
     waits_for: @number_at(@waits.first_waits(@programme, gearbox)[at]),
   }
 }

@@ -129,7 +129,7 @@ spec fn is_due_at(steps: [Step], at: Int, gearbox: Gearbox, number: Number) -> B
 
 // That bulletin is one of the first `count` steps, and would be ready on the gearbox. It removes
 // parts, and none of them would be there by its turn.
-pub spec fn is_idle(
+pub spec fn finds_nothing_to_remove(
   steps: [Step],
   count: Int,
   forbidden: [Combination],
@@ -155,50 +155,38 @@ spec fn is_stop(stop: Stop?, steps: [Step], forbidden: [Combination], gearbox: G
     }
 }
 
-// Follows the bulletins on paper, and returns the first thing that goes wrong.
-pub fn Programme.try_on(self, gearbox: Gearbox) -> Stop? {
-  claim is_stop(result, @steps, @forbidden, gearbox)
+// `stop` is the first thing that goes wrong. `nothing_to_remove` has the drafts that are ready, but
+// find none of the parts that they remove.
+pub data DryRun { stop: Stop?, nothing_to_remove: List<Number> }
 
-  var idle = List<Number>()
-  @try_watching(gearbox, Set(), edit idle)
-}
-
-// This also adds to `idle` each watched bulletin that's ready, but finds nothing to remove.
-pub fn Programme.try_watching(
-  self,
-  gearbox: Gearbox,
-  watched: Set<Number>,
-  edit idle: List<Number>,
-) -> Stop? {
-  claim is_stop(result, @steps, @forbidden, gearbox)
+// Follows the bulletins on paper. `drafts` says which of them are drafts, and a plan has none.
+pub fn Programme.try_on(self, gearbox: Gearbox, drafts: Set<Number> = Set()) -> DryRun {
+  claim is_stop(result.stop, @steps, @forbidden, gearbox)
   claim every number: Number {
-    idle.has(number)
-      == ((old idle).has(number)
-        or (watched.has(number) and is_idle(@steps, @steps.size, @forbidden, gearbox, number)))
+    result.nothing_to_remove.has(number)
+      == (drafts.has(number)
+        and finds_nothing_to_remove(@steps, @steps.size, @forbidden, gearbox, number))
   }
 
-  var parts = copy gearbox.parts, behind = Set<Number>()
+  var parts = copy gearbox.parts, behind = Set<Number>(), nothing_to_remove = List<Number>()
   for at, Step { bulletin, needs } in @steps {
     // `parts` and `behind` are the gearbox after the steps so far, and each of those was safe.
     invariant every part: Part { parts.has(part) == is_fitted(@steps, at, gearbox, part) }
     invariant every number: Number { behind.has(number) == is_behind(@steps, at, gearbox, number) }
     invariant every earlier in 0..at { can_take(@steps, earlier, @forbidden, gearbox) }
     invariant every number: Number {
-      idle.has(number)
-        == ((old idle).has(number)
-          or (watched.has(number) and is_idle(@steps, at, @forbidden, gearbox, number)))
+      nothing_to_remove.has(number)
+        == (drafts.has(number) and finds_nothing_to_remove(@steps, at, @forbidden, gearbox, number))
     }
 
     if not bulletin.is_met_by(gearbox) {
       if not bulletin.covers(gearbox) { continue }
       if needs.first_where(need => not behind.has(need)) is some(requires) {
-        return Stop {
-          at,
-          problem: :unmet_prerequisite(Unmet { bulletin: bulletin.number, requires }),
-        }
+        unmet = Unmet { bulletin: bulletin.number, requires }
+        return DryRun { stop: Stop { at, problem: :unmet_prerequisite(unmet) }, nothing_to_remove }
       }
 
-      finds_nothing = watched.has(bulletin.number) and bulletin.has_nothing_to_remove(parts)
+      finds_nothing = drafts.has(bulletin.number) and bulletin.has_nothing_to_remove(parts)
       had = @risks[at].filter(risk => @forbidden[risk].is_among(parts))
       bulletin.swap_parts(edit parts)
       created =
@@ -207,16 +195,20 @@ pub fn Programme.try_watching(
         combination = @forbidden[risk]
         prove has_all_of(@steps, at + 1, gearbox, combination)
         clash = Clash { bulletin: bulletin.number, combination }
-        return Stop { at, problem: :would_create_forbidden(clash) }
+        return DryRun {
+          stop: Stop { at, problem: :would_create_forbidden(clash) },
+          nothing_to_remove,
+        }
       }
 
       prove can_take(@steps, at, @forbidden, gearbox)
-      if finds_nothing { idle.push(bulletin.number) }
+      if finds_nothing { nothing_to_remove.push(bulletin.number) }
     }
 
     behind.add(bulletin.number)
   }
 
-  left = try @forbidden.first_where(combination => combination.is_among(parts))
-  Stop { at: @steps.size, problem: :left_with_forbidden(left) }
+  left = @forbidden.first_where(combination => combination.is_among(parts))
+    else return DryRun { stop: none, nothing_to_remove }
+  DryRun { stop: Stop { at: @steps.size, problem: :left_with_forbidden(left) }, nothing_to_remove }
 }

@@ -17,7 +17,7 @@ fn programme_of(published: List<Bulletin>) -> Programme {
 }
 
 fn problem_of(published: List<Bulletin>, unit: Gearbox) -> Problem? {
-  programme_of(published).try_on(unit)?.problem
+  programme_of(published).try_on(unit).stop?.problem
 }
 
 test "no step may create a forbidden combination, even if the next would cure it" {

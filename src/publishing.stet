@@ -52,7 +52,7 @@ fn try_drafts(engineer: Engineer, request: Request, wanted: TrialWanted) -> Repo
     bulletins = drafts.map(((_, draft)) => draft.bulletin)
     unknown = unknown_parts.of_each(state, engineer, bulletins)
     Judgement { verdict, nothing_to_remove } =
-      state.try_drafts(engineer, bulletins, watched: bulletins.map(each => each.number))
+      state.try_drafts(engineer, bulletins, :with_nothing_to_remove)
 
     proposed = state.published_and(bulletins)
     var tried = List<TriedDraft>()
@@ -65,7 +65,7 @@ fn try_drafts(engineer: Engineer, request: Request, wanted: TrialWanted) -> Repo
         number: bulletin.number,
         effect,
         unknown_parts: unknown[at],
-        nothing_to_remove: nothing_to_remove.get(bulletin.number) else [],
+        nothing_to_remove: nothing_to_remove[at],
       })
     }
 

@@ -3,7 +3,7 @@ import error
 import server/saved_state { Tx }
 import server/store
 import ./access { Engineer }
-import ./bulletin { Bulletin, Gearbox, Number }
+import ./bulletin { Bulletin, Gearbox }
 import ./clearance { Clearance }
 import ./combination { Combination }
 import ./flaws { all_keep_stored_rules }
@@ -12,7 +12,7 @@ import ./names { Line }
 import ./paging { Page, Wanted }
 import ./plans { Planner }
 import ./roles { Role }
-import ./trial { is_safe, Judgement, keep_publishing_rules_from }
+import ./trial { Detail, is_safe, Judgement, keep_publishing_rules_from }
 
 // A company that flies gearboxes.
 pub data Operator { name: Line }
@@ -130,7 +130,7 @@ pub fn State.try_drafts(
   self,
   engineer: Engineer,
   drafts: [Bulletin],
-  watched: [Number] = [],
+  detail: Detail = :verdict_only,
 ) -> Judgement {
   claim (result.verdict is :passed)
     == (@keeps_publishing_rules_with(drafts) and @is_safe_with(drafts))
@@ -140,7 +140,7 @@ pub fn State.try_drafts(
     @published_count(),
     @combinations(),
     @fleet.all(engineer),
-    watched,
+    detail,
   )
 }
 

@@ -6,7 +6,7 @@ import ./combination { Combination }
 import ./flaws { are_flawless_drafts_from, Flaw }
 import ./fleet { Units }
 import ./ordering { Step }
-import ./programme { is_first_problem, is_idle, Problem, Programme }
+import ./programme { is_first_problem, finds_nothing_to_remove, Problem, Programme }
 import ./releases
 import ./reversals { Reversal, reverse_nothing }
 import ./safety { can_follow }
@@ -24,18 +24,20 @@ pub data FlawedDraft { draft: Number, flaw: Flaw }
 pub data AtRisk { units: List<Finding> }
 pub data Finding { serial: Int, operator: Text, problem: Problem }
 
-// `nothing_to_remove` has serials, by a bulletin's number.
-pub data Judgement { verdict: Verdict, nothing_to_remove: CodeIndex = Map() }
+// Publishing needs only the verdict, and so doesn't pay for the rest.
+pub type Detail = verdict_only | with_nothing_to_remove
+
+// `nothing_to_remove` has a list of serials for each draft, in the drafts' order.
+pub data Judgement { verdict: Verdict, nothing_to_remove: List<List<Int>> }
 
 // `proposed` is the bulletins that are published, which is the first `published_count`, and then
-// the drafts. With no drafts, this says how the fleet stands today. `nothing_to_remove` is worked
-// out just for the `watched` bulletins, so that publishing needn't pay for it.
+// the drafts. With no drafts, this says how the fleet stands today.
 pub fn judge(
   proposed: [Bulletin],
   published_count: Size,
   forbidden: [Combination],
   units: Units,
-  watched: [Number] = [],
+  detail: Detail = :verdict_only,
 ) -> Judgement {
   claim (result.verdict is :flawed_draft(_))
     == not are_flawless_drafts_from(proposed, published_count)
@@ -56,34 +58,55 @@ pub fn judge(
       and reversals.is_first(reversal, numbers_of(before), proposed[published_count..], after)
   }
 
-  claim if result.verdict is :passed | :units_at_risk(_) {
-    ordering.arrange(proposed) is some(steps)
-      and lists_the_idle(result.nothing_to_remove, watched, steps, forbidden, units)
-  } else {
-    result.nothing_to_remove.is_empty()
-  }
-
   claim if result.verdict is :units_at_risk(_) { keeps_order(proposed, published_count) }
   claim if result.verdict is :circular_prerequisites { ordering.arrange(proposed) is none }
 
+  claim result.nothing_to_remove.size == proposed.size - published_count
+  claim every at, serials in result.nothing_to_remove {
+    every serial: Int {
+      serials.has(serial)
+        == (detail is :with_nothing_to_remove
+          and result.verdict is :passed | :units_at_risk(_)
+          and ordering.arrange(proposed) is some(steps)
+          and has_nothing_to_remove_on(
+            serial,
+            proposed[published_count + at].number,
+            steps,
+            forbidden,
+            units,
+          ))
+    }
+  }
+
+  drafts = proposed[published_count..]
   for at in published_count..proposed.size {
     if flaws.find_flaw(proposed[..at], proposed[at]) is some(flaw) {
-      return Judgement { verdict: :flawed_draft(FlawedDraft { draft: proposed[at].number, flaw }) }
+      return untried(drafts, :flawed_draft(FlawedDraft { draft: proposed[at].number, flaw }))
     }
   }
 
   // This comes first, so that two sets of steps are never in memory together.
   before = numbers_in_order(proposed[..published_count])
-  steps = ordering.arrange(proposed) else return Judgement { verdict: :circular_prerequisites }
-  if reversals.find_first(before, proposed[published_count..], steps) is some(reversal) {
-    return Judgement { verdict: :reverses_order(reversal) }
+  steps = ordering.arrange(proposed) else return untried(drafts, :circular_prerequisites)
+  if reversals.find_first(before, drafts, steps) is some(reversal) {
+    return untried(drafts, :reverses_order(reversal))
   }
 
-  (findings, nothing_to_remove) = try_on_all(Programme(steps, forbidden), units, Set.of(watched))
+  numbers: Set<Number> = match detail {
+    :verdict_only => Set()
+    :with_nothing_to_remove => Set.of(drafts.map(draft => draft.number))
+  }
+
+  FleetRun { findings, nothing_to_remove } = try_on_all(Programme(steps, forbidden), units, numbers)
   Judgement {
     verdict: if findings.is_empty() { :passed } else { :units_at_risk(AtRisk { units: findings }) },
-    nothing_to_remove,
+    nothing_to_remove: drafts.map(draft => nothing_to_remove.get(draft.number) else []),
   }
+}
+
+// The judgement on drafts that are refused before any unit is tried.
+fn untried(drafts: [Bulletin], take verdict: Verdict) -> Judgement {
+  Judgement { verdict, nothing_to_remove: List.filled(drafts.size, List<Int>()) }
 }
 
 fn numbers_in_order(published: [Bulletin]) -> List<Number> {
@@ -171,34 +194,34 @@ spec fn is_true_finding(
   }
 }
 
-// Each watched bulletin has just the serials of the units where it would be idle.
-spec fn lists_the_idle(
-  found: CodeIndex,
-  watched: [Number],
+// There's a unit with that serial, where that bulletin would be ready but find nothing to remove.
+spec fn has_nothing_to_remove_on(
+  serial: Int,
+  number: Number,
   steps: [Step],
   forbidden: [Combination],
   units: Units,
 ) -> Bool {
-  every number: Number, serial: Int {
-    lists(found, number, serial)
-      == (watched.has(number) and any key: Int {
-        units.row(key) is some(unit)
-          and unit.gearbox.serial == serial
-          and is_idle(steps, steps.size, forbidden, unit.gearbox, number)
-      })
+  any key: Int {
+    units.row(key) is some(unit)
+      and unit.gearbox.serial == serial
+      and finds_nothing_to_remove(steps, steps.size, forbidden, unit.gearbox, number)
   }
 }
 
-fn try_on_all(
-  programme: Programme,
-  units: Units,
-  watched: Set<Number>,
-) -> (List<Finding>, CodeIndex) {
-  claim result.0.is_empty() == all_can_follow(programme.steps, programme.forbidden, units)
-  claim name_those_at_risk(result.0, programme.steps, programme.forbidden, units)
-  claim lists_the_idle(result.1, watched.keys(), programme.steps, programme.forbidden, units)
+// `nothing_to_remove` has serials, by a draft's number.
+data FleetRun { findings: List<Finding>, nothing_to_remove: CodeIndex }
 
-  var findings = List<Finding>(), idle_on = CodeIndex()
+fn try_on_all(programme: Programme, units: Units, drafts: Set<Number>) -> FleetRun {
+  claim result.findings.is_empty() == all_can_follow(programme.steps, programme.forbidden, units)
+  claim name_those_at_risk(result.findings, programme.steps, programme.forbidden, units)
+  claim every number: Number, serial: Int {
+    lists(result.nothing_to_remove, number, serial)
+      == (drafts.has(number)
+        and has_nothing_to_remove_on(serial, number, programme.steps, programme.forbidden, units))
+  }
+
+  var findings = List<Finding>(), nothing_to_remove = CodeIndex()
   for row in units.all() {
     invariant findings.is_empty() == every serial: Int {
       if units.row(serial) is some(tried) and not _rest.rows_left().has(serial) {
@@ -218,20 +241,20 @@ fn try_on_all(
     }
 
     invariant every number: Number, serial: Int {
-      lists(idle_on, number, serial)
-        == (watched.has(number) and any key: Int {
+      lists(nothing_to_remove, number, serial)
+        == (drafts.has(number) and any key: Int {
           not _rest.rows_left().has(key)
             and units.row(key) is some(tried)
             and tried.gearbox.serial == serial
-            and is_idle(
+            and finds_nothing_to_remove(
               programme.steps, programme.steps.size, programme.forbidden, tried.gearbox, number,
             )
         })
     }
 
     unit = row.value()
-    var idle = List<Number>()
-    if programme.try_watching(unit.gearbox, watched, edit idle) is some(stop) {
+    run = programme.try_on(unit.gearbox, drafts)
+    if run.stop is some(stop) {
       findings.push(Finding {
         serial: unit.gearbox.serial,
         operator: unit.operator,
@@ -239,10 +262,10 @@ fn try_on_all(
       })
     }
 
-    code_index.add(edit idle_on, idle, unit.gearbox.serial)
+    code_index.add(edit nothing_to_remove, run.nothing_to_remove, unit.gearbox.serial)
   }
 
-  (findings, idle_on)
+  FleetRun { findings, nothing_to_remove }
 }
 
 // The recorded serials that a draft would ask for work on, credit or release, for a chief engineer

@@ -112,8 +112,10 @@ fn main() {
   // Every unit has this part now, and none will by the end of its plan.
   late = add_draft(chief, Bulletin { number: "LATE", removes: [part(0, 0)] })
   tried = json.parse(chief.get("/trial?draft={late.id}").body)
-  idle = tried.at("drafts").item(0).at("nothing_to_remove").decode<List<Int>>()
-  if idle != List.filled_by(unit_count, serial => Int(serial)) { panic("an idle unit was missed") }
+  listed = tried.at("drafts").item(0).at("nothing_to_remove").decode<List<Int>>()
+  if listed != List.filled_by(unit_count, serial => Int(serial)) {
+    panic("a unit with nothing to remove was missed")
+  }
 
   publish_on_a_busy_day(chief, operator)
   _ = exec.stop(server, :kill, 0s)
