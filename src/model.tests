@@ -685,9 +685,9 @@ fn run_history(seed: u64, edit seen: Seen) {
       trial.judge(history + drafts, history.size, forbidden, units, :with_nothing_to_remove)
     verdict = judgement.verdict
     check_verdict(verdict, history, drafts, forbidden, fleet)
+    effects = trial.effects_of(history + drafts, history.size, units)
     for at, draft in drafts {
-      earlier = history + drafts[..at]
-      check_effect(trial.effect_of(earlier, draft, units), earlier, draft, fleet)
+      check_effect(effects[at], history + drafts[..at], draft, fleet)
       expected = nothing_to_remove(verdict, history + drafts, forbidden, fleet, draft)
       expect judgement.nothing_to_remove[at] == expected
       if not expected.is_empty() { seen.with_nothing_to_remove += 1 }

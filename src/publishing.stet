@@ -8,7 +8,7 @@ import server/verbs { Verbs }
 import ./access { Chief, Engineer }
 import ./bulletin { Part }
 import ./clearance { Pick }
-import ./state { database, Draft }
+import ./state { database, State }
 import ./trial { Effect, Judgement, Verdict }
 import ./turns
 import ./unknown_parts
@@ -47,30 +47,33 @@ fn try_drafts(engineer: Engineer, request: Request, wanted: TrialWanted) -> Repo
     "a trial's query may have no name but draft",
   )
 
-  database.read(request, state => {
-    drafts = wanted.draft.map(id => (id, error.found(state.drafts.get(id))))
-    bulletins = drafts.map(((_, draft)) => draft.bulletin)
-    unknown = unknown_parts.of_each(state, engineer, bulletins)
-    Judgement { verdict, nothing_to_remove } =
-      state.try_drafts(engineer, bulletins, :with_nothing_to_remove)
+  database.read(request, state => report_on(state, engineer, wanted.draft))
+}
 
-    proposed = state.published_and(bulletins)
-    var tried = List<TriedDraft>()
-    for at, (id, Draft { version, bulletin }) in drafts {
-      earlier = proposed[..state.published_count() + at]
-      effect = trial.effect_of(earlier, bulletin, state.fleet.all(engineer))
-      tried.push(TriedDraft {
-        id,
-        version,
-        number: bulletin.number,
-        effect,
-        unknown_parts: unknown[at],
-        nothing_to_remove: nothing_to_remove[at],
-      })
-    }
+fn report_on(state: State, engineer: Engineer, ids: [Text]) -> Report {
+  drafts = ids.map(id => error.found(state.drafts.get(id)))
+  bulletins = drafts.map(draft => draft.bulletin)
 
-    Report { verdict, drafts: tried }
+  // Each of these three lists has an item for each draft, in order.
+  unknown = unknown_parts.of_each(state, engineer, bulletins)
+  Judgement { verdict, nothing_to_remove } =
+    state.try_drafts(engineer, bulletins, :with_nothing_to_remove)
+  effects = trial.effects_of(
+    state.published_and(bulletins),
+    state.published_count(),
+    state.fleet.all(engineer),
+  )
+
+  tried = List.filled_by(ids.size, at => TriedDraft {
+    id: ids[at],
+    version: drafts[at].version,
+    number: bulletins[at].number,
+    effect: effects[at],
+    unknown_parts: unknown[at],
+    nothing_to_remove: nothing_to_remove[at],
   })
+
+  Report { verdict, drafts: tried }
 }
 
 type Picks = List<Pick> where 1 <= it.size <= max_drafts

@@ -276,8 +276,18 @@ pub data Effect is Json {
   released: List<Int> = [],
 }
 
+// Returns one for each draft. `proposed` and `published_count` are as for `judge`.
+pub fn effects_of(proposed: [Bulletin], published_count: Size, units: Units) -> List<Effect> {
+  var effects = List<Effect>()
+  for at in published_count..proposed.size {
+    effects.push(effect_of(proposed[..at], proposed[at], units))
+  }
+
+  effects
+}
+
 // `earlier` is the published bulletins, and any drafts that go before this one.
-pub fn effect_of(earlier: [Bulletin], draft: Bulletin, units: Units) -> Effect {
+fn effect_of(earlier: [Bulletin], draft: Bulletin, units: Units) -> Effect {
   var effect = Effect {}
   for row in units.all() {
     gearbox = row.value().gearbox
