@@ -124,17 +124,20 @@ pub spec fn keep_publishing_rules_from(bulletins: [Bulletin], first: Int) -> Boo
   are_flawless_drafts_from(bulletins, first) and keeps_order(bulletins, first)
 }
 
+// No list in code is longer than this, but one in a claim may be. A spec function has to rule that
+// out before it calls code, such as `arrange`.
+const max_list_size = 1 << 48
+
 spec fn keeps_order(bulletins: [Bulletin], first: Int) -> Bool {
-  0 <= first <= bulletins.size <= 1 << 48
+  0 <= first <= bulletins.size <= max_list_size
     and ordering.arrange(bulletins[..first]) is some(before)
     and ordering.arrange(bulletins) is some(after)
     and reverse_nothing(numbers_of(before), bulletins[first..], after)
 }
 
-// The bulletins can be put in order, and every unit can follow them. No list in code is longer than
-// that limit.
+// The bulletins can be put in order, and every unit can follow them.
 pub spec fn is_safe(bulletins: [Bulletin], forbidden: [Combination], units: Units) -> Bool {
-  bulletins.size <= 1 << 48
+  bulletins.size <= max_list_size
     and ordering.arrange(bulletins) is some(steps)
     and all_can_follow(steps, forbidden, units)
 }
