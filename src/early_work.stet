@@ -1,10 +1,10 @@
 // Why work that goes ahead of its turn leaves the rest of a plan as it was. This is all proof.
 import ./bulletin { Bulletin, Gearbox, has_met, names_part, Number, Part, still_needs }
 import ./flaws { all_keep_stored_rules }
-import ./ordering { are_in_force, repeat_nothing, Step, times_published }
 import ./programme { Programme }
 import ./revisions { is_retired, latest_of }
 import ./safety { can_take, has_all_of, is_fitted }
+import ./sequence { are_in_force, repeat_nothing, Step, times_published }
 import ./waits { touches, waits_on }
 
 pub spec fn shows_work(was: Gearbox, bulletin: Bulletin, now: Gearbox) -> Bool {

@@ -4,12 +4,12 @@ import time { Date }
 import ./bulletin { Bulletin, Gearbox, has_met, is_past_deadline, Number, still_needs }
 import ./combination { Combination }
 import ./flaws { all_keep_stored_rules }
-import ./ordering {
-  are_in_force, follow_their_needs, repeat_nothing, Step, times_in, times_published,
-}
 import ./programme { is_first_problem, Problem, Programme }
 import ./releases { explain_every_drop, Notice, show_releases }
 import ./safety { can_follow, can_take }
+import ./sequence {
+  are_in_force, follow_their_needs, repeat_nothing, Step, times_in, times_published,
+}
 import ./serials { is_in }
 import ./waits { is_do_by, is_first_wait, Waits }
 
@@ -54,7 +54,7 @@ pub type Planner {
 pub fn Planner.new(take published: List<Bulletin>, take forbidden: List<Combination>) -> Planner {
   claim result.published == published and result.programme.forbidden == forbidden
 
-  steps = ordering.arrange(published) else panic("a trial lets no circle be published")
+  steps = sequence.arrange(published) else panic("a trial lets no circle be published")
   programme = Programme(steps, forbidden)
   waits = Waits(programme)
   Planner { published, programme, waits }

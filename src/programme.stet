@@ -3,8 +3,8 @@ import json { Json }
 import ./bulletin { Bulletin, Gearbox, Number, Part, still_needs }
 import ./code_index { CodeIndex, lists }
 import ./combination { Combination }
-import ./ordering { Step }
 import ./safety { can_follow, can_take, has_all_of, is_behind, is_fitted }
+import ./sequence { Step }
 
 // A step can only create a combination by fitting one of its parts. For each step, `risks` has the
 // positions of those in `forbidden`, so that a trial of the whole fleet needn't look at the rest.

@@ -13,7 +13,7 @@ fn new_gear() -> Bulletin { swap_of("GEAR", ["GEAR-1"], ["GEAR-2"]) }
 fn new_shaft() -> Bulletin { swap_of("SHAFT", ["SHAFT-1"], ["SHAFT-2"]) }
 
 fn programme_of(published: List<Bulletin>) -> Programme {
-  Programme(ordering.arrange(published) else panic("a circle"), [fretting()])
+  Programme(sequence.arrange(published) else panic("a circle"), [fretting()])
 }
 
 fn problem_of(published: List<Bulletin>, unit: Gearbox) -> Problem? {

@@ -3,12 +3,12 @@
 import ./bulletin { Bulletin, Gearbox, names_part, Number, Part, still_needs }
 import ./early_work { shows_work }
 import ./flaws { all_keep_stored_rules }
-import ./ordering { are_in_force, follow_their_needs, repeat_nothing, Step }
 import ./programme { Programme }
 import ./safety {
   can_take, can_work_down, has_all_after, has_all_of, is_fitted, is_fitted_after, is_safe_turn,
   position_of,
 }
+import ./sequence { are_in_force, follow_their_needs, repeat_nothing, Step }
 import ./waits { touches, waits_on }
 import ./work { may_be_done }
 

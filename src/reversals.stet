@@ -2,8 +2,8 @@
 // later one was written for gearboxes that had had the earlier. In this module, `before` is the
 // numbers of the bulletins in force, in order, and `after` is the steps once the drafts are out.
 import ./bulletin { Bulletin, names_part, Number }
-import ./ordering { Step }
 import ./revisions { latest_of }
+import ./sequence { Step }
 import ./serials { share_a_serial }
 
 pub data Reversal { bulletin: Number, ahead_of: Number }

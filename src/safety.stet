@@ -2,7 +2,7 @@
 // share no code with programme.stet, which is proved against them.
 import ./bulletin { Gearbox, has_met, Number, Part, still_needs }
 import ./combination { Combination }
-import ./ordering { Step }
+import ./sequence { Step }
 
 // The part is in the gearbox once it has had whichever of the first `count` steps it still needs.
 pub spec fn is_fitted(steps: [Step], count: Int, gearbox: Gearbox, part: Part) -> Bool {

@@ -5,11 +5,11 @@ import ./code_index { CodeIndex, lists }
 import ./combination { Combination }
 import ./flaws { are_flawless_drafts_from, Flaw }
 import ./fleet { Units }
-import ./ordering { Step }
 import ./programme { is_first_problem, finds_nothing_to_remove, Problem, Programme }
 import ./releases
 import ./reversals { Reversal, reverse_nothing }
 import ./safety { can_follow }
+import ./sequence { Step }
 
 pub type Verdict =
   | passed
@@ -47,19 +47,19 @@ pub fn judge(
       and is_safe(proposed, forbidden, units))
 
   claim if result.verdict is :units_at_risk(found) {
-    ordering.arrange(proposed) is some(steps)
+    sequence.arrange(proposed) is some(steps)
       and not all_can_follow(steps, forbidden, units)
       and name_those_at_risk(found.units, steps, forbidden, units)
   }
 
   claim if result.verdict is :reverses_order(reversal) {
-    ordering.arrange(proposed[..published_count]) is some(before)
-      and ordering.arrange(proposed) is some(after)
+    sequence.arrange(proposed[..published_count]) is some(before)
+      and sequence.arrange(proposed) is some(after)
       and reversals.is_first(reversal, numbers_of(before), proposed[published_count..], after)
   }
 
   claim if result.verdict is :units_at_risk(_) { keeps_order(proposed, published_count) }
-  claim if result.verdict is :circular_prerequisites { ordering.arrange(proposed) is none }
+  claim if result.verdict is :circular_prerequisites { sequence.arrange(proposed) is none }
 
   claim result.nothing_to_remove.size == proposed.size - published_count
   claim every at, serials in result.nothing_to_remove {
@@ -67,7 +67,7 @@ pub fn judge(
       serials.has(serial)
         == (detail is :with_nothing_to_remove
           and result.verdict is :passed | :units_at_risk(_)
-          and ordering.arrange(proposed) is some(steps)
+          and sequence.arrange(proposed) is some(steps)
           and has_nothing_to_remove_on(
             serial,
             proposed[published_count + at].number,
@@ -87,7 +87,7 @@ pub fn judge(
 
   // This comes first, so that two sets of steps are never in memory together.
   before = numbers_in_order(proposed[..published_count])
-  steps = ordering.arrange(proposed) else return untried(drafts, :circular_prerequisites)
+  steps = sequence.arrange(proposed) else return untried(drafts, :circular_prerequisites)
   if reversals.find_first(before, drafts, steps) is some(reversal) {
     return untried(drafts, :reverses_order(reversal))
   }
@@ -110,9 +110,9 @@ fn untried(drafts: [Bulletin], take verdict: Verdict) -> Judgement {
 }
 
 fn numbers_in_order(published: [Bulletin]) -> List<Number> {
-  claim ordering.arrange(published) is some(steps) and result == numbers_of(steps)
+  claim sequence.arrange(published) is some(steps) and result == numbers_of(steps)
 
-  steps = ordering.arrange(published) else panic("a trial lets no circle be published")
+  steps = sequence.arrange(published) else panic("a trial lets no circle be published")
   steps.map(step => step.bulletin.number)
 }
 
@@ -130,15 +130,15 @@ const max_list_size = 1 << 48
 
 spec fn keeps_order(bulletins: [Bulletin], first: Int) -> Bool {
   0 <= first <= bulletins.size <= max_list_size
-    and ordering.arrange(bulletins[..first]) is some(before)
-    and ordering.arrange(bulletins) is some(after)
+    and sequence.arrange(bulletins[..first]) is some(before)
+    and sequence.arrange(bulletins) is some(after)
     and reverse_nothing(numbers_of(before), bulletins[first..], after)
 }
 
 // The bulletins can be put in order, and every unit can follow them.
 pub spec fn is_safe(bulletins: [Bulletin], forbidden: [Combination], units: Units) -> Bool {
   bulletins.size <= max_list_size
-    and ordering.arrange(bulletins) is some(steps)
+    and sequence.arrange(bulletins) is some(steps)
     and all_can_follow(steps, forbidden, units)
 }
 
@@ -158,7 +158,7 @@ pub proof fn equal_fleets_are_as_safe(
   require every serial: Int { units.row(serial) == others.row(serial) }
   claim is_safe(bulletins, forbidden, others)
 
-  if ordering.arrange(bulletins) is some(steps) {
+  if sequence.arrange(bulletins) is some(steps) {
     prove every serial: Int {
       if others.row(serial) is some(other) { can_follow(steps, forbidden, other.gearbox) }
     } by {

@@ -3,11 +3,11 @@ import time { Date }
 import ./bulletin { Gearbox, Number, Part, still_needs }
 import ./early_work
 import ./flaws { all_keep_stored_rules }
-import ./ordering { Step }
 import ./plans { entries_of, is_true_job, Job, needed_among, Plan, Planner }
 import ./programme { Programme }
 import ./reordering { can_record, have_own_numbers, keeps_waits, lists_what_is_due }
 import ./safety { can_take, can_work_down, is_fitted_after, position_of }
+import ./sequence { Step }
 import ./waits { day_of, is_do_by, waits_on }
 
 pub type Order = plan | deadline

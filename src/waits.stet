@@ -3,8 +3,8 @@ import time { Date }
 import ./bulletin { Bulletin, Gearbox, names_part, Part, still_needs }
 import ./code_index { CodeIndex, lists }
 import ./combination { Combination }
-import ./ordering { Step }
 import ./programme as programmes { Programme }
+import ./sequence { Step }
 
 // What the gearbox has fitted doesn't come into this, so a wait may be needless.
 pub spec fn must_wait(later: Step, earlier: Step, forbidden: [Combination]) -> Bool {

@@ -5,7 +5,7 @@ fn fitting(number: Number, fits: Parts) -> Bulletin { Bulletin { ..sample(number
 fn removing(number: Number, removes: Parts) -> Bulletin { Bulletin { ..sample(number), removes } }
 
 fn programme_of(published: List<Bulletin>, forbidden: List<Parts>) -> Programme {
-  steps = ordering.arrange(published) else panic("a circle")
+  steps = sequence.arrange(published) else panic("a circle")
   Programme(steps, forbidden.map(parts => Combination { parts, reason: "They fret" }))
 }
 

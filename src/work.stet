@@ -3,10 +3,10 @@
 import ./bulletin { Bulletin, Gearbox, has_met, names_part, Number, Part, still_needs }
 import ./early_work { shows_work, spoils_nothing }
 import ./flaws { all_keep_stored_rules }
-import ./ordering { Step }
 import ./plans { is_clear_through, Planner }
 import ./programme { Programme }
 import ./safety { can_take, has_all_of, is_fitted }
+import ./sequence { Step }
 import ./waits { waits_on }
 
 pub type Refusal = not_due | out_of_order | held
