@@ -69,6 +69,18 @@ pub spec fn names_part(bulletin: Bulletin, part: Part) -> Bool {
   bulletin.removes.has(part) or bulletin.fits.has(part)
 }
 
+// `now` is `was` with that bulletin done, and no other change.
+pub spec fn shows_work(was: Gearbox, bulletin: Bulletin, now: Gearbox) -> Bool {
+  now.serial == was.serial
+    and (every number: Number {
+      now.done.has(number) == (was.done.has(number) or number == bulletin.number)
+    })
+    and every part: Part {
+      now.parts.has(part)
+        == (bulletin.fits.has(part) or (was.parts.has(part) and not bulletin.removes.has(part)))
+    }
+}
+
 pub fn Bulletin.covers(self, gearbox: Gearbox) -> Bool { serials.cover(@serials, gearbox.serial) }
 
 pub fn Bulletin.release_of(self, gearbox: Gearbox) -> read Release? {

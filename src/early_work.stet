@@ -1,22 +1,10 @@
 // Why work that goes ahead of its turn leaves the rest of a plan as it was. This is all proof.
-import ./bulletin { Bulletin, Gearbox, has_met, names_part, Number, Part, still_needs }
+import ./bulletin { Bulletin, Gearbox, has_met, names_part, Part, shows_work, still_needs }
 import ./flaws { all_keep_stored_rules }
 import ./programme { Programme }
-import ./revisions { is_retired, latest_of }
 import ./safety { can_take, has_all_of, is_fitted }
-import ./sequence { are_in_force, repeat_nothing, Step, times_published }
+import ./sequence { are_in_force, repeat_nothing, Step }
 import ./waits { touches, waits_on }
-
-pub spec fn shows_work(was: Gearbox, bulletin: Bulletin, now: Gearbox) -> Bool {
-  now.serial == was.serial
-    and (every number: Number {
-      now.done.has(number) == (was.done.has(number) or number == bulletin.number)
-    })
-    and every part: Part {
-      now.parts.has(part)
-        == (bulletin.fits.has(part) or (was.parts.has(part) and not bulletin.removes.has(part)))
-    }
-}
 
 // With the step at `at` done, the same other steps are due, and the same steps are safe, so those
 // that were ready still are. From that step's place on, the parts are those of the plan's order.
@@ -35,7 +23,7 @@ pub spec fn spoils_nothing(programme: Programme, at: Int, was: Gearbox, now: Gea
     }
 }
 
-pub proof fn is_harmless(
+pub proof fn leaves_the_plan_intact(
   published: [Bulletin],
   programme: Programme,
   at: Int,
@@ -56,14 +44,14 @@ pub proof fn is_harmless(
       has_met(now, steps[other].bulletin) == has_met(was, steps[other].bulletin)
     }
   } by {
-    numbers_differ(published, steps, at, other)
-    credits_only_what_is_retired(published, steps[other].bulletin)
+    sequence.numbers_differ(published, steps, at, other)
+    flaws.credits_only_what_is_retired(published, steps[other].bulletin)
   }
 
   prove every count in 0..=steps.size {
     every part: Part { fares_as_expected(steps, at, count, was, now, part) }
   } by {
-    follow_part(steps, at, count, was, now, part)
+    part_fares_as_expected(steps, at, count, was, now, part)
   }
 
   prove every other in 0..steps.size {
@@ -101,7 +89,14 @@ spec fn fares_as_expected(
   }
 }
 
-proof fn follow_part(steps: [Step], at: Int, count: Int, was: Gearbox, now: Gearbox, part: Part) {
+proof fn part_fares_as_expected(
+  steps: [Step],
+  at: Int,
+  count: Int,
+  was: Gearbox,
+  now: Gearbox,
+  part: Part,
+) {
   require 0 <= count <= steps.size, 0 <= at < steps.size, is_only_change(steps, at, was, now)
   require every earlier in 0..at {
     not (still_needs(was, steps[earlier].bulletin)
@@ -111,7 +106,7 @@ proof fn follow_part(steps: [Step], at: Int, count: Int, was: Gearbox, now: Gear
 
   claim fares_as_expected(steps, at, count, was, now, part)
 
-  if count > 0 { follow_part(steps, at, count - 1, was, now, part) }
+  if count > 0 { part_fares_as_expected(steps, at, count - 1, was, now, part) }
 }
 
 proof fn is_as_safe(programme: Programme, at: Int, other: Int, was: Gearbox, now: Gearbox) {
@@ -137,42 +132,4 @@ proof fn is_as_safe(programme: Programme, at: Int, other: Int, was: Gearbox, now
       }
     }
   }
-}
-
-// ## Why one bulletin's work meets no other that's in force
-
-pub proof fn numbers_differ(published: [Bulletin], steps: [Step], one: Int, other: Int) {
-  require all_keep_stored_rules(published), repeat_nothing(steps, published)
-  require 0 <= one < steps.size, 0 <= other < steps.size, one != other
-  claim steps[one].bulletin.number != steps[other].bulletin.number
-
-  is_published_once(published, steps[one].bulletin.number)
-}
-
-proof fn is_published_once(published: [Bulletin], number: Number) {
-  require all_keep_stored_rules(published)
-  claim times_published(published, number) <= 1
-
-  if published.size > 0 { is_published_once(published[..published.size - 1], number) }
-}
-
-proof fn credits_only_what_is_retired(published: [Bulletin], bulletin: Bulletin) {
-  require all_keep_stored_rules(published), published.has(bulletin)
-  claim every credit in bulletin.credits {
-    every number in credit.work { is_retired(published, number) }
-  }
-
-  if published.find(bulletin) is some(at) {
-    prove every number: Number {
-      is_retired(published[..at], number) or latest_of(published[..at], number) == number
-    } by {
-      is_own_latest(published[..at], number)
-    }
-  }
-}
-
-proof fn is_own_latest(published: [Bulletin], number: Number) {
-  claim is_retired(published, number) or latest_of(published, number) == number
-
-  if published.size > 0 { is_own_latest(published[..published.size - 1], number) }
 }

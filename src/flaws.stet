@@ -83,6 +83,22 @@ pub spec fn all_keep_stored_rules(published: [Bulletin]) -> Bool {
   every at, bulletin in published { keeps_stored_rules(published[..at], bulletin) }
 }
 
+// So one bulletin's work never meets another that's in force.
+pub proof fn credits_only_what_is_retired(published: [Bulletin], bulletin: Bulletin) {
+  require all_keep_stored_rules(published), published.has(bulletin)
+  claim every credit in bulletin.credits {
+    every number in credit.work { is_retired(published, number) }
+  }
+
+  if published.find(bulletin) is some(at) {
+    prove every number: Number {
+      is_retired(published[..at], number) or latest_of(published[..at], number) == number
+    } by {
+      revisions.is_own_latest(published[..at], number)
+    }
+  }
+}
+
 // ## What only a new publication must keep
 
 // The draft has serials and no parts, though the bulletin with that number has some.

@@ -1,20 +1,17 @@
 // Why a gearbox can have its `ready` bulletins done in any order that keeps every wait. This is all
 // proof.
-import ./bulletin { Bulletin, Gearbox, names_part, Number, Part, still_needs }
-import ./early_work { shows_work }
+import ./bulletin { Bulletin, Gearbox, names_part, Number, Part, shows_work, still_needs }
+import ./early_work
 import ./flaws { all_keep_stored_rules }
 import ./programme { Programme }
 import ./safety {
   can_take, can_work_down, has_all_after, has_all_of, is_fitted, is_fitted_after, is_safe_turn,
-  position_of,
 }
-import ./sequence { are_in_force, follow_their_needs, repeat_nothing, Step }
+import ./sequence {
+  are_in_force, follow_their_needs, have_own_numbers, position_of, repeat_nothing, Step,
+}
 import ./waits { touches, waits_on }
 import ./work { may_be_done }
-
-pub spec fn have_own_numbers(steps: [Step]) -> Bool {
-  every at, step in steps { position_of(steps, step.bulletin.number) == at }
-}
 
 // The list has just those of the first `count` steps that the gearbox needs.
 pub spec fn lists_what_is_due(list: [Number], steps: [Step], count: Int, gearbox: Gearbox) -> Bool {
@@ -101,7 +98,7 @@ pub proof fn is_accepted(
     prove every now: Gearbox {
       if shows_work(gearbox, steps[at].bulletin, now) { can_record(list[1..], programme, now) }
     } by {
-      early_work.is_harmless(published, programme, at, gearbox, now)
+      early_work.leaves_the_plan_intact(published, programme, at, gearbox, now)
       is_accepted(list[1..], published, programme, count, now)
     }
   }
@@ -120,7 +117,7 @@ pub proof fn ends_as_planned(list: [Number], programme: Programme, count: Int, g
     is_fitted_after(programme.steps, list, list.size, gearbox, part)
       == is_fitted(programme.steps, count, gearbox, part)
   } by {
-    follow_part(list, programme, count, gearbox, list.size, count, part)
+    part_is_as_planned(list, programme, count, gearbox, list.size, count, part)
   }
 }
 
@@ -159,7 +156,7 @@ proof fn turn_is_harmless(
         prove touches(steps[position_of(steps, list[other])].bulletin, combination)
       }
 
-      follow_part(list, programme, count, gearbox, turn, at, part)
+      part_is_as_planned(list, programme, count, gearbox, turn, at, part)
     }
   }
 }
@@ -170,7 +167,7 @@ spec fn names(steps: [Step], number: Number, part: Part) -> Bool {
 
 // The last bulletin to name a part settles whether it's fitted. That's the same one in the list's
 // first `turn` as in the plan's first `at`.
-proof fn follow_part(
+proof fn part_is_as_planned(
   list: [Number],
   programme: Programme,
   count: Int,
@@ -192,14 +189,14 @@ proof fn follow_part(
 
   steps = programme.steps
   if turn > 0 and not names(steps, list[turn - 1], part) {
-    follow_part(list, programme, count, gearbox, turn - 1, at, part)
+    part_is_as_planned(list, programme, count, gearbox, turn - 1, at, part)
   } else if at > 0 {
     last = steps[at - 1].bulletin
     if still_needs(gearbox, last) and names_part(last, part) {
       // Those that name the part keep their order, so it's the last on the list too.
       if list.find(last.number) is some(other) { prove other == turn - 1 }
     } else {
-      follow_part(list, programme, count, gearbox, turn, at - 1, part)
+      part_is_as_planned(list, programme, count, gearbox, turn, at - 1, part)
     }
   }
 }

@@ -1,8 +1,8 @@
 // What it means for a gearbox to be able to follow the bulletins. These are terms for claims, and
 // share no code with programme.stet, which is proved against them.
-import ./bulletin { Gearbox, has_met, Number, Part, still_needs }
+import ./bulletin { Gearbox, has_met, names_part, Number, Part, still_needs }
 import ./combination { Combination }
-import ./sequence { Step }
+import ./sequence { position_of, Step }
 
 // The part is in the gearbox once it has had whichever of the first `count` steps it still needs.
 pub spec fn is_fitted(steps: [Step], count: Int, gearbox: Gearbox, part: Part) -> Bool {
@@ -50,6 +50,18 @@ pub spec fn can_follow(steps: [Step], forbidden: [Combination], gearbox: Gearbox
     and every combination in forbidden { not has_all_of(steps, steps.size, gearbox, combination) }
 }
 
+// A part stays as it is through steps that don't name it.
+pub proof fn parts_are_unchanged(steps: [Step], count: Int, gearbox: Gearbox) {
+  require 0 <= count <= steps.size
+  claim every part: Part {
+    is_fitted(steps, count, gearbox, part) == gearbox.parts.has(part) or any at in 0..count {
+      still_needs(gearbox, steps[at].bulletin) and names_part(steps[at].bulletin, part)
+    }
+  }
+
+  if count > 0 { parts_are_unchanged(steps, count - 1, gearbox) }
+}
+
 // Two records that are equal may still list their parts and their work in different orders.
 pub proof fn equal_gearboxes_fare_alike(
   steps: [Step],
@@ -73,11 +85,6 @@ pub proof fn equal_gearboxes_fare_alike(
 }
 
 // ## Working down a list of bulletins' numbers, which may be in any order
-
-// This is -1 if no step has that number.
-pub spec fn position_of(steps: [Step], number: Number) -> Int {
-  steps.find_last_where(step => step.bulletin.number == number) else -1
-}
 
 // The part is in the gearbox once it has had the first `count` bulletins on the list.
 pub spec fn is_fitted_after(

@@ -1,5 +1,6 @@
 // The one order in which every gearbox has the bulletins done.
 import ./bulletin { Bulletin, Number }
+import ./flaws { all_keep_stored_rules }
 import ./revisions { is_retired, latest_of }
 
 // A bulletin that's in force. `needs` has the latest revision of each of its prerequisites.
@@ -124,4 +125,30 @@ fn oldest_first(published: [Bulletin]) -> List<Step> {
       needs: bulletin.requires.map(number => latest.get(number) else number),
     })
     .sorted_by(step => by_age.position(step.bulletin.number) else panic("it's its own latest"))
+}
+
+// ## Why a number names just one step
+
+// This is -1 if no step has that number.
+pub spec fn position_of(steps: [Step], number: Number) -> Int {
+  steps.find_last_where(step => step.bulletin.number == number) else -1
+}
+
+pub spec fn have_own_numbers(steps: [Step]) -> Bool {
+  every at, step in steps { position_of(steps, step.bulletin.number) == at }
+}
+
+pub proof fn numbers_differ(published: [Bulletin], steps: [Step], one: Int, other: Int) {
+  require all_keep_stored_rules(published), repeat_nothing(steps, published)
+  require 0 <= one < steps.size, 0 <= other < steps.size, one != other
+  claim steps[one].bulletin.number != steps[other].bulletin.number
+
+  is_published_once(published, steps[one].bulletin.number)
+}
+
+proof fn is_published_once(published: [Bulletin], number: Number) {
+  require all_keep_stored_rules(published)
+  claim times_published(published, number) <= 1
+
+  if published.size > 0 { is_published_once(published[..published.size - 1], number) }
 }

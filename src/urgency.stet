@@ -1,13 +1,12 @@
 // Lists a plan's `ready` jobs with the most urgent at the top.
 import time { Date }
 import ./bulletin { Gearbox, Number, Part, still_needs }
-import ./early_work
 import ./flaws { all_keep_stored_rules }
 import ./plans { entries_of, is_true_job, Job, needed_among, Plan, Planner }
 import ./programme { Programme }
-import ./reordering { can_record, have_own_numbers, keeps_waits, lists_what_is_due }
-import ./safety { can_take, can_work_down, is_fitted_after, position_of }
-import ./sequence { Step }
+import ./reordering { can_record, keeps_waits, lists_what_is_due }
+import ./safety { can_take, can_work_down, is_fitted_after }
+import ./sequence { have_own_numbers, position_of, Step }
 import ./waits { day_of, is_do_by, waits_on }
 
 pub type Order = plan | deadline
@@ -88,7 +87,7 @@ proof fn is_safe_to_list(
   prove every one in 0..steps.size {
     every other in 0..one { steps[one].bulletin.number != steps[other].bulletin.number }
   } by {
-    early_work.numbers_differ(planner.published, steps, one, other)
+    sequence.numbers_differ(planner.published, steps, one, other)
   }
 
   prove have_own_numbers(steps)

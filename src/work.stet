@@ -1,12 +1,11 @@
 // Recording that a bulletin has been carried out. A trial vouches only for the plan's order, so one
 // may go ahead of its turn only if it waits for none of those that it passes.
-import ./bulletin { Bulletin, Gearbox, has_met, names_part, Number, Part, still_needs }
-import ./early_work { shows_work, spoils_nothing }
+import ./bulletin { Gearbox, has_met, Number, shows_work, still_needs }
+import ./early_work { spoils_nothing }
 import ./flaws { all_keep_stored_rules }
 import ./plans { is_clear_through, Planner }
 import ./programme { Programme }
-import ./safety { can_take, has_all_of, is_fitted }
-import ./sequence { Step }
+import ./safety
 import ./waits { waits_on }
 
 pub type Refusal = not_due | out_of_order | held
@@ -74,24 +73,12 @@ pub fn carry_out(planner: Planner, edit gearbox: Gearbox, number: Number) {
   if obstacles.is_held { fail Refusal.held }
   if obstacles.waits_for is not none { fail Refusal.out_of_order }
 
-  proof parts_are_unchanged(steps, at, gearbox)
+  proof safety.parts_are_unchanged(steps, at, gearbox)
   steps[at].bulletin.swap_parts(edit gearbox.parts)
   gearbox.done.add(number)
   prove if all_keep_stored_rules(planner.published) {
     spoils_nothing(programme, at, old gearbox, gearbox)
   } by {
-    early_work.is_harmless(planner.published, programme, at, old gearbox, gearbox)
+    early_work.leaves_the_plan_intact(planner.published, programme, at, old gearbox, gearbox)
   }
-}
-
-// A part stays as it is through steps that don't name it.
-proof fn parts_are_unchanged(steps: [Step], count: Int, gearbox: Gearbox) {
-  require 0 <= count <= steps.size
-  claim every part: Part {
-    is_fitted(steps, count, gearbox, part) == gearbox.parts.has(part) or any at in 0..count {
-      still_needs(gearbox, steps[at].bulletin) and names_part(steps[at].bulletin, part)
-    }
-  }
-
-  if count > 0 { parts_are_unchanged(steps, count - 1, gearbox) }
 }
