@@ -4,13 +4,9 @@ import ./bulletin { Bulletin, Gearbox, names_part, Number, Part, shows_work, sti
 import ./early_work
 import ./flaws { all_keep_stored_rules }
 import ./programme { Programme }
-import ./safety {
-  can_take, can_work_down, has_all_after, has_all_of, is_fitted, is_fitted_after, is_safe_turn,
-}
-import ./sequence {
-  are_in_force, follow_their_needs, have_own_numbers, position_of, repeat_nothing, Step,
-}
-import ./waits { touches, waits_on }
+import ./safety { can_take, gains_no_combination, has_met_needs_of, is_fitted, is_fitted_after }
+import ./sequence { are_in_force, have_own_numbers, position_of, repeat_nothing, Step }
+import ./waits { waits_on }
 import ./work { may_be_done }
 
 // The list has just those of the first `count` steps that the gearbox needs.
@@ -47,34 +43,19 @@ spec fn is_reordering(list: [Number], programme: Programme, count: Int, gearbox:
     and keeps_waits(list, programme, gearbox)
 }
 
-pub proof fn is_harmless(list: [Number], programme: Programme, count: Int, gearbox: Gearbox) {
-  require is_reordering(list, programme, count, gearbox), follow_their_needs(programme.steps)
-  require every at in 0..count { can_take(programme.steps, at, programme.forbidden, gearbox) }
-  claim can_work_down(programme.steps, list, programme.forbidden, gearbox)
-
-  prove every turn in 0..list.size {
-    is_safe_turn(programme.steps, list, turn, programme.forbidden, gearbox)
-  } by {
-    turn_is_harmless(
-      list,
-      programme,
-      count,
-      gearbox,
-      turn,
-      position_of(programme.steps, list[turn]),
-    )
-  }
-}
-
-// The first bulletin's work is accepted, and after that the rest can be recorded in the same way.
+// The first bulletin's work is accepted, has its prerequisites and creates no forbidden
+// combination. After that, the rest can be recorded in the same way.
 pub spec fn can_record(list: [Number], programme: Programme, gearbox: Gearbox) -> Bool {
   first = list.first() else return true
   at = position_of(programme.steps, first)
-  may_be_done(programme, at, gearbox, first) and every now: Gearbox {
-    if shows_work(gearbox, programme.steps[at].bulletin, now) {
-      can_record(list[1..], programme, now)
+  may_be_done(programme, at, gearbox, first)
+    and has_met_needs_of(programme.steps[at], programme.steps, gearbox)
+    and every now: Gearbox {
+      if shows_work(gearbox, programme.steps[at].bulletin, now) {
+        gains_no_combination(programme.forbidden, gearbox, now)
+          and can_record(list[1..], programme, now)
+      }
     }
-  }
 }
 
 pub proof fn is_accepted(
@@ -96,8 +77,12 @@ pub proof fn is_accepted(
     at = position_of(steps, list[0])
     top_waits_for_none(list, programme, count, gearbox)
     prove every now: Gearbox {
-      if shows_work(gearbox, steps[at].bulletin, now) { can_record(list[1..], programme, now) }
+      if shows_work(gearbox, steps[at].bulletin, now) {
+        gains_no_combination(programme.forbidden, gearbox, now)
+          and can_record(list[1..], programme, now)
+      }
     } by {
+      work_gains_no_combination(programme, at, gearbox, now)
       early_work.leaves_the_plan_intact(published, programme, at, gearbox, now)
       is_accepted(list[1..], published, programme, count, now)
     }
@@ -111,6 +96,16 @@ proof fn top_waits_for_none(list: [Number], programme: Programme, count: Int, ge
   }
 }
 
+// No step that it passes touches a combination that it does, so it fares as in the plan's order.
+proof fn work_gains_no_combination(programme: Programme, at: Int, was: Gearbox, now: Gearbox) {
+  require 0 <= at < programme.steps.size
+  require may_be_done(programme, at, was, programme.steps[at].bulletin.number)
+  require shows_work(was, programme.steps[at].bulletin, now)
+  claim gains_no_combination(programme.forbidden, was, now)
+
+  safety.parts_are_unchanged(programme.steps, at, was)
+}
+
 pub proof fn ends_as_planned(list: [Number], programme: Programme, count: Int, gearbox: Gearbox) {
   require is_reordering(list, programme, count, gearbox)
   claim every part: Part {
@@ -118,46 +113,6 @@ pub proof fn ends_as_planned(list: [Number], programme: Programme, count: Int, g
       == is_fitted(programme.steps, count, gearbox, part)
   } by {
     part_is_as_planned(list, programme, count, gearbox, list.size, count, part)
-  }
-}
-
-proof fn turn_is_harmless(
-  list: [Number],
-  programme: Programme,
-  count: Int,
-  gearbox: Gearbox,
-  turn: Int,
-  at: Int,
-) {
-  require is_reordering(list, programme, count, gearbox), follow_their_needs(programme.steps)
-  require 0 <= turn < list.size, at == position_of(programme.steps, list[turn])
-  require can_take(programme.steps, at, programme.forbidden, gearbox)
-  claim is_safe_turn(programme.steps, list, turn, programme.forbidden, gearbox)
-
-  steps = programme.steps
-  prove 0 <= at < count and still_needs(gearbox, steps[at].bulletin)
-
-  // The steps that touch a combination all wait for one another, so they keep the plan's order.
-  prove every combination in programme.forbidden {
-    if touches(steps[at].bulletin, combination) {
-      every part in combination.parts {
-        is_fitted_after(steps, list, turn, gearbox, part) == is_fitted(steps, at, gearbox, part)
-      }
-    }
-  } by {
-    prove every part in combination.parts {
-      is_fitted_after(steps, list, turn, gearbox, part) == is_fitted(steps, at, gearbox, part)
-    } by {
-      prove every other in 0..list.size {
-        if names(steps, list[other], part) {
-          (other < turn) == (position_of(steps, list[other]) < at)
-        }
-      } by {
-        prove touches(steps[position_of(steps, list[other])].bulletin, combination)
-      }
-
-      part_is_as_planned(list, programme, count, gearbox, turn, at, part)
-    }
   }
 }
 

@@ -50,6 +50,23 @@ pub spec fn can_follow(steps: [Step], forbidden: [Combination], gearbox: Gearbox
     and every combination in forbidden { not has_all_of(steps, steps.size, gearbox, combination) }
 }
 
+// The gearbox has met each of the step's prerequisites already.
+pub spec fn has_met_needs_of(step: Step, steps: [Step], gearbox: Gearbox) -> Bool {
+  every need in step.needs {
+    any earlier in steps {
+      earlier.bulletin.number == need and has_met(gearbox, earlier.bulletin)
+    }
+  }
+}
+
+// `now` has no forbidden combination that `was` didn't.
+pub spec fn gains_no_combination(forbidden: [Combination], was: Gearbox, now: Gearbox) -> Bool {
+  every combination in forbidden {
+    (every part in combination.parts { was.parts.has(part) })
+      or not every part in combination.parts { now.parts.has(part) }
+  }
+}
+
 // A part stays as it is through steps that don't name it.
 pub proof fn parts_are_unchanged(steps: [Step], count: Int, gearbox: Gearbox) {
   require 0 <= count <= steps.size
@@ -98,40 +115,4 @@ pub spec fn is_fitted_after(
   was_fitted = is_fitted_after(steps, list, count - 1, gearbox, part)
   last = steps.get(position_of(steps, list[count - 1])) else return was_fitted
   last.bulletin.fits.has(part) or (was_fitted and not last.bulletin.removes.has(part))
-}
-
-pub spec fn has_all_after(
-  steps: [Step],
-  list: [Number],
-  count: Int,
-  gearbox: Gearbox,
-  combination: Combination,
-) -> Bool {
-  every part in combination.parts { is_fitted_after(steps, list, count, gearbox, part) }
-}
-
-// None of that bulletin's prerequisites is still to come, and it creates no forbidden combination.
-pub spec fn is_safe_turn(
-  steps: [Step],
-  list: [Number],
-  turn: Int,
-  forbidden: [Combination],
-  gearbox: Gearbox,
-) -> Bool {
-  0 <= turn < list.size
-    and steps.get(position_of(steps, list[turn])) is some(step)
-    and (every later in turn..list.size { not step.needs.has(list[later]) })
-    and every combination in forbidden {
-      has_all_after(steps, list, turn, gearbox, combination)
-        or not has_all_after(steps, list, turn + 1, gearbox, combination)
-    }
-}
-
-pub spec fn can_work_down(
-  steps: [Step],
-  list: [Number],
-  forbidden: [Combination],
-  gearbox: Gearbox,
-) -> Bool {
-  every turn in 0..list.size { is_safe_turn(steps, list, turn, forbidden, gearbox) }
 }

@@ -5,7 +5,7 @@ import ./flaws { all_keep_stored_rules }
 import ./plans { entries_of, is_true_job, Job, needed_among, Plan, Planner }
 import ./programme { Programme }
 import ./reordering { can_record, keeps_waits, lists_what_is_due }
-import ./safety { can_take, can_work_down, is_fitted_after }
+import ./safety { can_take, is_fitted_after }
 import ./sequence { have_own_numbers, position_of, Step }
 import ./waits { day_of, is_do_by, waits_on }
 
@@ -54,12 +54,10 @@ spec fn is_sooner(one: Date?, other: Date?) -> Bool {
 // be recorded, and the gearbox ends with the parts that `ready` would leave.
 spec fn is_safe(listed: [Job], ready: [Job], programme: Programme, gearbox: Gearbox) -> Bool {
   steps = programme.steps
-  can_work_down(steps, numbers_of(listed), programme.forbidden, gearbox)
-    and can_record(numbers_of(listed), programme, gearbox)
-    and every part: Part {
-      is_fitted_after(steps, numbers_of(listed), listed.size, gearbox, part)
-        == is_fitted_after(steps, numbers_of(ready), ready.size, gearbox, part)
-    }
+  can_record(numbers_of(listed), programme, gearbox) and every part: Part {
+    is_fitted_after(steps, numbers_of(listed), listed.size, gearbox, part)
+      == is_fitted_after(steps, numbers_of(ready), ready.size, gearbox, part)
+  }
 }
 
 spec fn numbers_of(jobs: [Job]) -> [Number] { jobs.map(job => job.number) }
@@ -99,7 +97,6 @@ proof fn is_safe_to_list(
     if listed != ready { do_by_keeps_waits(listed, ready, programme, gearbox, today) }
     prove lists_what_is_due(numbers_of(listed), steps, count, gearbox)
     prove keeps_waits(numbers_of(ready), programme, gearbox)
-    reordering.is_harmless(numbers_of(listed), programme, count, gearbox)
     reordering.is_accepted(numbers_of(listed), planner.published, programme, count, gearbox)
     reordering.ends_as_planned(numbers_of(listed), programme, count, gearbox)
     reordering.ends_as_planned(numbers_of(ready), programme, count, gearbox)

@@ -1,11 +1,11 @@
 // Recording that a bulletin has been carried out. A trial vouches only for the plan's order, so one
 // may go ahead of its turn only if it waits for none of those that it passes.
-import ./bulletin { Gearbox, has_met, Number, shows_work, still_needs }
+import ./bulletin { Gearbox, Number, shows_work, still_needs }
 import ./early_work { spoils_nothing }
 import ./flaws { all_keep_stored_rules }
 import ./plans { is_clear_through, Planner }
 import ./programme { Programme }
-import ./safety
+import ./safety { gains_no_combination, has_met_needs_of }
 import ./waits { waits_on }
 
 pub type Refusal = not_due | out_of_order | held
@@ -29,21 +29,14 @@ pub fn carry_out(planner: Planner, edit gearbox: Gearbox, number: Number) {
   claim if fails { identical(gearbox, old gearbox) }
 
   // The work never creates a forbidden combination.
-  claim every combination in programme.forbidden {
-    (every part in combination.parts { (old gearbox).parts.has(part) })
-      or not every part in combination.parts { gearbox.parts.has(part) }
-  }
+  claim gains_no_combination(programme.forbidden, old gearbox, gearbox)
 
   // It was due, and each of its prerequisites had been met.
   claim if succeeds {
     any step in programme.steps {
       step.bulletin.number == number
         and still_needs(old gearbox, step.bulletin)
-        and every need in step.needs {
-          any earlier in programme.steps {
-            earlier.bulletin.number == need and has_met(old gearbox, earlier.bulletin)
-          }
-        }
+        and has_met_needs_of(step, programme.steps, old gearbox)
     }
   }
 
