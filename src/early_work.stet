@@ -1,4 +1,5 @@
 // Why work that goes ahead of its turn leaves the rest of a plan as it was. This is all proof.
+// `leaves_the_plan_intact` is the result, which work.stet and from_the_top.stet use.
 import ./bulletin { Bulletin, Gearbox, has_met, names_part, Part, shows_work, still_needs }
 import ./flaws { all_keep_stored_rules }
 import ./programme { Programme }

@@ -2,7 +2,7 @@
 // share no code with programme.stet, which is proved against them.
 import ./bulletin { Gearbox, has_met, names_part, Number, Part, still_needs }
 import ./combination { Combination }
-import ./sequence { position_of, Step }
+import ./sequence { Step }
 
 // The part is in the gearbox once it has had whichever of the first `count` steps it still needs.
 pub spec fn is_fitted(steps: [Step], count: Int, gearbox: Gearbox, part: Part) -> Bool {
@@ -99,20 +99,4 @@ pub proof fn equal_gearboxes_fare_alike(
       is_fitted(steps, count, one, part) == is_fitted(steps, count, other, part)
     }
   }
-}
-
-// ## Working down a list of bulletins' numbers, which may be in any order
-
-// The part is in the gearbox once it has had the first `count` bulletins on the list.
-pub spec fn is_fitted_after(
-  steps: [Step],
-  list: [Number],
-  count: Int,
-  gearbox: Gearbox,
-  part: Part,
-) -> Bool {
-  if count <= 0 or count > list.size { return gearbox.parts.has(part) }
-  was_fitted = is_fitted_after(steps, list, count - 1, gearbox, part)
-  last = steps.get(position_of(steps, list[count - 1])) else return was_fitted
-  last.bulletin.fits.has(part) or (was_fitted and not last.bulletin.removes.has(part))
 }

@@ -138,6 +138,17 @@ pub spec fn have_own_numbers(steps: [Step]) -> Bool {
   every at, step in steps { position_of(steps, step.bulletin.number) == at }
 }
 
+pub proof fn steps_have_own_numbers(published: [Bulletin], steps: [Step]) {
+  require all_keep_stored_rules(published), repeat_nothing(steps, published)
+  claim have_own_numbers(steps)
+
+  prove every one in 0..steps.size {
+    every other in 0..one { steps[one].bulletin.number != steps[other].bulletin.number }
+  } by {
+    numbers_differ(published, steps, one, other)
+  }
+}
+
 pub proof fn numbers_differ(published: [Bulletin], steps: [Step], one: Int, other: Int) {
   require all_keep_stored_rules(published), repeat_nothing(steps, published)
   require 0 <= one < steps.size, 0 <= other < steps.size, one != other

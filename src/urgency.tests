@@ -1,6 +1,6 @@
 import json
 import server/scenarios { Reply, TestClient }
-import ./bulletin { Bulletin, Parts, Release }
+import ./bulletin { Bulletin, Number, Parts, Release }
 import ./combination { Combination }
 import ./samples { date, gearbox, sample, serials, swapping, today }
 import ./scenes {
