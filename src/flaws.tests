@@ -1,6 +1,6 @@
 import random
 import ./bulletin { Credit, Release }
-import ./samples { date, sample }
+import ./samples { cancellation, date, sample }
 
 // A1 was replaced by A2, and B stands alone.
 fn history() -> List<Bulletin> { [sample("A1"), sample("B"), sample("A2", replaces: ["A1"])] }
@@ -63,11 +63,11 @@ test "a revision may move a deadline either way, but can't forget it" {
 }
 
 test "a cancellation needs no deadline" {
-  expect find_flaw(urgent_history(), Bulletin { ..narrowed(1), serials: [] }) == none
+  expect find_flaw(urgent_history(), cancellation("B2", "B")) == none
 }
 
 test "a cancellation ends its bulletin's deadline" {
-  cancelled = urgent_history() + [Bulletin { ..narrowed(1), serials: [] }]
+  cancelled = urgent_history() + [cancellation("B2", "B")]
   expect find_flaw(cancelled, sample("B3", replaces: ["B2"])) == none
 }
 
@@ -107,7 +107,7 @@ const most_released = 35_000
 
 fn releasing(ranges: [Range]) -> Bulletin {
   releases = ranges.chunks(1_000).map(chunk => Release { serials: chunk, reason: "Scrapped" })
-  Bulletin { ..sample("A2", replaces: ["A"]), serials: [], releases }
+  cancellation("A2", "A", releases)
 }
 
 test "a revision that releases very many ranges is checked in good time" {

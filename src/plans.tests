@@ -1,6 +1,6 @@
 import server/scenarios { move_clock, TestClient }
 import ./bulletin { Credit, Release }
-import ./samples { date, gearbox, overhaul, sample, serials, today }
+import ./samples { cancellation, date, gearbox, overhaul, sample, serials, today }
 import ./scenes { forbid, publish, record_work, with_overhaul }
 
 fn numbers(jobs: [Job]) -> Text { jobs.map(job => job.number).join(" ") }
@@ -136,10 +136,7 @@ test "a revision or a cancellation moves the dates of the work before it" with s
     expect publish(chief, [later]).status() == 201
     expect rows(north)[3] == "SB-4A 2099-09-01 SB-2 2098-06-30"
 
-    releases = [Release { serials: serials(1, 100), reason: "Not needed" }]
-    expect publish(chief, [
-      Bulletin { ..sample("SB-5A", replaces: ["SB-5"]), serials: [], releases },
-    ]).status() == 201
+    expect publish(chief, [cancellation("SB-5A", "SB-5")]).status() == 201
     expect rows(north) == [
       "SB-1 - - -",
       "SB-2 2099-12-31 - 2099-09-01",

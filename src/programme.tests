@@ -1,16 +1,9 @@
 import ./bulletin { Credit, Parts }
-import ./samples { gearbox, sample, serials }
-
-fn swap_of(number: Number, removes: Parts, fits: Parts) -> Bulletin {
-  Bulletin { ..sample(number), removes, fits }
-}
+import ./samples { first_gear, gearbox, new_shaft, sample, serials }
 
 fn fretting() -> Combination {
   Combination { parts: ["GEAR-2", "SHAFT-1"], reason: "They fret" }
 }
-
-fn new_gear() -> Bulletin { swap_of("GEAR", ["GEAR-1"], ["GEAR-2"]) }
-fn new_shaft() -> Bulletin { swap_of("SHAFT", ["SHAFT-1"], ["SHAFT-2"]) }
 
 fn programme_of(published: List<Bulletin>) -> Programme {
   Programme(sequence.arrange(published) else panic("a circle"), [fretting()])
@@ -22,20 +15,20 @@ fn problem_of(published: List<Bulletin>, unit: Gearbox) -> Problem? {
 
 test "no step may create a forbidden combination, even if the next would cure it" {
   original = gearbox(1, ["GEAR-1", "SHAFT-1"])
-  expect problem_of([new_shaft(), new_gear()], original) == none
-  expect problem_of([new_gear(), new_shaft()], original)
-    == :would_create_forbidden(Clash { bulletin: "GEAR", combination: fretting() })
+  expect problem_of([new_shaft(), first_gear()], original) == none
+  expect problem_of([first_gear(), new_shaft()], original)
+    == :would_create_forbidden(Clash { bulletin: "SB-1", combination: fretting() })
 }
 
 test "one bulletin can change both parts at once" {
-  both = swap_of("BOTH", ["GEAR-1", "SHAFT-1"], ["GEAR-2", "SHAFT-2"])
+  both = Bulletin { ..sample("BOTH"), removes: ["GEAR-1", "SHAFT-1"], fits: ["GEAR-2", "SHAFT-2"] }
   expect problem_of([both], gearbox(1, ["GEAR-1", "SHAFT-1"])) == none
 }
 
 test "a combination that's there already has to be gone by the end" {
   parts: Parts = ["GEAR-2", "SHAFT-1"]
-  expect problem_of([new_gear(), new_shaft()], gearbox(1, parts)) == none
-  expect problem_of([new_gear()], gearbox(1, parts)) == :left_with_forbidden(fretting())
+  expect problem_of([first_gear(), new_shaft()], gearbox(1, parts)) == none
+  expect problem_of([first_gear()], gearbox(1, parts)) == :left_with_forbidden(fretting())
   expect problem_of([new_shaft()], gearbox(101, parts)) == :left_with_forbidden(fretting())
   expect problem_of([new_shaft()], gearbox(1, parts, done: ["SHAFT"]))
     == :left_with_forbidden(fretting())

@@ -1,7 +1,7 @@
 import tasks
 import server/scenarios { anonymous, set_disk_fault, TestClient }
 import ./bulletin { Bulletin, Release }
-import ./samples { sample, serials }
+import ./samples { cancellation, first_gear, new_shaft, sample, serials }
 import ./scenes {
   add_draft, add_operator, add_unit, forbid, hire, proposal_of, publish_during, with_server,
 }
@@ -15,18 +15,10 @@ fn chief_of_small_fleet() -> TestClient {
   chief
 }
 
-fn new_gear() -> Bulletin {
-  Bulletin { ..sample("GEAR"), removes: ["GEAR-1"], fits: ["GEAR-2"] }
-}
-
-fn new_shaft() -> Bulletin {
-  Bulletin { ..sample("SHAFT"), removes: ["SHAFT-1"], fits: ["SHAFT-2"] }
-}
-
 test "a draft that leaves a forbidden combination is refused until its cure is out" with scenarios {
   with_server(() => {
     chief = chief_of_small_fleet()
-    gear = add_draft(chief, new_gear())
+    gear = add_draft(chief, first_gear())
     report = chief.get("/trial?draft={gear}")
     expect report.text_at("verdict.units.0.problem.kind") == "would_create_forbidden"
     expect report.json_at("drafts.0.effect.due_on") == "[1]"
@@ -35,7 +27,7 @@ test "a draft that leaves a forbidden combination is refused until its cure is o
     expect refusal.status() == 409 and refusal.json_at("verdict") == report.json_at("verdict")
 
     expect scenes.publish(chief, [new_shaft()]).status() == 201
-    expect chief.post("/publications", proposal_of([gear])).json_at("published") == `["GEAR"]`
+    expect chief.post("/publications", proposal_of([gear])).json_at("published") == `["SB-1"]`
     expect chief.get("/drafts/{gear}").status() == 404
   })
 }
@@ -96,7 +88,7 @@ test "a refusal isn't given for a combination that's allowed again during the tr
   with_server(() => {
     chief = chief_of_small_fleet()
     (id, combination) =
-      (add_draft(chief, new_gear()), chief.get("/forbidden").text_at("items.0.id"))
+      (add_draft(chief, first_gear()), chief.get("/forbidden").text_at("items.0.id"))
     reply = publish_during(chief, [id], () => _ = chief.delete("/forbidden/{combination}"))
     expect reply.status() == 409 and reply.text_at("error") == "records_changed"
     expect chief.post("/publications", proposal_of([id])).status() == 201
@@ -127,7 +119,7 @@ test "a correction that's saved first can let a publication through" with scenar
   with_server(() => {
     chief = chief_of_small_fleet()
     cure = scenes.correction(chief, 1, "NORTH", ["GEAR-1"], [])
-    reply = publish_during(chief, [add_draft(chief, new_gear())], () => {
+    reply = publish_during(chief, [add_draft(chief, first_gear())], () => {
       expect chief.put("/units/1", cure).status() == 200
     })
 
@@ -141,7 +133,7 @@ test "a publication outlasts a change to another draft, but not to its own" with
     (first, second) = (add_draft(chief, sample("A")), add_draft(chief, sample("B")))
     expect publish_during(chief, [first], () => _ = add_draft(chief, sample("C"))).status() == 201
 
-    rewrite = json.object().put("version", 1).put("bulletin", new_gear()).finish()
+    rewrite = json.object().put("version", 1).put("bulletin", first_gear()).finish()
     reply = publish_during(chief, [second], () => _ = chief.put("/drafts/{second}", rewrite))
     expect reply.text_at("error") == "stale_version"
   })
@@ -168,7 +160,7 @@ test "a correction counts as wholly before a publication, or wholly after it" wi
     _ = add_operator("north")
     add_unit(chief, 7, "NORTH", ["GEAR-1"])
     forbid(chief, ["GEAR-2", "SHAFT-1"])
-    id = add_draft(chief, new_gear())
+    id = add_draft(chief, first_gear())
     correction = scenes.correction(chief, 7, "NORTH", ["GEAR-1", "SHAFT-1"], [])
     (reply, corrected) = simulate(
       only: [],
@@ -180,7 +172,7 @@ test "a correction counts as wholly before a publication, or wholly after it" wi
 
     expect corrected == 200
     if reply.status() == 201 {
-      expect chief.get("/units/7").text_at("plan.held.0.number") == "GEAR"
+      expect chief.get("/units/7").text_at("plan.held.0.number") == "SB-1"
     } else {
       expect reply.status() == 409 and reply.text_at("error") == "refused"
       expect reply.int_at("verdict.units.0.serial") == 7
@@ -243,7 +235,7 @@ test "changes to units outwait a slow publication, and reads don't wait for eith
 test "a trial with a misspelt name in its query is refused" with scenarios {
   with_server(() => {
     (chief, north) = (chief_of_small_fleet(), scenes.log_in("north"))
-    id = add_draft(chief, new_gear())
+    id = add_draft(chief, first_gear())
     expect chief.get("/trial?draft={id}").text_at("verdict.kind") == "units_at_risk"
     for query in ["drafts={id}", "Draft={id}", id, "draft={id}&drafts={id}"] {
       reply = chief.get("/trial?{query}")
@@ -302,7 +294,7 @@ test "a trial gives a verdict only if all of its query was understood" (query: Q
   set_time_limit(2m)
   with_server(() => {
     chief = chief_of_small_fleet()
-    id = add_draft(chief, new_gear())
+    id = add_draft(chief, first_gear())
     reply = chief.get("/trial?{query.map(((name, value)) => pair_text(name, value, id)).join("&")}")
 
     // There's nothing between two `&`s in a row, not even a name.
@@ -326,9 +318,9 @@ fn unknown_parts(chief: TestClient, ids: List<Text>) -> List<Text> {
 test "a trial points out a mistyped part, which stops nothing" with scenarios {
   with_server(() => {
     chief = chief_of_small_fleet()
-    expect unknown_parts(chief, [add_draft(chief, new_gear())]) == ["[]"]
+    expect unknown_parts(chief, [add_draft(chief, first_gear())]) == ["[]"]
 
-    id = add_draft(chief, Bulletin { ..new_gear(), fits: ["GEAR2"] })
+    id = add_draft(chief, Bulletin { ..first_gear(), fits: ["GEAR2"] })
     expect unknown_parts(chief, [id]) == [`["GEAR2"]`]
     expect chief.get("/trial?draft={id}").text_at("verdict.kind") == "passed"
     expect chief.post("/publications", proposal_of([id])).status() == 201
@@ -346,14 +338,7 @@ test "a draft makes no part known, and a published bulletin does for good" with 
     expect chief.post("/publications", proposal_of([shim])).status() == 201
     expect unknown_parts(chief, [seal]) == [`["SEAL1"]`]
 
-    release = Release { serials: serials(1, 100), reason: "Not needed" }
-    cancellation = Bulletin {
-      ..sample("SB-4A", replaces: ["SB-4"]),
-      serials: [],
-      releases: [release],
-    }
-
-    expect scenes.publish(chief, [cancellation]).status() == 201
+    expect scenes.publish(chief, [cancellation("SB-4A", "SB-4")]).status() == 201
     expect unknown_parts(chief, [seal]) == [`["SEAL1"]`]
   })
 }
@@ -380,19 +365,15 @@ test "a revision that forgets a deadline is refused" with scenarios {
 }
 
 test "a revision that forgets its parts is refused, but a cancellation needs none" with scenarios {
-  scenes.with_published(
-    [samples.first_gear(), samples.second_gear(), samples.new_seal()],
-    (chief, _) => {
-      forgetful = sample("SB-1A", replaces: ["SB-1"])
-      scenes.expect_refusal(
-        chief,
-        [forgetful],
-        `{"kind":"flawed_draft","draft":"SB-1A","flaw":{"kind":"drops_parts","bulletin":"SB-1"}}`,
-      )
+  scenes.with_published([first_gear(), samples.second_gear(), samples.new_seal()], (chief, _) => {
+    forgetful = sample("SB-1A", replaces: ["SB-1"])
+    scenes.expect_refusal(
+      chief,
+      [forgetful],
+      `{"kind":"flawed_draft","draft":"SB-1A","flaw":{"kind":"drops_parts","bulletin":"SB-1"}}`,
+    )
 
-      releases = [Release { serials: serials(1, 100), reason: "Not needed" }]
-      cancellation = Bulletin { ..forgetful, serials: [], releases }
-      expect scenes.try_out(chief, [cancellation]).text_at("verdict.kind") == "passed"
-    },
-  )
+    expect scenes.try_out(chief, [cancellation("SB-1A", "SB-1")]).text_at("verdict.kind")
+      == "passed"
+  })
 }

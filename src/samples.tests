@@ -1,6 +1,6 @@
 // Short ways to write bulletins and gearboxes in tests.
 import time { Date }
-import ./bulletin { Bulletin, Gearbox, Number, Numbers, Part, Parts }
+import ./bulletin { Bulletin, Gearbox, Number, Numbers, Part, Parts, Release, Releases }
 import ./serials { Range, Ranges, Serial }
 
 // It's the day on which a scene starts.
@@ -42,6 +42,7 @@ pub fn overhaul() -> List<Bulletin> {
 pub fn first_gear() -> Bulletin { swapping("SB-1", "GEAR-1", "GEAR-2") }
 pub fn second_gear() -> Bulletin { swapping("SB-2", "GEAR-2", "GEAR-3") }
 pub fn new_seal() -> Bulletin { swapping("SB-3", "SEAL-1", "SEAL-2") }
+pub fn new_shaft() -> Bulletin { swapping("SHAFT", "SHAFT-1", "SHAFT-2") }
 
 // It has the serials and parts of all that it replaces.
 pub fn revision(number: Number, replaced: [Bulletin], requires: Numbers = []) -> Bulletin {
@@ -51,4 +52,13 @@ pub fn revision(number: Number, replaced: [Bulletin], requires: Numbers = []) ->
     removes: replaced.flat_map(each => each.removes),
     fits: replaced.flat_map(each => each.fits),
   }
+}
+
+// It releases serials 1 to 100, unless it's given other releases.
+pub fn cancellation(
+  number: Number,
+  replaced: Number,
+  releases: Releases = [Release { serials: serials(1, 100), reason: "Not needed" }],
+) -> Bulletin {
+  Bulletin { ..sample(number, replaces: [replaced]), serials: [], releases }
 }

@@ -1,6 +1,6 @@
 import server/scenarios { TestClient }
 import ./bulletin { Bulletin, Release }
-import ./samples { first_gear, sample }
+import ./samples { cancellation, first_gear, sample }
 import ./scenes { add_operator, add_unit, hire, log_in, publish, with_published, with_server }
 
 test "an operator sees only its own units, and an engineer sees them all" with scenarios {
@@ -99,9 +99,9 @@ test "a unit isn't said to be released from a bulletin that never covered it" wi
     expect publish(chief, [sample("A")]).status() == 201
 
     release = Release { serials: samples.serials(0, 9_999), reason: "Built with the shim" }
-    cancellation = Bulletin { ..sample("A2", replaces: ["A"]), serials: [], releases: [release] }
-    report = chief.get("/trial?draft={scenes.add_draft(chief, cancellation)}")
-    expect publish(chief, [cancellation]).status() == 201
+    too_wide = cancellation("A2", "A", [release])
+    report = chief.get("/trial?draft={scenes.add_draft(chief, too_wide)}")
+    expect publish(chief, [too_wide]).status() == 201
     expect north.get("/units/100").text_at("plan.released.0.by") == "A2"
     expect north.get("/units/101").json_at("plan.released") == "[]"
     expect report.json_at("drafts.0.effect.released") == "[100]"
@@ -115,8 +115,7 @@ test "a unit that two of one bulletin's releases name is told the first reason" 
       Release { serials: samples.serials(1, 50), reason: "Built right" },
       Release { serials: samples.serials(1, 100), reason: "Scrapped" },
     ]
-    cancellation = Bulletin { ..sample("SB-1A", replaces: ["SB-1"]), serials: [], releases }
-    expect publish(chief, [cancellation]).status() == 201
+    expect publish(chief, [cancellation("SB-1A", "SB-1", releases)]).status() == 201
     expect north.get("/units/7").json_at("plan.released")
       == `[{"by":"SB-1A","replaces":["SB-1"],"reason":"Built right"}]`
     expect north.get("/units/60").json_at("plan.released")

@@ -1,8 +1,8 @@
 import json
 import server/scenarios { Reply, TestClient }
-import ./bulletin { Bulletin, Number, Parts, Release }
+import ./bulletin { Bulletin, Number, Parts }
 import ./combination { Combination }
-import ./samples { date, gearbox, sample, serials, swapping, today }
+import ./samples { cancellation, date, gearbox, sample, swapping, today }
 import ./scenes {
   add_operator, add_unit, forbid, hire, publish, record_work, with_overhaul, with_server,
 }
@@ -190,9 +190,8 @@ test "an unknown order is refused, on just the routes that take one" with scenar
 
 test "a bulletin that's cancelled and brought back has no deadline" with scenarios {
   with_swaps((chief, north) => {
-    releases = [Release { serials: serials(1, 100), reason: "Not needed" }]
     expect publish(chief, [
-      Bulletin { ..sample("SB-4A", replaces: ["SB-4"]), serials: [], releases },
+      cancellation("SB-4A", "SB-4"),
       Bulletin { ..swaps()[3], number: "SB-4B", replaces: ["SB-4A"], comply_by: none },
     ]).status() == 201
     expect numbers_in(north.get("/units/7?order=deadline")) == "SB-2 SB-5 SB-1 SB-3 SB-4B"

@@ -2,13 +2,9 @@ import json
 import tasks
 import server/scenarios { kill, Reply, start }
 import ./bulletin { Bulletin, Credit }
-import ./samples { revision, sample }
+import ./samples { first_gear, revision, sample }
 import ./scenes {
   add_operator, add_unit, forbid, hire, publish, record_work, with_overhaul, with_server,
-}
-
-fn new_gear() -> Bulletin {
-  Bulletin { ..sample("A"), removes: ["GEAR-1"], fits: ["GEAR-2"] }
 }
 
 fn refusal(reply: Reply) -> Text {
@@ -20,14 +16,14 @@ test "an operator records its own work, in order, and the parts change" with sce
   with_server(() => {
     (chief, north) = (hire("cho", :chief_engineer), add_operator("north"))
     add_unit(chief, 1, "NORTH", ["GEAR-1", "SHAFT"])
-    expect publish(chief, [new_gear(), sample("B", requires: ["A"])]).status() == 201
-    expect record_work(add_operator("south"), 1, "A").status() == 404
-    expect refusal(record_work(north, 1, "B")) == "out_of_order"
+    expect publish(chief, [first_gear(), sample("SB-2", requires: ["SB-1"])]).status() == 201
+    expect record_work(add_operator("south"), 1, "SB-1").status() == 404
+    expect refusal(record_work(north, 1, "SB-2")) == "out_of_order"
 
-    after = record_work(north, 1, "A")
-    expect after.json_at("parts") == `["GEAR-2","SHAFT"]` and after.json_at("done") == `["A"]`
-    expect after.text_at("plan.ready.0.number") == "B"
-    expect refusal(record_work(north, 1, "A")) == "not_due"
+    after = record_work(north, 1, "SB-1")
+    expect after.json_at("parts") == `["GEAR-2","SHAFT"]` and after.json_at("done") == `["SB-1"]`
+    expect after.text_at("plan.ready.0.number") == "SB-2"
+    expect refusal(record_work(north, 1, "SB-1")) == "not_due"
   })
 }
 
@@ -35,10 +31,10 @@ test "work is held once it would create a combination that's newly forbidden" wi
   with_server(() => {
     (chief, north) = (hire("cho", :chief_engineer), add_operator("north"))
     add_unit(chief, 1, "NORTH", ["GEAR-1", "SHAFT"])
-    expect publish(chief, [new_gear()]).status() == 201
+    expect publish(chief, [first_gear()]).status() == 201
     forbid(chief, ["GEAR-2", "SHAFT"])
-    expect north.get("/units/1").text_at("plan.held.0.number") == "A"
-    expect refusal(record_work(north, 1, "A")) == "held"
+    expect north.get("/units/1").text_at("plan.held.0.number") == "SB-1"
+    expect refusal(record_work(north, 1, "SB-1")) == "held"
   })
 }
 
@@ -46,19 +42,20 @@ test "credit lasts only as long as each revision repeats it" with scenarios {
   with_server(() => {
     (chief, north) = (hire("cho", :chief_engineer), add_operator("north"))
     add_unit(chief, 1, "NORTH", ["GEAR-1"])
-    expect publish(chief, [new_gear()]).status() == 201
-    expect record_work(north, 1, "A").status() == 200
+    expect publish(chief, [first_gear()]).status() == 201
+    expect record_work(north, 1, "SB-1").status() == 200
 
-    second = Bulletin { ..revision("A2", [new_gear()]), credits: [Credit { work: ["A"] }] }
+    second = Bulletin { ..revision("SB-1A", [first_gear()]), credits: [Credit { work: ["SB-1"] }] }
     expect publish(chief, [second]).status() == 201
     expect north.get("/units/1").json_at("plan.ready") == "[]"
-    expect north.get("/units/1").json_at("plan.credited") == `[{"number":"A2","title":"A change"}]`
+    expect north.get("/units/1").json_at("plan.credited")
+      == `[{"number":"SB-1A","title":"A change"}]`
 
-    third = Bulletin { ..revision("A3", [second]), credits: [Credit { work: ["A2"] }] }
+    third = Bulletin { ..revision("SB-1B", [second]), credits: [Credit { work: ["SB-1A"] }] }
     expect publish(chief, [third]).status() == 201
-    expect north.get("/units/1").text_at("plan.ready.0.number") == "A3"
+    expect north.get("/units/1").text_at("plan.ready.0.number") == "SB-1B"
     expect north.get("/units/1").json_at("plan.credited") == "[]"
-    expect refusal(record_work(north, 1, "A2")) == "not_due"
+    expect refusal(record_work(north, 1, "SB-1A")) == "not_due"
   })
 }
 
