@@ -5,17 +5,15 @@ import random { Rng }
 import tasks
 import time { Date }
 import server/scenarios { kill, start, TestClient }
-import server/store
 import ./bulletin { Bulletin, Credit, Gearbox, Number, Part, Release }
 import ./combination { Combination }
 import ./compliance { Counts, Outstanding }
 import ./flaws { Dropped, Flaw, Named }
-import ./fleet { Unit, Units }
 import ./plans { Job, Plan, Planner }
 import ./programme { Clash, Problem, Unmet }
 import ./releases { Notice }
 import ./reversals { Reversal }
-import ./samples { today }
+import ./samples { operator_of, table_of, today }
 import ./scenes {
   add_draft, add_operator, add_unit, hire, proposal_of, publish_during, record_work, with_server,
 }
@@ -494,10 +492,6 @@ fn any_gearbox(edit rng: Rng, serial: Int, history: [Bulletin]) -> Gearbox {
 
 // The comparison
 
-fn operator_of(gearbox: Gearbox) -> Text {
-  if gearbox.serial % 2 == 0 { "NORTH" } else { "SOUTH" }
-}
-
 fn check_verdict(
   verdict: Verdict,
   history: [Bulletin],
@@ -644,15 +638,6 @@ fn check_work(planner: Planner, history: [Bulletin], forbidden: [Combination], g
       expect rest.last() == last
     }
   }
-}
-
-fn table_of(fleet: [Gearbox]) -> Units {
-  var units: Units = store.Table()
-  for gearbox in fleet {
-    units.insert(gearbox.serial, Unit { operator: operator_of(gearbox), version: "v", gearbox })
-  }
-
-  units
 }
 
 // What a history came across, to show that the inputs aren't too tame.

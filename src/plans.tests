@@ -1,9 +1,7 @@
 import server/scenarios { move_clock, TestClient }
 import ./bulletin { Credit, Release }
-import ./samples { cancellation, date, gearbox, overhaul, sample, serials, today }
+import ./samples { cancellation, date, gearbox, numbers_of, overhaul, sample, serials, today }
 import ./scenes { forbid, publish, record_work, with_overhaul }
-
-fn numbers(jobs: [Job]) -> Text { jobs.map(job => job.number).join(" ") }
 
 test "a plan has what's still due, in order, and what's credited" {
   planner = Planner(
@@ -16,18 +14,19 @@ test "a plan has what's still due, in order, and what's credited" {
     ],
     [],
   )
-  expect numbers(planner.plan_for(gearbox(2), today).ready) == "A2 B C D"
+  expect numbers_of(planner.plan_for(gearbox(2), today).ready) == "A2 B C D"
 
   plan = planner.plan_for(gearbox(1, done: ["A", "B"]), today)
-  expect numbers(plan.ready) == "D" and plan.credited == [Entry { number: "A2", title: "A change" }]
+  expect numbers_of(plan.ready) == "D"
+    and plan.credited == [Entry { number: "A2", title: "A change" }]
 }
 
 test "a step that has become unsafe is held, with all that come after it" {
-  fretting = Combination { parts: ["GEAR", "SHAFT"], reason: "They fret" }
+  fretting = samples.fretting(["GEAR", "SHAFT"])
   planner =
     Planner([sample("A"), Bulletin { ..sample("B"), fits: ["GEAR"] }, sample("C")], [fretting])
   plan = planner.plan_for(gearbox(1, ["SHAFT"]), today)
-  expect numbers(plan.ready) == "A" and numbers(plan.held) == "B C"
+  expect numbers_of(plan.ready) == "A" and numbers_of(plan.held) == "B C"
   expect plan.problem is some(:would_create_forbidden(_)) and plan.forbidden_now == []
   expect planner.plan_for(gearbox(1, ["SHAFT", "GEAR"]), today).forbidden_now == [fretting]
 }

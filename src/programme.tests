@@ -1,23 +1,17 @@
 import ./bulletin { Credit, Parts }
-import ./samples { first_gear, gearbox, new_shaft, sample, serials }
+import ./samples { first_gear, fretting, gearbox, new_shaft, programme_of, sample, serials }
 
-fn fretting() -> Combination {
-  Combination { parts: ["GEAR-2", "SHAFT-1"], reason: "They fret" }
-}
-
-fn programme_of(published: List<Bulletin>) -> Programme {
-  Programme(sequence.arrange(published) else panic("a circle"), [fretting()])
-}
+const clashing: Parts = ["GEAR-2", "SHAFT-1"]
 
 fn problem_of(published: List<Bulletin>, unit: Gearbox) -> Problem? {
-  programme_of(published).try_on(unit).stop?.problem
+  programme_of(published, [clashing]).try_on(unit).stop?.problem
 }
 
 test "no step may create a forbidden combination, even if the next would cure it" {
   original = gearbox(1, ["GEAR-1", "SHAFT-1"])
   expect problem_of([new_shaft(), first_gear()], original) == none
   expect problem_of([first_gear(), new_shaft()], original)
-    == :would_create_forbidden(Clash { bulletin: "SB-1", combination: fretting() })
+    == :would_create_forbidden(Clash { bulletin: "SB-1", combination: fretting(clashing) })
 }
 
 test "one bulletin can change both parts at once" {
@@ -26,12 +20,13 @@ test "one bulletin can change both parts at once" {
 }
 
 test "a combination that's there already has to be gone by the end" {
-  parts: Parts = ["GEAR-2", "SHAFT-1"]
-  expect problem_of([first_gear(), new_shaft()], gearbox(1, parts)) == none
-  expect problem_of([first_gear()], gearbox(1, parts)) == :left_with_forbidden(fretting())
-  expect problem_of([new_shaft()], gearbox(101, parts)) == :left_with_forbidden(fretting())
-  expect problem_of([new_shaft()], gearbox(1, parts, done: ["SHAFT"]))
-    == :left_with_forbidden(fretting())
+  expect problem_of([first_gear(), new_shaft()], gearbox(1, clashing)) == none
+  expect problem_of([first_gear()], gearbox(1, clashing))
+    == :left_with_forbidden(fretting(clashing))
+  expect problem_of([new_shaft()], gearbox(101, clashing))
+    == :left_with_forbidden(fretting(clashing))
+  expect problem_of([new_shaft()], gearbox(1, clashing, done: ["SHAFT"]))
+    == :left_with_forbidden(fretting(clashing))
 }
 
 test "a prerequisite has to be done already, or be due on the same gearbox" {

@@ -1,6 +1,12 @@
-// Short ways to write bulletins and gearboxes in tests.
+// Short ways to write bulletins, gearboxes and fleets in tests.
 import time { Date }
+import server/store
 import ./bulletin { Bulletin, Gearbox, Number, Numbers, Part, Parts, Release, Releases }
+import ./combination { Combination }
+import ./fleet { Unit, Units }
+import ./plans { Job }
+import ./programme { Programme }
+import ./sequence
 import ./serials { Range, Ranges, Serial }
 
 // It's the day on which a scene starts.
@@ -62,3 +68,25 @@ pub fn cancellation(
 ) -> Bulletin {
   Bulletin { ..sample(number, replaces: [replaced]), serials: [], releases }
 }
+
+pub fn fretting(parts: Parts) -> Combination { Combination { parts, reason: "They fret" } }
+
+pub fn programme_of(published: List<Bulletin>, forbidden: List<Parts>) -> Programme {
+  steps = sequence.arrange(published) else panic("a circle")
+  Programme(steps, forbidden.map(parts => fretting(parts)))
+}
+
+pub fn operator_of(gearbox: Gearbox) -> Text {
+  if gearbox.serial % 2 == 0 { "NORTH" } else { "SOUTH" }
+}
+
+pub fn table_of(fleet: [Gearbox]) -> Units {
+  var units: Units = store.Table()
+  for gearbox in fleet {
+    units.insert(gearbox.serial, Unit { operator: operator_of(gearbox), version: "v", gearbox })
+  }
+
+  units
+}
+
+pub fn numbers_of(jobs: [Job]) -> Text { jobs.map(job => job.number).join(" ") }

@@ -117,7 +117,7 @@ fn workshop() -> State {
   var state = sample()
   gearbox = samples.gearbox(1, ["OLD", "SHAFT"], done: ["A"])
   state.fleet.save(Unit { operator: "NORTH", version: "v", gearbox })
-  state.forbidden.insert("f", Combination { parts: ["SEAL", "SHAFT"], reason: "They fret" })
+  state.forbidden.insert("f", samples.fretting(["SEAL", "SHAFT"]))
   for at, bulletin in [
     Bulletin { ..samples.sample("GEAR"), removes: ["OLD"], fits: ["NEW"] },
     Bulletin { ..samples.sample("UNSAFE"), fits: ["SEAL"] },

@@ -1,16 +1,5 @@
-import server/store
-import ./bulletin { Credit, Gearbox, Release }
-import ./fleet { Unit }
-import ./samples { gearbox, sample, serials }
-
-fn fleet_of(gearboxes: List<Gearbox>) -> Units {
-  var units: Units = store.Table()
-  for each in gearboxes {
-    units.insert(each.serial, Unit { operator: "NORTH", version: "v", gearbox: each })
-  }
-
-  units
-}
+import ./bulletin { Credit, Release }
+import ./samples { fretting, gearbox, sample, serials, table_of }
 
 fn serials_at_risk(verdict: Verdict) -> List<Int>? {
   :units_at_risk(found) = verdict else return none
@@ -18,9 +7,9 @@ fn serials_at_risk(verdict: Verdict) -> List<Int>? {
 }
 
 test "a trial finds every unit at risk, even one that the draft doesn't cover" {
-  forbidden = [Combination { parts: ["GEAR", "SHAFT"], reason: "They fret" }]
+  forbidden = [fretting(["GEAR", "SHAFT"])]
   draft = Bulletin { ..sample("A"), fits: ["GEAR"] }
-  units = fleet_of([
+  units = table_of([
     gearbox(1, ["SHAFT"]),
     gearbox(2, ["CASE"]),
     gearbox(100, ["SHAFT"]),
@@ -38,12 +27,12 @@ test "a trial finds every unit at risk, even one that the draft doesn't cover" {
 
 test "each draft is checked against the ones before it" {
   (first, second) = (sample("A"), sample("B", requires: ["A"]))
-  expect judge([first, second], 0, [], fleet_of([])).verdict == :passed
-  expect judge([second, first], 0, [], fleet_of([])).verdict
+  expect judge([first, second], 0, [], table_of([])).verdict == :passed
+  expect judge([second, first], 0, [], table_of([])).verdict
     is :flawed_draft(FlawedDraft { draft: "B", .. })
 
   circular = sample("A2", requires: ["B"], replaces: ["A"])
-  expect judge([first, second, circular], 2, [], fleet_of([])).verdict == :circular_prerequisites
+  expect judge([first, second, circular], 2, [], table_of([])).verdict == :circular_prerequisites
 }
 
 test "a draft's effect says who has work to do, who is credited and who is released" {
@@ -53,7 +42,7 @@ test "a draft's effect says who has work to do, who is credited and who is relea
     releases: [Release { serials: serials(101, 110), reason: "Built right" }],
   }
 
-  units = fleet_of([gearbox(1), gearbox(2, done: ["A"]), gearbox(101), gearbox(111)])
+  units = table_of([gearbox(1), gearbox(2, done: ["A"]), gearbox(101), gearbox(111)])
   expect effect_of([Bulletin { ..sample("A"), serials: serials(1, 110) }], draft, units)
     == Effect { due_on: [1], credited: [2], released: [101] }
 }

@@ -1,7 +1,6 @@
 import json
 import server/scenarios { Reply, TestClient }
 import ./bulletin { Bulletin, Number, Parts }
-import ./combination { Combination }
 import ./samples { cancellation, date, gearbox, sample, swapping, today }
 import ./scenes {
   add_operator, add_unit, forbid, hire, publish, record_work, with_overhaul, with_server,
@@ -17,8 +16,8 @@ fn listed(
   forbidden: List<Parts> = [],
   unit: Gearbox = gearbox(1),
 ) -> Text {
-  planner = Planner(published, forbidden.map(parts => Combination { parts, reason: "They fret" }))
-  plan_for(planner, unit, :deadline, today).ready.map(job => job.number).join(" ")
+  planner = Planner(published, forbidden.map(parts => samples.fretting(parts)))
+  samples.numbers_of(plan_for(planner, unit, :deadline, today).ready)
 }
 
 test "the earliest deadline comes first, none comes last, and ties keep the plan's order" {

@@ -1,13 +1,8 @@
 import ./bulletin { Credit, Number, Parts }
-import ./samples { gearbox, overhaul, sample, serials }
+import ./samples { gearbox, overhaul, programme_of, sample, serials }
 
 fn fitting(number: Number, fits: Parts) -> Bulletin { Bulletin { ..sample(number), fits } }
 fn removing(number: Number, removes: Parts) -> Bulletin { Bulletin { ..sample(number), removes } }
-
-fn programme_of(published: List<Bulletin>, forbidden: List<Parts>) -> Programme {
-  steps = sequence.arrange(published) else panic("a circle")
-  Programme(steps, forbidden.map(parts => Combination { parts, reason: "They fret" }))
-}
 
 // Returns each wait as "later>earlier".
 fn waits_in(published: List<Bulletin>, forbidden: List<Parts>, unit: Gearbox = gearbox(1)) -> Text {
