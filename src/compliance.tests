@@ -1,8 +1,8 @@
 import server/scenarios { anonymous, move_clock }
 import ./bulletin { Bulletin, Credit }
-import ./samples { date, overhaul, revision, sample, today }
+import ./samples { date, original_parts, overhaul, revision, sample, today }
 import ./scenes {
-  add_draft, add_operator, add_original_unit, forbid, log_in, publish, record_work, with_overhaul,
+  add_draft, add_operator, add_unit, forbid, log_in, publish, record_work, with_overhaul,
 }
 
 fn counts_json(done: Int, credited: Int, outstanding: Int, overdue: Int) -> Text {
@@ -18,8 +18,8 @@ test "compliance counts all the units that the caller may see, and lists those o
     with scenarios {
   with_overhaul((chief, north) => {
     south = add_operator("south")
-    add_original_unit(chief, 8, "NORTH")
-    for serial in [9, 10, 200] { add_original_unit(chief, serial, "SOUTH") }
+    add_unit(chief, 8, "NORTH", original_parts)
+    for serial in [9, 10, 200] { add_unit(chief, serial, "SOUTH", original_parts) }
     expect record_work(north, 8, "SB-1").status() == 200
     revision = Bulletin {
       ..overhaul()[0],

@@ -19,7 +19,7 @@ test "half of a merge can't be credited as all of it, even by a later revision" 
     (merged, half) = (revision("SB-4", [first_gear(), new_seal()]), Credit { work: ["SB-1"] })
     expect_refusal(chief, [crediting(merged, half)], leaves_out_the_seal("SB-4"))
     expect publish(chief, [crediting(merged, Credit { work: ["SB-1", "SB-3"] })]).status() == 201
-    expect ready(north) == "SB-4"
+    expect ready(north, 7) == "SB-4"
 
     revised = revision("SB-4A", [merged])
     expect_refusal(chief, [crediting(revised, half)], leaves_out_the_seal("SB-4A"))

@@ -1,7 +1,7 @@
 import server/scenarios { move_clock, TestClient }
 import ./bulletin { Credit, Release }
 import ./samples { cancellation, date, gearbox, numbers_of, overhaul, sample, serials, today }
-import ./scenes { forbid, publish, record_work, with_overhaul }
+import ./scenes { forbid, jobs_in, publish, record_work, with_overhaul }
 
 test "a plan has what's still due, in order, and what's credited" {
   planner = Planner(
@@ -57,10 +57,10 @@ test "a release that was withdrawn isn't shown again beside a later one" {
     == [Notice { by: "A4", replaces: ["A3"], reason: "Out of service" }]
 }
 
-// Describes each job in one of unit 7's lists as "number comply_by waits_for do_by", with "-" for
+// Describes each job in one of the unit's lists as "number comply_by waits_for do_by", with "-" for
 // null.
-fn rows(client: TestClient, list: Str = "ready") -> List<Text> {
-  json.decode<List<Job>>(client.get("/units/7").json_at("plan.{list}")).map(job => {
+fn rows(client: TestClient, serial: Int, list: Str = "ready") -> List<Text> {
+  jobs_in(client.get("/units/{serial}"), "plan.{list}").map(job => {
     [job.number, day(job.comply_by), job.waits_for else "-", day(job.do_by)].join(" ")
       + if job.overdue { " overdue" } else { "" }
   })
@@ -70,7 +70,7 @@ fn day(deadline: Date?) -> Text { deadline.map(each => each.text()) else "-" }
 
 test "routine work that blocks an urgent job shows the urgent date" with scenarios {
   with_overhaul((_, north) => {
-    expect rows(north) == [
+    expect rows(north, 7) == [
       "SB-1 - - -",
       "SB-2 2099-12-31 - 2098-06-30",
       "SB-3 - - 2098-06-30",
@@ -83,15 +83,15 @@ test "routine work that blocks an urgent job shows the urgent date" with scenari
 test "held jobs wait, and pass on their deadlines, as ready ones do" with scenarios {
   with_overhaul((chief, north) => {
     forbid(chief, ["PLATE-2", "SEAL-2"])
-    expect rows(north) == ["SB-1 - - 2098-06-30", "SB-2 2099-12-31 - 2098-06-30"]
-    expect rows(north, "held") == [
+    expect rows(north, 7) == ["SB-1 - - 2098-06-30", "SB-2 2099-12-31 - 2098-06-30"]
+    expect rows(north, 7, "held") == [
       "SB-3 - SB-1 2098-06-30",
       "SB-4 2099-03-01 SB-2 2098-06-30",
       "SB-5 2098-06-30 SB-1 2098-06-30",
     ]
 
     expect record_work(north, 7, "SB-2").status() == 200
-    expect rows(north, "held")[1] == "SB-4 2099-03-01 - 2098-06-30"
+    expect rows(north, 7, "held")[1] == "SB-4 2099-03-01 - 2098-06-30"
   })
 }
 
@@ -102,8 +102,8 @@ fn third_plate(comply_by: Date) -> Bulletin {
 test "a job is overdue only by its own deadline, which stops nothing" with scenarios {
   with_overhaul((chief, north) => {
     expect publish(chief, [third_plate(date("2020-01-01"))]).status() == 201
-    expect rows(north).first() == "SB-1 - - 2020-01-01"
-    expect rows(north).last() == "SB-6 2020-01-01 SB-1 2020-01-01 overdue"
+    expect rows(north, 7).first() == "SB-1 - - 2020-01-01"
+    expect rows(north, 7).last() == "SB-6 2020-01-01 SB-1 2020-01-01 overdue"
     for number in ["SB-1", "SB-6"] { expect record_work(north, 7, number).status() == 200 }
   })
 }
@@ -133,10 +133,10 @@ test "a revision or a cancellation moves the dates of the work before it" with s
     }
 
     expect publish(chief, [later]).status() == 201
-    expect rows(north)[3] == "SB-4A 2099-09-01 SB-2 2098-06-30"
+    expect rows(north, 7)[3] == "SB-4A 2099-09-01 SB-2 2098-06-30"
 
     expect publish(chief, [cancellation("SB-5A", "SB-5")]).status() == 201
-    expect rows(north) == [
+    expect rows(north, 7) == [
       "SB-1 - - -",
       "SB-2 2099-12-31 - 2099-09-01",
       "SB-3 - - -",

@@ -14,15 +14,15 @@ test "a new prerequisite can't put a job behind one that changes the same part" 
 
     following = revision("SB-2A", [second_gear()], requires: ["SB-1"])
     expect publish(chief, [delayed, following]).status() == 201
-    expect ready(north) == "SB-3 SB-1A SB-2A"
-    expect work_down(north) == `["GEAR-3","SEAL-2"]`
+    expect ready(north, 7) == "SB-3 SB-1A SB-2A"
+    expect work_down(north, 7) == `["GEAR-3","SEAL-2"]`
   })
 }
 
 test "two jobs may change places if one requires the other" with scenarios {
   with_published([first_gear(), second_gear(), new_seal()], (chief, north) => {
     expect publish(chief, [revision("SB-1A", [first_gear()], requires: ["SB-2"])]).status() == 201
-    expect ready(north) == "SB-2 SB-1A SB-3"
+    expect ready(north, 7) == "SB-2 SB-1A SB-3"
   })
 }
 
@@ -30,7 +30,7 @@ test "two jobs may change places if they share no serial" with scenarios {
   elsewhere = Bulletin { ..second_gear(), serials: serials(101, 200) }
   with_published([first_gear(), elsewhere, new_seal()], (chief, north) => {
     expect publish(chief, [revision("SB-1A", [first_gear()], requires: ["SB-3"])]).status() == 201
-    expect ready(north) == "SB-3 SB-1A"
+    expect ready(north, 7) == "SB-3 SB-1A"
   })
 }
 
@@ -39,6 +39,6 @@ test "a merge can't take a job ahead of one that changes the same part" with sce
     merged = revision("SB-4", [new_seal(), second_gear()])
     expect_refusal(chief, [merged], `{"kind":"reverses_order","bulletin":"SB-4","ahead_of":"SB-1"}`)
     expect publish(chief, [Bulletin { ..merged, requires: ["SB-1"] }]).status() == 201
-    expect ready(north) == "SB-1 SB-4"
+    expect ready(north, 7) == "SB-1 SB-4"
   })
 }

@@ -29,6 +29,9 @@ pub fn swapping(number: Number, removed: Part, fitted: Part) -> Bulletin {
   Bulletin { ..sample(number), removes: [removed], fits: [fitted] }
 }
 
+// These are what the overhaul replaces.
+pub const original_parts: List<Text> = ["PLATE-1", "SHAFT-1", "SEAL-1", "GEAR-1"]
+
 // SB-1 to SB-5, in which urgent work comes after routine work.
 pub fn overhaul() -> List<Bulletin> {
   [

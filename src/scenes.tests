@@ -5,8 +5,9 @@ import server/scenarios { Reply, TestClient, anonymous, as_user, set_disk_fault 
 import ./bulletin { Bulletin }
 import ./clearance { Pick }
 import ./main
+import ./plans { Job }
 import ./roles { Role }
-import ./samples
+import ./samples { numbers_of, original_parts, overhaul }
 
 pub fn with_server(scene: fn()) {
   scenarios.run(main.main, settings: ["ADMIN_NAME=root", "ADMIN_PASSWORD=root password"], scene)
@@ -95,31 +96,26 @@ pub fn record_work(client: TestClient, serial: Int, number: Str) -> Reply {
   client.post("/units/{serial}/work", json.object().put("bulletin", number).finish())
 }
 
-// Records a unit that has the parts which the overhaul replaces.
-pub fn add_original_unit(engineer: TestClient, serial: Int, operator: Str) {
-  add_unit(engineer, serial, operator, ["PLATE-1", "SHAFT-1", "SEAL-1", "GEAR-1"])
-}
-
-// NORTH's unit 7 is due the whole overhaul. The scene gets a chief engineer, and NORTH.
-pub fn with_overhaul(scene: fn(TestClient, TestClient)) {
+// NORTH's unit 7 has `parts`, and these are forbidden and published. The scene gets a chief
+// engineer, and NORTH.
+pub fn with_published(
+  bulletins: List<Bulletin>,
+  parts: List<Text> = ["GEAR-1", "SEAL-1"],
+  forbidden: List<List<Text>> = [],
+  scene: fn(TestClient, TestClient),
+) {
   with_server(() => {
     (chief, north) = (hire("cho", :chief_engineer), add_operator("north"))
-    add_original_unit(chief, 7, "NORTH")
-    forbid(chief, ["GEAR-2", "SHAFT-1"])
-    expect publish(chief, samples.overhaul()).status() == 201
-    scene(chief, north)
-  })
-}
-
-// NORTH's unit 7 has GEAR-1 and SEAL-1, and these are published. The scene gets a chief engineer,
-// and NORTH.
-pub fn with_published(bulletins: List<Bulletin>, scene: fn(TestClient, TestClient)) {
-  with_server(() => {
-    (chief, north) = (hire("cho", :chief_engineer), add_operator("north"))
-    add_unit(chief, 7, "NORTH", ["GEAR-1", "SEAL-1"])
+    add_unit(chief, 7, "NORTH", parts)
+    for combination in forbidden { forbid(chief, combination) }
     if not bulletins.is_empty() { expect publish(chief, bulletins).status() == 201 }
     scene(chief, north)
   })
+}
+
+// Unit 7 is due the whole overhaul, whose new gear mustn't meet the old shaft.
+pub fn with_overhaul(scene: fn(TestClient, TestClient)) {
+  with_published(overhaul(), parts: original_parts, forbidden: [["GEAR-2", "SHAFT-1"]], scene)
 }
 
 pub fn try_out(engineer: TestClient, bulletins: List<Bulletin>) -> Reply {
@@ -134,17 +130,22 @@ pub fn expect_refusal(chief: TestClient, bulletins: List<Bulletin>, verdict: Str
   expect refusal.json_at("verdict") == verdict
 }
 
-// The numbers of unit 7's `ready` jobs.
-pub fn ready(client: TestClient, order: Str = "plan") -> Text {
-  unit = client.get("/units/7?order={order}")
-  List
-    .filled_by(unit.int_at("plan.ready.size"), at => unit.text_at("plan.ready.{at}.number"))
-    .join(" ")
+pub fn jobs_in(reply: Reply, path: Str = "plan.ready") -> List<Job> {
+  json.decode<List<Job>>(reply.json_at(path))
 }
 
-// Records unit 7's `ready` jobs from the top, and returns the parts that it ends with.
-pub fn work_down(client: TestClient, order: Str = "plan") -> Text {
-  numbers = ready(client, order)
-  for number in numbers.words() { expect record_work(client, 7, number).status() == 200 }
-  client.get("/units/7").json_at("parts")
+pub fn numbers_in(reply: Reply, path: Str = "plan.ready") -> Text {
+  numbers_of(jobs_in(reply, path))
+}
+
+// The numbers of the unit's `ready` jobs.
+pub fn ready(client: TestClient, serial: Int, order: Str = "plan") -> Text {
+  numbers_in(client.get("/units/{serial}?order={order}"))
+}
+
+// Records the unit's `ready` jobs from the top, and returns the parts that it ends with.
+pub fn work_down(client: TestClient, serial: Int, order: Str = "plan") -> Text {
+  numbers = ready(client, serial, order)
+  for number in numbers.words() { expect record_work(client, serial, number).status() == 200 }
+  client.get("/units/{serial}").json_at("parts")
 }

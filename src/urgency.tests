@@ -1,9 +1,9 @@
-import json
-import server/scenarios { Reply, TestClient }
+import server/scenarios { TestClient }
 import ./bulletin { Bulletin, Number, Parts }
 import ./samples { cancellation, date, gearbox, sample, swapping, today }
 import ./scenes {
-  add_operator, add_unit, forbid, hire, publish, record_work, with_overhaul, with_server,
+  add_operator, add_unit, forbid, hire, jobs_in, numbers_in, publish, ready, record_work,
+  with_overhaul, with_published, work_down,
 }
 
 fn due(number: Number, deadline: Str) -> Bulletin {
@@ -69,7 +69,7 @@ test "an urgent job doesn't pass one that changes the same part" {
 
 // Through the routes
 
-const original_parts: List<Text> = ["PLATE-1", "SHAFT-1", "SEAL-1", "GEAR-1", "PUMP-1"]
+const old_parts: List<Text> = samples.original_parts + ["PUMP-1"]
 
 // SB-1 to SB-5, none of which waits for another.
 fn swaps() -> List<Bulletin> {
@@ -82,22 +82,8 @@ fn swaps() -> List<Bulletin> {
   ]
 }
 
-// NORTH's unit 7 is due all the swaps. The scene gets a chief engineer, and NORTH.
 fn with_swaps(scene: fn(TestClient, TestClient)) {
-  with_server(() => {
-    (chief, north) = (hire("cho", :chief_engineer), add_operator("north"))
-    add_unit(chief, 7, "NORTH", original_parts)
-    expect publish(chief, swaps()).status() == 201
-    scene(chief, north)
-  })
-}
-
-fn jobs_in(reply: Reply, path: Str = "plan.ready") -> List<Job> {
-  json.decode<List<Job>>(reply.json_at(path))
-}
-
-fn numbers_in(reply: Reply, path: Str = "plan.ready") -> Text {
-  jobs_in(reply, path).map(job => job.number).join(" ")
+  with_published(swaps(), parts: old_parts, scene)
 }
 
 test "a plan is listed by deadline only for those who ask" with scenarios {
@@ -117,14 +103,12 @@ test "work goes down the list by deadline, and its reply keeps the plan's order"
   with_swaps((_, north) => {
     worked = north.post("/units/7/work?order=deadline", `{"bulletin":"SB-4"}`)
     expect worked.status() == 200 and numbers_in(worked) == "SB-1 SB-2 SB-3 SB-5"
-    expect numbers_in(north.get("/units/7?order=deadline")) == "SB-2 SB-5 SB-1 SB-3"
+    expect ready(north, 7, "deadline") == "SB-2 SB-5 SB-1 SB-3"
     for number in ["SB-2", "SB-5", "SB-1", "SB-3"] {
       expect record_work(north, 7, number).status() == 200
     }
 
-    for order in Order.all {
-      expect numbers_in(north.get("/units/7?order={order.name}")) == ""
-    }
+    for order in Order.all { expect ready(north, 7, order.name) == "" }
   })
 }
 
@@ -138,7 +122,7 @@ test "a revision is listed by its own deadline" with scenarios {
     }
 
     expect publish(chief, [later]).status() == 201
-    expect numbers_in(north.get("/units/7?order=deadline")) == "SB-4 SB-5 SB-2A SB-1 SB-3"
+    expect ready(north, 7, "deadline") == "SB-4 SB-5 SB-2A SB-1 SB-3"
   })
 }
 
@@ -154,8 +138,8 @@ test "held jobs keep their order, however urgent" with scenarios {
 test "pages by deadline have the same units, and end in the same places" with scenarios {
   with_swaps((chief, north) => {
     _ = add_operator("south")
-    add_unit(chief, 3, "NORTH", original_parts)
-    add_unit(chief, 5, "SOUTH", original_parts)
+    add_unit(chief, 3, "NORTH", old_parts)
+    add_unit(chief, 5, "SOUTH", old_parts)
     expect record_work(north, 3, "SB-4").status() == 200
 
     first = north.get("/units?order=deadline&limit=1")
@@ -193,7 +177,7 @@ test "a bulletin that's cancelled and brought back has no deadline" with scenari
       cancellation("SB-4A", "SB-4"),
       Bulletin { ..swaps()[3], number: "SB-4B", replaces: ["SB-4A"], comply_by: none },
     ]).status() == 201
-    expect numbers_in(north.get("/units/7?order=deadline")) == "SB-2 SB-5 SB-1 SB-3 SB-4B"
+    expect ready(north, 7, "deadline") == "SB-2 SB-5 SB-1 SB-3 SB-4B"
   })
 }
 
@@ -208,11 +192,11 @@ test "where deadlines alone would be unsafe, the list can be recorded from the t
 test "an urgent job comes after one that it waits for, so the right gear ends up fitted"
     with scenarios {
   urgent = Bulletin { ..samples.second_gear(), comply_by: date("2020-01-01") }
-  scenes.with_published([samples.new_seal(), samples.first_gear(), urgent], (_, north) => {
-    expect numbers_in(north.get("/units/7?order=deadline")) == "SB-1 SB-2 SB-3"
+  with_published([samples.new_seal(), samples.first_gear(), urgent], (_, north) => {
+    expect ready(north, 7, "deadline") == "SB-1 SB-2 SB-3"
     expect numbers_in(north.get("/units?order=deadline"), "items.0.plan.ready") == "SB-1 SB-2 SB-3"
     expect numbers_in(north.get("/units/7")) == "SB-3 SB-1 SB-2"
     expect numbers_in(north.get("/units"), "items.0.plan.ready") == "SB-3 SB-1 SB-2"
-    expect scenes.work_down(north, "deadline") == `["GEAR-3","SEAL-2"]`
+    expect work_down(north, 7, "deadline") == `["GEAR-3","SEAL-2"]`
   })
 }
