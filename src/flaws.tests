@@ -1,6 +1,8 @@
 import random
+import server/scenarios
 import ./bulletin { Credit, Release }
-import ./samples { cancellation, date, sample }
+import ./samples { cancellation, date, first_gear, sample }
+import ./scenes { add_draft, chief_of_small_fleet, publish, with_server }
 
 // A1 was replaced by A2, and B stands alone.
 fn history() -> List<Bulletin> { [sample("A1"), sample("B"), sample("A2", replaces: ["A1"])] }
@@ -139,4 +141,52 @@ test "a serial that's left out of very many ranges is found in good time" (seed:
   earlier = Bulletin { ..sample("A"), serials: short + wide[..1] }
   expect find_flaw([earlier], releasing(singles))
     == :drops_serials(Dropped { bulletin: "A", serials: Range { first: missing, last: missing } })
+}
+
+// Through the routes
+
+test "a revision that narrows its serials has to release the rest" with scenarios {
+  with_server(() => {
+    chief = chief_of_small_fleet()
+    expect publish(chief, [sample("A")]).status() == 201
+    narrowed = Bulletin { ..sample("A2", replaces: ["A"]), serials: samples.serials(11, 100) }
+    expect publish(chief, [narrowed]).json_at("verdict.flaw")
+      == `{"kind":"drops_serials","bulletin":"A","serials":{"first":1,"last":10}}`
+
+    release = Release { serials: samples.serials(1, 10), reason: "Built right" }
+    expect publish(chief, [Bulletin { ..narrowed, releases: [release] }]).status() == 201
+  })
+}
+
+test "a revision that forgets a deadline is refused" with scenarios {
+  scenes.with_overhaul((chief, _) => {
+    forgetful = Bulletin {
+      ..samples.overhaul()[3],
+      number: "SB-4A",
+      replaces: ["SB-4"],
+      comply_by: none,
+    }
+
+    report = chief.get("/trial?draft={add_draft(chief, forgetful)}")
+    expect report.text_at("verdict.kind") == "flawed_draft"
+    expect report.json_at("verdict.flaw") == `{"kind":"drops_deadline","bulletin":"SB-4"}`
+
+    refused = publish(chief, [forgetful])
+    expect refused.status() == 409 and refused.text_at("error") == "refused"
+    expect publish(chief, [Bulletin { ..forgetful, comply_by: date("2099-09-01") }]).status() == 201
+  })
+}
+
+test "a revision that forgets its parts is refused, but a cancellation needs none" with scenarios {
+  scenes.with_published([first_gear(), samples.second_gear(), samples.new_seal()], (chief, _) => {
+    forgetful = sample("SB-1A", replaces: ["SB-1"])
+    scenes.expect_refusal(
+      chief,
+      [forgetful],
+      `{"kind":"flawed_draft","draft":"SB-1A","flaw":{"kind":"drops_parts","bulletin":"SB-1"}}`,
+    )
+
+    expect scenes.try_out(chief, [cancellation("SB-1A", "SB-1")]).text_at("verdict.kind")
+      == "passed"
+  })
 }

@@ -96,6 +96,15 @@ pub fn record_work(client: TestClient, serial: Int, number: Str) -> Reply {
   client.post("/units/{serial}/work", json.object().put("bulletin", number).finish())
 }
 
+// Unit 1 has the old shaft, which mustn't meet the new gear.
+pub fn chief_of_small_fleet() -> TestClient {
+  chief = hire("cho", :chief_engineer)
+  _ = add_operator("north")
+  add_unit(chief, 1, "NORTH", ["GEAR-1", "SHAFT-1"])
+  forbid(chief, ["GEAR-2", "SHAFT-1"])
+  chief
+}
+
 // NORTH's unit 7 has `parts`, and these are forbidden and published. The scene gets a chief
 // engineer, and NORTH.
 pub fn with_published(
