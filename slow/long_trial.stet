@@ -4,13 +4,11 @@ import exec
 import json
 import tasks
 import web
-import ../test/driver { add_people, Bulletin, publish, start }
+import ../test/driver { add_people, Bulletin, codes, publish, start }
 
 const unit_count = 10_000
 const bulletin_count = 500
 const writers = 20
-
-fn kit(n: Int) -> List<Text> { List.filled_by(200, at => "{n}-{at}".pad_start(40, 'X')) }
 
 fn record_units(chief: web.Client, first: Int) {
   _ = tasks.map_index(
@@ -26,7 +24,7 @@ fn main() {
   server = start()
   (chief, operator) = add_people()
   bulletins = List.filled_by(bulletin_count, n => {
-    Bulletin { number: "SB-{n}", removes: kit(n), fits: kit(n + 1) }
+    Bulletin { number: "SB-{n}", removes: codes("{n}", 200), fits: codes("{n + 1}", 200) }
   })
 
   for batch in bulletins.chunks(50) { publish(chief, batch) }

@@ -1,5 +1,6 @@
 // What the scripts use to start the built server and call it.
 import exec
+import io
 import json { Json }
 import settings
 import web
@@ -24,6 +25,21 @@ pub data Bulletin is Json {
   comply_by: Text? = none,
 }
 
+// Each of these is as long as a code may be.
+pub fn codes(prefix: Str, count: Size) -> List<Text> {
+  List.filled_by(count, n => "{prefix}-{n}".pad_start(40, 'X'))
+}
+
+// It has as many parts, and as long instructions, as a bulletin may.
+pub fn nth_kit(n: Int) -> Bulletin {
+  Bulletin {
+    number: "SB-{n}",
+    instructions: "i".repeat(20_000),
+    removes: codes("OLD-{n}", 200),
+    fits: codes("NEW-{n}", 200),
+  }
+}
+
 // Starts the server, and waits until it says that it's ready.
 pub fn start() -> exec.Child {
   program = settings.program("PROGRAM") else panic("PROGRAM isn't set")
@@ -39,6 +55,13 @@ pub fn start() -> exec.Child {
   :started(server) = exec.start(program, options) else panic("the server didn't start")
   if Exec.stream(server, :output)?.next() is none { panic("the server didn't start") }
   server
+}
+
+// Starts the server on a copy of an earlier release's data folder, which `embed` has read.
+pub fn start_on_old_data(saved_files: [(Str, [u8])]) -> exec.Child {
+  io.make_folders("data")
+  for (name, bytes) in saved_files { io.save("data/{name}", bytes) }
+  start()
 }
 
 pub fn log_in(name: Str) -> web.Client {

@@ -3,19 +3,14 @@
 // fails unless it gets a 2xx.
 import exec
 import json
-import ./driver { add_people, allow_again, Bulletin, forbid, publish, start }
+import ./driver { add_people, allow_again, Bulletin, codes, forbid, nth_kit, publish, start }
 
 const count = 500  // of bulletins, and of combinations
 
-fn codes(prefix: Str, size: Size) -> List<Text> {
-  List.filled_by(size, n => "{prefix}-{n}".pad_start(40, 'X'))
-}
-
-fn nth_kit(n: Int) -> Bulletin {
+// Every one of these fits the same five seals.
+fn nth_sealed_kit(n: Int) -> Bulletin {
   Bulletin {
-    number: "SB-{n}",
-    instructions: "i".repeat(20_000),
-    removes: codes("OLD-{n}", 200),
+    ..nth_kit(n),
     fits: codes("NEW-{n}", 195) + codes("SEAL", 5),
     comply_by: "{3000 - n}-01-01",
   }
@@ -36,7 +31,7 @@ fn main() {
   server = start()
   (chief, operator) = add_people()
   _ = chief.post_json<json.Tree>("/units", `{"serial":1,"operator":"NORTH","parts":["CASE"]}`)
-  for batch in List.filled_by(count, n => nth_kit(n)).chunks(50) { publish(chief, batch) }
+  for batch in List.filled_by(count, n => nth_sealed_kit(n)).chunks(50) { publish(chief, batch) }
 
   for round, overlap in Overlap.all {
     ids = List.filled_by(count, n => forbid(chief, nth_combination(n, overlap)))
@@ -49,7 +44,7 @@ fn main() {
     _ = operator.get("/bulletins/SB-{count - 1}/compliance")
     _ = chief.get("/forbidden?limit=200")
     _ = chief.get("/trial")
-    publish(chief, [nth_kit(count + round)])
+    publish(chief, [nth_sealed_kit(count + round)])
     for id in ids { allow_again(chief, id) }
   }
 

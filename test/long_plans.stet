@@ -3,7 +3,7 @@
 import exec
 import json { Json }
 import web
-import ./driver { add_people, allow_again, Bulletin, forbid, publish, Release, start }
+import ./driver { add_people, allow_again, Bulletin, codes, forbid, publish, Release, start }
 
 const unit_count = 200  // which is the most that a page may have
 const bulletin_count = 500
@@ -40,7 +40,7 @@ fn cancellation(n: Int) -> Bulletin {
 fn main() {
   server = start()
   (chief, operator) = add_people()
-  parts = List.filled_by(50, n => "{n}".pad_start(40, 'X'))
+  parts = codes("PART", 50)
   for serial in 0..unit_count {
     body = json.object().put("serial", serial).put("operator", "NORTH").put("parts", parts)
     _ = chief.post_json<json.Tree>("/units", body.finish())

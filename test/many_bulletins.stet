@@ -3,20 +3,9 @@
 import exec
 import json
 import web
-import ./driver { add_draft, add_people, Bulletin, start }
+import ./driver { add_draft, add_people, nth_kit, start }
 
 const fewest_that_fit = 1_700
-
-fn codes(prefix: Str) -> List<Text> { List.filled_by(200, n => "{prefix}-{n}".pad_start(40, 'X')) }
-
-fn nth_kit(n: Int) -> Bulletin {
-  Bulletin {
-    number: "SB-{n}",
-    instructions: "i".repeat(20_000),
-    removes: codes("OLD-{n}"),
-    fits: codes("NEW-{n}"),
-  }
-}
 
 // Returns how many were published.
 fn publish_all_that_fit(chief: web.Client) -> Int {

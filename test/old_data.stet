@@ -1,10 +1,9 @@
 // Runs the built server on before_deadlines/, the data folder of a release that had no deadlines.
 // It has one draft, and the unit, combination and bulletins of `with_overhaul` in src/scenes.tests.
 import exec
-import io
 import json { Json }
 import web
-import ./driver { Bulletin, log_in, publish, start }
+import ./driver { Bulletin, log_in, publish, start, start_on_old_data }
 
 const saved_files = embed "before_deadlines/"
 
@@ -15,9 +14,7 @@ fn ready_jobs(operator: web.Client) -> List<Job> {
 }
 
 fn main() {
-  io.make_folders("data")
-  for (name, bytes) in saved_files { io.save("data/{name}", bytes) }
-  var server = start()
+  var server = start_on_old_data(saved_files)
   (chief, operator) = (log_in("cho"), log_in("north"))
 
   jobs = ready_jobs(operator)

@@ -1,10 +1,9 @@
 // Runs the built server on before_part_checks/, the data folder of a release that let a revision
 // forget its parts. It has unit 7, SB-1 to SB-3 of src/samples.tests, and an SB-1A with no parts.
 import exec
-import io
 import json
 import web
-import ./driver { Bulletin, log_in, publish, Range, start }
+import ./driver { Bulletin, log_in, publish, Range, start_on_old_data }
 
 const saved_files = embed "before_part_checks/"
 
@@ -14,9 +13,7 @@ fn ready_numbers(operator: web.Client) -> Text {
 }
 
 fn main() {
-  io.make_folders("data")
-  for (name, bytes) in saved_files { io.save("data/{name}", bytes) }
-  server = start()
+  server = start_on_old_data(saved_files)
   (chief, operator) = (log_in("cho"), log_in("north"))
   if ready_numbers(operator) != "SB-1A SB-2 SB-3" { panic("the plan has changed") }
 
