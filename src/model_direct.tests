@@ -10,8 +10,8 @@ import ./model_checks {
   check_effect, check_from_the_top, check_plan, check_urgent_plan, check_verdict, check_work,
 }
 import ./model_inputs {
-  all_parts, any_combination, any_deadline, any_drafts, any_gearbox, any_long_history,
-  any_merged_history, any_ranges, some_of,
+  any_combination, any_deadline, any_drafts, any_gearbox, any_long_history, any_merged_history,
+  any_ranges, some_of,
 }
 import ./plans { Plan, Planner }
 import ./samples { table_of, today }
@@ -127,20 +127,11 @@ test "the random histories reach every kind of verdict and plan" {
 // A history's plans are mostly short, and seldom have an order that creates a combination.
 test "long plans by deadline agree with the model" {
   var rng = random.new(1), reordered = 0, brought_up = 0
-  for _ in 0..1_000 {
-    var history = List<Bulletin>()
-    for n in 0..6 {
-      history.push(Bulletin {
-        ..samples.sample("B{n}"),
-        requires: if rng.chance(0.2) {
-          some_of(edit rng, history, 1).map(each => each.number)
-        } else {
-          []
-        },
-        removes: some_of(edit rng, all_parts, 3),
-        fits: some_of(edit rng, all_parts, 2),
-        comply_by: if rng.chance(0.7) { any_deadline(edit rng) } else { none },
-      })
+  for _ in 0..1_200 {
+    var history = any_long_history(edit rng, most_removed: 3)
+    for edit bulletin in history {
+      bulletin.serials = samples.serials(1, 100)
+      if rng.chance(0.7) { bulletin.comply_by = any_deadline(edit rng) }
     }
 
     forbidden = List.filled_by(rng.below(4), _ => any_combination(edit rng))

@@ -7,7 +7,7 @@ import ./model { fleet_size }
 import ./samples { today }
 import ./serials { Range, Ranges }
 
-pub const all_parts: List<Part> = ["P", "Q", "R", "S", "T"]
+const all_parts: List<Part> = ["P", "Q", "R", "S", "T"]
 
 pub fn some_of<T: Copy>(edit rng: Rng, items: [T], most: Size) -> List<T> {
   rng.sample(items, min(rng.below(most + 1), items.size))
@@ -109,10 +109,10 @@ pub fn any_gearbox(edit rng: Rng, serial: Int, history: [Bulletin]) -> Gearbox {
 }
 
 // Seven bulletins, none of which is a revision. Some change no part.
-pub fn any_long_history(edit rng: Rng) -> List<Bulletin> {
+pub fn any_long_history(edit rng: Rng, most_removed: Size = 2) -> List<Bulletin> {
   var history = List<Bulletin>()
   for n in 0..7 {
-    most_parts = if rng.chance(0.7) { 2 } else { 0 }
+    has_parts = rng.chance(0.7)
     history.push(Bulletin {
       number: "B{n}",
       title: "Change {n}",
@@ -122,8 +122,8 @@ pub fn any_long_history(edit rng: Rng) -> List<Bulletin> {
       } else {
         []
       },
-      removes: some_of(edit rng, all_parts, most_parts),
-      fits: some_of(edit rng, all_parts, most_parts),
+      removes: some_of(edit rng, all_parts, if has_parts { most_removed } else { 0 }),
+      fits: some_of(edit rng, all_parts, if has_parts { 2 } else { 0 }),
     })
   }
 
