@@ -19,10 +19,11 @@
 7. Changes to units never stop a publication that's safe, and no accepted change is lost.
 8. A part is in a trial's `unknown_parts` just when the draft removes or fits it and the records
    don't know it.
-9. In either order, a plan has every bulletin that its gearbox still needs, once, with the same
-   fields, and its `ready` jobs can be recorded from the top. Work that's accepted, in its turn or
-   ahead of it, never skips a prerequisite or creates a forbidden combination. The other `ready`
-   jobs stay ready, and doing them leaves the same parts as the plan's own order would have.
+9. In either order, a plan has every bulletin that its gearbox still needs, once, after its
+   prerequisites and with the same fields, and its `ready` jobs can be recorded from the top. Work
+   that's accepted, in its turn or ahead of it, never skips a prerequisite or creates a forbidden
+   combination. The other `ready` jobs stay ready, and doing them leaves the same parts as the
+   plan's own order would have.
 10. If a bulletin has a deadline, it and all that it must wait for, directly or through others, have
     a `do_by` no later than that.
 11. Compliance lists a unit just when its plan has that bulletin `ready` or `held`.
@@ -68,9 +69,8 @@
   new order, and then the earliest `ahead_of` in it. Only bulletins that were in force before the
   drafts can be reversed.
 - A draft's last three flaws are `drops_deadline`, `partial_credit` and `drops_parts`, in that order.
-  A draft with serials and no `comply_by` has the first if it replaces a bulletin with a deadline,
-  and is told the first such in `replaces`. `partial_credit` names the earliest published of the
-  bulletins that any credit leaves out, and `drops_parts` the first in `replaces` that has parts.
+  `drops_deadline` names the first bulletin in `replaces` that has a deadline, and `drops_parts` the
+  first that has parts. `partial_credit` names the earliest published that any credit leaves out.
 - A chief engineer may publish their own draft. A draft is gone once it's published.
 - Publications go one at a time. Each has 5 minutes, including its wait for any others.
 - Work, and recording, correcting or removing a unit, wait for a publication that's under way, and
