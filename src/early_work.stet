@@ -51,8 +51,6 @@ pub proof fn leaves_the_plan_intact(
 
   prove every count in 0..=steps.size {
     every part: Part { fares_as_expected(steps, at, count, was, now, part) }
-  } by {
-    part_fares_as_expected(steps, at, count, was, now, part)
   }
 
   prove every other in 0..steps.size {
@@ -88,26 +86,6 @@ spec fn fares_as_expected(
   } else {
     is_fitted(steps, count, now, part) == is_fitted(steps, count, was, part)
   }
-}
-
-proof fn part_fares_as_expected(
-  steps: [Step],
-  at: Int,
-  count: Int,
-  was: Gearbox,
-  now: Gearbox,
-  part: Part,
-) {
-  require 0 <= count <= steps.size, 0 <= at < steps.size, is_only_change(steps, at, was, now)
-  require every earlier in 0..at {
-    not (still_needs(was, steps[earlier].bulletin)
-      and names_part(steps[earlier].bulletin, part)
-      and names_part(steps[at].bulletin, part))
-  }
-
-  claim fares_as_expected(steps, at, count, was, now, part)
-
-  if count > 0 { part_fares_as_expected(steps, at, count - 1, was, now, part) }
 }
 
 proof fn is_as_safe(programme: Programme, at: Int, other: Int, was: Gearbox, now: Gearbox) {

@@ -93,8 +93,6 @@ pub proof fn credits_only_what_is_retired(published: [Bulletin], bulletin: Bulle
   if published.find(bulletin) is some(at) {
     prove every number: Number {
       is_retired(published[..at], number) or latest_of(published[..at], number) == number
-    } by {
-      revisions.is_own_latest(published[..at], number)
     }
   }
 }
@@ -159,11 +157,12 @@ pub fn find_flaw(published: [Bulletin], draft: Bulletin) -> Flaw? {
     return :drops_deadline(Named { bulletin })
   }
 
-  // Naming these halfway keeps the proof quick.
+  // Naming this halfway keeps the proof quick.
   prove every credit in draft.credits {
     every number in credit.work { credited.has(number) }
   }
 
+  // Only the checks from here on are new ones, which old data may not pass.
   prove keeps_stored_rules(published, draft)
   if merges.find_left_out(published, draft) is some(bulletin) {
     return :partial_credit(Named { bulletin })

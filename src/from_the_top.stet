@@ -83,6 +83,8 @@ pub proof fn either_order_can_be_worked(
   claim can_be_worked(listed, ready, planner.programme, gearbox)
 
   programme = planner.programme
+
+  // A list has numbers and a programme has positions, so each number has to name just one step.
   sequence.steps_have_own_numbers(planner.published, programme.steps)
   prove every count in 0..=programme.steps.size {
     if are_ready(ready, programme, count, gearbox) {

@@ -81,9 +81,3 @@ pub fn is_replaced(published: [Bulletin], number: Number) -> Bool {
 pub spec fn is_retired(published: [Bulletin], number: Number) -> Bool {
   any bulletin in published { bulletin.replaces.has(number) }
 }
-
-pub proof fn is_own_latest(published: [Bulletin], number: Number) {
-  claim is_retired(published, number) or latest_of(published, number) == number
-
-  if published.size > 0 { is_own_latest(published[..published.size - 1], number) }
-}
